@@ -1,0 +1,74 @@
+// What happens when a pickup point is inserted into a journey.
+import ../town/corners { Corner }
+import ../town/routes { distance, length }
+import ./trip { Journey }
+
+// A call at a pickup point, straight after the journey's stop number `leg`.
+pub data Visit {
+  journey: Journey,
+  leg: Int,
+  // The minute in which she's at the door, counted from the start of the day that the trip begins.
+  arrives: Int,
+  // The meters that the call adds to the journey.
+  detour: Int,
+  // The stops that she makes with the box, from the pickup point to home, and the meters they take.
+  carried_along: List<Corner>,
+  carry: Int,
+}
+
+// Every way to call at `point` on one of the journeys.
+pub fn visits_to(point: Corner, journeys: [Journey]) -> List<Visit> {
+  claim every journey in journeys {
+    every leg in 0..journey.stops.size - 1 { result.has(visit_to(point, journey, leg)) }
+  }
+
+  claim every visit in result {
+    journeys.has(visit.journey)
+      and 0 <= visit.leg < visit.journey.stops.size - 1
+      and visit == visit_to(point, visit.journey, visit.leg)
+  }
+
+  var visits = List<Visit>()
+  for journey in journeys {
+    for leg in 0..journey.stops.size - 1 { visits.push(visit_to(point, journey, leg)) }
+  }
+
+  visits
+}
+
+pub fn visit_to(point: Corner, journey: Journey, leg: Int) -> Visit {
+  require 0 <= leg < journey.stops.size - 1
+
+  // The time comes from how far she has gone when she's at the door, detour included.
+  spec meters = length(journey.stops[..leg + 1]) + distance(journey.stops[leg], point)
+  spec minutes = result.arrives - journey.leaves
+  spec speed = journey.pace.meters_a_minute
+  claim minutes * speed <= meters < (minutes + 1) * speed
+  claim result.journey == journey and result.leg == leg
+
+  (from, to) = (journey.stops[leg], journey.stops[leg + 1])
+  meters_to_door = length(journey.stops[..leg + 1]) + distance(from, point)
+  carried_along = until_home([point] + journey.stops[leg + 1..] + journey.afterward)
+  Visit {
+    journey,
+    leg,
+    arrives: journey.leaves + meters_to_door.floor_div(journey.pace.meters_a_minute),
+    detour: distance(from, point) + distance(point, to) - distance(from, to),
+    carried_along,
+    carry: length(carried_along),
+  }
+}
+
+// The last of `stops` is home. She puts the box down the first time that she stops there.
+fn until_home(stops: [Corner]) -> List<Corner> {
+  first_time_home = stops.find(stops[stops.size - 1]) else never
+  stops[..first_time_home + 1]
+}
+
+// The journey's stops, with the pickup point among them.
+pub fn Visit.stops(self) -> List<Corner> {
+  @journey.stops[..@leg + 1] + [@carried_along[0]] + @journey.stops[@leg + 1..]
+}
+
+// The time that the detour takes, rounded up.
+pub fn Visit.extra_minutes(self) -> Int { @detour.ceil_div(@journey.pace.meters_a_minute) }
