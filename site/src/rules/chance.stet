@@ -1,0 +1,81 @@
+// Her chances to collect a parcel that was delivered to one point on one day.
+import ./hours { is_open, is_open_at }
+import ./point { Parcel, Point }
+import ./visit { Visit }
+import ./week { Weekday, day_of, minutes_a_day, weekday_of }
+
+// A visit, on the trip that begins on a certain day.
+pub data Chance { visit: Visit, day: Int }
+
+pub fn Chance.moment(self) -> Int { @day * minutes_a_day + @visit.arrives }
+
+// She makes the trip that day. When she's at the door the parcel has come and hasn't been sent
+// back, and the door is open. The box isn't too far to carry.
+pub spec fn can_collect(
+  point: Point,
+  parcel: Parcel,
+  delivery: Weekday,
+  visit: Visit,
+  day: Int,
+) -> Bool {
+  moment = day * minutes_a_day + visit.arrives
+  delivered = Int(delivery) * minutes_a_day + point.ready_from
+  sent_back = (Int(delivery) + point.hold_days + 1) * minutes_a_day
+  visit.journey.days.has(weekday_of(day))
+    and delivered <= moment < sent_back
+    and is_open_at(point.hours, moment)
+    and visit.carry <= (parcel.carry_limit else visit.carry)
+}
+
+pub fn chances(point: Point, parcel: Parcel, delivery: Weekday, visits: [Visit]) -> List<Chance> {
+  claim every chance in result {
+    visits.has(chance.visit) and can_collect(point, parcel, delivery, chance.visit, chance.day)
+  }
+
+  claim every visit in visits {
+    every day: Int {
+      if can_collect(point, parcel, delivery, visit, day) { result.has(Chance { visit, day }) }
+    }
+  }
+
+  var found = List<Chance>()
+  for visit in visits {
+    // A journey may get to the door a day or more after its trip began.
+    lag = day_of(visit.arrives)
+    for day in Int(delivery) - lag..=point.last_day(delivery) - lag {
+      chance = Chance { visit, day }
+      if works(point, parcel, delivery, chance) { found.push(chance) }
+    }
+  }
+
+  found
+}
+
+fn works(point: Point, parcel: Parcel, delivery: Weekday, chance: Chance) -> Bool {
+  claim result == can_collect(point, parcel, delivery, chance.visit, chance.day)
+
+  if parcel.carry_limit is some(limit) and chance.visit.carry > limit { return false }
+  moment = chance.moment()
+  chance.visit.journey.days.has(weekday_of(chance.day))
+    and moment >= point.ready_at(delivery)
+    and day_of(moment) <= point.last_day(delivery)
+    and is_open(point.hours, moment)
+}
+
+// The chance with the smallest detour. Ties go to the shorter carry, and then to the earlier time.
+pub fn best_chance(point: Point, parcel: Parcel, delivery: Weekday, visits: [Visit]) -> Chance? {
+  claim if result is some(best) {
+    visits.has(best.visit) and can_collect(point, parcel, delivery, best.visit, best.day)
+  }
+
+  claim every visit in visits {
+    every day: Int {
+      if can_collect(point, parcel, delivery, visit, day) {
+        result is some(best) and best.visit.detour <= visit.detour
+      }
+    }
+  }
+
+  chances(point, parcel, delivery, visits)
+    .min_by(chance => (chance.visit.detour, chance.visit.carry, chance.moment()))
+}

@@ -1,0 +1,62 @@
+import ./hours { Opening }
+import ./samples { shoebox, shop, walk_home }
+import ./trip { Journey }
+import ./visit { visits_to }
+import ./week { clock, every_day }
+
+fn best_moment(
+  point: Point,
+  delivery: Weekday,
+  journeys: [Journey],
+  parcel: Parcel = shoebox,
+) -> Int? {
+  best_chance(point, parcel, delivery, visits_to(point.corner, journeys))?.moment()
+}
+
+test "hours are checked when she arrives, and not when she sets out" {
+  expect best_moment(shop, :monday, walk_home([:tuesday], clock(17, 56))) == 1440 + clock(17, 59)
+  expect best_moment(shop, :monday, walk_home([:tuesday], clock(17, 57))) is none
+  expect best_moment(shop, :monday, walk_home([:tuesday], clock(8, 57))) == 1440 + clock(9)
+}
+
+test "the detour itself can make her too late" {
+  expect best_moment(Point { ..shop, corner: :b6 }, :monday, walk_home([:tuesday], clock(17, 56)))
+    is none
+}
+
+test "a parcel can't be collected before the van has been" {
+  expect best_moment(shop, :monday, walk_home([:monday], clock(11, 56))) is none
+  expect best_moment(shop, :monday, walk_home([:monday], clock(11, 57))) == clock(12)
+}
+
+test "a parcel is there on its last day, and gone the day after" {
+  expect best_moment(shop, :monday, walk_home([:wednesday], clock(10))) is not none
+  expect best_moment(shop, :monday, walk_home([:thursday], clock(10))) is none
+}
+
+test "a parcel that comes at the weekend waits for next week's trips" {
+  expect best_moment(shop, :sunday, walk_home([:tuesday], clock(10))) == 8 * 1440 + clock(10, 3)
+}
+
+test "a walk that crosses midnight arrives on the next day" {
+  always = Point { ..shop, hours: [Opening { days: every_day, opens: 0, closes: 1440 }] }
+  expect best_moment(always, :monday, walk_home([:wednesday], clock(23, 56))) is not none
+  expect best_moment(always, :monday, walk_home([:wednesday], clock(23, 57))) is none
+  expect best_moment(
+    Point { ..always, ready_from: 0 },
+    :monday,
+    walk_home([:sunday], clock(23, 57)),
+  ) == 0
+}
+
+test "a carry of just the limit is allowed" {
+  walks = walk_home([:tuesday], clock(10))
+  expect best_moment(shop, :monday, walks, parcel: Parcel { ..shoebox, carry_limit: 250 })
+    is not none
+  expect best_moment(shop, :monday, walks, parcel: Parcel { ..shoebox, carry_limit: 249 }) is none
+}
+
+test "of equal chances, the first is chosen" {
+  walks = walk_home([:wednesday], clock(10)) + walk_home([:tuesday], clock(15))
+  expect best_moment(shop, :monday, walks) == 1440 + clock(15, 3)
+}

@@ -1,0 +1,55 @@
+// Shops and lockers, and the parcel that has to be collected from one.
+import ../town/corners { Corner }
+import ./hours { Opening }
+import ./size { Cuboid, fits_somehow }
+import ./week { TimeOfDay, Weekday, minutes_a_day }
+
+pub data Compartment { name: Text, space: Cuboid }
+
+// A shop takes a parcel of any size. A locker's compartments are listed from the smallest up.
+pub type Kind = shop | locker(List<Compartment>)
+
+pub type HoldDays = Int where 0 <= it <= 14
+
+pub data Point {
+  key name: Text,
+  corner: Corner,
+  kind: Kind,
+  hours: List<Opening>,
+  // When the van has been, on the day of delivery.
+  ready_from: TimeOfDay,
+  // The parcel is sent back at midnight, this many days after the day of delivery.
+  hold_days: HoldDays,
+}
+
+pub data Parcel {
+  size: Cuboid,
+  delivery_days: List<Weekday>,
+  // The most meters that she's willing to carry it.
+  carry_limit: Int? = none,
+}
+
+pub fn Point.ready_at(self, delivery: Weekday) -> Int {
+  Int(delivery) * minutes_a_day + @ready_from
+}
+
+pub fn Point.last_day(self, delivery: Weekday) -> Int { Int(delivery) + @hold_days }
+
+pub spec fn has_room_for(point: Point, size: Cuboid) -> Bool {
+  match point.kind {
+    :shop => true
+    :locker(compartments) => any each in compartments { fits_somehow(size, each.space) }
+  }
+}
+
+pub fn Point.takes(self, size: Cuboid) -> Bool {
+  claim result == has_room_for(self, size)
+
+  @kind == :shop or @compartment_for(size) is not none
+}
+
+// The first compartment that the box fits, or none if it fits none or this is a shop.
+pub fn Point.compartment_for(self, size: Cuboid) -> Compartment? {
+  :locker(compartments) = @kind else return none
+  compartments.first_where(each => size.turned_to_fit(each.space) is not none)
+}
