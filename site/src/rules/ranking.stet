@@ -1,0 +1,86 @@
+// Which points are listed, and in what order.
+import ./chance { Chance, best_chance, can_collect }
+import ./point { Parcel, Point, has_room_for }
+import ./trip { Journey }
+import ./visit { Visit, visits_to }
+import ./week { Weekday }
+
+pub const shortlist_size = 3
+
+// What to do if the parcel comes on `delivery`.
+pub data Pickup { key delivery: Weekday, chance: Chance }
+
+// A point that works whichever day the parcel comes. She can't choose that day, so `detour` and
+// `carry` are the longest that any of the pickups has.
+pub data Offer { point: Point, pickups: List<Pickup>, detour: Int, carry: Int }
+
+spec fn has_chance(point: Point, parcel: Parcel, delivery: Weekday, journeys: [Journey]) -> Bool {
+  any visit in visits_to(point.corner, journeys) {
+    any day: Int { can_collect(point, parcel, delivery, visit, day) }
+  }
+}
+
+// The rule for being listed. With no delivery day there's nothing to judge a point by.
+spec fn qualifies(point: Point, parcel: Parcel, journeys: [Journey]) -> Bool {
+  has_room_for(point, parcel.size)
+    and not parcel.delivery_days.is_empty()
+    and every delivery in parcel.delivery_days { has_chance(point, parcel, delivery, journeys) }
+}
+
+pub fn offer_from(point: Point, parcel: Parcel, journeys: [Journey]) -> Offer? {
+  claim (result is not none) == qualifies(point, parcel, journeys)
+  claim if result is some(offer) {
+    offer.point == point and offer.pickups.map(pickup => pickup.delivery) == parcel.delivery_days
+  }
+
+  // She's never sent to a closed door or an empty shelf, or made to go further than she was told.
+  claim if result is some(offer) {
+    every pickup in offer.pickups {
+      can_collect(point, parcel, pickup.delivery, pickup.chance.visit, pickup.chance.day)
+        and journeys.has(pickup.chance.visit.journey)
+        and pickup.chance.visit.detour <= offer.detour
+        and pickup.chance.visit.carry <= offer.carry
+    }
+  }
+
+  claim if result is some(offer) {
+    offer.pickups.any(pickup => pickup.chance.visit.detour == offer.detour)
+      and offer.pickups.any(pickup => pickup.chance.visit.carry == offer.carry)
+  }
+
+  if not point.takes(parcel.size) { return none }
+  visits = visits_to(point.corner, journeys)
+  var pickups = List<Pickup>()
+  for delivery in parcel.delivery_days {
+    invariant every pickup in pickups { journeys.has(pickup.chance.visit.journey) }
+
+    pickups.push(Pickup { delivery, chance: try best_chance(point, parcel, delivery, visits) })
+  }
+
+  detour = try pickups.map(pickup => pickup.chance.visit.detour).max()
+  carry = try pickups.map(pickup => pickup.chance.visit.carry).max()
+  Offer { point, pickups, detour, carry }
+}
+
+// Every point that qualifies, with the smallest detour first. Ties go to the shorter carry.
+pub fn rank(points: [Point], parcel: Parcel, journeys: [Journey]) -> List<Offer> {
+  claim is_permutation(result, points.filter_map(point => offer_from(point, parcel, journeys)))
+  claim every offer in result {
+    points.has(offer.point) and qualifies(offer.point, parcel, journeys)
+  }
+
+  claim every point in points {
+    if qualifies(point, parcel, journeys) { result.any(offer => offer.point == point) }
+  }
+
+  claim every later in 0..result.size {
+    every earlier in 0..later {
+      (a, b) = (result[earlier], result[later])
+      a.detour < b.detour or (a.detour == b.detour and a.carry <= b.carry)
+    }
+  }
+
+  points
+    .filter_map(point => offer_from(point, parcel, journeys))
+    .sorted_by(offer => (offer.detour, offer.carry))
+}
