@@ -2,7 +2,7 @@
 // and row, and is so many meters east and south of the plan's top left corner.
 
 pub const plan_width = 2000
-pub const plan_height = 1500
+pub const plan_height = 1540
 
 pub table Corner | x: Int | y: Int {
   a1             | 130    | 150
