@@ -1,0 +1,70 @@
+// How distances, times and verdicts are put into words.
+import ../rules/obstacle { Obstacle }
+import ../rules/size { Cuboid }
+import ../rules/week { Weekday, day_of, time_of, weekday_of }
+
+// Every distance is a whole number of tens of meters, so this rounds nothing away.
+pub fn meters(length: Int) -> Text {
+  if length < 1000 { "{length} m" } else { "{(F64(length) / 1000.0).to_fixed(2)} km" }
+}
+
+pub fn detour(length: Int) -> Text {
+  if length == 0 { "No detour" } else { "+{meters(length)}" }
+}
+
+pub fn time(moment: Int) -> Text {
+  "{(time_of(moment) / 60).zero_pad(2)}:{(time_of(moment) % 60).zero_pad(2)}"
+}
+
+// A day, as seen from the day of delivery. One that's a week or more later is "next" something.
+pub fn day(number: Int, delivery: Weekday) -> Text {
+  name = weekday_of(number).short
+  if number - Int(delivery) >= 7 { "next {name}" } else { name }
+}
+
+pub fn day_and_time(moment: Int, delivery: Weekday) -> Text {
+  "{day(day_of(moment), delivery)} {time(moment)}"
+}
+
+// Three or more days in a row are written as a range.
+pub fn days(chosen: [Weekday]) -> Text {
+  if Weekday.all.all(each => chosen.has(each)) { return "Every day" }
+  var runs = List<List<Weekday>>(), is_in_run = false
+  for each in Weekday.all {
+    if chosen.has(each) and not is_in_run { runs.push([]) }
+    is_in_run = chosen.has(each)
+    if is_in_run { runs[runs.size - 1].push(each) }
+  }
+
+  runs.map(run => run_of_days(run)).join(", ")
+}
+
+fn run_of_days(run: [Weekday]) -> Text {
+  if run.size < 3 { return run.map(each => Text(each.short)).join(", ") }
+  "{run[0].short}–{run[run.size - 1].short}"
+}
+
+pub fn size(box: Cuboid) -> Text {
+  "{centimeters(box.width)} × {centimeters(box.depth)} × {centimeters(box.height)} cm"
+}
+
+fn centimeters(millimeters: Int) -> Text {
+  if millimeters % 10 == 0 { "{millimeters / 10}" } else { "{millimeters / 10}.{millimeters % 10}" }
+}
+
+pub fn obstacle(reason: Obstacle) -> Text {
+  match reason {
+    :no_trips => "Waiting for a trip"
+    :no_delivery_day => "Waiting for a delivery day"
+    :too_big => "Your parcel fits none of its compartments"
+    :always_closed => "Closed whenever you'd get there"
+    :too_far_to_carry => "You'd have to carry the box too far"
+    :sent_back(missed) => "Sent back uncollected if it comes on {either(missed)}"
+  }
+}
+
+fn either(options: [Weekday]) -> Text {
+  names = options.map(each => Text(each.short))
+  if names.size < 2 { return names.join("") }
+  "{names[..names.size - 1].join(", ")} or {names[names.size - 1]}"
+}

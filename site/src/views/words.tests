@@ -1,0 +1,12 @@
+expect [0, 990, 1000, 1220].map(meters) == ["0 m", "990 m", "1.00 km", "1.22 km"]
+expect detour(0) == "No detour" and detour(110) == "+110 m"
+expect time(1440 + 65) == "01:05" and time(-1) == "23:59"
+expect day_and_time(7 * 1440 + 600, :tuesday) == "Mon 10:00"
+expect day_and_time(8 * 1440 + 600, :tuesday) == "next Tue 10:00"
+expect days([:sunday, :monday, :tuesday, :wednesday, :saturday]) == "Mon–Wed, Sat, Sun"
+expect days(Weekday.all) == "Every day" and days([]) == ""
+expect size(Cuboid { width: 455, height: 180, depth: 300 }) == "45.5 × 30 × 18 cm"
+expect obstacle(:sent_back([:monday])) == "Sent back uncollected if it comes on Mon"
+
+expect obstacle(:sent_back([:monday, :tuesday, :friday]))
+  == "Sent back uncollected if it comes on Mon, Tue or Fri"
