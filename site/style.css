@@ -14,3 +14,6 @@
 }
 
 html, body { background: var(--paper) }
+
+h2 { margin: 0; font-size: 1.2rem }
+.ruled-out { color: light-dark(#a8321f, #f29c8b) }

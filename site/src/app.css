@@ -1,7 +1,7 @@
 main {
   display: grid;
-  grid-template-columns: 19.5rem minmax(0, 1fr) 21.5rem;
-  grid-template-areas: "header header header" "inputs middle results";
+  grid-template-columns: 19.5rem minmax(0, 1fr);
+  grid-template-areas: "header header" "inputs outputs";
   gap: 1rem;
   align-items: start;
   max-width: 100rem;
@@ -26,4 +26,10 @@ hgroup p { margin: 0; color: var(--muted-foreground) }
   font-size: 1.5rem;
 }
 
-.middle { grid-area: middle; display: grid; gap: 1rem }
+.outputs {
+  grid-area: outputs;
+  display: grid;
+  grid-template-columns: minmax(0, 1fr) 21rem;
+  gap: 1rem;
+  align-items: start;
+}

@@ -1,5 +1,6 @@
 import icons { Icon }
 import ./views/map { TownMap }
+import ./views/shortlist { Shortlist }
 
 view Page() {
   <main>
@@ -10,6 +11,9 @@ view Page() {
         <p>"The nearest parcel shop is no use if it's closed whenever you go past."</p>
       </hgroup>
     </header>
-    <div class="middle"><TownMap/></div>
+    <div class="outputs">
+      <TownMap/>
+      <Shortlist/>
+    </div>
   </main>
 }

@@ -4,6 +4,7 @@ import ../rules/point { Compartment, HoldDays, Point }
 import ../rules/size { centimeters }
 import ../rules/week { TimeOfDay, Weekday, clock, every_day, workdays }
 import ./corners { Corner }
+import ./routes { distance }
 
 const small = Compartment { name: "small", space: centimeters(38, 8, 64) }
 const medium = Compartment { name: "medium", space: centimeters(38, 19, 64) }
@@ -37,6 +38,10 @@ pub const points: List<Point> = [
   locker("Green Lockers", :c1, clock(16), 2, all_hours, [small, medium]),
   locker("Park Lockers", :g4, clock(12), 3, open(every_day, clock(6), clock(21)), [medium, tall]),
 ]
+
+pub fn nearest_point(home: Corner) -> Point {
+  points.min_by(point => distance(home, point.corner)) else panic("the town has points")
+}
 
 fn open(days: [Weekday], opens: TimeOfDay, closes: Int) -> Opening {
   Opening { days, opens, closes }

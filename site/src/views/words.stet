@@ -1,6 +1,7 @@
 // How distances, times and verdicts are put into words.
 import ../rules/obstacle { Obstacle }
 import ../rules/size { Cuboid }
+import ../rules/trip { Journey, Trip }
 import ../rules/week { Weekday, day_of, time_of, weekday_of }
 
 // Every distance is a whole number of tens of meters, so this rounds nothing away.
@@ -50,6 +51,16 @@ pub fn size(box: Cuboid) -> Text {
 
 fn centimeters(millimeters: Int) -> Text {
   if millimeters % 10 == 0 { "{millimeters / 10}" } else { "{millimeters / 10}.{millimeters % 10}" }
+}
+
+pub fn trip_name(trip: Trip) -> Text {
+  if trip.name.is_blank() { "Trip {trip.id}" } else { trip.name }
+}
+
+pub fn journey(made: Journey, trips: [Trip]) -> Text {
+  trip = trips.first_where(each => each.id == made.trip_id) else return ""
+  if trip.returns is none { return trip_name(trip) }
+  "{trip_name(trip)}, on the way {if made.is_way_back { "back" } else { "there" }}"
 }
 
 pub fn obstacle(reason: Obstacle) -> Text {

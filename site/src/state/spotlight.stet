@@ -1,0 +1,29 @@
+// The point that's being looked at, and the delivery day that the map shows a route for.
+import ../rules/point { Point }
+import ../rules/ranking { Offer, Pickup }
+import ../rules/week { Weekday }
+import ./planner
+
+var chosen_point: Point? = none
+var chosen_day: Weekday? = none
+
+// Until she chooses a point, the spotlight follows the best one.
+pub live point: Point? = if @chosen_point is none {
+  planner.offers.first()?.point
+} else {
+  @chosen_point
+}
+
+pub live offer = planner.offers.first_where(offer => offer.point == @point)
+
+// Until she chooses a day, it's the one with the longest detour, which the point is ranked by.
+pub live pickup = if @offer is some(listed) { pickup_to_show(listed, @chosen_day) } else { none }
+
+pub fn choose_point(chosen: Point) { (@chosen_point, @chosen_day) = (chosen, none) }
+
+pub fn choose_day(day: Weekday) { @chosen_day = day }
+
+fn pickup_to_show(listed: Offer, day: Weekday?) -> Pickup? {
+  if listed.pickups.first_where(each => each.delivery == day) is some(chosen) { return chosen }
+  listed.pickups.min_by(each => (-each.chance.visit.detour, -each.chance.visit.carry))
+}

@@ -1,0 +1,91 @@
+// The best few points, and how the nearest one compares.
+import icons { Icon }
+import ../rules/obstacle { obstacle_at }
+import ../rules/ranking { Offer, shortlist_size }
+import ../state/planner
+import ../state/spotlight
+import ../town/points { nearest_point, points }
+import ../town/routes { distance }
+import ./words
+
+pub view Shortlist() {
+  live best = planner.offers[..min(shortlist_size, planner.offers.size)]
+
+  <section class="shortlist" aria-label="Shortlist">
+    <hgroup>
+      <h2>"On your way"</h2>
+      <p class="summary" role="status">{summary()}</p>
+    </hgroup>
+    if not @best.is_empty() {
+      <ol>
+        for i, offer in @best key offer.point.name { <li><Card place={i + 1} offer={offer}/></li> }
+      </ol>
+    }
+    if not planner.journeys.is_empty() and not planner.plan.parcel.delivery_days.is_empty() {
+      <Nearest/>
+    }
+  </section>
+}
+
+fn summary() -> Text {
+  if planner.journeys.is_empty() { return "Mark a weekly trip to see what's on your way." }
+  if planner.plan.parcel.delivery_days.is_empty() {
+    return "Choose the days that the parcel might come."
+  }
+
+  match planner.offers.size {
+    0 => "No point is sure to work. Try another trip, fewer delivery days, a longer carry or a smaller box."
+    1 => "Only 1 of {points.size} points works whichever day it comes."
+    count => "{count} of {points.size} points work whichever day it comes."
+  }
+}
+
+view Card(place: Int, offer: Offer) {
+  journeys =
+    offer.pickups.map(pickup => words.journey(pickup.chance.visit.journey, planner.plan.trips))
+
+  <button
+    class="plain offer"
+    aria-pressed={spotlight.point == offer.point}
+    on.click={spotlight.choose_point(offer.point)}
+  >
+    <span class="place">{place}</span>
+    <strong class="name">{offer.point.name}</strong>
+    <strong class="detour">{words.detour(offer.detour)}</strong>
+    <span class="when">{without_repeats(journeys).join(" or ")}</span>
+    <span class="carry">
+      <Icon name={icons.package}/>
+      "Carry the box up to {words.meters(offer.carry)}"
+    </span>
+  </button>
+}
+
+fn without_repeats(texts: [Text]) -> List<Text> {
+  var kept = List<Text>()
+  for text in texts {
+    if not kept.has(text) { kept.push(text) }
+  }
+
+  kept
+}
+
+view Nearest() {
+  live point = nearest_point(planner.plan.home)
+  live obstacle = obstacle_at(@point, planner.plan.parcel, planner.journeys)
+  live place = planner.offers.find_where(offer => offer.point == @point)
+
+  <button
+    class="plain nearest"
+    aria-pressed={spotlight.point == @point}
+    on.click={spotlight.choose_point(@point)}
+  >
+    <small>
+      "Nearest to home, {words.meters(distance(planner.plan.home, @point.corner))} away"
+    </small>
+    <strong>{@point.name}</strong>
+    if @obstacle is some(reason) { <span class="ruled-out">{words.obstacle(reason)}</span> }
+    if @place is some(at) {
+      <span>"It works too, and is number {at + 1} by detour"</span>
+    }
+  </button>
+}
