@@ -17,3 +17,11 @@ html, body { background: var(--paper) }
 
 h2 { margin: 0; font-size: 1.2rem }
 .ruled-out { color: light-dark(#a8321f, #f29c8b) }
+
+/* Each trip has a color, wherever it's shown. */
+[data-hue="1"] { --hue: light-dark(#2f62c9, #7ea6f7) }
+[data-hue="2"] { --hue: light-dark(#8a45b8, #c79af0) }
+[data-hue="3"] { --hue: light-dark(#c2336f, #f285b1) }
+[data-hue="4"] { --hue: light-dark(#0b7d96, #5cc8e0) }
+[data-hue="5"] { --hue: light-dark(#6a7413, #bcc85a) }
+[data-hue="0"] { --hue: light-dark(#845a3a, #d0a888) }

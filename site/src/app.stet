@@ -1,4 +1,5 @@
 import icons { Icon }
+import widgets/tooltips
 import ./views/map { TownMap }
 import ./views/shortlist { Shortlist }
 
@@ -15,5 +16,6 @@ view Page() {
       <TownMap/>
       <Shortlist/>
     </div>
+    <tooltips.Tooltips/>
   </main>
 }

@@ -17,7 +17,8 @@ test "the example week shortlists the three smallest detours" {
   expect tab.texts(css(".offer .detour")) == ["+110 m", "+120 m", "+160 m"]
   expect tab.texts(css(".offer .carry"))
     == ["1.22 km", "1.22 km", "610 m"].map(far => "Carry the box up to {far}")
-  expect tab.texts(css(".offer .when")).last() == "Choir, on the way back or Work, on the way back"
+  expect tab.texts(css(".offer .when"))
+    == ["Work", "Work", "Choir", "Work"].map(trip => "On the way back from {trip}")
   expect tab.is_visible("9 of 12 points work whichever day it comes.")
 }
 
@@ -25,4 +26,32 @@ test "the nearest shop is shown to be closed whenever she'd get there" {
   tab = open_tab("/")
   expect tab.texts(css(".nearest > *"))
     == ["Nearest to home, 250 m away", "Post Office", "Closed whenever you'd get there"]
+}
+
+test "the map draws each trip, and the way to the best point and on to home" {
+  tab = open_tab("/")
+  expect tab.attribute(css(".trip-line[data-hue='2']"), "points")
+    == "390,1140 620,870 610,610 640,350"
+  expect tab.attribute(css(".approach-line"), "points") == "1660,380 1410,360 1160,370"
+  expect tab.attribute(css(".carry-line"), "points") == "1160,370 1120,630 860,620 620,870 390,1140"
+  expect tab.texts(css(".caption p")).first()
+    == "If it comes on Tuesday, collect it Tue 17:47. On the way back from Work."
+  expect tab.texts(css(".carried")) == ["With the box, 1.22 km"]
+}
+
+test "the pins are numbered as the shortlist is, and only those that work are marked" {
+  tab = open_tab("/")
+  expect tab.texts(css(".pin .label")) == ["Marigold Grocer", "Night Owl", "Mill Flowers"]
+  expect tab.texts(css(".pin .number")) == ["3", "2", "1"]
+  expect tab.count(css(".pin.listed")) == 9
+}
+
+test "choosing a point shows the route for its worst day, and one that's ruled out has none" {
+  tab = open_tab("/")
+  tab.click("Marigold Grocer on the map")
+  expect tab.texts(css(".offer[aria-pressed=true] .name")) == ["Marigold Grocer"]
+  expect tab.texts(css(".caption p")).first()
+    == "If it comes on Thursday, collect it Thu 17:49. On the way back from Work."
+  tab.click(css(".nearest"))
+  expect tab.count(css(".carry-line")) == 0
 }

@@ -35,5 +35,5 @@ button[aria-pressed="true"] { border-color: var(--primary); box-shadow: 0 0 0 1p
   font-weight: 700;
 }
 
-.nearest { gap: 0.125rem; border-style: dashed; border-color: var(--input) }
+.nearest { grid-template-columns: 1fr; gap: 0.125rem; border-style: dashed; border-color: var(--input) }
 .nearest small { color: var(--muted-foreground) }

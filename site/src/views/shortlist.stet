@@ -52,21 +52,12 @@ view Card(place: Int, offer: Offer) {
     <span class="place">{place}</span>
     <strong class="name">{offer.point.name}</strong>
     <strong class="detour">{words.detour(offer.detour)}</strong>
-    <span class="when">{without_repeats(journeys).join(" or ")}</span>
+    for journey in Set.of(journeys) key journey { <span class="when">{journey}</span> }
     <span class="carry">
       <Icon name={icons.package}/>
       "Carry the box up to {words.meters(offer.carry)}"
     </span>
   </button>
-}
-
-fn without_repeats(texts: [Text]) -> List<Text> {
-  var kept = List<Text>()
-  for text in texts {
-    if not kept.has(text) { kept.push(text) }
-  }
-
-  kept
 }
 
 view Nearest() {

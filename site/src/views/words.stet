@@ -59,8 +59,8 @@ pub fn trip_name(trip: Trip) -> Text {
 
 pub fn journey(made: Journey, trips: [Trip]) -> Text {
   trip = trips.first_where(each => each.id == made.trip_id) else return ""
-  if trip.returns is none { return trip_name(trip) }
-  "{trip_name(trip)}, on the way {if made.is_way_back { "back" } else { "there" }}"
+  if trip.returns is none { return "During {trip_name(trip)}" }
+  "On the way {if made.is_way_back { "back from" } else { "to" }} {trip_name(trip)}"
 }
 
 pub fn obstacle(reason: Obstacle) -> Text {

@@ -1,0 +1,33 @@
+// The routes on the map.
+import ../rules/trip { Trip }
+import ../rules/visit { Visit }
+import ../state/planner
+import ../town/routes { route }
+import ./ground { line_through }
+
+// A trip keeps its color for as long as it exists. The colors are in style.css.
+pub fn hue(trip: Trip) -> Int { trip.id.floor_mod(6) }
+
+pub view TripLines() {
+  for i, trip in planner.plan.trips key trip.id {
+    // Each line is nudged, so that trips along the same street lie side by side.
+    nudge = [0, -11, 11][i % 3]
+    <polyline
+      class="trip-line"
+      data-hue={hue(trip)}
+      transform="translate({nudge} {nudge})"
+      points={line_through(route(trip.corners(planner.plan.home)))}
+    />
+  }
+}
+
+// The way to the pickup point, and then the way that she carries the box.
+pub view PickupLines(visit: Visit) {
+  there = line_through(route(visit.stops()[..visit.leg + 2]))
+  home = line_through(route(visit.carried_along))
+
+  <polyline class="halo" points={home}/>
+  <polyline class="carry-line" points={home}/>
+  <polyline class="halo thin" points={there}/>
+  <polyline class="approach-line" points={there}/>
+}

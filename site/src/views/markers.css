@@ -1,0 +1,16 @@
+.home { color: var(--paper); font-size: 44px }
+.home rect { fill: var(--ink); stroke: var(--card); stroke-width: 5 }
+
+.destination { pointer-events: none }
+.destination circle { fill: var(--card); stroke: var(--hue); stroke-width: 10 }
+
+text { text-anchor: middle; dominant-baseline: central; font-weight: 700 }
+
+.label {
+  fill: var(--hue, var(--ink));
+  stroke: var(--land);
+  stroke-width: 10;
+  stroke-linejoin: round;
+  paint-order: stroke;
+  font-size: 33px;
+}
