@@ -15,7 +15,19 @@
 
 html, body { background: var(--paper) }
 
-h2 { margin: 0; font-size: 1.2rem }
+h2 { margin: 0; font: 700 1.25rem / 1.3 var(--font-heading) }
+
+.panel {
+  display: grid;
+  grid-template-columns: minmax(0, 1fr);
+  gap: 0.875rem;
+  padding: 1rem;
+  border: 1px solid var(--border);
+  border-radius: var(--radius-card);
+  background: var(--card);
+}
+
+.panel p { margin: 0 }
 .ruled-out { color: light-dark(#a8321f, #f29c8b) }
 
 /* Each trip has a color, wherever it's shown. */

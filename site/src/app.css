@@ -26,6 +26,8 @@ hgroup p { margin: 0; color: var(--muted-foreground) }
   font-size: 1.5rem;
 }
 
+.inputs { grid-area: inputs; display: grid; gap: 1rem }
+
 .outputs {
   grid-area: outputs;
   display: grid;

@@ -35,5 +35,11 @@ pub fn time_of(moment: Int) -> TimeOfDay { moment.floor_mod(minutes_a_day) }
 
 pub fn clock(hour: Int, minute: Int = 0) -> Int { hour * 60 + minute }
 
+// `days` with `day` put in or taken out, in the order of the week.
+pub fn toggled(days: [Weekday], day: Weekday) -> List<Weekday> {
+  Weekday.all.filter(each => days.has(each) != (each == day))
+}
+
+expect toggled([:friday], :monday) == [:monday, :friday] and toggled([:friday], :friday) == []
 expect weekday_of(-1) == :sunday and weekday_of(8) == :tuesday
 expect (day_of(-1), time_of(-1)) == (-1, clock(23, 59))

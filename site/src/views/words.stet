@@ -49,7 +49,7 @@ pub fn size(box: Cuboid) -> Text {
   "{centimeters(box.width)} × {centimeters(box.depth)} × {centimeters(box.height)} cm"
 }
 
-fn centimeters(millimeters: Int) -> Text {
+pub fn centimeters(millimeters: Int) -> Text {
   if millimeters % 10 == 0 { "{millimeters / 10}" } else { "{millimeters / 10}.{millimeters % 10}" }
 }
 

@@ -1,0 +1,99 @@
+// Page tests of describing the parcel.
+import test_tabs { BrowserTab, css, open_tab }
+
+with test_tabs
+
+fn enter(tab: BrowserTab, field: Str, text: Str) {
+  tab.type(field, text)
+  tab.press("enter")
+}
+
+fn shortlist(tab: BrowserTab) -> List<Text> { tab.texts(css(".offer .name")) }
+
+test "a smaller parcel fits the locker that's right on her way" {
+  tab = open_tab("/")
+  tab.click("Book")
+  expect shortlist(tab) == ["Tanner's Lockers", "Mill Flowers", "Night Owl"]
+  expect tab.texts(css(".offer .detour")).first() == "No detour"
+  expect tab.value("Length in cm") == "24"
+}
+
+test "a box that's typed in on its end still fits, but not if it's a millimeter too thick" {
+  tab = open_tab("/")
+  enter(tab, "Length in cm", "8")
+  enter(tab, "Width in cm", "64")
+  enter(tab, "Height in cm", "38")
+  expect shortlist(tab).first() == "Tanner's Lockers"
+  enter(tab, "Length in cm", "8.1")
+  expect shortlist(tab).first() == "Mill Flowers"
+}
+
+test "a side that makes no sense is put back, with the reason" {
+  tab = open_tab("/")
+  for entry in ["", "0", "-3", "301", "tall"] {
+    enter(tab, "Height in cm", entry)
+    expect tab.value("Height in cm") == "18" and tab.count(css(".parcel [role=alert]")) == 1
+  }
+
+  enter(tab, "Height in cm", "17")
+  expect tab.count(css(".parcel [role=alert]")) == 0
+}
+
+test "a point comes and goes with the delivery days" {
+  tab = open_tab("/")
+
+  // Bridge Books is open late only on Thursday, and holds a parcel for a day. Ferry Kiosk holds
+  // one for four, so from Wednesday on it's still there for her Sunday walk.
+  tab.click("It might come on Tuesday")
+  expect shortlist(tab) == ["Ferry Kiosk", "Bridge Books", "Mill Flowers"]
+  tab.click("It might come on Friday")
+  expect not shortlist(tab).has("Bridge Books")
+}
+
+test "with no delivery day, nothing is listed and the page asks for one" {
+  tab = open_tab("/")
+  for day in ["Tuesday", "Wednesday", "Thursday"] { tab.click("It might come on {day}") }
+  expect shortlist(tab).is_empty() and tab.count(css(".pin.listed")) == 0
+  expect tab.is_visible("Choose the days that the parcel might come.")
+}
+
+test "a limit on carrying leaves the points near home" {
+  tab = open_tab("/")
+  tab.type("I'll carry it", "up to 750 m")
+  expect shortlist(tab) == ["Marigold Grocer", "Hill Pharmacy"]
+  tab.type("I'll carry it", "up to 250 m")
+  expect shortlist(tab).is_empty() and tab.has_text(css(".summary"), "No point is sure to work.")
+  tab.type("I'll carry it", "any distance")
+  expect shortlist(tab).size == 3
+}
+
+test "changes can be undone and redone, and last through a reload" {
+  tab = open_tab("/")
+  tab.click("Boots")
+  expect tab.is_disabled("Undo")
+  tab.click("Book")
+  tab.click("Poster")
+  tab.click("Undo")
+  expect tab.value("Length in cm") == "24"
+  tab.press("ctrl+z")
+  expect tab.value("Length in cm") == "45"
+  tab.click("Redo")
+  tab.reload()
+  expect tab.value("Length in cm") == "24"
+}
+
+test "two tabs keep each other's changes, and Undo can't erase them" {
+  (first, second) = (open_tab("/"), open_tab("/"))
+  first.click("Book")
+  second.click("It might come on Friday")
+  expect second.value("Length in cm") == "24"
+  expect first.attribute("It might come on Friday", "aria-pressed") == "true"
+  expect first.is_disabled("Undo")
+}
+
+test "a saved plan that can't be read gives way to the example" {
+  tab = open_tab("/")
+  tab.store(:local, "plan", `{"home":"z9"}`)
+  tab.reload()
+  expect shortlist(tab).first() == "Mill Flowers"
+}

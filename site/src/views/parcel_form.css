@@ -1,0 +1,8 @@
+.presets { display: grid; grid-template-columns: repeat(4, minmax(0, 1fr)); gap: 0.25rem }
+.presets button { padding-inline: 0 }
+.presets [aria-pressed="true"] { border-color: var(--primary); color: var(--primary-text); font-weight: 700 }
+
+.sides { display: grid; grid-template-columns: repeat(3, minmax(0, 1fr)); gap: 0.5rem }
+.sides input { width: 100%; min-width: 0 }
+
+.limit { grid-template-columns: auto 1fr; gap: 0.75rem; align-items: center }
