@@ -5,6 +5,7 @@ import ./state/planner
 import ./views/map { TownMap }
 import ./views/parcel_form { ParcelForm }
 import ./views/shortlist { Shortlist }
+import ./views/trip_list { TripList }
 
 type Command = undo | redo
 
@@ -51,6 +52,7 @@ view Page() {
     </header>
     <div class="inputs">
       <ParcelForm/>
+      <TripList/>
     </div>
     <div class="outputs">
       <TownMap/>

@@ -1,14 +1,8 @@
 // Page tests of describing the parcel.
-import test_tabs { BrowserTab, css, open_tab }
+import test_tabs { css, open_tab }
+import ./steps { enter, shortlist }
 
 with test_tabs
-
-fn enter(tab: BrowserTab, field: Str, text: Str) {
-  tab.type(field, text)
-  tab.press("enter")
-}
-
-fn shortlist(tab: BrowserTab) -> List<Text> { tab.texts(css(".offer .name")) }
 
 test "a smaller parcel fits the locker that's right on her way" {
   tab = open_tab("/")

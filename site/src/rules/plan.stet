@@ -11,6 +11,24 @@ pub Plan is Json
 
 pub fn Plan.journeys(self) -> List<Journey> { @trips.flat_map(trip => trip.journeys(@home)) }
 
+// Adds a trip that starts from home and goes nowhere yet, and returns its id.
+pub fn Plan.add_trip(edit self) -> Int {
+  claim every trip in old @trips { trip.id != result }
+
+  id = (@trips.map(trip => trip.id).max() else 0) + 1
+  @trips.push(Trip {
+    id,
+    name: "",
+    stops: [:home],
+    days: [:saturday],
+    pace: :walk,
+    leaves: clock(10),
+    returns: clock(12),
+  })
+
+  id
+}
+
 // The first visit shows somebody's week, in which the nearest shop is no use.
 pub const example = Plan {
   home: :b5,

@@ -1,0 +1,39 @@
+// The trip that's open for editing. There's no draft: each change goes straight into the plan, so
+// the shortlist keeps up as she draws.
+import ../rules/plan { Plan, example }
+import ../rules/trip { Trip }
+import ./planner
+
+var open_id: Int? = none
+
+// This is none once the trip has gone, as after an Undo.
+pub live trip = planner.plan.trips.first_where(trip => trip.id == @open_id)
+
+pub fn open(id: Int) { @open_id = id }
+
+pub fn close() { @open_id = none }
+
+pub fn add_trip() {
+  planner.change(plan => { _ = plan.add_trip() })
+  @open_id = planner.plan.trips.last()?.id
+}
+
+pub fn change_trip(make_change: pure fn(edit Trip)) {
+  id = @open_id
+  planner.change(plan => {
+    if edit plan.trips.first_where(trip => trip.id == id) is some(found) { make_change(edit found) }
+  })
+}
+
+pub fn delete_trip() {
+  id = @open_id
+  planner.change(plan => plan.trips.retain(trip => trip.id != id))
+  close()
+}
+
+pub fn clear_trips() {
+  planner.change(plan => plan.trips.clear())
+  close()
+}
+
+pub fn restore_example() { planner.change(plan => plan = example) }
