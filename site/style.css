@@ -37,3 +37,6 @@ h2 { margin: 0; font: 700 1.25rem / 1.3 var(--font-heading) }
 [data-hue="4"] { --hue: light-dark(#0b7d96, #5cc8e0) }
 [data-hue="5"] { --hue: light-dark(#6a7413, #bcc85a) }
 [data-hue="0"] { --hue: light-dark(#845a3a, #d0a888) }
+
+label.inline { display: flex; gap: 0.75rem; align-items: center; white-space: nowrap }
+label.inline select { flex: 1; min-width: 0 }

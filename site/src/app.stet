@@ -51,8 +51,8 @@ view Page() {
       </button>
     </header>
     <div class="inputs">
-      <ParcelForm/>
       <TripList/>
+      <ParcelForm/>
     </div>
     <div class="outputs">
       <TownMap/>

@@ -46,6 +46,12 @@ pub data Journey {
 
 pub fn Trip.corners(self, home: Corner) -> List<Corner> { @stops.map(stop => stop.corner(home)) }
 
+// Adding the corner that the trip already ends at does nothing, so a double click is harmless.
+pub fn Trip.add_stop(edit self, corner: Corner, home: Corner) {
+  if @corners(home).last() == corner { return }
+  @stops.push(if corner == home { :home } else { :at(corner) })
+}
+
 // A trip that's still being drawn, and goes nowhere or on no day, can't be used to collect.
 pub fn Trip.is_complete(self, home: Corner) -> Bool {
   length(@corners(home)) > 0 and not @days.is_empty()

@@ -1,7 +1,8 @@
 // The trip that's open for editing. There's no draft: each change goes straight into the plan, so
 // the shortlist keeps up as she draws.
-import ../rules/plan { Plan, example }
+import ../rules/plan { example }
 import ../rules/trip { Trip }
+import ../town/corners { Corner }
 import ./planner
 
 var open_id: Int? = none
@@ -23,6 +24,11 @@ pub fn change_trip(make_change: pure fn(edit Trip)) {
   planner.change(plan => {
     if edit plan.trips.first_where(trip => trip.id == id) is some(found) { make_change(edit found) }
   })
+}
+
+pub fn add_stop(corner: Corner) {
+  home = planner.plan.home
+  change_trip(it => it.add_stop(corner, home))
 }
 
 pub fn delete_trip() {

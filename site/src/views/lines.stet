@@ -1,6 +1,7 @@
 // The routes on the map.
 import ../rules/trip { Trip }
 import ../rules/visit { Visit }
+import ../state/editor
 import ../state/planner
 import ../town/routes { route }
 import ./ground { line_through }
@@ -11,9 +12,10 @@ pub fn hue(trip: Trip) -> Int { trip.id.floor_mod(6) }
 pub view TripLines() {
   for i, trip in planner.plan.trips key trip.id {
     // Each line is nudged, so that trips along the same street lie side by side.
-    nudge = [0, -11, 11][i % 3]
+    nudge = if editor.trip?.id == trip.id { 0 } else { [0, -11, 11][i % 3] }
     <polyline
       class="trip-line"
+      class.open={editor.trip?.id == trip.id}
       data-hue={hue(trip)}
       transform="translate({nudge} {nudge})"
       points={line_through(route(trip.corners(planner.plan.home)))}

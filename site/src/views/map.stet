@@ -1,12 +1,13 @@
 // The map: the street plan, with her trips and the pickup points on top.
 import extra/zoomable { Zoomable }
 import ../rules/ranking { Pickup }
+import ../state/editor
 import ../state/planner
 import ../state/spotlight
 import ../town/corners { plan_height, plan_width }
 import ./ground { Ground }
 import ./lines { PickupLines, TripLines }
-import ./markers { Markers }
+import ./markers { CornerTargets, Markers }
 import ./pins { Pins }
 import ./words
 
@@ -16,13 +17,23 @@ pub view TownMap() {
       <svg id="plan" viewBox="0 0 {plan_width} {plan_height}">
         <Ground/>
         <TripLines/>
-        if spotlight.pickup is some(pickup) { <PickupLines visit={pickup.chance.visit}/> }
-        <Markers/>
+        if editor.trip is none and spotlight.pickup is some(pickup) {
+          <PickupLines visit={pickup.chance.visit}/>
+        }
         <Pins/>
+        if editor.trip is some(trip) { <CornerTargets trip={trip}/> }
+        <Markers/>
       </svg>
     </Zoomable>
     <div class="caption">
-      if spotlight.pickup is some(pickup) {
+      if editor.trip is some(trip) {
+        <p>
+          "Click the street corners that "
+          <strong>{words.trip_name(trip)}</strong>
+          " takes you to, in order."
+        </p>
+        <button class="small" on.click={editor.close()}>"Finish drawing"</button>
+      } else if spotlight.pickup is some(pickup) {
         <RouteCaption pickup={pickup}/>
       } else {
         <p>"Choose a green pin to see the way there."</p>

@@ -1,3 +1,9 @@
+.corner { cursor: copy }
+.reach { fill: transparent }
+.dot { fill: var(--card); stroke: var(--hue); stroke-width: 4; transition: scale 0.1s }
+.corner:hover .dot { fill: var(--hue); scale: 1.7 }
+
+.home { pointer-events: none }
 .home { color: var(--paper); font-size: 44px }
 .home rect { fill: var(--ink); stroke: var(--card); stroke-width: 5 }
 

@@ -1,9 +1,31 @@
 // Home, and the stops of her trips, on the map.
 import icons { Icon }
 import ../rules/trip { Trip }
+import ../state/editor
 import ../state/planner
+import ../town/corners { Corner }
+import ../town/streets { address }
 import ./lines { hue }
 import ./words
+
+// While a trip is open, a click near any corner makes that its next stop. The field under the
+// trip's stops does the same for a keyboard.
+pub view CornerTargets(trip: Trip) {
+  <g data-hue={hue(trip)} aria-hidden="true">
+    for corner in Corner.all key corner {
+      <g
+        class="corner"
+        data-corner={corner}
+        data-tip={address(corner)}
+        transform="translate({corner.x} {corner.y})"
+        on.click={editor.add_stop(corner)}
+      >
+        <circle class="reach" r="105"/>
+        <circle class="dot" r="13"/>
+      </g>
+    }
+  </g>
+}
 
 pub view Markers() {
   for trip in planner.plan.trips { <Destination trip={trip}/> }

@@ -4,5 +4,3 @@
 
 .sides { display: grid; grid-template-columns: repeat(3, minmax(0, 1fr)); gap: 0.5rem }
 .sides input { width: 100%; min-width: 0 }
-
-.limit { grid-template-columns: auto 1fr; gap: 0.75rem; align-items: center }

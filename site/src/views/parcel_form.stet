@@ -30,7 +30,7 @@ pub view ParcelForm() {
         plan => plan.parcel.delivery_days = toggled(plan.parcel.delivery_days, value)
       )}
     />
-    <label class="limit">
+    <label class="inline">
       "I'll carry it"
       <select
         value={@parcel.carry_limit}
@@ -102,7 +102,7 @@ view SideField(label: Str, side: Side, on.set: Side, on.refuse) {
         value={words.centimeters(side)}
         on.change={if read_side(value) is some(entered) { on.set(entered) } else { on.refuse() }}
       />
-      "cm"
+      <span>"cm"</span>
     </span>
   </label>
 }

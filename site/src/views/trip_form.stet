@@ -6,6 +6,7 @@ import ../state/editor
 import ../state/planner
 import ../town/corners { Corner }
 import ./day_picker { DayPicker }
+import ./stop_list { StopList }
 import ./words
 
 pub view TripForm(trip: Trip) {
@@ -37,6 +38,7 @@ pub view TripForm(trip: Trip) {
         </select>
       </label>
     </div>
+    <StopList stops={trip.stops}/>
     <DayPicker
       label="I go on"
       chosen={trip.days}

@@ -13,7 +13,7 @@ import ./words
 pub view TripList() {
   <section id="trips" class="panel trips" aria-label="Your weekly trips" tabindex="-1">
     <h2>"Your weekly trips"</h2>
-    <label>
+    <label class="inline">
       "Home"
       <select value={planner.plan.home} on.change={planner.change(plan => plan.home = value)}>
         for corner in Corner.all.sorted_by(address) key corner {
