@@ -26,7 +26,8 @@ test "a corner that's clicked twice is one stop" {
   tab = open_tab("/")
   tab.click("Add a trip")
   click_corner(tab, "a3")
-  click_corner(tab, "a3")
+  tab.pointer_down()
+  tab.pointer_up()
   tab.click("Undo")
   expect stops(tab) == ["Home"]
 }

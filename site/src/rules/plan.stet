@@ -29,6 +29,21 @@ pub fn Plan.add_trip(edit self) -> Int {
   id
 }
 
+// Something on the map that can be dragged to another corner.
+pub type Marker = home | stop(trip_id: Int, index: Size)
+
+// A stop that has gone since it was picked up is left alone.
+pub fn Plan.move(edit self, marker: Marker, corner: Corner) {
+  match marker {
+    :home => @home = corner
+    :stop(id, index) => {
+      if edit @trips.first_where(trip => trip.id == id) is some(trip) and index < trip.stops.size {
+        trip.stops[index] = :at(corner)
+      }
+    }
+  }
+}
+
 // The first visit shows somebody's week, in which the nearest shop is no use.
 pub const example = Plan {
   home: :b5,

@@ -1,15 +1,24 @@
 // Her plan, which is saved in the browser, and the ranking that follows from it.
 import storage
 import extra/undo
-import ../rules/plan { Plan, example }
+import ../rules/plan { Marker, Plan, example }
 import ../rules/ranking { rank }
+import ../town/corners { Corner }
 import ../town/points { points }
 
-// Undoing after another tab has saved would erase that tab's work.
-live store = storage.slot("plan", example, on.outside_change: @history.clear())
+live store = storage.slot("plan", example, on.outside_change: follow_other_tab())
 var history = undo.History<Plan>.new()
 
-pub live plan = @store.value
+// A marker that's being dragged, and the corner that it's over. The whole page shows the plan as it
+// would be, but nothing is saved until the drop.
+var trial: (Marker, Corner)? = none
+
+pub live plan = {
+  var shown = copy @store.value
+  if @trial is some((marker, corner)) { shown.move(marker, corner) }
+  shown
+}
+
 pub live journeys = @plan.journeys()
 pub live offers = rank(points, @plan.parcel, @journeys)
 pub live can_undo = @history.can_undo()
@@ -26,12 +35,31 @@ pub fn change(make_change: pure fn(edit Plan)) {
   if before != @store.value { @history.record(before) }
 }
 
+// Each of these three may take away a marker that's being dragged, which would then never be
+// dropped.
 pub fn undo_change() {
+  cancel_move()
   var restored = copy @store.value
   if @history.undo(edit restored) { @store.set(restored) }
 }
 
 pub fn redo_change() {
+  cancel_move()
   var restored = copy @store.value
   if @history.redo(edit restored) { @store.set(restored) }
+}
+
+// Undoing after another tab has saved would erase that tab's work.
+fn follow_other_tab() {
+  cancel_move()
+  @history.clear()
+}
+
+pub fn try_move(marker: Marker, corner: Corner) { @trial = (marker, corner) }
+
+pub fn cancel_move() { @trial = none }
+
+pub fn keep_move() {
+  (marker, corner) = replace(edit @trial, none) else return
+  change(saved => saved.move(marker, corner))
 }

@@ -36,7 +36,7 @@ pub view TownMap() {
       } else if spotlight.pickup is some(pickup) {
         <RouteCaption pickup={pickup}/>
       } else {
-        <p>"Choose a green pin to see the way there."</p>
+        <p>"Choose a green pin to see the way there, or drag Home to another corner."</p>
       }
     </div>
   </section>

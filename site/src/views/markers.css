@@ -3,12 +3,10 @@
 .dot { fill: var(--card); stroke: var(--hue); stroke-width: 4; transition: scale 0.1s }
 .corner:hover .dot { fill: var(--hue); scale: 1.7 }
 
-.home { pointer-events: none }
 .home { color: var(--paper); font-size: 44px }
 .home rect { fill: var(--ink); stroke: var(--card); stroke-width: 5 }
 
-.destination { pointer-events: none }
-.destination circle { fill: var(--card); stroke: var(--hue); stroke-width: 10 }
+.ring { fill: var(--card); stroke: var(--hue); stroke-width: 10 }
 
 text { text-anchor: middle; dominant-baseline: central; font-weight: 700 }
 

@@ -5,6 +5,7 @@ import ../state/editor
 import ../state/planner
 import ../town/corners { Corner }
 import ../town/streets { address }
+import ./draggable { Draggable }
 import ./lines { hue }
 import ./words
 
@@ -28,24 +29,28 @@ pub view CornerTargets(trip: Trip) {
 }
 
 pub view Markers() {
-  for trip in planner.plan.trips { <Destination trip={trip}/> }
-
-  home = planner.plan.home
-
-  <g class="home" transform="translate({home.x} {home.y})">
-    <rect x="-36" y="-36" width="72" height="72" rx="20"/>
-    <Icon name={icons.house} x="-22" y="-22" width="44" height="44"/>
-    <text class="label" y="64">"Home"</text>
-  </g>
+  <Draggable marker={:home} corner={planner.plan.home}>
+    <g class="home">
+      <rect x="-36" y="-36" width="72" height="72" rx="20"/>
+      <Icon name={icons.house} x="-22" y="-22" width="44" height="44"/>
+      <text class="label" y="64">"Home"</text>
+    </g>
+  </Draggable>
+  for trip in planner.plan.trips { <StopMarkers trip={trip}/> }
 }
 
 // A trip's name goes by its last stop that isn't home.
-view Destination(trip: Trip) {
-  home = planner.plan.home
-  corner = trip.corners(home).last_where(each => each != home) else return
+view StopMarkers(trip: Trip) {
+  live named = trip.stops.find_last_where(stop => stop != :home)
 
-  <g class="destination" data-hue={hue(trip)} transform="translate({corner.x} {corner.y})">
-    <circle r="17"/>
-    <text class="label" y="50">{words.trip_name(trip)}</text>
-  </g>
+  for index, stop in trip.stops key index {
+    :at(corner) = stop else continue
+    <Draggable marker={:stop(trip.id, index)} corner={corner}>
+      <g class="stop" data-hue={hue(trip)}>
+        <circle class="reach" r="30"/>
+        <circle class="ring" r="17"/>
+        if index == @named { <text class="label" y="50">{words.trip_name(trip)}</text> }
+      </g>
+    </Draggable>
+  }
 }

@@ -1,0 +1,100 @@
+// Page tests of dragging markers, which need a real browser's layout. Points are in the plan's
+// meters, as in town/corners.stet.
+import test_tabs { BrowserTab, css, open_blank_tab, open_tab, wait }
+import ./steps { shortlist }
+
+with test_tabs
+
+fn open_wide() -> BrowserTab {
+  tab = open_tab("/")
+  tab.resize(1440, 900)
+  tab
+}
+
+// Takes Home to the corner that Night Owl is on, and doesn't let go.
+fn carry_home_east(tab: BrowserTab) {
+  tab.point_at(css("#plan"), 390.0, 1140.0)
+  tab.pointer_down()
+  tab.point_at(css("#plan"), 900.0, 900.0)
+  tab.point_at(css("#plan"), 1400.0, 650.0)
+}
+
+test "the shortlist follows Home as it's dragged, and the drag is one step for Undo" {
+  tab = open_wide()
+  carry_home_east(tab)
+  expect shortlist(tab).first() == "Night Owl"
+  expect tab.stored(:local, "plan") is none
+  tab.pointer_up()
+  expect tab.value("Home") == "f3"
+  tab.click("Undo")
+  expect tab.value("Home") == "b5" and tab.is_disabled("Undo")
+}
+
+test "Escape puts a dragged marker back" {
+  tab = open_wide()
+  carry_home_east(tab)
+  tab.press("escape")
+  tab.point_at(css("#plan"), 1650.0, 650.0)
+  tab.pointer_up()
+  expect tab.value("Home") == "b5" and tab.is_disabled("Undo")
+}
+
+test "a stop can be dragged without opening its trip" {
+  tab = open_wide()
+  tab.point_at(css("#plan"), 1660.0, 380.0)
+  tab.pointer_down()
+  tab.point_at(css("#plan"), 1420.0, 340.0)
+  tab.pointer_up()
+  expect tab.texts(css(".trip .length")) == ["1.36 km", "870 m", "1.29 km"]
+}
+
+test "a drag is forgotten if Undo takes its marker away" {
+  tab = open_wide()
+  tab.click("Edit Choir")
+  tab.click(css("[data-corner=a3]"))
+  tab.pointer_down()
+  tab.point_at(css("#plan"), 120.0, 900.0)
+  tab.press("ctrl+z")
+  tab.pointer_up()
+  tab.click("Redo")
+  expect tab.texts(css(".stop-name")).last() == "High Street & Hill Road"
+}
+
+test "a click on Home brings the open trip back there, and otherwise does nothing" {
+  tab = open_wide()
+  tab.click(css(".home rect"))
+  expect tab.is_disabled("Undo")
+  tab.click("Edit Choir")
+  tab.click(css(".home rect"))
+  expect tab.texts(css(".stop-name")) == ["Home", "Rook Lane & School Lane", "Home"]
+}
+
+test "on a zoomed map, panning adds no stop, and a marker lands under the pointer" {
+  tab = open_wide()
+  tab.click("Edit Choir")
+  tab.click("Zoom in")
+  wait(1s)
+  tab.point_at(css("#plan"), 1120.0, 630.0)
+  tab.pointer_down()
+  tab.point_at(css("#plan"), 1150.0, 700.0)
+  tab.point_at(css("#plan"), 1200.0, 900.0)
+  tab.pointer_up()
+  expect tab.count(css(".stop-name")) == 2
+
+  tab.point_at(css("#plan"), 640.0, 350.0)
+  tab.pointer_down()
+  tab.point_at(css("#plan"), 890.0, 850.0)
+  tab.pointer_up()
+  expect tab.texts(css(".stop-name")) == ["Home", "Baker's Row & West Quay"]
+}
+
+test "a finger can drag a marker" {
+  tab = open_blank_tab()
+  tab.add_touch_screen()
+  tab.visit("/")
+  tab.finger_down(css("#plan"), 390.0, 1140.0)
+  tab.finger_move(css("#plan"), 380.0, 900.0)
+  tab.finger_move(css("#plan"), 350.0, 630.0)
+  tab.finger_up()
+  expect tab.value("Home") == "b3"
+}
