@@ -40,3 +40,10 @@ h2 { margin: 0; font: 700 1.25rem / 1.3 var(--font-heading) }
 
 label.inline { display: flex; gap: 0.75rem; align-items: center; white-space: nowrap }
 label.inline select { flex: 1; min-width: 0 }
+
+h3 { margin: 0 0 0.5rem; font: 600 0.95rem / 1.3 var(--font-sans) }
+
+/* The key to a drawing. Each view gives its own entries their swatches. */
+p.key { display: flex; flex-wrap: wrap; gap: 0.25rem 1rem; margin-top: 0.5rem; color: var(--muted-foreground); font-size: 0.8rem }
+p.key span { display: flex; gap: 0.375rem; align-items: center }
+p.key span::before { content: "" }

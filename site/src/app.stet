@@ -2,6 +2,8 @@ import icons { Icon }
 import widgets/shortcuts
 import widgets/tooltips
 import ./state/planner
+import ./state/spotlight
+import ./views/details { Details }
 import ./views/map { TownMap }
 import ./views/parcel_form { ParcelForm }
 import ./views/shortlist { Shortlist }
@@ -57,6 +59,7 @@ view Page() {
     <div class="outputs">
       <TownMap/>
       <Shortlist/>
+      if spotlight.point is some(point) { <Details point={point}/> }
     </div>
     <tooltips.Tooltips/>
   </main>

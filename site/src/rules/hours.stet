@@ -28,3 +28,19 @@ fn Opening.covers(self, moment: Int) -> Bool {
   opened_yesterday = @days.has(weekday_of(today - 1)) and time + minutes_a_day < @closes
   opened_today or opened_yesterday
 }
+
+// The times from and to which the door is open during one day, from midnight to midnight.
+pub fn open_spans(hours: [Opening], day: Int) -> List<(Int, Int)> {
+  var spans = List<(Int, Int)>()
+  for opening in hours {
+    if opening.days.has(weekday_of(day - 1)) and opening.closes > minutes_a_day {
+      spans.push((0, opening.closes - minutes_a_day))
+    }
+
+    if opening.days.has(weekday_of(day)) {
+      spans.push((opening.opens, min(opening.closes, minutes_a_day)))
+    }
+  }
+
+  spans.sorted()
+}

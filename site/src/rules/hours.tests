@@ -25,3 +25,12 @@ test "late hours run on into the next morning, and from Sunday into Monday" {
   expect not is_open(night_shop, 6 * 1440 + clock(1))
   expect is_open(night_shop, 6 * 1440 + clock(23))
 }
+
+test "the spans that are drawn are just the times that it's open" (
+  hours: List<Opening>,
+  day: Weekday,
+  time: TimeOfDay,
+) {
+  is_drawn = open_spans(hours, Int(day)).any(((from, to)) => from <= time < to)
+  expect is_drawn == is_open(hours, Int(day) * 1440 + time)
+}

@@ -1,5 +1,4 @@
 // The routes on the map.
-import ../rules/trip { Trip }
 import ../rules/visit { Visit }
 import ../state/editor
 import ../state/planner
@@ -7,7 +6,7 @@ import ../town/routes { route }
 import ./ground { line_through }
 
 // A trip keeps its color for as long as it exists. The colors are in style.css.
-pub fn hue(trip: Trip) -> Int { trip.id.floor_mod(6) }
+pub fn hue(trip_id: Int) -> Int { trip_id.floor_mod(6) }
 
 pub view TripLines() {
   for i, trip in planner.plan.trips key trip.id {
@@ -16,7 +15,7 @@ pub view TripLines() {
     <polyline
       class="trip-line"
       class.open={editor.trip?.id == trip.id}
-      data-hue={hue(trip)}
+      data-hue={hue(trip.id)}
       transform="translate({nudge} {nudge})"
       points={line_through(route(trip.corners(planner.plan.home)))}
     />

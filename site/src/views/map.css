@@ -12,7 +12,5 @@
 }
 
 .caption p { margin: 0; overflow-wrap: anywhere }
-.legend { display: flex; gap: 1rem; color: var(--muted-foreground); font-size: 0.8rem }
-.legend span::before { content: ""; display: inline-block; width: 1.25rem; margin-inline-end: 0.375rem; vertical-align: middle }
-.approach::before { border-top: 4px dotted var(--ink) }
-.carried::before { border-top: 6px solid var(--carry); border-radius: 3px }
+.approach::before { width: 1.25rem; border-top: 4px dotted var(--ink) }
+.carried::before { width: 1.25rem; border-top: 6px solid var(--carry); border-radius: 3px }

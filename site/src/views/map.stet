@@ -50,7 +50,7 @@ view RouteCaption(pickup: Pickup) {
     <strong>{words.day_and_time(chance.moment(), pickup.delivery)}</strong>
     ". {words.journey(chance.visit.journey, planner.plan.trips)}."
   </p>
-  <p class="legend">
+  <p class="key">
     <span class="approach">"Getting there"</span>
     <span class="carried">"With the box, {words.meters(chance.visit.carry)}"</span>
   </p>

@@ -12,7 +12,7 @@ import ./words
 // While a trip is open, a click near any corner makes that its next stop. The field under the
 // trip's stops does the same for a keyboard.
 pub view CornerTargets(trip: Trip) {
-  <g data-hue={hue(trip)} aria-hidden="true">
+  <g data-hue={hue(trip.id)} aria-hidden="true">
     for corner in Corner.all key corner {
       <g
         class="corner"
@@ -46,7 +46,7 @@ view StopMarkers(trip: Trip) {
   for index, stop in trip.stops key index {
     :at(corner) = stop else continue
     <Draggable marker={:stop(trip.id, index)} corner={corner}>
-      <g class="stop" data-hue={hue(trip)}>
+      <g class="stop" data-hue={hue(trip.id)}>
         <circle class="reach" r="30"/>
         <circle class="ring" r="17"/>
         if index == @named { <text class="label" y="50">{words.trip_name(trip)}</text> }

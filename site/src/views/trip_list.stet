@@ -46,7 +46,7 @@ pub view TripList() {
 view Row(trip: Trip) {
   live is_open = editor.trip?.id == trip.id
 
-  <li data-hue={hue(trip)} class.open={@is_open}>
+  <li data-hue={hue(trip.id)} class.open={@is_open}>
     <button
       id="trip-{trip.id}"
       class="plain trip"

@@ -1,8 +1,9 @@
 // How distances, times and verdicts are put into words.
+import ../rules/hours { Opening }
 import ../rules/obstacle { Obstacle }
 import ../rules/size { Cuboid }
 import ../rules/trip { Journey, Trip }
-import ../rules/week { Weekday, day_of, time_of, weekday_of }
+import ../rules/week { Weekday, day_of, minutes_a_day, time_of, weekday_of }
 
 // Every distance is a whole number of tens of meters, so this rounds nothing away.
 pub fn meters(length: Int) -> Text {
@@ -43,6 +44,16 @@ pub fn days(chosen: [Weekday]) -> Text {
 fn run_of_days(run: [Weekday]) -> Text {
   if run.size < 3 { return run.map(each => Text(each.short)).join(", ") }
   "{run[0].short}–{run[run.size - 1].short}"
+}
+
+pub fn hours_on(hours: [Opening], weekday: Weekday) -> Text {
+  openings = hours.filter(opening => opening.days.has(weekday))
+  if openings.is_empty() { return "Closed" }
+  if openings.any(opening => opening.opens == 0 and opening.closes == minutes_a_day) {
+    return "All day"
+  }
+
+  openings.map(opening => "{time(opening.opens)}–{time(opening.closes)}").join(", ")
 }
 
 pub fn size(box: Cuboid) -> Text {

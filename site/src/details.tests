@@ -1,0 +1,70 @@
+// Page tests of what's shown about one point.
+import test_tabs { BrowserTab, css, open_tab }
+
+with test_tabs
+
+fn open_on(name: Str) -> BrowserTab {
+  tab = open_tab("/")
+  tab.press_in("{name} on the map", "enter")
+  tab
+}
+
+// The grocer is 260 m into her walk back from choir, and 1,160 m into her ride back from work.
+test "each delivery day has its own advice" {
+  tab = open_on("Marigold Grocer")
+  expect tab.texts(css(".terms"))
+    == ["High Street & School Lane. Parcels are ready from 14:00, and held for 5 more days."]
+  expect tab.texts(css(".advice strong"))
+    == ["Collect Wed 21:03", "Collect Wed 21:03", "Collect Thu 17:49"]
+  expect tab.texts(css(".cost"))
+    == ["No detour, carry 610 m", "No detour, carry 610 m", "+160 m (1 min), carry 610 m"]
+  expect tab.texts(css(".held small")) == ["Sun", "Mon", "Tue"].map(day => "Sent back after {day}")
+}
+
+test "the days that it's held show her chances, and the best of them" {
+  tab = open_on("Mill Flowers")
+  expect tab.texts(css("li:last-child .days span")) == ["Th", "Fr", "Sa"]
+  expect tab.texts(css("li:last-child .days .possible")) == ["Th", "Fr"]
+  expect tab.texts(css(".days .best")) == ["Tu", "We", "Th"]
+}
+
+test "choosing a delivery day shows its route" {
+  tab = open_on("Marigold Grocer")
+  tab.click(css("li:first-child .delivery"))
+  expect tab.texts(css(".caption strong")) == ["Wed 21:03"]
+  expect tab.attribute(css(".approach-line"), "points") == "640,350 610,610"
+}
+
+test "a point that fails for one day shows which" {
+  tab = open_on("Bridge Books")
+  expect tab.texts(css(".verdict")) == ["Sent back uncollected if it comes on Tue"]
+  expect tab.texts(css(".advice strong"))
+    == ["No chance to collect", "Collect Thu 17:48", "Collect Thu 17:48"]
+}
+
+// From work it's 1,520 m, which is just over six minutes by bike.
+test "the chart shows the hours, and that she's never there during them" {
+  tab = open_on("Post Office")
+  expect tab.texts(css(".hours"))[4..] == ["09:00–12:30, 13:30–17:30", "09:00–12:30", "Closed"]
+  expect tab.count(css(".call")) == 14 and tab.count(css(".call.closed")) == 14
+  expect tab.attribute(css("[data-day=monday] .call:last-child"), "aria-label")
+    == "17:51, closed. On the way back from Work."
+  expect tab.has_text(css(".verdict"), "Closed whenever you'd get there")
+}
+
+test "the chart carries late hours over into the next morning" {
+  tab = open_on("Night Owl")
+  expect tab.texts(css(".hours")).first() == "16:00–02:00"
+  expect tab.count(css("[data-day=monday] .span")) == 2
+  expect tab.count(css(".call:not(.closed)")) == 5 + 2
+}
+
+test "the chart's dots and bars are at their times of day" {
+  tab = open_on("Mill Flowers")
+  track = tab.bounding_box(css("[data-day=monday]"))
+  bar = tab.bounding_box(css("[data-day=monday] .span"))
+  dot = tab.bounding_box(css("[data-day=monday] .call:last-child"))
+  hours =
+    [bar.x, bar.x + bar.width, dot.x + dot.width / 2.0].map(x => (x - track.x) / track.width * 24.0)
+  expect hours.map(hour => hour.to_fixed(1)) == ["9.0", "18.0", "17.8"]
+}

@@ -1,0 +1,43 @@
+ul { display: grid; gap: 0.375rem; margin: 0; padding: 0; list-style: none }
+li { margin: 0 }
+
+.delivery {
+  display: flex;
+  flex-wrap: wrap;
+  gap: 0.375rem 0.75rem;
+  align-items: center;
+  width: 100%;
+  padding: 0.5rem 0.75rem;
+  border: 1px solid var(--border);
+  border-radius: 0.625rem;
+  text-align: start;
+  white-space: normal;
+}
+
+.delivery:disabled { opacity: 1; cursor: default }
+.delivery:enabled:hover, .delivery[aria-pressed="true"] { border-color: var(--carry) }
+.delivery[aria-pressed="true"] { background: color-mix(in srgb, var(--carry) 7%, transparent) }
+
+.comes { display: grid; width: 2.75rem; color: var(--muted-foreground); font-size: 0.8rem; line-height: 1.2 }
+.comes strong { color: var(--foreground); font-size: 1.05rem }
+.advice { display: grid; flex: 1 1 11rem; line-height: 1.35; overflow-wrap: anywhere }
+.advice span, small { color: var(--muted-foreground); font-size: 0.85rem }
+
+.held { display: grid; gap: 0.125rem; justify-items: end; margin-inline-start: auto }
+.days { display: flex; gap: 2px }
+
+.days span {
+  display: grid;
+  place-items: center;
+  width: 1.4rem;
+  height: 1.4rem;
+  border-radius: 4px;
+  background: var(--square, var(--muted));
+  font-size: 0.7rem;
+}
+
+.possible { --square: color-mix(in srgb, var(--primary) 30%, var(--card)) }
+.best { --square: var(--primary) }
+.days .best { color: var(--primary-foreground); font-weight: 700 }
+
+.key span::before { width: 0.75rem; height: 0.75rem; border-radius: 3px; background: var(--square, var(--muted)) }

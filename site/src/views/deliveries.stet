@@ -1,0 +1,73 @@
+// What to do for each day that the parcel might come.
+import ../rules/chance { Chance, best_chance, chances }
+import ../rules/point { Point }
+import ../rules/visit { Visit }
+import ../rules/week { Weekday, day_of, weekday_of }
+import ../state/planner
+import ../state/spotlight
+import ./words
+
+pub view Deliveries(point: Point, visits: List<Visit>) {
+  <div>
+    <h3>"When to collect"</h3>
+    <ul>
+      for delivery in planner.plan.parcel.delivery_days key delivery {
+        <li><Delivery point={point} visits={visits} delivery={delivery}/></li>
+      }
+    </ul>
+    <p class="key">
+      <span class="best">"Best day"</span>
+      <span class="possible">"Another chance"</span>
+      <span>"Held, but no chance"</span>
+    </p>
+  </div>
+}
+
+view Delivery(point: Point, visits: List<Visit>, delivery: Weekday) {
+  live best = best_chance(point, planner.plan.parcel, delivery, visits)
+
+  // The map shows no route to a point that isn't listed.
+  <button
+    class="plain delivery"
+    aria-pressed={spotlight.pickup?.delivery == delivery}
+    disabled={spotlight.offer is none}
+    on.click={spotlight.choose_day(delivery)}
+  >
+    <span class="comes">"Comes " <strong>{delivery.short}</strong></span>
+    <span class="advice">
+      if @best is some(chance) {
+        <strong>"Collect {words.day_and_time(chance.moment(), delivery)}"</strong>
+        <span>{words.journey(chance.visit.journey, planner.plan.trips)}</span>
+        <span class="cost">{cost(chance.visit)}</span>
+      } else {
+        <strong class="ruled-out">"No chance to collect"</strong>
+      }
+    </span>
+    <HeldDays point={point} visits={visits} delivery={delivery} best={@best}/>
+  </button>
+}
+
+fn cost(visit: Visit) -> Text {
+  extra = if visit.detour == 0 { "" } else { " ({visit.extra_minutes()} min)" }
+  "{words.detour(visit.detour)}{extra}, carry {words.meters(visit.carry)}"
+}
+
+// A square for each day that the parcel is held.
+view HeldDays(point: Point, visits: List<Visit>, delivery: Weekday, best: Chance?) {
+  live possible =
+    chances(point, planner.plan.parcel, delivery, visits).map(chance => day_of(chance.moment()))
+
+  <span class="held">
+    <span class="days" aria-hidden="true">
+      for day in Int(delivery)..=point.last_day(delivery) key day {
+        <span
+          class.possible={@possible.has(day)}
+          class.best={best is some(chance) and day_of(chance.moment()) == day}
+        >
+          {weekday_of(day).short.first_bytes(2)}
+        </span>
+      }
+    </span>
+    <small>"Sent back after {words.day(point.last_day(delivery), delivery)}"</small>
+  </span>
+}

@@ -1,0 +1,44 @@
+// All about the point that's in the spotlight.
+import icons { Icon }
+import ../rules/obstacle { obstacle_at }
+import ../rules/point { Point }
+import ../rules/visit { visits_to }
+import ../state/planner
+import ../town/streets { address }
+import ./deliveries { Deliveries }
+import ./pins { icon_for }
+import ./week_chart { WeekChart }
+import ./words
+
+pub view Details(point: Point) {
+  live visits = visits_to(point.corner, planner.journeys)
+  live obstacle = obstacle_at(point, planner.plan.parcel, planner.journeys)
+
+  <section id="details" class="panel details" aria-label="About {point.name}">
+    <header>
+      <span class="kind"><Icon name={icon_for(point)}/></span>
+      <hgroup>
+        <h2>{point.name}</h2>
+        <p class="terms">
+          "{address(point.corner)}. Parcels are ready from {words.time(point.ready_from)}, and held "
+          "for {point.hold_days.with_noun("more day", "more days")}."
+        </p>
+      </hgroup>
+      if @obstacle is some(reason) {
+        <strong class="verdict ruled-out">{words.obstacle(reason)}</strong>
+      } else {
+        <strong class="verdict works">
+          <Icon name={icons.check}/>"Works whichever day it comes"
+        </strong>
+      }
+    </header>
+    <div class="parts">
+      <div class="part">
+        if @obstacle is not some(:no_trips | :no_delivery_day | :too_big) {
+          <Deliveries point={point} visits={@visits}/>
+        }
+      </div>
+      <WeekChart point={point} visits={@visits}/>
+    </div>
+  </section>
+}
