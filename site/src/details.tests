@@ -68,3 +68,17 @@ test "the chart's dots and bars are at their times of day" {
     [bar.x, bar.x + bar.width, dot.x + dot.width / 2.0].map(x => (x - track.x) / track.width * 24.0)
   expect hours.map(hour => hour.to_fixed(1)) == ["9.0", "18.0", "17.8"]
 }
+
+test "a locker shows which compartments take the box, and how it's turned" {
+  tab = open_on("Park Lockers")
+  expect tab.texts(css(".compartment strong")) == ["Fits medium", "Fits tall"]
+  tab.click("Poster")
+  expect tab.texts(css(".compartment strong")) == ["Won't fit medium", "Fits tall"]
+  expect tab.attribute(css(".box .front"), "points") == "0,0 90,0 90,-900 0,-900"
+}
+
+test "a locker that's too small gives no advice on collecting" {
+  tab = open_on("Tanner's Lockers")
+  expect tab.texts(css(".verdict")) == ["Your parcel fits none of its compartments"]
+  expect tab.count(css(".delivery")) == 0 and tab.count(css(".box")) == 0
+}

@@ -6,6 +6,7 @@ import ../rules/visit { visits_to }
 import ../state/planner
 import ../town/streets { address }
 import ./deliveries { Deliveries }
+import ./locker_fit { LockerFit }
 import ./pins { icon_for }
 import ./week_chart { WeekChart }
 import ./words
@@ -36,6 +37,9 @@ pub view Details(point: Point) {
       <div class="part">
         if @obstacle is not some(:no_trips | :no_delivery_day | :too_big) {
           <Deliveries point={point} visits={@visits}/>
+        }
+        if point.kind is :locker(compartments) {
+          <LockerFit compartments={compartments} size={planner.plan.parcel.size}/>
         }
       </div>
       <WeekChart point={point} visits={@visits}/>
