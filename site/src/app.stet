@@ -3,6 +3,7 @@ import widgets/shortcuts
 import widgets/tooltips
 import ./state/planner
 import ./state/spotlight
+import ./views/comparison { Comparison }
 import ./views/details { Details }
 import ./views/map { TownMap }
 import ./views/parcel_form { ParcelForm }
@@ -60,6 +61,7 @@ view Page() {
       <TownMap/>
       <Shortlist/>
       if spotlight.point is some(point) { <Details point={point}/> }
+      <Comparison/>
     </div>
     <tooltips.Tooltips/>
   </main>
