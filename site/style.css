@@ -6,10 +6,11 @@
   --font-heading: "Iowan Old Style", "Palatino Linotype", Palatino, Georgia, "Liberation Serif", serif;
   --font-size: 14px;
   --radius-card: 0.875rem;
-  --paper: light-dark(#faf6ee, #141617);
+  --paper: light-dark(#faf6ee, #12100e);
   --land: light-dark(#f2ebdb, #1e2225);
   --water: light-dark(#b5d8e8, #1d3a4a);
   --ink: light-dark(#26302e, #f1eee8);
+  --open: light-dark(#b9d8cf, #245248);
   --carry: light-dark(#d9660f, #f08a35);
 }
 

@@ -26,7 +26,18 @@ hgroup p { margin: 0; color: var(--muted-foreground) }
   font-size: 1.5rem;
 }
 
-.inputs { grid-area: inputs; display: grid; gap: 1rem }
+/* It scrolls by itself, so that the map stays in sight beside a long trip. */
+.inputs {
+  grid-area: inputs;
+  position: sticky;
+  top: 1rem;
+  display: grid;
+  grid-template-columns: minmax(0, 1fr);
+  gap: 1rem;
+  max-height: calc(100dvh - 2rem);
+  overflow-y: auto;
+  scrollbar-width: thin;
+}
 
 .outputs {
   grid-area: outputs;
@@ -34,4 +45,20 @@ hgroup p { margin: 0; color: var(--muted-foreground) }
   grid-template-columns: minmax(0, 1fr) 21rem;
   gap: 1rem;
   align-items: start;
+}
+
+@media (width < 1200px) {
+  .outputs { grid-template-columns: minmax(0, 1fr) }
+}
+
+/* On a phone the answer comes first, then what it's worked out from, and then the details. */
+@media (width < 800px) {
+  main { display: flex; flex-direction: column; align-items: stretch; padding: 0.75rem 0.75rem 2rem }
+  .inputs, .outputs { display: contents }
+  .inputs > :global(*) { order: 1 }
+  .outputs > :global(.panel) { order: 2 }
+  header { gap: 0.25rem }
+  h1 { font-size: 1.3rem }
+  hgroup p { font-size: 0.85rem; line-height: 1.3 }
+  .logo { display: none }
 }

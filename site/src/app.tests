@@ -35,7 +35,7 @@ test "the map draws each trip, and the way to the best point and on to home" {
   expect tab.attribute(css(".approach-line"), "points") == "1660,380 1410,360 1160,370"
   expect tab.attribute(css(".carry-line"), "points") == "1160,370 1120,630 860,620 620,870 390,1140"
   expect tab.texts(css(".caption p")).first()
-    == "If it comes on Tuesday, collect it Tue 17:47. On the way back from Work."
+    == "If it comes on Tuesday, collect it Tue 17:47, on the way back from Work."
   expect tab.texts(css(".carried")) == ["With the box, 1.22 km"]
 }
 
@@ -51,7 +51,24 @@ test "choosing a point shows the route for its worst day, and one that's ruled o
   tab.click("Marigold Grocer on the map")
   expect tab.texts(css(".offer[aria-pressed=true] .name")) == ["Marigold Grocer"]
   expect tab.texts(css(".caption p")).first()
-    == "If it comes on Thursday, collect it Thu 17:49. On the way back from Work."
+    == "If it comes on Thursday, collect it Thu 17:49, on the way back from Work."
   tab.click(css(".nearest"))
   expect tab.count(css(".carry-line")) == 0
+}
+
+test "the map says why a point is ruled out, even if a trip was being drawn" {
+  tab = open_tab("/")
+  tab.click("Edit Work")
+  tab.click(css(".nearest"))
+  expect tab.texts(css(".caption")) == ["Post Office: Closed whenever you'd get there"]
+}
+
+test "the page fits a phone, where the map stays in sight while a trip is open" {
+  tab = open_tab("/")
+  tab.resize(360, 740)
+  tab.click("Station Lockers on the map")
+  expect not tab.overflows_horizontally(css("html"))
+  tab.click("Add a trip")
+  expect not tab.overflows_horizontally(css("html"))
+  expect tab.bounding_box(css("#plan")).y >= 0.0
 }

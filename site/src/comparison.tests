@@ -11,9 +11,8 @@ test "the table ranks the points that work, and then says why the rest don't" {
   tab = open_tab("/")
   expect column(tab, 3)
     == [110, 120, 160, 330, 390, 430, 790, 800, 910].map(meters => "+{meters} m") + ["–", "–", "–"]
-  expect column(tab, 1)[9..] == ["Post Office", "Bridge Books", "Tanner's Lockers"]
-  expect column(tab, 7)[8..] == [
-    "Works",
+  expect tab.texts(css("tbody button"))[9..] == ["Post Office", "Bridge Books", "Tanner's Lockers"]
+  expect tab.texts(css("tbody small")) == [
     "Closed whenever you'd get there",
     "Sent back uncollected if it comes on Tue",
     "Your parcel fits none of its compartments",
@@ -23,14 +22,14 @@ test "the table ranks the points that work, and then says why the rest don't" {
 // She can only get to the kiosk in the morning, so the box goes 1,410 m to work and 1,610 m back.
 test "a row gives the point's own figures" {
   tab = open_tab("/")
-  expect List.filled_by(7, i => column(tab, i + 1)[4])
-    == ["Ferry Kiosk", "5", "+390 m", "3.02 km", "590 m", "4 days", "Works"]
+  expect List.filled_by(6, i => column(tab, i + 1)[4])
+    == ["Ferry Kiosk", "5", "+390 m", "3.02 km", "590 m", "4 days"]
 }
 
 test "the table can be sorted by nearness, and opens a point" {
   tab = open_tab("/")
   tab.click("From home")
-  expect column(tab, 1)[..3] == ["Post Office", "Tanner's Lockers", "Ferry Kiosk"]
+  expect tab.texts(css("tbody button"))[..3] == ["Post Office", "Tanner's Lockers", "Ferry Kiosk"]
   tab.click(css("tbody button", text: "Salt Hardware"))
   expect tab.texts(css(".details h2")) == ["Salt Hardware"]
 }

@@ -1,7 +1,9 @@
 // The point that's being looked at, and the delivery day that the map shows a route for.
+import ../rules/obstacle { obstacle_at }
 import ../rules/point { Point }
 import ../rules/ranking { Offer, Pickup }
 import ../rules/week { Weekday }
+import ./editor
 import ./planner
 
 var chosen_point: Point? = none
@@ -16,12 +18,25 @@ pub live point: Point? = if @chosen_point is none {
 
 pub live offer = planner.offers.first_where(offer => offer.point == @point)
 
+pub live obstacle = if @point is some(shown) {
+  obstacle_at(shown, planner.plan.parcel, planner.journeys)
+} else {
+  none
+}
+
 // Until she chooses a day, it's the one with the longest detour, which the point is ranked by.
 pub live pickup = if @offer is some(listed) { pickup_to_show(listed, @chosen_day) } else { none }
 
-pub fn choose_point(chosen: Point) { (@chosen_point, @chosen_day) = (chosen, none) }
+// The map shows no route while a trip is being drawn, so asking for one finishes the drawing.
+pub fn choose_point(chosen: Point) {
+  (@chosen_point, @chosen_day) = (chosen, none)
+  editor.close()
+}
 
-pub fn choose_day(day: Weekday) { @chosen_day = day }
+pub fn choose_day(day: Weekday) {
+  @chosen_day = day
+  editor.close()
+}
 
 fn pickup_to_show(listed: Offer, day: Weekday?) -> Pickup? {
   if listed.pickups.first_where(each => each.delivery == day) is some(chosen) { return chosen }

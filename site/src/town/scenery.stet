@@ -8,7 +8,7 @@ pub data Spot { x: F64, y: F64 }
 
 pub const river: List<Spot> = [
   spot(1000, -80), spot(1030, 140), spot(1032, 370), spot(990, 625), spot(1022, 865),
-  spot(1115, 1115), spot(1145, 1370), spot(1120, 1580),
+  spot(1115, 1115), spot(1145, 1370), spot(1090, 1860),
 ]
 
 pub const parks: List<List<Corner>> = [

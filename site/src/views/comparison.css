@@ -1,3 +1,6 @@
-.comparison { grid-column: 1 / -1; padding: 1.125rem 1.25rem; --background: var(--card) }
+.comparison { grid-column: 1 / -1; padding: 1.125rem 1.25rem }
 .comparison :global(td) { white-space: normal }
 .link { font-weight: 600 }
+small { display: block }
+.comparison :global(tr) { --row-background: var(--card) }
+.comparison :global(table) { min-width: 44rem }

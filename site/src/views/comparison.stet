@@ -12,7 +12,7 @@ import ./words
 data Row {
   name: Text,
   place: Int?,
-  verdict: Text,
+  obstacle: Text?,
   detour: Int?,
   carry: Int?,
   from_home: Int,
@@ -27,7 +27,7 @@ fn row_for(point: Point) -> Row {
   Row {
     name: point.name,
     place: index.map(at => at + 1),
-    verdict: obstacle.map(reason => words.obstacle(reason)) else "Works",
+    obstacle: obstacle.map(reason => words.obstacle(reason)),
     detour: index.map(at => planner.offers[at].detour),
     carry: index.map(at => planner.offers[at].carry),
     from_home: distance(planner.plan.home, point.corner),
@@ -42,13 +42,12 @@ fn show_details(name: Str) {
 
 pub view Comparison() {
   live columns = [
-    column("name", "Point", width: 150),
+    column("name", "Point"),
     column("place", "Rank", width: 80, numeric: true),
     column("detour", "Detour, at most", width: 135, numeric: true),
     column("carry", "Carry, at most", width: 130, numeric: true),
     column("from_home", "From home", width: 110, numeric: true),
     column("hold_days", "Held for", width: 95, numeric: true),
-    column("verdict", "Verdict", width: 300),
   ]
   live table = data_table.table(
     points.map(point => row_for(point)),
@@ -67,10 +66,11 @@ pub view Comparison() {
 }
 
 view Cell(row: Row, field: Str) {
-  match field {
-    "name" => <button class="link" on.click={show_details(row.name)}>{row.name}</button>
-    "verdict" => <span class.ruled-out={row.place is none}>{row.verdict}</span>
-    else => "{figure(row, field) else "–"}"
+  if field == "name" {
+    <button class="link" on.click={show_details(row.name)}>{row.name}</button>
+    if row.obstacle is some(reason) { <small class="ruled-out">{reason}</small> }
+  } else {
+    "{figure(row, field) else "–"}"
   }
 }
 

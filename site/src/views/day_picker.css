@@ -13,4 +13,4 @@ button {
 }
 
 button:hover { color: var(--foreground) }
-button[aria-pressed="true"] { background: var(--hue, var(--primary)); color: var(--card); font-weight: 700 }
+button[aria-pressed="true"] { background: var(--hue, var(--primary-text)); color: var(--card); font-weight: 700 }

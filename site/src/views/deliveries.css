@@ -36,8 +36,8 @@ li { margin: 0 }
   font-size: 0.7rem;
 }
 
-.possible { --square: color-mix(in srgb, var(--primary) 30%, var(--card)) }
-.best { --square: var(--primary) }
-.days .best { color: var(--primary-foreground); font-weight: 700 }
+.possible { --square: var(--open) }
+.best { --square: var(--primary-text) }
+.days .best { color: var(--card); font-weight: 700 }
 
 .key span::before { width: 0.75rem; height: 0.75rem; border-radius: 3px; background: var(--square, var(--muted)) }

@@ -1,9 +1,9 @@
 // All about the point that's in the spotlight.
 import icons { Icon }
-import ../rules/obstacle { obstacle_at }
 import ../rules/point { Point }
 import ../rules/visit { visits_to }
 import ../state/planner
+import ../state/spotlight
 import ../town/streets { address }
 import ./deliveries { Deliveries }
 import ./locker_fit { LockerFit }
@@ -13,7 +13,6 @@ import ./words
 
 pub view Details(point: Point) {
   live visits = visits_to(point.corner, planner.journeys)
-  live obstacle = obstacle_at(point, planner.plan.parcel, planner.journeys)
 
   <section id="details" class="panel details" aria-label="About {point.name}">
     <header>
@@ -25,7 +24,7 @@ pub view Details(point: Point) {
           "for {point.hold_days.with_noun("more day", "more days")}."
         </p>
       </hgroup>
-      if @obstacle is some(reason) {
+      if spotlight.obstacle is some(reason) {
         <strong class="verdict ruled-out">{words.obstacle(reason)}</strong>
       } else {
         <strong class="verdict works">
@@ -35,7 +34,7 @@ pub view Details(point: Point) {
     </header>
     <div class="parts">
       <div class="part">
-        if @obstacle is not some(:no_trips | :no_delivery_day | :too_big) {
+        if spotlight.obstacle is not some(:no_trips | :no_delivery_day | :too_big) {
           <Deliveries point={point} visits={@visits}/>
         }
         if point.kind is :locker(compartments) {

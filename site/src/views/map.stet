@@ -12,7 +12,7 @@ import ./pins { Pins }
 import ./words
 
 pub view TownMap() {
-  <section class="map" aria-label="Map">
+  <section class="map" class.drawing={editor.trip is not none} aria-label="Map">
     <Zoomable label="Street plan of Otterwick" most={4.0}>
       <svg id="plan" viewBox="0 0 {plan_width} {plan_height}">
         <Ground/>
@@ -35,8 +35,10 @@ pub view TownMap() {
         <button class="small" on.click={editor.close()}>"Finish drawing"</button>
       } else if spotlight.pickup is some(pickup) {
         <RouteCaption pickup={pickup}/>
+      } else if spotlight.point is some(point) and spotlight.obstacle is some(reason) {
+        <p>"{point.name}: " <strong class="ruled-out">{words.obstacle(reason)}</strong></p>
       } else {
-        <p>"Choose a green pin to see the way there, or drag Home to another corner."</p>
+        <p>"Drag Home to where you live, and choose any pin to see its hours."</p>
       }
     </div>
   </section>
@@ -44,11 +46,12 @@ pub view TownMap() {
 
 view RouteCaption(pickup: Pickup) {
   chance = pickup.chance
+  journey = words.journey(chance.visit.journey, planner.plan.trips)
 
   <p>
     "If it comes on {pickup.delivery.label}, collect it "
     <strong>{words.day_and_time(chance.moment(), pickup.delivery)}</strong>
-    ". {words.journey(chance.visit.journey, planner.plan.trips)}."
+    ", {journey[..1].lower_ascii()}{journey[1..]}."
   </p>
   <p class="key">
     <span class="approach">"Getting there"</span>

@@ -3,6 +3,7 @@
 .dot { fill: var(--card); stroke: var(--hue); stroke-width: 4; transition: scale 0.1s }
 .corner:hover .dot { fill: var(--hue); scale: 1.7 }
 
+.home, .stop { scale: var(--marker-scale, 1) }
 .home { color: var(--paper); font-size: 44px }
 .home rect { fill: var(--ink); stroke: var(--card); stroke-width: 5 }
 

@@ -4,6 +4,7 @@ import ../rules/trip { Trip }
 import ../state/editor
 import ../state/planner
 import ../town/corners { Corner }
+import ../town/points { points }
 import ../town/streets { address }
 import ./draggable { Draggable }
 import ./lines { hue }
@@ -33,7 +34,7 @@ pub view Markers() {
     <g class="home">
       <rect x="-36" y="-36" width="72" height="72" rx="20"/>
       <Icon name={icons.house} x="-22" y="-22" width="44" height="44"/>
-      <text class="label" y="64">"Home"</text>
+      <text class="label" y={label_drop(planner.plan.home) + 14}>"Home"</text>
     </g>
   </Draggable>
   for trip in planner.plan.trips { <StopMarkers trip={trip}/> }
@@ -49,8 +50,15 @@ view StopMarkers(trip: Trip) {
       <g class="stop" data-hue={hue(trip.id)}>
         <circle class="reach" r="30"/>
         <circle class="ring" r="17"/>
-        if index == @named { <text class="label" y="50">{words.trip_name(trip)}</text> }
+        if index == @named {
+          <text class="label" y={label_drop(corner)}>{words.trip_name(trip)}</text>
+        }
       </g>
     </Draggable>
   }
+}
+
+// Where there's a pickup point, a marker's name leaves room for that one's above it.
+fn label_drop(corner: Corner) -> Int {
+  if points.any(point => point.corner == corner) { 86 } else { 50 }
 }

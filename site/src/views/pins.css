@@ -1,19 +1,20 @@
 .pin { color: var(--muted-foreground); cursor: pointer; outline: none }
+.pin > * { transform: scale(var(--marker-scale, 1)) }
 .drop { font-size: 38px; transition: scale 0.15s; scale: 0.85 }
 path { fill: var(--muted); stroke: var(--input); stroke-width: 4; stroke-linejoin: round }
 
 .drop :global(svg) { stroke-width: 2.25 }
 
 .listed { color: var(--primary-text) }
-.listed path { fill: var(--card); stroke: var(--primary); stroke-width: 5 }
-.shortlisted path { fill: var(--primary); stroke: var(--card) }
+.listed path { fill: var(--card); stroke: var(--primary-text); stroke-width: 5 }
+.shortlisted path { fill: var(--primary-text); stroke: var(--card) }
 .shortlisted .drop, .pin:hover .drop { scale: 1 }
 .pin[aria-pressed="true"] .drop { scale: 1.15 }
 .pin[aria-pressed="true"] path { stroke: var(--ink); stroke-width: 6 }
 .pin:focus-visible path { stroke: var(--carry); stroke-width: 10 }
 
 text { text-anchor: middle; dominant-baseline: central; font-weight: 700 }
-.number { fill: var(--primary-foreground); font-size: 42px }
+.number { fill: var(--card); font-size: 42px }
 
 .label {
   fill: var(--ink);

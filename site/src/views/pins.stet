@@ -45,7 +45,8 @@ view Pin(point: Point) {
     </g>
     if @is_shortlisted or @is_chosen {
       // A name by the edge of the plan is moved inward, so that it isn't cut off.
-      (x, y) = (max(0, 140 - point.corner.x), if point.corner.y < 200 { 40 } else { -128 })
+      (x, y) =
+        (max(0, 140 - point.corner.x), if point.corner == planner.plan.home { 62 } else { 44 })
       <text class="label" x={x} y={y}>{point.name}</text>
     }
   </g>

@@ -15,7 +15,7 @@ button {
 }
 
 button:hover { border-color: var(--primary) }
-button[aria-pressed="true"] { border-color: var(--primary); box-shadow: 0 0 0 1px var(--primary) }
+button[aria-pressed="true"] { border: 1px solid var(--primary); box-shadow: 0 0 0 1px var(--primary) }
 
 .offer { grid-template-columns: auto 1fr auto; gap: 0.25rem 0.625rem; align-items: center; background: var(--card) }
 .name { font-size: 1.05rem }
@@ -30,10 +30,16 @@ button[aria-pressed="true"] { border-color: var(--primary); box-shadow: 0 0 0 1p
   width: 1.75rem;
   height: 1.75rem;
   border-radius: 50%;
-  background: var(--primary);
-  color: var(--primary-foreground);
+  background: var(--primary-text);
+  color: var(--card);
   font-weight: 700;
 }
 
 .nearest { grid-template-columns: 1fr; gap: 0.125rem; border-style: dashed; border-color: var(--input) }
 .nearest small { color: var(--muted-foreground) }
+.hint { margin: 0; color: var(--muted-foreground); font-size: 0.8rem }
+
+@media (800px <= width < 1200px) {
+  ol { grid-template-columns: repeat(auto-fit, minmax(17rem, 1fr)) }
+  .offer { height: 100%; align-content: start }
+}

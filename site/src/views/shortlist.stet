@@ -20,6 +20,9 @@ pub view Shortlist() {
       <ol>
         for i, offer in @best key offer.point.name { <li><Card place={i + 1} offer={offer}/></li> }
       </ol>
+      <p class="hint">
+        "Each detour is the most that a trip would grow, on the worst delivery day."
+      </p>
     }
     if not planner.journeys.is_empty() and not planner.plan.parcel.delivery_days.is_empty() {
       <Nearest/>

@@ -33,3 +33,8 @@ li.open { border-color: var(--hue) }
 }
 
 .buttons { display: flex; flex-wrap: wrap; gap: 0.5rem; justify-content: space-between }
+
+/* On a phone, the map covers the top of the window while a trip is open. */
+@media (width < 800px) and (height >= 500px) {
+  li.open { scroll-margin-top: calc(77vw + 5rem) }
+}

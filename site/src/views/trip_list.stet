@@ -46,7 +46,13 @@ pub view TripList() {
 view Row(trip: Trip) {
   live is_open = editor.trip?.id == trip.id
 
-  <li data-hue={hue(trip.id)} class.open={@is_open}>
+  task reveal_form {
+    run while @is_open
+
+    Window.scroll_into_view("trip-row-{trip.id}")
+  }
+
+  <li id="trip-row-{trip.id}" data-hue={hue(trip.id)} class.open={@is_open}>
     <button
       id="trip-{trip.id}"
       class="plain trip"

@@ -4,7 +4,7 @@
 
 .track { position: relative; height: 1.625rem; border-radius: 0.375rem; background: var(--muted) }
 .span { position: absolute; inset-block: 0; border-radius: 0.375rem }
-.span, .key-open::before { background: color-mix(in srgb, var(--primary) 30%, var(--card)) }
+.span, .key-open::before { background: var(--open) }
 
 .call { position: absolute; top: 50%; translate: -50% -50%; box-shadow: 0 0 0 1.5px var(--card) }
 

@@ -69,7 +69,7 @@ pub fn trip_name(trip: Trip) -> Text {
 }
 
 pub fn journey(made: Journey, trips: [Trip]) -> Text {
-  trip = trips.first_where(each => each.id == made.trip_id) else return ""
+  trip = trips.first_where(each => each.id == made.trip_id) else panic("a journey has a trip")
   if trip.returns is none { return "During {trip_name(trip)}" }
   "On the way {if made.is_way_back { "back from" } else { "to" }} {trip_name(trip)}"
 }
