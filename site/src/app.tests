@@ -72,3 +72,8 @@ test "the page fits a phone, where the map stays in sight while a trip is open" 
   expect not tab.overflows_horizontally(css("html"))
   expect tab.bounding_box(css("#plan")).y >= 0.0
 }
+
+test "nothing that's done at random breaks the page" {
+  set_time_limit(120s)
+  open_tab("/").run_random_steps(60)
+}

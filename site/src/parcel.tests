@@ -24,13 +24,30 @@ test "a box that's typed in on its end still fits, but not if it's a millimeter 
 
 test "a side that makes no sense is put back, with the reason" {
   tab = open_tab("/")
-  for entry in ["", "0", "-3", "301", "tall"] {
+  for entry in ["0", "-3", "301", "tall"] {
     enter(tab, "Height in cm", entry)
     expect tab.value("Height in cm") == "18" and tab.count(css(".parcel [role=alert]")) == 1
   }
 
   enter(tab, "Height in cm", "17")
   expect tab.count(css(".parcel [role=alert]")) == 0
+}
+
+test "a side that's left blank is put back, without a fuss" {
+  tab = open_tab("/")
+  tab.type("Height in cm", "")
+  tab.click("It might come on Monday")
+  expect tab.value("Height in cm") == "18" and tab.count(css(".parcel [role=alert]")) == 0
+}
+
+test "a size counts as it's typed, and its keys are one step for Undo" {
+  tab = open_tab("/")
+  tab.type("Height in cm", "7")
+  expect shortlist(tab).first() == "Tanner's Lockers"
+  tab.type("Height in cm", "70")
+  expect shortlist(tab).first() == "Mill Flowers"
+  tab.click("Undo")
+  expect tab.value("Height in cm") == "18" and tab.is_disabled("Undo")
 }
 
 test "a point comes and goes with the delivery days" {

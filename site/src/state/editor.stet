@@ -19,11 +19,16 @@ pub fn add_trip() {
   @open_id = planner.plan.trips.last()?.id
 }
 
-pub fn change_trip(make_change: pure fn(edit Trip)) {
-  id = @open_id
-  planner.change(plan => {
-    if edit plan.trips.first_where(trip => trip.id == id) is some(found) { make_change(edit found) }
-  })
+pub fn change_trip(make_change: pure fn(edit Trip), field: Str? = none) {
+  id = @open_id else return
+  planner.change(
+    plan => {
+      if edit plan.trips.first_where(trip => trip.id == id) is some(found) {
+        make_change(edit found)
+      }
+    },
+    field: field.map(name => "{name} of trip {id}"),
+  )
 }
 
 pub fn add_stop(corner: Corner) {

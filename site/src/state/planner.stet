@@ -8,6 +8,7 @@ import ../town/points { points }
 
 live store = storage.slot("plan", example, on.outside_change: follow_other_tab())
 var history = undo.History<Plan>.new()
+var last_field: Text? = none
 
 // A marker that's being dragged, and the corner that it's over. The whole page shows the plan as it
 // would be, but nothing is saved until the drop.
@@ -24,36 +25,41 @@ pub live offers = rank(points, @plan.parcel, @journeys)
 pub live can_undo = @history.can_undo()
 pub live can_redo = @history.can_redo()
 
-// Every change is saved at once, and is one step for Undo.
-pub fn change(make_change: pure fn(edit Plan)) {
+// Every change is saved at once, and is one step for Undo. Keys that are typed one after another
+// in the same `field` share a step.
+pub fn change(make_change: pure fn(edit Plan), field: Text? = none) {
   before = @store.change(saved => {
     earlier = copy saved
     make_change(edit saved)
     earlier
   })
 
-  if before != @store.value { @history.record(before) }
+  if before == @store.value { return }
+  if field is none or field != @last_field { @history.record(before) }
+  @last_field = field
 }
 
-// Each of these three may take away a marker that's being dragged, which would then never be
-// dropped.
 pub fn undo_change() {
-  cancel_move()
+  interrupt()
   var restored = copy @store.value
   if @history.undo(edit restored) { @store.set(restored) }
 }
 
 pub fn redo_change() {
-  cancel_move()
+  interrupt()
   var restored = copy @store.value
   if @history.redo(edit restored) { @store.set(restored) }
 }
 
 // Undoing after another tab has saved would erase that tab's work.
 fn follow_other_tab() {
-  cancel_move()
+  interrupt()
   @history.clear()
 }
+
+// The plan is about to change under her hands. A marker that's being dragged may go, and would then
+// never be dropped.
+fn interrupt() { (@trial, @last_field) = (none, none) }
 
 pub fn try_move(marker: Marker, corner: Corner) { @trial = (marker, corner) }
 

@@ -15,6 +15,12 @@ table Preset | label: Str | size: Cuboid {
   oven       | "Oven"     | centimeters(58, 36, 40)
 }
 
+table Dimension | label: Str {
+  length        | "Length"
+  width         | "Width"
+  height        | "Height"
+}
+
 const carry_limits = [250, 500, 750, 1000, 1500, 2000]
 
 pub view ParcelForm() {
@@ -48,68 +54,86 @@ pub view ParcelForm() {
 view SizeFields(size: Cuboid) {
   var was_refused = false
 
-  fn resize(make_change: pure fn(edit Cuboid)) {
+  fn choose(preset: Preset) {
     @was_refused = false
-    planner.change(plan => make_change(edit plan.parcel.size))
+    planner.change(plan => plan.parcel.size = preset.size)
+  }
+
+  fn resize(dimension: Dimension, side: Side) {
+    planner.change(plan => {
+      side_of(edit plan.parcel.size, dimension) = side
+    }, field: dimension.label)
   }
 
   <div class="presets" role="group" aria-label="Common sizes">
     for preset in Preset.all key preset {
-      <button
-        class="small"
-        aria-pressed={size == preset.size}
-        on.click={resize(box => box = preset.size)}
-      >
+      <button class="small" aria-pressed={size == preset.size} on.click={choose(preset)}>
         {preset.label}
       </button>
     }
   </div>
   <div class="sides">
-    <SideField
-      label="Length"
-      side={size.width}
-      on.set={resize(box => box.width = value)}
-      on.refuse={@was_refused = true}
-    />
-    <SideField
-      label="Width"
-      side={size.depth}
-      on.set={resize(box => box.depth = value)}
-      on.refuse={@was_refused = true}
-    />
-    <SideField
-      label="Height"
-      side={size.height}
-      on.set={resize(box => box.height = value)}
-      on.refuse={@was_refused = true}
-    />
+    for dimension in Dimension.all key dimension {
+      <SideField
+        label={dimension.label}
+        side={side_of(size, dimension)}
+        on.set={resize(dimension, value)}
+        on.check={@was_refused = not value}
+      />
+    }
   </div>
   if @was_refused {
     <p class="ruled-out" role="alert">
-      "A side can be from 0.1 to {longest_side / 10} cm, to one decimal place. The size is as it was."
+      "A side can be from 0.1 to {longest_side / 10} cm, to one decimal place. "
+      "The results are for {words.size(size)}."
     </p>
   }
 }
 
-// An entry that's refused is put back, so the fields always show the size that the ranking is for.
-view SideField(label: Str, side: Side, on.set: Side, on.refuse) {
+// A side counts as soon as it's typed. If it waited for her to leave the field, the results would
+// move under the click that she leaves it by. Once she has left, it shows the side that's in use.
+view SideField(label: Str, side: Side, on.set: Side, on.check: Bool) {
+  var typed: Text? = none
+  var before_typing = side
+
+  // 301 is typed by way of 30, which mustn't be left standing as the size.
+  fn read(entry: Str) {
+    if @typed is none { @before_typing = side }
+    @typed = Text(entry)
+    on.set(read_side(entry) else @before_typing)
+    on.check(entry.is_blank() or read_side(entry) is not none)
+  }
+
   <label>
     {label}
     <span class="input">
       <input
         inputmode="decimal"
         aria-label="{label} in cm"
-        value={words.centimeters(side)}
-        on.change={if read_side(value) is some(entered) { on.set(entered) } else { on.refuse() }}
+        value={@typed else words.centimeters(side)}
+        on.input={read(value)}
+        on.blur={@typed = none}
+        on.keydown.enter={@typed = none}
       />
       <span>"cm"</span>
     </span>
   </label>
 }
 
-fn read_side(entry: Str) -> Side? {
-  Side.of((try Centimeters.read(entry.trim().replace(",", "."))).units)
+fn side_of(size: Cuboid, dimension: Dimension) -> edit Side {
+  match dimension {
+    :length => size.width
+    :width => size.depth
+    :height => size.height
+  }
 }
 
+// A number may have a decimal comma, or be waiting for its decimal.
+fn read_side(entry: Str) -> Side? {
+  number = entry.trim().replace(",", ".")
+  Side.of((try Centimeters.read(number.strip_suffix(".") else number)).units)
+}
+
+expect read_side("19.") == 190
 expect read_side(" 45 ") == 450 and read_side("19,1") == 191 and read_side("300") == 3000
 expect ["", "0", "-4", "300.1", "19.04", "big"].all(entry => read_side(entry) is none)

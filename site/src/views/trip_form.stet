@@ -28,7 +28,7 @@ pub view TripForm(trip: Trip) {
           value={trip.name}
           placeholder="Such as Gym"
           maxlength="20"
-          on.change={editor.change_trip(it => it.name = value.trim())}
+          on.input={editor.change_trip(it => it.name = copy value, field: "name")}
         />
       </label>
       <label>
@@ -57,13 +57,13 @@ view Times(trip: Trip) {
     <TimeField
       label="Leave at"
       minute={trip.leaves}
-      on.set={editor.change_trip(it => it.leaves = value)}
+      on.set={editor.change_trip(it => it.leaves = value, field: "leaves")}
     />
     if trip.returns is some(returns) {
       <TimeField
         label="Start back at"
         minute={returns}
-        on.set={editor.change_trip(it => it.returns = value)}
+        on.set={editor.change_trip(it => it.returns = value, field: "returns")}
       />
     }
   </div>
@@ -95,7 +95,7 @@ view TimeField(label: Str, minute: TimeOfDay, on.set: TimeOfDay) {
     <input
       type="time"
       value={time.TimeOfDay.from_ms_since_midnight(minute * 60_000)}
-      on.change={on.set(clock(value.hour, value.minute))}
+      on.input={on.set(clock(value.hour, value.minute))}
     />
   </label>
 }

@@ -65,7 +65,7 @@ pub fn centimeters(millimeters: Int) -> Text {
 }
 
 pub fn trip_name(trip: Trip) -> Text {
-  if trip.name.is_blank() { "Trip {trip.id}" } else { trip.name }
+  if trip.name.is_blank() { "Trip {trip.id}" } else { trip.name.trim() }
 }
 
 pub fn journey(made: Journey, trips: [Trip]) -> Text {
