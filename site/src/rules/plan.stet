@@ -11,9 +11,9 @@ pub Plan is Json
 
 pub fn Plan.journeys(self) -> List<Journey> { @trips.flat_map(trip => trip.journeys(@home)) }
 
-// Adds a trip that starts from home and goes nowhere yet, and returns its id.
-pub fn Plan.add_trip(edit self) -> Int {
-  claim every trip in old @trips { trip.id != result }
+// Adds a trip that starts from home and goes nowhere yet.
+pub fn Plan.add_trip(edit self) {
+  claim every trip in old @trips { trip.id != @trips.last()?.id }
 
   id = (@trips.map(trip => trip.id).max() else 0) + 1
   @trips.push(Trip {
@@ -25,8 +25,6 @@ pub fn Plan.add_trip(edit self) -> Int {
     leaves: clock(10),
     returns: clock(12),
   })
-
-  id
 }
 
 // Something on the map that can be dragged to another corner.

@@ -33,6 +33,13 @@ pub fn offer_from(point: Point, parcel: Parcel, journeys: [Journey]) -> Offer? {
     offer.point == point and offer.pickups.map(pickup => pickup.delivery) == parcel.delivery_days
   }
 
+  claim if result is some(offer) {
+    every pickup in offer.pickups {
+      best_chance(point, parcel, pickup.delivery, visits_to(point.corner, journeys))
+        == pickup.chance
+    }
+  }
+
   // She's never sent to a closed door or an empty shelf, or made to go further than she was told.
   claim if result is some(offer) {
     every pickup in offer.pickups {

@@ -15,7 +15,7 @@ pub fn open(id: Int) { @open_id = id }
 pub fn close() { @open_id = none }
 
 pub fn add_trip() {
-  planner.change(plan => { _ = plan.add_trip() })
+  planner.change(plan => plan.add_trip())
   @open_id = planner.plan.trips.last()?.id
 }
 
