@@ -29,6 +29,7 @@ h2 { margin: 0; font: 700 1.25rem / 1.3 var(--font-heading) }
 }
 
 .panel p { margin: 0 }
+.hint { margin: 0; color: var(--muted-foreground); font-size: 0.8rem }
 .ruled-out { color: light-dark(#a8321f, #f29c8b) }
 
 /* Each trip has a color, wherever it's shown. */

@@ -17,6 +17,7 @@ pub view CornerTargets(trip: Trip) {
     for corner in Corner.all key corner {
       <g
         class="corner"
+        role="presentation"
         data-corner={corner}
         data-tip={address(corner)}
         transform="translate({corner.x} {corner.y})"

@@ -37,7 +37,6 @@ button[aria-pressed="true"] { border: 1px solid var(--primary); box-shadow: 0 0 
 
 .nearest { grid-template-columns: 1fr; gap: 0.125rem; border-style: dashed; border-color: var(--input) }
 .nearest small { color: var(--muted-foreground) }
-.hint { margin: 0; color: var(--muted-foreground); font-size: 0.8rem }
 
 @media (800px <= width < 1200px) {
   ol { grid-template-columns: repeat(auto-fit, minmax(17rem, 1fr)) }

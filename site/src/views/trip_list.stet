@@ -29,6 +29,7 @@ pub view TripList() {
       <ul>
         for trip in planner.plan.trips { <Row trip={trip}/> }
       </ul>
+      <p class="hint">"Drag Home or a stop on the map to move it."</p>
     }
     <div class="buttons">
       <button class="primary" on.click={editor.add_trip()}>
