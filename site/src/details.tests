@@ -1,5 +1,6 @@
 // Page tests of what's shown about one point.
 import test_tabs { BrowserTab, css, open_tab }
+import ./steps { enter }
 
 with test_tabs
 
@@ -81,4 +82,37 @@ test "a locker that's too small gives no advice on collecting" {
   tab = open_on("Tanner's Lockers")
   expect tab.texts(css(".verdict")) == ["Your parcel fits none of its compartments"]
   expect tab.count(css(".delivery")) == 0 and tab.count(css(".box")) == 0
+}
+
+// From Wednesday on, the grocer still has it for Monday's choir. That's no detour, but the box goes
+// 260 m on to choir and 870 m home.
+test "a card gives the longest carry, and the map gives that of the day it shows" {
+  tab = open_tab("/")
+  for step in ["Edit Choir", "I go on Monday", "I go on Wednesday", "I come back the same way"] {
+    tab.click(step)
+  }
+
+  tab.click(css(".offer .name", text: "Marigold Grocer"))
+  expect tab.texts(css(".offer .carry")).last() == "Carry the box up to 1.13 km"
+  expect tab.texts(css(".carried")) == ["With the box, 610 m"]
+}
+
+test "a call after midnight is shown on the day that she's at the door" {
+  tab = open_on("Tanner's Lockers")
+  for step in ["Book", "Edit Work", "Delete trip", "Edit Choir"] { tab.click(step) }
+  enter(tab, "Start back at", "01:00")
+  expect tab.attribute(css("[data-day=thursday] .call"), "aria-label")
+    == "01:06, open. On the way back from Choir."
+  expect tab.texts(css(".advice strong"))
+    == ["Collect Thu 01:06", "Collect Thu 01:06", "No chance to collect"]
+  expect tab.texts(css(".days .best")) == ["Th", "Th"]
+}
+
+test "the way to a point goes by the stops that come before it" {
+  tab = open_on("Marigold Grocer")
+  tab.click("Edit Choir")
+  tab.click(css("[data-corner=a3]"))
+  tab.click(css("li:first-child .delivery"))
+  expect tab.attribute(css(".approach-line"), "points") == "100,650 350,630 610,610 640,350 610,610"
+  expect tab.attribute(css(".carry-line"), "points") == "610,610 620,870 390,1140"
 }

@@ -39,6 +39,15 @@ test "Escape puts a dragged marker back" {
   expect tab.value("Home") == "b5" and tab.is_disabled("Undo")
 }
 
+test "a drag that the browser cancels changes nothing" {
+  tab = open_wide()
+  carry_home_east(tab)
+  tab.fire_event(css(".marker.held"), "pointercancel")
+  expect shortlist(tab).first() == "Mill Flowers"
+  tab.pointer_up()
+  expect tab.value("Home") == "b5" and tab.is_disabled("Undo")
+}
+
 test "a stop can be dragged without opening its trip" {
   tab = open_wide()
   tab.point_at(css("#plan"), 1660.0, 380.0)

@@ -9,7 +9,7 @@ test "a smaller parcel fits the locker that's right on her way" {
   tab.click("Book")
   expect shortlist(tab) == ["Tanner's Lockers", "Mill Flowers", "Night Owl"]
   expect tab.texts(css(".offer .detour")).first() == "No detour"
-  expect tab.value("Length in cm") == "24"
+  expect ["Length", "Width", "Height"].map(side => tab.value("{side} in cm")) == ["24", "17", "4"]
 }
 
 test "a box that's typed in on its end still fits, but not if it's a millimeter too thick" {
