@@ -58,8 +58,8 @@ claims are in site/src/rules, and are about calls that return.
 
 ## What's only tested
 
-- The proofs take street distances as given. Tests check, for every pair of corners, that the route
-  keeps to the streets and that there's no shorter one.
+- The proofs take street distances, and their sum along a list of stops, as given. Tests check, for
+  every pair of corners, that the route keeps to the streets and that there's no shorter one.
 - Turning trips into journeys, the meters of a detour or a carry, and which of a day's equal detours
   is chosen. Besides worked examples, the whole ranking is compared with a slow, separate model on
   generated weeks (rules/model.tests).

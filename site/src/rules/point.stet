@@ -45,11 +45,6 @@ pub spec fn has_room_for(point: Point, size: Cuboid) -> Bool {
 pub fn Point.takes(self, size: Cuboid) -> Bool {
   claim result == has_room_for(self, size)
 
-  @kind == :shop or @compartment_for(size) is not none
-}
-
-// The first compartment that the box fits, or none if it fits none or this is a shop.
-pub fn Point.compartment_for(self, size: Cuboid) -> Compartment? {
-  :locker(compartments) = @kind else return none
-  compartments.first_where(each => size.turned_to_fit(each.space) is not none)
+  :locker(compartments) = @kind else return true
+  compartments.any(each => size.turned_to_fit(each.space) is not none)
 }

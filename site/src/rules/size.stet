@@ -9,7 +9,12 @@ pub data Cuboid { width: Side, height: Side, depth: Side }
 
 // A box fits if it goes in on any of its faces, turned either way. It isn't tilted.
 pub spec fn fits_somehow(box: Cuboid, space: Cuboid) -> Bool {
-  any turned: Cuboid { is_same_box(turned, box) and turned.is_within(space) }
+  any turned: Cuboid {
+    is_same_box(turned, box)
+      and turned.width <= space.width
+      and turned.height <= space.height
+      and turned.depth <= space.depth
+  }
 }
 
 spec fn is_same_box(turned: Cuboid, box: Cuboid) -> Bool {
