@@ -1,6 +1,8 @@
 // What happens when a pickup point is inserted into a journey.
 import ../town/corners { Corner }
-import ../town/routes { distance, length }
+import ../town/routes {
+  distance, distances_are_sound, is_no_short_cut, length, meters_along, splits_at,
+}
 import ./trip { Journey }
 
 // A call at a pickup point, straight after the journey's stop number `leg`.
@@ -39,16 +41,34 @@ pub fn visits_to(point: Corner, journeys: [Journey]) -> List<Visit> {
 pub fn visit_to(point: Corner, journey: Journey, leg: Int) -> Visit {
   require 0 <= leg < journey.stops.size - 1
 
+  spec to_door = journey.stops[..leg + 1] + [point]
+  spec from_door = [point] + journey.stops[leg + 1..]
+  claim result.journey == journey and result.leg == leg
+
   // The time comes from how far she has gone when she's at the door, detour included.
-  spec meters = length(journey.stops[..leg + 1]) + distance(journey.stops[leg], point)
   spec minutes = result.arrives - journey.leaves
   spec speed = journey.pace.meters_a_minute
-  claim minutes * speed <= meters < (minutes + 1) * speed
-  claim result.journey == journey and result.leg == leg
+  claim minutes * speed <= meters_along(to_door) < (minutes + 1) * speed
+
+  // The detour is how much longer the whole journey gets, and a call is never a short cut.
+  claim result.detour
+    == meters_along(to_door) + meters_along(from_door) - meters_along(journey.stops)
+  claim result.detour >= 0
+
+  // The box goes wherever she goes until she's home, and so at least as far as home is.
+  spec onward = from_door + journey.afterward
+  claim is_until_home(result.carried_along, onward)
+  claim result.carry == meters_along(result.carried_along)
+  claim result.carry >= distance(point, onward[onward.size - 1])
 
   (from, to) = (journey.stops[leg], journey.stops[leg + 1])
   meters_to_door = length(journey.stops[..leg + 1]) + distance(from, point)
   carried_along = until_home([point] + journey.stops[leg + 1..] + journey.afterward)
+  proof splits_at(journey.stops, leg)
+  proof splits_at(journey.stops[leg..], 1)
+  proof splits_at(from_door, 1)
+  proof distances_are_sound(from, point, to)
+  proof is_no_short_cut(carried_along)
   Visit {
     journey,
     leg,
@@ -60,7 +80,15 @@ pub fn visit_to(point: Corner, journey: Journey, leg: Int) -> Visit {
 }
 
 // The last of `stops` is home. She puts the box down the first time that she stops there.
+pub spec fn is_until_home(carried_along: [Corner], stops: [Corner]) -> Bool {
+  0 < carried_along.size <= stops.size and every i, stop in carried_along {
+    stop == stops[i] and (stop == stops[stops.size - 1]) == (i == carried_along.size - 1)
+  }
+}
+
 fn until_home(stops: [Corner]) -> List<Corner> {
+  claim is_until_home(result, stops)
+
   first_time_home = stops.find(stops[stops.size - 1]) else never
   stops[..first_time_home + 1]
 }
@@ -71,4 +99,9 @@ pub fn Visit.stops(self) -> List<Corner> {
 }
 
 // The time that the detour takes, rounded up.
-pub fn Visit.extra_minutes(self) -> Int { @detour.ceil_div(@journey.pace.meters_a_minute) }
+pub fn Visit.extra_minutes(self) -> Int {
+  spec speed = @journey.pace.meters_a_minute
+  claim (result - 1) * speed < @detour <= result * speed
+
+  @detour.ceil_div(@journey.pace.meters_a_minute)
+}

@@ -4,7 +4,23 @@ import ./streets { stretches }
 
 data Way { meters: Size, first_step: Corner }
 
-const ways: List<List<Way>> = find_ways()
+// The build checks this for every three corners, so that proofs can rely on it.
+type Ways = List<List<Way>>
+  where every from in 0..it.size {
+    every via in 0..it.size {
+      every to in 0..it.size { is_sound(it, from, via, to) }
+    }
+  }
+
+const ways: Ways = find_ways()
+
+// A way is as long in both directions, and is never shortened by calling somewhere.
+fn is_sound(table: [List<Way>], from: Int, via: Int, to: Int) -> Bool {
+  direct = table[from][to].meters
+  (direct == 0) == (from == to)
+    and direct == table[to][from].meters
+    and direct <= table[from][via].meters + table[via][to].meters
+}
 
 // Floyd and Warshall's method: let ways pass through one more corner at a time.
 fn find_ways() -> List<List<Way>> {
@@ -41,11 +57,51 @@ fn direct_ways() -> List<List<Way>> {
 // Meters along the streets.
 pub fn distance(from: Corner, to: Corner) -> Size { ways[Int(from)][Int(to)].meters }
 
+// The distances from each stop to the next, added up.
+pub spec fn meters_along(stops: [Corner]) -> Int {
+  claim result >= 0
+
+  if stops.size < 2 { return 0 }
+  last = stops.size - 1
+  meters_along(stops[..last]) + distance(stops[last - 1], stops[last])
+}
+
 // Meters along the streets, calling at each stop in turn.
 pub fn length(stops: [Corner]) -> Int {
+  claim result == meters_along(stops)
+
   var meters = 0
   for i in 1..stops.size { meters += distance(stops[i - 1], stops[i]) }
   meters
+}
+
+pub proof fn distances_are_sound(from: Corner, via: Corner, to: Corner) {
+  claim (distance(from, to) == 0) == (from == to)
+  claim distance(from, to) == distance(to, from)
+  claim distance(from, to) <= distance(from, via) + distance(via, to)
+
+  sound_at(ways, Int(from), Int(via), Int(to))
+}
+
+proof fn sound_at(table: Ways, from: Int, via: Int, to: Int) {
+  require 0 <= from < table.size, 0 <= via < table.size, 0 <= to < table.size
+  claim is_sound(table, from, via, to)
+}
+
+// A route can be measured in two parts, which meet at any of its stops.
+pub proof fn splits_at(stops: [Corner], index: Int) {
+  require 0 <= index < stops.size
+  claim meters_along(stops) == meters_along(stops[..index + 1]) + meters_along(stops[index..])
+}
+
+// No route is shorter than the distance between its ends.
+pub proof fn is_no_short_cut(stops: [Corner]) {
+  require stops.size > 0
+  claim meters_along(stops) >= distance(stops[0], stops[stops.size - 1])
+
+  last = stops.size - 1
+  distances_are_sound(stops[0], stops[max(last - 1, 0)], stops[last])
+  if last > 0 { is_no_short_cut(stops[..last]) }
 }
 
 // Every corner that's passed by someone who calls at each stop in turn.
