@@ -3,13 +3,25 @@ import json { Json }
 import ../town/corners { Corner }
 import ./point { Parcel }
 import ./size { centimeters }
-import ./trip { Journey, Trip }
+import ./trip { Journey, Trip, is_counted, is_way_back, is_way_out }
 import ./week { clock, workdays }
 
 pub data Plan { home: Corner, trips: List<Trip>, parcel: Parcel }
 pub Plan is Json
 
-pub fn Plan.journeys(self) -> List<Journey> { @trips.flat_map(trip => trip.journeys(@home)) }
+// It's the way out or the way back of one of her trips.
+pub spec fn is_her_journey(plan: Plan, journey: Journey) -> Bool {
+  any trip in plan.trips {
+    is_counted(trip, plan.home)
+      and (is_way_out(journey, trip, plan.home) or is_way_back(journey, trip, plan.home))
+  }
+}
+
+pub fn Plan.journeys(self) -> List<Journey> {
+  claim every journey: Journey { result.has(journey) == is_her_journey(self, journey) }
+
+  @trips.flat_map(trip => trip.journeys(@home))
+}
 
 // Adds a trip that starts from home and goes nowhere yet.
 pub fn Plan.add_trip(edit self) {

@@ -1,6 +1,6 @@
 // The trips that someone makes every week, and the one-way journeys that they're made of.
 import ../town/corners { Corner }
-import ../town/routes { length }
+import ../town/routes { is_zero_only_in_place, length, meters_along }
 import ./week { TimeOfDay, Weekday, minutes_a_day }
 
 pub type Speed = Int where it > 0
@@ -44,7 +44,53 @@ pub data Journey {
   afterward: List<Corner>,
 }
 
-pub fn Trip.corners(self, home: Corner) -> List<Corner> { @stops.map(stop => stop.corner(home)) }
+// The corners that the trip takes her to, in order.
+pub spec fn corners_on(trip: Trip, home: Corner) -> [Corner] {
+  trip.stops.map(stop => if stop is :at(corner) { corner } else { home })
+}
+
+// It's made on some day, and takes her to at least two different corners.
+pub spec fn is_counted(trip: Trip, home: Corner) -> Bool {
+  corners = corners_on(trip, home)
+  not trip.days.is_empty() and any corner in corners { corner != corners[0] }
+}
+
+// By this minute, the clock has shown the time that she gave for starting back, and she has had
+// time to get there.
+spec fn may_start_back(trip: Trip, home: Corner, minute: Int) -> Bool {
+  given = trip.returns else return false
+  since_leaving = minute - trip.leaves
+  since_leaving >= (given - trip.leaves).floor_mod(minutes_a_day)
+    and since_leaving * trip.pace.meters_a_minute >= meters_along(corners_on(trip, home))
+}
+
+spec fn is_part_of(journey: Journey, trip: Trip) -> Bool {
+  journey.trip_id == trip.id and journey.days == trip.days and journey.pace == trip.pace
+}
+
+pub spec fn is_way_out(journey: Journey, trip: Trip, home: Corner) -> Bool {
+  corners = corners_on(trip, home)
+  is_part_of(journey, trip)
+    and not journey.is_way_back
+    and journey.stops == corners
+    and journey.leaves == trip.leaves
+    and journey.afterward == if trip.returns is none { [home] } else { corners.reversed() + [home] }
+}
+
+pub spec fn is_way_back(journey: Journey, trip: Trip, home: Corner) -> Bool {
+  is_part_of(journey, trip)
+    and journey.is_way_back
+    and journey.stops == corners_on(trip, home).reversed()
+    and may_start_back(trip, home, journey.leaves)
+    and not may_start_back(trip, home, journey.leaves - 1)
+    and journey.afterward == [home]
+}
+
+pub fn Trip.corners(self, home: Corner) -> List<Corner> {
+  claim result == corners_on(self, home)
+
+  @stops.map(stop => stop.corner(home))
+}
 
 // Adding the corner that the trip already ends at does nothing, so a double click is harmless.
 pub fn Trip.add_stop(edit self, corner: Corner, home: Corner) {
@@ -54,6 +100,9 @@ pub fn Trip.add_stop(edit self, corner: Corner, home: Corner) {
 
 // A trip that's still being drawn, and goes nowhere or on no day, can't be used to collect.
 pub fn Trip.is_complete(self, home: Corner) -> Bool {
+  claim result == is_counted(self, home)
+
+  proof is_zero_only_in_place(@corners(home))
   length(@corners(home)) > 0 and not @days.is_empty()
 }
 
@@ -66,12 +115,19 @@ pub fn Trip.arrives(self, home: Corner) -> Int {
 pub fn Trip.starts_back(self, home: Corner) -> Int? {
   claim (result is none) == (@returns is none)
   claim if result is some(moment) { moment >= @arrives(home) }
+  claim if result is some(moment) {
+    may_start_back(self, home, moment) and not may_start_back(self, home, moment - 1)
+  }
 
   returns = try @returns
   max(if returns < @leaves { returns + minutes_a_day } else { returns }, @arrives(home))
 }
 
 pub fn Trip.journeys(self, home: Corner) -> List<Journey> {
+  claim result.size == if not is_counted(self, home) { 0 } else if @returns is none { 1 } else { 2 }
+  claim if result.size > 0 { is_way_out(result[0], self, home) }
+  claim if result.size > 1 { is_way_back(result[1], self, home) }
+
   if not @is_complete(home) { return [] }
   stops = @corners(home)
   out = Journey {

@@ -7,7 +7,7 @@ data Way { meters: Size, first_step: Corner }
 // The build checks this for every three corners, so that proofs can rely on it.
 type Ways = List<List<Way>>
   where every from in 0..it.size {
-    every via in 0..it.size {
+    it[from].size == it.size and every via in 0..it.size {
       every to in 0..it.size { is_sound(it, from, via, to) }
     }
   }
@@ -55,7 +55,13 @@ fn direct_ways() -> List<List<Way>> {
 }
 
 // Meters along the streets.
-pub fn distance(from: Corner, to: Corner) -> Size { ways[Int(from)][Int(to)].meters }
+pub fn distance(from: Corner, to: Corner) -> Size {
+  claim never panics
+  claim (result == 0) == (from == to)
+
+  proof sound_at(ways, Int(from), Int(to), Int(to))
+  ways[Int(from)][Int(to)].meters
+}
 
 // The distances from each stop to the next, added up.
 pub spec fn meters_along(stops: [Corner]) -> Int {
@@ -76,7 +82,6 @@ pub fn length(stops: [Corner]) -> Int {
 }
 
 pub proof fn distances_are_sound(from: Corner, via: Corner, to: Corner) {
-  claim (distance(from, to) == 0) == (from == to)
   claim distance(from, to) == distance(to, from)
   claim distance(from, to) <= distance(from, via) + distance(via, to)
 
@@ -102,6 +107,15 @@ pub proof fn is_no_short_cut(stops: [Corner]) {
   last = stops.size - 1
   distances_are_sound(stops[0], stops[max(last - 1, 0)], stops[last])
   if last > 0 { is_no_short_cut(stops[..last]) }
+}
+
+// A route has no length just when all its stops are at one corner.
+pub proof fn is_zero_only_in_place(stops: [Corner]) {
+  claim (meters_along(stops) == 0) == every stop in stops { stop == stops[0] }
+
+  if stops.size < 2 { return }
+  last = stops.size - 1
+  is_zero_only_in_place(stops[..last])
 }
 
 // Every corner that's passed by someone who calls at each stop in turn.
