@@ -62,7 +62,13 @@ fn works(point: Point, parcel: Parcel, delivery: Weekday, chance: Chance) -> Boo
     and is_open(point.hours, moment)
 }
 
-// The chance with the smallest detour. Ties go to the shorter carry, and then to the earlier time.
+// The smaller detour wins. Ties go to the shorter carry, and then to the earlier time.
+pub spec fn is_no_worse(chance: Chance, visit: Visit, day: Int) -> Bool {
+  if chance.visit.detour != visit.detour { return chance.visit.detour < visit.detour }
+  if chance.visit.carry != visit.carry { return chance.visit.carry < visit.carry }
+  chance.day * minutes_a_day + chance.visit.arrives <= day * minutes_a_day + visit.arrives
+}
+
 pub fn best_chance(point: Point, parcel: Parcel, delivery: Weekday, visits: [Visit]) -> Chance? {
   claim if result is some(best) {
     visits.has(best.visit) and can_collect(point, parcel, delivery, best.visit, best.day)
@@ -71,7 +77,7 @@ pub fn best_chance(point: Point, parcel: Parcel, delivery: Weekday, visits: [Vis
   claim every visit in visits {
     every day: Int {
       if can_collect(point, parcel, delivery, visit, day) {
-        result is some(best) and best.visit.detour <= visit.detour
+        result is some(best) and is_no_worse(best, visit, day)
       }
     }
   }

@@ -60,3 +60,11 @@ test "of equal chances, the first is chosen" {
   walks = walk_home([:wednesday], clock(10)) + walk_home([:tuesday], clock(15))
   expect best_moment(shop, :monday, walks) == 1440 + clock(15, 3)
 }
+
+// Both ways pass the shop, but on the way out the box would go on to b3 and back.
+test "of equal detours, the shorter carry beats the earlier time" {
+  [back] = walk_home([:tuesday], clock(15)) else panic("it's one way")
+  out = Journey { ..back, stops: [:b5, :b3], leaves: clock(10), afterward: [:b3, :b5] }
+  expect best_moment(shop, :monday, [out]) == 1440 + clock(10, 3)
+  expect best_moment(shop, :monday, [out, back]) == 1440 + clock(15, 3)
+}

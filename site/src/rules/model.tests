@@ -3,14 +3,30 @@
 import ../town/corners { Corner }
 import ../town/points { points }
 import ../town/routes { distance }
+import ./chance { Chance }
 import ./plan { Plan, example }
 import ./point { Parcel, Point }
 import ./ranking { rank }
 import ./size { centimeters }
-import ./trip { Trip }
-import ./week { Weekday }
+import ./trip { Stop, Trip }
+import ./week { Weekday, clock, every_day }
 
-data Call { moment: Int, detour: Int, carry: Int }
+// One direction of a trip, on one day. `later` is where she goes once it's over.
+data Outing { trip: Trip, is_way_back: Bool, start: Int, stops: List<Corner>, later: List<Corner> }
+
+// `route` is the outing's stops with the point among them, and `carried` those made with the box.
+pub data Call {
+  trip_id: Int,
+  is_way_back: Bool,
+  moment: Int,
+  route: List<Corner>,
+  carried: List<Corner>,
+  detour: Int,
+  carry: Int,
+}
+
+// A point that should be listed, with the call to make for each delivery day.
+pub data Listing { name: Text, detour: Int, carry: Int, advice: List<Call> }
 
 fn meters(stops: [Corner]) -> Int {
   if stops.size < 2 { 0 } else { distance(stops[0], stops[1]) + meters(stops[1..]) }
@@ -18,42 +34,61 @@ fn meters(stops: [Corner]) -> Int {
 
 fn falls_on(days: [Weekday], day: Int) -> Bool { days.has(Weekday.all[(day + 70) % 7]) }
 
-fn calls_along(
-  point: Corner,
-  stops: [Corner],
-  later: [Corner],
-  home: Corner,
-  start: Int,
-  speed: Int,
-) -> List<Call> {
+fn speed_of(trip: Trip) -> Int {
+  if trip.pace == :walk { 80 } else { 250 }
+}
+
+fn outings_on(trip: Trip, home: Corner, day: Int) -> List<Outing> {
+  stops = trip.stops.map(stop => if stop is :at(corner) { corner } else { home })
+  if meters(stops) == 0 or not falls_on(trip.days, day) { return [] }
+  out = Outing { trip, is_way_back: false, start: day * 1440 + trip.leaves, stops, later: [] }
+  returns = trip.returns else return [out]
+  var back = day * 1440 + returns
+  if back < out.start { back += 1440 }
+  while (back - out.start) * speed_of(trip) < meters(stops) { back += 1 }
+  [
+    Outing { ..out, later: stops.reversed() },
+    Outing { ..out, is_way_back: true, start: back, stops: stops.reversed() },
+  ]
+}
+
+fn calls_along(point: Corner, outing: Outing, home: Corner) -> List<Call> {
   var calls = List<Call>()
-  for place in 1..stops.size {
-    var changed: List<Corner> = stops
-    changed.insert(place, point)
+  for place in 1..outing.stops.size {
+    var route = copy outing.stops
+    route.insert(place, point)
     var carried = List<Corner>()
-    for stop in changed[place..] + later + [home] {
+    for stop in route[place..] + outing.later + [home] {
       carried.push(stop)
       if stop == home { break }
     }
 
-    moment = start + meters(changed[..place + 1]) / speed
-    calls.push(Call { moment, detour: meters(changed) - meters(stops), carry: meters(carried) })
+    calls.push(Call {
+      trip_id: outing.trip.id,
+      is_way_back: outing.is_way_back,
+      moment: outing.start + meters(route[..place + 1]) / speed_of(outing.trip),
+      route,
+      carried,
+      detour: meters(route) - meters(outing.stops),
+      carry: meters(carried),
+    })
   }
 
   calls
 }
 
-fn calls_on(point: Corner, trip: Trip, home: Corner, day: Int) -> List<Call> {
-  stops = trip.stops.map(stop => if stop is :at(corner) { corner } else { home })
-  if meters(stops) == 0 or not falls_on(trip.days, day) { return [] }
-  speed = if trip.pace == :walk { 80 } else { 250 }
-  start = day * 1440 + trip.leaves
-  returns = trip.returns else return calls_along(point, stops, [], home, start, speed)
-  var back = day * 1440 + returns
-  if back < start { back += 1440 }
-  while (back - start) * speed < meters(stops) { back += 1 }
-  calls_along(point, stops, stops.reversed(), home, start, speed)
-    + calls_along(point, stops.reversed(), [], home, back, speed)
+// Calls are in the order of her trips, with each one's ways out before its ways back.
+fn calls_at(point: Point, plan: Plan) -> List<Call> {
+  var calls = List<Call>()
+  for trip in plan.trips {
+    var outings = List<Outing>()
+    for day in -7..21 { outings.append(outings_on(trip, plan.home, day)) }
+    for outing in outings.sorted_by(each => each.is_way_back) {
+      calls.append(calls_along(point.corner, outing, plan.home))
+    }
+  }
+
+  calls
 }
 
 fn door_is_open(point: Point, moment: Int) -> Bool {
@@ -76,42 +111,66 @@ fn has_room(point: Point, parcel: Parcel) -> Bool {
   })
 }
 
-// The point's name, detour and carry, if it should be listed.
-fn judge(point: Point, plan: Plan) -> (Text, Int, Int)? {
+// Those of `calls` at which she could take away a parcel that came on `delivery`.
+fn collecting(calls: [Call], point: Point, delivery: Weekday, limit: Int?) -> List<Call> {
+  midnight = Int(delivery) * 1440
+  calls.filter(call => {
+    point.ready_from <= call.moment - midnight < (point.hold_days + 1) * 1440
+      and door_is_open(point, call.moment)
+      and (limit is not some(most) or call.carry <= most)
+  })
+}
+
+fn best_of(calls: [Call]) -> Call? {
+  calls.sorted_by(call => (call.detour, call.carry, call.moment)).first()
+}
+
+fn listing_for(point: Point, plan: Plan) -> Listing? {
   if not has_room(point, plan.parcel) or plan.parcel.delivery_days.is_empty() { return none }
-  var calls = List<Call>()
-  for day in -7..21 {
-    for trip in plan.trips { calls.append(calls_on(point.corner, trip, plan.home, day)) }
-  }
-
-  calls.retain(call => door_is_open(point, call.moment))
-  if plan.parcel.carry_limit is some(limit) { calls.retain(call => call.carry <= limit) }
-  var detour = 0, carry = 0
+  calls = calls_at(point, plan)
+  var listing = Listing { name: point.name, detour: 0, carry: 0, advice: [] }
   for delivery in plan.parcel.delivery_days {
-    midnight = Int(delivery) * 1440
-    best = try calls
-      .filter(call => point.ready_from <= call.moment - midnight < (point.hold_days + 1) * 1440)
-      .min_by(call => (call.detour, call.carry))
-    (detour, carry) = (max(detour, best.detour), max(carry, best.carry))
+    best = try best_of(collecting(calls, point, delivery, plan.parcel.carry_limit))
+    listing.detour = max(listing.detour, best.detour)
+    listing.carry = max(listing.carry, best.carry)
+    listing.advice.push(best)
   }
 
-  (point.name, detour, carry)
+  listing
 }
 
-fn ranked(plan: Plan) -> List<(Text, Int, Int)> {
-  rank(points, plan.parcel, plan.journeys())
-    .map(offer => (offer.point.name, offer.detour, offer.carry))
+pub fn modeled(plan: Plan) -> List<Listing> {
+  points.filter_map(point => listing_for(point, plan)).sorted_by(row => (row.detour, row.carry))
 }
 
-fn modeled(plan: Plan) -> List<(Text, Int, Int)> {
-  points.filter_map(point => judge(point, plan)).sorted_by(row => (row.1, row.2))
+// The real code's answer, in the model's terms.
+fn ranked(plan: Plan) -> List<Listing> {
+  rank(points, plan.parcel, plan.journeys()).map(offer => Listing {
+    name: offer.point.name,
+    detour: offer.detour,
+    carry: offer.carry,
+    advice: offer.pickups.map(pickup => as_call(pickup.chance)),
+  })
+}
+
+fn as_call(chance: Chance) -> Call {
+  visit = chance.visit
+  Call {
+    trip_id: visit.journey.trip_id,
+    is_way_back: visit.journey.is_way_back,
+    moment: chance.moment(),
+    route: visit.stops(),
+    carried: visit.carried_along,
+    detour: visit.detour,
+    carry: visit.carry,
+  }
 }
 
 type Length = Int where 1 <= it <= 70
 type Hundreds = Int where 0 <= it <= 30
 type ShortTrip = Trip where it.stops.size <= 5
 
-test "the ranking agrees with the model" (
+test "the ranking and the advice agree with the model" (
   home: Corner,
   first: ShortTrip,
   second: ShortTrip,
@@ -121,7 +180,7 @@ test "the ranking agrees with the model" (
 ) {
   size = centimeters(sides.0, sides.1, sides.2)
   parcel = Parcel { size, delivery_days, carry_limit: limit.map(hundreds => hundreds * 100) }
-  plan = Plan { home, trips: [first, second], parcel }
+  plan = Plan { home, trips: [Trip { ..first, id: 1 }, Trip { ..second, id: 2 }], parcel }
   expect ranked(plan) == modeled(plan)
 }
 
@@ -130,6 +189,22 @@ test "the example week agrees with the model, wherever home is" {
     for day in Weekday.all {
       plan = Plan { ..example, home, parcel: Parcel { ..example.parcel, delivery_days: [day] } }
       expect ranked(plan) == modeled(plan)
+    }
+  }
+}
+
+// Generated trips seldom tie. These share their streets, so that only the carry, the time or the
+// order of the trips tells their calls apart.
+test "trips that tie agree with the model" {
+  routes: List<List<Stop>> = [[:home, :at(:g2)], [:at(:g2), :home], [:home, :at(:g2), :home]]
+  first = Trip { ..example.trips[0], days: every_day, leaves: clock(16), returns: clock(17) }
+  for first_stops in routes {
+    for stops in routes {
+      for leaves in [clock(15), clock(16), clock(17), clock(23, 59)] {
+        second = Trip { ..first, id: 2, stops, leaves }
+        plan = Plan { ..example, trips: [Trip { ..first, stops: first_stops }, second] }
+        expect ranked(plan) == modeled(plan)
+      }
     }
   }
 }
