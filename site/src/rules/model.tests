@@ -4,6 +4,7 @@ import ../town/corners { Corner }
 import ../town/points { points }
 import ../town/routes { distance }
 import ./chance { Chance }
+import ./obstacle { Obstacle, obstacle_at }
 import ./plan { Plan, example }
 import ./point { Parcel, Point }
 import ./ranking { rank }
@@ -143,6 +144,25 @@ pub fn modeled(plan: Plan) -> List<Listing> {
   points.filter_map(point => listing_for(point, plan)).sorted_by(row => (row.detour, row.carry))
 }
 
+// Where several reasons are true, the first of them is given.
+pub fn modeled_obstacle(point: Point, plan: Plan) -> Obstacle? {
+  calls = calls_at(point, plan)
+  if calls.is_empty() { return :no_trips }
+  if plan.parcel.delivery_days.is_empty() { return :no_delivery_day }
+  if not has_room(point, plan.parcel) { return :too_big }
+  if not calls.any(call => door_is_open(point, call.moment)) { return :always_closed }
+  missed = plan.parcel.delivery_days.filter(day => collecting(calls, point, day, none).is_empty())
+  if not missed.is_empty() { return :sent_back(missed) }
+  if listing_for(point, plan) is none { :too_far_to_carry } else { none }
+}
+
+fn expect_agreement(plan: Plan) {
+  expect ranked(plan) == modeled(plan)
+  for point in points {
+    expect obstacle_at(point, plan.parcel, plan.journeys()) == modeled_obstacle(point, plan)
+  }
+}
+
 // The real code's answer, in the model's terms.
 fn ranked(plan: Plan) -> List<Listing> {
   rank(points, plan.parcel, plan.journeys()).map(offer => Listing {
@@ -170,7 +190,7 @@ type Length = Int where 1 <= it <= 70
 type Hundreds = Int where 0 <= it <= 30
 type ShortTrip = Trip where it.stops.size <= 5
 
-test "the ranking and the advice agree with the model" (
+test "the ranking, the advice and the reasons agree with the model" (
   home: Corner,
   first: ShortTrip,
   second: ShortTrip,
@@ -181,14 +201,14 @@ test "the ranking and the advice agree with the model" (
   size = centimeters(sides.0, sides.1, sides.2)
   parcel = Parcel { size, delivery_days, carry_limit: limit.map(hundreds => hundreds * 100) }
   plan = Plan { home, trips: [Trip { ..first, id: 1 }, Trip { ..second, id: 2 }], parcel }
-  expect ranked(plan) == modeled(plan)
+  expect_agreement(plan)
 }
 
 test "the example week agrees with the model, wherever home is" {
   for home in Corner.all {
     for day in Weekday.all {
       plan = Plan { ..example, home, parcel: Parcel { ..example.parcel, delivery_days: [day] } }
-      expect ranked(plan) == modeled(plan)
+      expect_agreement(plan)
     }
   }
 }
@@ -203,7 +223,7 @@ test "trips that tie agree with the model" {
       for leaves in [clock(15), clock(16), clock(17), clock(23, 59)] {
         second = Trip { ..first, id: 2, stops, leaves }
         plan = Plan { ..example, trips: [Trip { ..first, stops: first_stops }, second] }
-        expect ranked(plan) == modeled(plan)
+        expect_agreement(plan)
       }
     }
   }

@@ -1,11 +1,11 @@
 // Why a point isn't listed. This only explains what ranking.stet has decided.
 import ./chance { Chance, best_chance }
-import ./hours { is_open }
-import ./point { Parcel, Point }
-import ./ranking { offer_from }
+import ./hours { is_open, is_open_at }
+import ./point { Parcel, Point, has_room_for }
+import ./ranking { has_chance, offer_from, qualifies }
 import ./trip { Journey }
 import ./visit { Visit, visits_to }
-import ./week { Weekday }
+import ./week { Weekday, minutes_a_day, weekday_of }
 
 pub type Obstacle =
   | no_trips
@@ -15,27 +15,72 @@ pub type Obstacle =
   | always_closed
   // It would be listed, but for her limit on carrying.
   | too_far_to_carry
-  // If the parcel came on one of these days, it would be sent back before she could get it.
+  // If the parcel came on one of these days, it would be sent back before she could get it, however
+  // far she'd carry it.
   | sent_back(List<Weekday>)
+
+spec fn is_ever_open(point: Point, visits: [Visit]) -> Bool {
+  any visit in visits {
+    any day: Int {
+      visit.journey.days.has(weekday_of(day))
+        and is_open_at(point.hours, day * minutes_a_day + visit.arrives)
+    }
+  }
+}
 
 pub fn obstacle_at(point: Point, parcel: Parcel, journeys: [Journey]) -> Obstacle? {
   claim (result is none) == (offer_from(point, parcel, journeys) is not none)
+
+  // The reason that's given is true.
+  spec unbounded = Parcel { ..parcel, carry_limit: none }
+  claim if result is some(:no_trips) { journeys.is_empty() }
+  claim if result is some(:no_delivery_day) { parcel.delivery_days.is_empty() }
+  claim if result is some(:too_big) { not has_room_for(point, parcel.size) }
+  claim if result is some(:always_closed) {
+    not is_ever_open(point, visits_to(point.corner, journeys))
+  }
+
+  claim if result is some(:too_far_to_carry) { qualifies(point, unbounded, journeys) }
+  claim if result is some(:sent_back(days)) {
+    not days.is_empty() and every day: Weekday {
+      days.has(day)
+        == (parcel.delivery_days.has(day) and not has_chance(point, unbounded, day, journeys))
+    }
+  }
+
+  // She's never warned off a day on which she could have collected it.
+  claim if result is some(:sent_back(days)) {
+    every day in days { not has_chance(point, parcel, day, journeys) }
+  }
 
   if offer_from(point, parcel, journeys) is not none { return none }
   if journeys.is_empty() { return :no_trips }
   if parcel.delivery_days.is_empty() { return :no_delivery_day }
   if not point.takes(parcel.size) { return :too_big }
   visits = visits_to(point.corner, journeys)
-  if not weekly_calls(visits).any(call => is_open(point.hours, call.moment())) {
-    return :always_closed
-  }
-
+  if not opens_for_any(point, visits) { return :always_closed }
   unlimited = Parcel { ..parcel, carry_limit: none }
   missed = parcel.delivery_days.filter(day => best_chance(point, unlimited, day, visits) is none)
   if missed.is_empty() { :too_far_to_carry } else { :sent_back(missed) }
 }
 
+fn opens_for_any(point: Point, visits: [Visit]) -> Bool {
+  claim result == is_ever_open(point, visits)
+
+  weekly_calls(visits).any(call => is_open(point.hours, call.moment()))
+}
+
 // Each visit on each day of one week that it could be made, whether or not the door is open.
 pub fn weekly_calls(visits: [Visit]) -> List<Chance> {
+  claim every call in result {
+    visits.has(call.visit)
+      and 0 <= call.day < 7
+      and call.visit.journey.days.has(weekday_of(call.day))
+  }
+
+  claim every visit in visits {
+    every day in visit.journey.days { result.has(Chance { visit, day: Int(day) }) }
+  }
+
   visits.flat_map(visit => visit.journey.days.map(day => Chance { visit, day: Int(day) }))
 }

@@ -14,14 +14,19 @@ pub data Pickup { key delivery: Weekday, chance: Chance }
 // `carry` are the longest that any of the pickups has.
 pub data Offer { point: Point, pickups: List<Pickup>, detour: Int, carry: Int }
 
-spec fn has_chance(point: Point, parcel: Parcel, delivery: Weekday, journeys: [Journey]) -> Bool {
+pub spec fn has_chance(
+  point: Point,
+  parcel: Parcel,
+  delivery: Weekday,
+  journeys: [Journey],
+) -> Bool {
   any visit in visits_to(point.corner, journeys) {
     any day: Int { can_collect(point, parcel, delivery, visit, day) }
   }
 }
 
 // The rule for being listed. With no delivery day there's nothing to judge a point by.
-spec fn qualifies(point: Point, parcel: Parcel, journeys: [Journey]) -> Bool {
+pub spec fn qualifies(point: Point, parcel: Parcel, journeys: [Journey]) -> Bool {
   has_room_for(point, parcel.size)
     and not parcel.delivery_days.is_empty()
     and every delivery in parcel.delivery_days { has_chance(point, parcel, delivery, journeys) }
