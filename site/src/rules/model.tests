@@ -7,7 +7,6 @@ import ./chance { Chance }
 import ./obstacle { Obstacle, obstacle_at }
 import ./plan { Plan, example }
 import ./point { Parcel, Point }
-import ./ranking { rank }
 import ./size { centimeters }
 import ./trip { Stop, Trip }
 import ./week { Weekday, clock, every_day }
@@ -165,7 +164,7 @@ fn expect_agreement(plan: Plan) {
 
 // The real code's answer, in the model's terms.
 fn ranked(plan: Plan) -> List<Listing> {
-  rank(points, plan.parcel, plan.journeys()).map(offer => Listing {
+  plan.offers(points).map(offer => Listing {
     name: offer.point.name,
     detour: offer.detour,
     carry: offer.carry,

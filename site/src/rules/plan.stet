@@ -1,7 +1,9 @@
 // All that she has told the page, which is what's saved.
 import json { Json }
 import ../town/corners { Corner }
-import ./point { Parcel }
+import ../town/routes { distance }
+import ./point { Parcel, Point }
+import ./ranking { Offer, is_possible, is_right, rank }
 import ./size { centimeters }
 import ./trip { Journey, Trip, is_counted, is_way_back, is_way_out }
 import ./week { clock, workdays }
@@ -21,6 +23,38 @@ pub fn Plan.journeys(self) -> List<Journey> {
   claim every journey: Journey { result.has(journey) == is_her_journey(self, journey) }
 
   @trips.flat_map(trip => trip.journeys(@home))
+}
+
+// The ranking that the page shows.
+pub fn Plan.offers(self, points: [Point]) -> List<Offer> {
+  claim result == rank(points, @parcel, @journeys())
+
+  // She's only sent on a trip of her own, and the carry runs from that point's door to her home.
+  claim every offer in result {
+    every pickup in offer.pickups {
+      visit = pickup.chance.visit
+      is_her_journey(self, visit.journey)
+        and visit.carried_along.first() == offer.point.corner
+        and visit.carried_along.last() == @home
+    }
+  }
+
+  // A point never looks nearer than it is, and never breaks her limit on carrying.
+  claim every offer in result {
+    offer.detour >= 0
+      and distance(offer.point.corner, @home) <= offer.carry
+      and offer.carry <= (@parcel.carry_limit else offer.carry)
+  }
+
+  journeys = @journeys()
+  offers = rank(points, @parcel, journeys)
+  prove every offer in offers { is_right(offer, @parcel, journeys) }
+  prove every journey in journeys { journey.afterward.last() == @home }
+  prove every offer in offers {
+    every pickup in offer.pickups { is_possible(pickup, offer.point, @parcel, journeys) }
+  }
+
+  offers
 }
 
 // Adds a trip that starts from home and goes nowhere yet.

@@ -1,8 +1,8 @@
 // Which points are listed, and in what order.
-import ./chance { Chance, best_chance, can_collect }
+import ./chance { Chance, best_chance, can_collect, is_no_worse }
 import ./point { Parcel, Point, has_room_for }
 import ./trip { Journey }
-import ./visit { Visit, visits_to }
+import ./visit { Visit, is_plausible, visit_to, visits_to }
 import ./week { Weekday }
 
 pub const shortlist_size = 3
@@ -30,6 +30,40 @@ pub spec fn qualifies(point: Point, parcel: Parcel, journeys: [Journey]) -> Bool
   has_room_for(point, parcel.size)
     and not parcel.delivery_days.is_empty()
     and every delivery in parcel.delivery_days { has_chance(point, parcel, delivery, journeys) }
+}
+
+// The pickup is a call at this point on one of the journeys, at which she can collect.
+pub spec fn is_possible(pickup: Pickup, point: Point, parcel: Parcel, journeys: [Journey]) -> Bool {
+  visit = pickup.chance.visit
+  journeys.has(visit.journey)
+    and 0 <= visit.leg < visit.journey.stops.size - 1
+    and visit == visit_to(point.corner, visit.journey, visit.leg)
+    and is_plausible(visit, point.corner)
+    and can_collect(point, parcel, pickup.delivery, visit, pickup.chance.day)
+}
+
+// No other call on any of the journeys, on any day, would be better.
+pub spec fn is_best(pickup: Pickup, point: Point, parcel: Parcel, journeys: [Journey]) -> Bool {
+  every visit in visits_to(point.corner, journeys) {
+    every day: Int {
+      if can_collect(point, parcel, pickup.delivery, visit, day) {
+        is_no_worse(pickup.chance, visit, day)
+      }
+    }
+  }
+}
+
+// There's the best advice for each delivery day, and the figures are the worst of them.
+pub spec fn is_right(offer: Offer, parcel: Parcel, journeys: [Journey]) -> Bool {
+  offer.pickups.map(pickup => pickup.delivery) == parcel.delivery_days
+    and offer.pickups.any(pickup => pickup.chance.visit.detour == offer.detour)
+    and offer.pickups.any(pickup => pickup.chance.visit.carry == offer.carry)
+    and every pickup in offer.pickups {
+      is_possible(pickup, offer.point, parcel, journeys)
+        and is_best(pickup, offer.point, parcel, journeys)
+        and pickup.chance.visit.detour <= offer.detour
+        and pickup.chance.visit.carry <= offer.carry
+    }
 }
 
 pub fn offer_from(point: Point, parcel: Parcel, journeys: [Journey]) -> Offer? {
@@ -60,6 +94,8 @@ pub fn offer_from(point: Point, parcel: Parcel, journeys: [Journey]) -> Offer? {
       and offer.pickups.any(pickup => pickup.chance.visit.carry == offer.carry)
   }
 
+  claim if result is some(offer) { is_right(offer, parcel, journeys) }
+
   if not point.takes(parcel.size) { return none }
   visits = visits_to(point.corner, journeys)
   var pickups = List<Pickup>()
@@ -81,6 +117,7 @@ pub fn rank(points: [Point], parcel: Parcel, journeys: [Journey]) -> List<Offer>
     points.has(offer.point) and qualifies(offer.point, parcel, journeys)
   }
 
+  claim every offer in result { is_right(offer, parcel, journeys) }
   claim every point in points {
     if qualifies(point, parcel, journeys) { result.any(offer => offer.point == point) }
   }

@@ -18,6 +18,15 @@ pub data Visit {
   carry: Int,
 }
 
+// However they're worked out, a call saves no distance, and the box has to get from there to home.
+pub spec fn is_plausible(visit: Visit, point: Corner) -> Bool {
+  home = visit.journey.afterward.last() else return true
+  visit.detour >= 0
+    and visit.carried_along.first() == point
+    and visit.carried_along.last() == home
+    and visit.carry >= distance(point, home)
+}
+
 // Every way to call at `point` on one of the journeys.
 pub fn visits_to(point: Corner, journeys: [Journey]) -> List<Visit> {
   claim every journey in journeys {
@@ -29,6 +38,8 @@ pub fn visits_to(point: Corner, journeys: [Journey]) -> List<Visit> {
       and 0 <= visit.leg < visit.journey.stops.size - 1
       and visit == visit_to(point, visit.journey, visit.leg)
   }
+
+  claim every visit in result { is_plausible(visit, point) }
 
   var visits = List<Visit>()
   for journey in journeys {
@@ -50,16 +61,14 @@ pub fn visit_to(point: Corner, journey: Journey, leg: Int) -> Visit {
   spec speed = journey.pace.meters_a_minute
   claim minutes * speed <= meters_along(to_door) < (minutes + 1) * speed
 
-  // The detour is how much longer the whole journey gets, and a call is never a short cut.
+  // The detour is how much longer the whole journey gets.
   claim result.detour
     == meters_along(to_door) + meters_along(from_door) - meters_along(journey.stops)
-  claim result.detour >= 0
 
-  // The box goes wherever she goes until she's home, and so at least as far as home is.
-  spec onward = from_door + journey.afterward
-  claim is_until_home(result.carried_along, onward)
+  // The box goes wherever she goes until she's home.
+  claim is_until_home(result.carried_along, from_door + journey.afterward)
   claim result.carry == meters_along(result.carried_along)
-  claim result.carry >= distance(point, onward[onward.size - 1])
+  claim is_plausible(result, point)
 
   (from, to) = (journey.stops[leg], journey.stops[leg + 1])
   meters_to_door = length(journey.stops[..leg + 1]) + distance(from, point)
@@ -80,7 +89,7 @@ pub fn visit_to(point: Corner, journey: Journey, leg: Int) -> Visit {
 }
 
 // The last of `stops` is home. She puts the box down the first time that she stops there.
-pub spec fn is_until_home(carried_along: [Corner], stops: [Corner]) -> Bool {
+spec fn is_until_home(carried_along: [Corner], stops: [Corner]) -> Bool {
   0 < carried_along.size <= stops.size and every i, stop in carried_along {
     stop == stops[i] and (stop == stops[stops.size - 1]) == (i == carried_along.size - 1)
   }

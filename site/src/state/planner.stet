@@ -2,7 +2,6 @@
 import storage
 import extra/undo
 import ../rules/plan { Marker, Plan, example }
-import ../rules/ranking { rank }
 import ../town/corners { Corner }
 import ../town/points { points }
 
@@ -21,7 +20,7 @@ pub live plan = {
 }
 
 pub live journeys = @plan.journeys()
-pub live offers = rank(points, @plan.parcel, @journeys)
+pub live offers = @plan.offers(points)
 pub live can_undo = @history.can_undo()
 pub live can_redo = @history.can_redo()
 
