@@ -14,12 +14,12 @@ import ./week { Weekday, clock, every_day }
 // One direction of a trip, on one day. `later` is where she goes once it's over.
 data Outing { trip: Trip, is_way_back: Bool, start: Int, stops: List<Corner>, later: List<Corner> }
 
-// `route` is the outing's stops with the point among them, and `carried` those made with the box.
+// `to_door` is the stops that she makes on her way to the point, and `carried` those with the box.
 pub data Call {
   trip_id: Int,
   is_way_back: Bool,
   moment: Int,
-  route: List<Corner>,
+  to_door: List<Corner>,
   carried: List<Corner>,
   detour: Int,
   carry: Int,
@@ -34,7 +34,7 @@ fn meters(stops: [Corner]) -> Int {
 
 fn falls_on(days: [Weekday], day: Int) -> Bool { days.has(Weekday.all[(day + 70) % 7]) }
 
-fn speed_of(trip: Trip) -> Int {
+pub fn speed_of(trip: Trip) -> Int {
   if trip.pace == :walk { 80 } else { 250 }
 }
 
@@ -67,7 +67,7 @@ fn calls_along(point: Corner, outing: Outing, home: Corner) -> List<Call> {
       trip_id: outing.trip.id,
       is_way_back: outing.is_way_back,
       moment: outing.start + meters(route[..place + 1]) / speed_of(outing.trip),
-      route,
+      to_door: route[..place + 1],
       carried,
       detour: meters(route) - meters(outing.stops),
       carry: meters(carried),
@@ -121,16 +121,17 @@ fn collecting(calls: [Call], point: Point, delivery: Weekday, limit: Int?) -> Li
   })
 }
 
-fn best_of(calls: [Call]) -> Call? {
-  calls.sorted_by(call => (call.detour, call.carry, call.moment)).first()
+// Her chances to collect a parcel that came on `delivery`, from the best to the worst.
+pub fn modeled_chances(point: Point, plan: Plan, delivery: Weekday) -> List<Call> {
+  collecting(calls_at(point, plan), point, delivery, plan.parcel.carry_limit)
+    .sorted_by(call => (call.detour, call.carry, call.moment))
 }
 
 fn listing_for(point: Point, plan: Plan) -> Listing? {
   if not has_room(point, plan.parcel) or plan.parcel.delivery_days.is_empty() { return none }
-  calls = calls_at(point, plan)
   var listing = Listing { name: point.name, detour: 0, carry: 0, advice: [] }
   for delivery in plan.parcel.delivery_days {
-    best = try best_of(collecting(calls, point, delivery, plan.parcel.carry_limit))
+    best = try modeled_chances(point, plan, delivery).first()
     listing.detour = max(listing.detour, best.detour)
     listing.carry = max(listing.carry, best.carry)
     listing.advice.push(best)
@@ -178,7 +179,7 @@ fn as_call(chance: Chance) -> Call {
     trip_id: visit.journey.trip_id,
     is_way_back: visit.journey.is_way_back,
     moment: chance.moment(),
-    route: visit.stops(),
+    to_door: visit.stops()[..visit.leg + 2],
     carried: visit.carried_along,
     detour: visit.detour,
     carry: visit.carry,

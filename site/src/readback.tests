@@ -1,0 +1,150 @@
+// Reads the page's figures back, and compares them with what rules/model.tests says of a plan.
+import json
+import test_tabs { BrowserTab, css, open_blank_tab }
+import ./rules/model { Call, Listing, modeled, modeled_chances, modeled_obstacle, speed_of }
+import ./rules/plan { Plan, example }
+import ./rules/point { Point }
+import ./rules/trip { Trip }
+import ./rules/week { Weekday, toggled }
+import ./town/corners { Corner }
+import ./town/points { points }
+import ./town/routes { distance, route }
+import ./views/words
+
+// What she has chosen to look at, which isn't part of the plan.
+pub data Choices { point: Point? = none, day: Weekday? = none, open_trip: Int? = none }
+
+pub fn expect_page_shows(tab: BrowserTab, plan: Plan, choices: Choices) {
+  listings = modeled(plan)
+  expect_shortlist(tab, plan, listings)
+  expect_table(tab, plan, listings)
+  name = choices.point?.name else listings.first()?.name else ""
+  point = points.first_where(each => each.name == name) else {
+    expect tab.count(css(".details, .carry-line")) == 0
+    return
+  }
+
+  expect_details(tab, plan, point)
+  listing = listings.first_where(each => each.name == name)
+  if listing is some(listed) and not plan.trips.any(trip => trip.id == choices.open_trip) {
+    expect_route(tab, plan, listed, choices.day)
+  } else {
+    expect tab.count(css(".carry-line")) == 0
+  }
+}
+
+fn expect_shortlist(tab: BrowserTab, plan: Plan, listings: [Listing]) {
+  var cards = List<Text>()
+  for i, listing in listings[..min(3, listings.size)] {
+    cards.extend(["{i + 1}", listing.name, words.detour(listing.detour)])
+    for when in Set.of(listing.advice.map(call => occasion(call, plan))) { cards.push(when) }
+    cards.push("Carry the box up to {words.meters(listing.carry)}")
+  }
+
+  expect tab.texts(css(".offer > *")) == cards
+  expect tab.count(css(".pin.listed")) == listings.size
+  places = points.filter_map(point => listings.find_where(each => each.name == point.name))
+  expect tab.texts(css(".pin .number")) == places.filter(at => at < 3).map(at => "{at + 1}")
+}
+
+fn expect_table(tab: BrowserTab, plan: Plan, listings: [Listing]) {
+  var cells = List<Text>()
+  for i, listing in listings {
+    cells.extend([
+      listing.name,
+      "{i + 1}",
+      words.detour(listing.detour),
+      words.meters(listing.carry),
+    ])
+  }
+
+  for point in points {
+    reason = modeled_obstacle(point, plan) else continue
+    cells.extend([point.name, words.obstacle(reason), "–", "–", "–"])
+  }
+
+  expect tab.texts(
+    css("tbody :is(button, small, td:nth-child(2), td:nth-child(3), td:nth-child(4))")
+  ) == cells
+}
+
+fn expect_details(tab: BrowserTab, plan: Plan, point: Point) {
+  obstacle = modeled_obstacle(point, plan)
+  verdict = obstacle.map(reason => words.obstacle(reason)) else "Works whichever day it comes"
+  expect tab.texts(css(".details h2, .verdict")) == [point.name, verdict]
+  var advice = List<Text>(), possible_days = List<Text>()
+  if obstacle is not some(:no_trips | :no_delivery_day | :too_big) {
+    for delivery in plan.parcel.delivery_days {
+      calls = modeled_chances(point, plan, delivery)
+      advice.push(delivery.short)
+      advice.append(advice_lines(calls.first(), plan, delivery))
+      for day in Set.of(calls.map(call => call.moment / 1440).sorted()) {
+        possible_days.push(Weekday.all[day % 7].short.first_bytes(2))
+      }
+    }
+  }
+
+  expect tab.texts(css(".comes strong, .advice > *")) == advice
+  expect tab.texts(css(".days .possible")) == possible_days
+}
+
+fn advice_lines(best: Call?, plan: Plan, delivery: Weekday) -> List<Text> {
+  call = best else return ["No chance to collect"]
+  minutes = call.detour.ceil_div(speed_of(trip_of(call, plan)))
+  extra = if minutes == 0 { "" } else { " ({minutes} min)" }
+  [
+    "Collect {words.day_and_time(call.moment, delivery)}",
+    occasion(call, plan),
+    "{words.detour(call.detour)}{extra}, carry {words.meters(call.carry)}",
+  ]
+}
+
+// Unless she has chosen one of the delivery days, the map shows the worst.
+fn expect_route(tab: BrowserTab, plan: Plan, listing: Listing, chosen: Weekday?) {
+  days = plan.parcel.delivery_days
+  worst = listing.advice.map(call => (call.detour, call.carry)).max()
+  at = days.find_where(day => day == chosen)
+    else listing.advice.find_where(call => (call.detour, call.carry) == worst)
+    else panic("a point that's listed has advice")
+
+  call = listing.advice[at]
+  (time, when) = (words.day_and_time(call.moment, days[at]), occasion(call, plan))
+  expect tab.texts(css(".caption p:first-child, .carried")) == [
+    "If it comes on {days[at].label}, collect it {time}, {when[..1].lower_ascii()}{when[1..]}.",
+    "With the box, {words.meters(call.carry)}",
+  ]
+
+  expect tab.attribute(css(".approach-line"), "points") == line_along(call.to_door)
+  expect tab.attribute(css(".carry-line"), "points") == line_along(call.carried)
+}
+
+fn line_along(stops: [Corner]) -> Text {
+  route(stops).map(corner => "{corner.x},{corner.y}").join(" ")
+}
+
+fn trip_of(call: Call, plan: Plan) -> Trip {
+  plan.trips.first_where(trip => trip.id == call.trip_id) else panic("a call is on a trip")
+}
+
+fn occasion(call: Call, plan: Plan) -> Text {
+  trip = trip_of(call, plan)
+  name = words.trip_name(trip)
+  if trip.returns is none { return "During {name}" }
+  if call.is_way_back { "On the way back from {name}" } else { "On the way to {name}" }
+}
+
+pub fn open_with(plan: Plan) -> BrowserTab {
+  tab = open_blank_tab()
+  tab.store(:local, "plan", json.encode(plan))
+  tab.visit("/")
+  tab
+}
+
+test "each point's figures and advice for the example week are the model's" with test_tabs {
+  tab = open_with(example)
+  expect_page_shows(tab, example, Choices {})
+  for point in points {
+    tab.press_in("{point.name} on the map", "enter")
+    expect_page_shows(tab, example, Choices { point })
+  }
+}
