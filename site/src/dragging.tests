@@ -1,6 +1,8 @@
 // Page tests of dragging markers, which need a real browser's layout. Points are in the plan's
 // meters, as in town/corners.stet.
 import test_tabs { BrowserTab, css, open_blank_tab, open_tab, wait }
+import ./readback { Choices, expect_page_shows }
+import ./rules/plan { example }
 import ./steps { shortlist }
 
 with test_tabs
@@ -67,6 +69,17 @@ test "a drag is forgotten if Undo takes its marker away" {
   tab.pointer_up()
   tab.click("Redo")
   expect tab.texts(css(".stop-name")).last() == "High Street & Hill Road"
+}
+
+test "a drag is forgotten if an edit takes its marker away" {
+  tab = open_wide()
+  tab.point_at(css("#plan"), 1660.0, 380.0)
+  tab.pointer_down()
+  tab.point_at(css("#plan"), 1420.0, 340.0)
+  tab.press_in("Clear all trips", "enter")
+  tab.pointer_up()
+  tab.click("Show the example")
+  expect_page_shows(tab, example, Choices {})
 }
 
 test "a click on Home brings the open trip back there, and otherwise does nothing" {

@@ -35,6 +35,7 @@ pub fn change(make_change: pure fn(edit Plan), field: Text? = none) {
 
   if before == @store.value { return }
   if field is none or field != @last_field { @history.record(before) }
+  interrupt()
   @last_field = field
 }
 
@@ -56,7 +57,7 @@ fn follow_other_tab() {
   @history.clear()
 }
 
-// The plan is about to change under her hands. A marker that's being dragged may go, and would then
+// The plan is changing under her hands. A marker that's being dragged may go, and would then
 // never be dropped.
 fn interrupt() { (@trial, @last_field) = (none, none) }
 
