@@ -50,6 +50,21 @@ test "a size counts as it's typed, and its keys are one step for Undo" {
   expect tab.value("Height in cm") == "18" and tab.is_disabled("Undo")
 }
 
+// 301 is typed by way of 3 and 30, which count for a moment.
+test "typing that ends where it began leaves Undo and Redo as they were" {
+  tab = open_tab("/")
+  tab.click("Book")
+  tab.click("Undo")
+  for entry in ["301", "18"] {
+    enter(tab, "Height in cm", entry)
+    expect tab.is_disabled("Undo") and tab.is_enabled("Redo")
+  }
+
+  enter(tab, "Height in cm", "185")
+  tab.click("Undo")
+  expect tab.value("Height in cm") == "18" and tab.is_disabled("Undo")
+}
+
 test "a point comes and goes with the delivery days" {
   tab = open_tab("/")
 

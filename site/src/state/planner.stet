@@ -7,10 +7,15 @@ import ../town/points { points }
 
 live store = storage.slot("plan", example, on.outside_change: follow_other_tab())
 var history = undo.History<Plan>.new()
-var last_field: Text? = none
+
+// The field that's being typed in, and how things stood before its first key.
+data Typing { field: Text, plan: Plan, history: undo.History<Plan> }
+
+var typing: Typing? = none
 
 // A marker that's being dragged, and the corner that it's over. The whole page shows the plan as it
-// would be, but nothing is saved until the drop.
+// would be, but nothing is saved until the drop. Any change to the plan ends the trial, since it may
+// take the marker away, which would then never be dropped.
 var trial: (Marker, Corner)? = none
 
 pub live plan = {
@@ -25,7 +30,7 @@ pub live can_undo = @history.can_undo()
 pub live can_redo = @history.can_redo()
 
 // Every change is saved at once, and is one step for Undo. Keys that are typed one after another
-// in the same `field` share a step.
+// in the same `field` share a step, and if they end where they began, they leave none.
 pub fn change(make_change: pure fn(edit Plan), field: Text? = none) {
   before = @store.change(saved => {
     earlier = copy saved
@@ -34,9 +39,14 @@ pub fn change(make_change: pure fn(edit Plan), field: Text? = none) {
   })
 
   if before == @store.value { return }
-  if field is none or field != @last_field { @history.record(before) }
-  interrupt()
-  @last_field = field
+  cancel_move()
+  if @typing is some(start) and start.field == field {
+    if start.plan == @store.value { (@history, @typing) = (start.history, none) }
+    return
+  }
+
+  @typing = field.map(name => Typing { field: name, plan: before, history: @history })
+  @history.record(before)
 }
 
 pub fn undo_change() {
@@ -57,9 +67,8 @@ fn follow_other_tab() {
   @history.clear()
 }
 
-// The plan is changing under her hands. A marker that's being dragged may go, and would then
-// never be dropped.
-fn interrupt() { (@trial, @last_field) = (none, none) }
+// The plan is about to change under her hands.
+fn interrupt() { (@trial, @typing) = (none, none) }
 
 pub fn try_move(marker: Marker, corner: Corner) { @trial = (marker, corner) }
 
