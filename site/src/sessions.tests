@@ -1,0 +1,364 @@
+// Takes generated runs of edits, drags and undos, in the page and in a plain record of what they
+// should do. After each step, that record's plan has to be the one that's saved and the one that's
+// shown.
+import json
+import random { Rng }
+import test_tabs { BrowserTab, css, open_tab, role, wait }
+import ./readback { Choices, expect_page_shows }
+import ./rules/plan { Plan, example }
+import ./rules/size { centimeters }
+import ./rules/trip { Pace, Stop, Trip }
+import ./rules/week { TimeOfDay, Weekday }
+import ./steps { enter }
+import ./town/corners { Corner }
+import ./town/points { points }
+import ./town/streets { address }
+import ./views/words
+
+with test_tabs
+
+// One of however many trips, stops, markers or points there are.
+type Pick = Int where 0 <= it < 12
+type Length = Int where 1 <= it <= 70
+
+type Step =
+  | edit_trip(Pick, TripEdit)
+  | edit_parcel(ParcelEdit)
+  | drag(Pick, to: Corner, Ending)
+  | pick_home(Corner)
+  | add_trip(to: Corner)
+  | clear_or_restore
+  | undo
+  | redo
+  | choose_point(Pick)
+  | choose_day(Pick)
+  | reload
+  | toggle_in_other_tab(Weekday)
+
+type TripEdit =
+  | add_stop(Corner)
+  | remove_stop(Pick)
+  | move_first_stop_down
+  | toggle_day(Weekday)
+  | set_pace(Pace)
+  | leave_at(TimeOfDay)
+  | start_back_at(TimeOfDay)
+  | toggle_way_back
+  | rename
+  | delete
+
+type ParcelEdit = toggle_day(Weekday) | book | set_side(Pick, Length) | limit_carry(Pick)
+
+// What happens while a marker is held over its new corner, before it's let go.
+type Ending = drop | escape | undo | clear_or_restore | toggle_in_other_tab(Weekday)
+
+data History { done: List<Plan> = [], undone: List<Plan> = [] }
+data Typing { field: Text, plan: Plan, history: History }
+
+data Session {
+  tab: BrowserTab,
+  other_tab: BrowserTab? = none,
+  plan: Plan = example,
+  history: History = History {},
+  typing: Typing? = none,
+  choices: Choices = Choices {},
+}
+
+fn Session.take_step(edit self, step: Step) {
+  var plan = copy @plan
+  match step {
+    :edit_trip(pick, change) => if not plan.trips.is_empty() {
+      @edit_trip(pick % plan.trips.size, change)
+    }
+    :edit_parcel(change) => @edit_parcel(change)
+    :drag(pick, to, ending) => @drag(pick, to, ending)
+    :pick_home(corner) => {
+      @tab.type("Home", address(corner))
+      @record(Plan { ..plan, home: corner })
+    }
+    :add_trip(to) => {
+      @tab.click("Add a trip")
+      id = (plan.trips.map(trip => trip.id).max() else 0) + 1
+      plan.trips.push(Trip { ..new_trip, id })
+      @record(plan)
+      @choices.open_trip = id
+      @edit_trip(plan.trips.size - 1, :add_stop(to))
+    }
+    :clear_or_restore => if plan.trips.is_empty() {
+      @tab.press_in("Show the example", "enter")
+      @record(example)
+    } else {
+      @tab.press_in("Clear all trips", "enter")
+      @record(Plan { ..plan, trips: [] })
+      @choices.open_trip = none
+    }
+    :undo => if @history.done.pop() is some(earlier) {
+      @tab.press_in(role(:button, "Undo"), "enter")
+      @history.undone.push(plan)
+      (@plan, @typing) = (earlier, none)
+    }
+    :redo => if @history.undone.pop() is some(later) {
+      @tab.click(role(:button, "Redo"))
+      @history.done.push(plan)
+      (@plan, @typing) = (later, none)
+    }
+    :choose_point(pick) => {
+      @tab.press_in("{points[pick].name} on the map", "enter")
+      @choices = Choices { point: points[pick] }
+    }
+    :choose_day(pick) => if @tab.count(css(".delivery:enabled")) > 0 {
+      at = pick % plan.parcel.delivery_days.size
+      @tab.click(css("li:nth-child({at + 1}) > .delivery"))
+      @choices = Choices { point: @choices.point, day: plan.parcel.delivery_days[at] }
+    }
+    :reload => {
+      @tab.reload()
+      (@history, @typing, @choices) = (History {}, none, Choices {})
+    }
+    :toggle_in_other_tab(day) => {
+      other = @other_tab else open_tab("/")
+      other.click("It might come on {day.label}")
+      @plan.parcel.delivery_days = flipped(plan.parcel.delivery_days, day)
+      (@other_tab, @history, @typing) = (other, History {}, none)
+    }
+  }
+}
+
+// A walk on Saturday at 10:00, and back at 12:00.
+const new_trip = Trip {
+  id: 0,
+  name: "",
+  stops: [:home],
+  days: [:saturday],
+  pace: :walk,
+  leaves: 600,
+  returns: 720,
+}
+
+fn Session.edit_trip(edit self, index: Size, change: TripEdit) {
+  var plan = copy @plan
+  edit trip = plan.trips[index]
+  if @choices.open_trip != trip.id { @tab.click(css("#trip-{trip.id}")) }
+  @choices.open_trip = trip.id
+  var field: Text? = none
+  match change {
+    :add_stop(corner) => {
+      @point_at(corner)
+      @tab.pointer_down()
+      @tab.pointer_up()
+      stop: Stop = if corner == @plan.home { :home } else { :at(corner) }
+      last = trip.stops.last()
+      if last != stop and last != Stop.at(corner) { trip.stops.push(stop) }
+    }
+    :remove_stop(pick) => if not trip.stops.is_empty() {
+      @tab.click("Remove stop {pick % trip.stops.size + 1}")
+      _ = trip.stops.remove(pick % trip.stops.size)
+    }
+    :move_first_stop_down => if trip.stops.size > 1 {
+      @tab.focus(css(".stops li:first-child button:first-of-type"))
+      for key in ["space", "down", "space"] { @tab.press(key) }
+      trip.stops.swap(0, 1)
+    }
+    :toggle_day(day) => {
+      @tab.click("I go on {day.label}")
+      trip.days = flipped(trip.days, day)
+    }
+    :set_pace(pace) => {
+      @tab.type("Going", pace.label)
+      trip.pace = pace
+    }
+    :leave_at(time) => if time != trip.leaves {
+      enter(@tab, "Leave at", words.time(time))
+      (trip.leaves, field) = (time, "leaves {trip.id}")
+    }
+    :start_back_at(time) => if trip.returns is not none and time != trip.returns {
+      enter(@tab, "Start back at", words.time(time))
+      (trip.returns, field) = (time, "returns {trip.id}")
+    }
+    :toggle_way_back => {
+      @tab.click("I come back the same way")
+      trip.returns = if trip.returns is none { (trip.leaves + 120) % 1440 } else { none }
+    }
+    :rename => {
+      (trip.name, field) = (if trip.name == "Gym" { "Work" } else { "Gym" }, "name {trip.id}")
+      enter(@tab, "Name", trip.name)
+    }
+    :delete => {
+      @tab.click("Delete trip")
+      _ = plan.trips.remove(index)
+      @choices.open_trip = none
+    }
+  }
+
+  @record(plan, field: field)
+}
+
+fn Session.edit_parcel(edit self, change: ParcelEdit) {
+  var plan = copy @plan, field: Text? = none
+  match change {
+    :toggle_day(day) => {
+      @tab.click("It might come on {day.label}")
+      plan.parcel.delivery_days = flipped(plan.parcel.delivery_days, day)
+    }
+    :book => {
+      @tab.click("Book")
+      plan.parcel.size = centimeters(24, 4, 17)
+    }
+    :set_side(pick, length) => {
+      edit size = plan.parcel.size
+      edit side = match pick % 3 {
+        0 => size.width
+        1 => size.depth
+        else => size.height
+      }
+
+      if side == length * 10 { return }
+      label = ["Length in cm", "Width in cm", "Height in cm"][pick % 3]
+      enter(@tab, label, "{length}")
+      (side, field) = (length * 10, Text(label))
+    }
+    :limit_carry(pick) => {
+      limit = [250, 500, 750, 1000, 1500, 2000].get(pick)
+      @tab.type(
+        "I'll carry it",
+        limit.map(most => "up to {words.meters(most)}") else "any distance",
+      )
+      plan.parcel.carry_limit = limit
+    }
+  }
+
+  @record(plan, field: field)
+}
+
+fn Session.drag(edit self, pick: Pick, to: Corner, ending: Ending) {
+  var marked: List<Corner> = [@plan.home]
+  for trip in @plan.trips {
+    for stop in trip.stops {
+      if stop is :at(corner) { marked.push(corner) }
+    }
+  }
+
+  from = marked[pick % marked.size]
+  if from == to { return }
+  trial = with_top_marker_moved(@plan, from, to)
+  @point_at(from)
+  @tab.pointer_down()
+  @point_at(to)
+  expect saved_plan(@tab) == @plan
+  expect_page_shows(@tab, trial, @choices)
+  match ending {
+    :drop => @record(trial)
+    :escape => @tab.press("escape")
+    :undo => if @history.done.is_empty() { @record(trial) } else { @take_step(:undo) }
+    :clear_or_restore => @take_step(:clear_or_restore)
+    :toggle_in_other_tab(day) => @take_step(:toggle_in_other_tab(day))
+  }
+
+  @tab.pointer_up()
+}
+
+// Later stops are drawn over earlier ones, and all of them over Home.
+fn with_top_marker_moved(take plan: Plan, from: Corner, to: Corner) -> Plan {
+  for index in reverse 0..plan.trips.size {
+    at = plan.trips[index].stops.find_last_where(stop => stop == :at(from)) else continue
+    plan.trips[index].stops[at] = :at(to)
+    return plan
+  }
+
+  Plan { ..plan, home: to }
+}
+
+fn Session.point_at(self, corner: Corner) {
+  @tab.point_at(css("#plan"), F64(corner.x), F64(corner.y))
+}
+
+// A change is one step for Undo, unless it goes on typing in the same field.
+fn Session.record(edit self, plan: Plan, field: Text? = none) {
+  if plan == @plan { return }
+  if @typing is some(start) and start.field == field {
+    if plan == start.plan { (@history, @typing) = (start.history, none) }
+  } else {
+    @typing = field.map(name => Typing { field: name, plan: @plan, history: @history })
+    @history = History { done: @history.done + [@plan] }
+  }
+
+  @plan = plan
+}
+
+fn flipped(days: [Weekday], day: Weekday) -> List<Weekday> {
+  if days.has(day) { return days.filter(each => each != day) }
+  (days + [day]).sorted_by(each => Int(each))
+}
+
+fn saved_plan(tab: BrowserTab) -> Plan? {
+  json.try_decode<Plan>(tab.stored(:local, "plan") else return example)
+}
+
+fn run_session(steps: [Step]) {
+  var session = Session { tab: open_tab("/") }
+  tab = session.tab
+  tab.resize(1440, 900)
+  for step in steps {
+    // Without a pause, two clicks on one corner would be a double click, which zooms the map.
+    wait(1s)
+    session.take_step(step)
+    expect saved_plan(tab) == session.plan
+    expect_page_shows(tab, session.plan, session.choices)
+    expect tab.is_disabled(role(:button, "Undo")) == session.history.done.is_empty()
+    expect tab.is_disabled(role(:button, "Redo")) == session.history.undone.is_empty()
+  }
+}
+
+// Steps that empty the plan or the history are rare, so that most steps have something to change.
+fn draw_step(edit rng: Rng) -> Step {
+  pick = rng.below(12)
+  corner = Corner.all[rng.below(Corner.all.size)]
+  day = Weekday.all[rng.below(7)]
+  time = rng.below(1440)
+  match rng.below(50) {
+    0..=5 => :drag(pick, corner, :drop)
+    6 => :drag(pick, corner, :escape)
+    7 => :drag(pick, corner, :undo)
+    8 => :drag(pick, corner, :clear_or_restore)
+    9 => :drag(pick, corner, :toggle_in_other_tab(day))
+    10..=15 => :undo
+    16..=19 => :redo
+    20..=22 => :edit_trip(pick, :add_stop(corner))
+    23 => :edit_trip(pick, :remove_stop(rng.below(12)))
+    24 => :edit_trip(pick, :move_first_stop_down)
+    25..=27 => :edit_trip(pick, :toggle_day(day))
+    28 => :edit_trip(pick, :set_pace(Pace.all[rng.below(2)]))
+    29 => :edit_trip(pick, :leave_at(time))
+    30 => :edit_trip(pick, :start_back_at(time))
+    31 => :edit_trip(pick, :toggle_way_back)
+    32 => :edit_trip(pick, :rename)
+    33 => :edit_trip(pick, :delete)
+    34 | 35 => :edit_parcel(:toggle_day(day))
+    36 => :edit_parcel(:book)
+    37 => :edit_parcel(:set_side(pick, 1 + rng.below(70)))
+    38 => :edit_parcel(:limit_carry(pick))
+    39 => :pick_home(corner)
+    40 | 41 => :add_trip(corner)
+    42..=44 => :choose_point(pick)
+    45..=47 => :choose_day(pick)
+    48 => :reload
+    else => :toggle_in_other_tab(day)
+  }
+}
+
+fn run_drawn_session(seed: Int) {
+  var rng = random.new(seed), steps = List<Step>()
+  for _ in 0..50 {
+    step = draw_step(edit rng)
+    steps.push(step)
+    if step is :drag(_, _, :clear_or_restore) { steps.push(:clear_or_restore) }
+  }
+
+  run_session(steps)
+}
+
+// The seeds are fixed, since a session takes seconds. To search further, widen their range.
+test "after any edits, drags and undos, the page shows the plan that's saved" {
+  set_time_limit(3m)
+  run_drawn_session(each(0..8))
+}
