@@ -57,9 +57,19 @@ pub fn Plan.offers(self, points: [Point]) -> List<Offer> {
   offers
 }
 
+// Advice names its trip by the id, so no two trips may share one.
+pub fn Plan.has_distinct_ids(self) -> Bool {
+  every later in 0..@trips.size {
+    every earlier in 0..later { @trips[earlier].id != @trips[later].id }
+  }
+}
+
 // Adds a trip that starts from home and goes nowhere yet.
 pub fn Plan.add_trip(edit self) {
   claim every trip in old @trips { trip.id != @trips.last()?.id }
+  claim if old @has_distinct_ids() { @has_distinct_ids() }
+  claim @trips.size == old @trips.size + 1
+  claim identical(Plan { ..self, trips: @trips[..@trips.size - 1] }, old self)
 
   id = (@trips.map(trip => trip.id).max() else 0) + 1
   @trips.push(Trip {
@@ -78,6 +88,25 @@ pub type Marker = home | stop(trip_id: Int, index: Size)
 
 // A stop that has gone since it was picked up is left alone.
 pub fn Plan.move(edit self, marker: Marker, corner: Corner) {
+  claim @home == if marker == :home { corner } else { old @home }
+  claim @parcel == old @parcel and @trips.size == old @trips.size
+
+  // No other stop moves, and no trip changes in any other way.
+  claim every i, before in old @trips {
+    after = @trips[i]
+    after == Trip { ..before, stops: after.stops }
+      and after.stops.size == before.stops.size
+      and every at, stop in after.stops {
+        stop == before.stops[at] or (marker == :stop(before.id, at) and stop == :at(corner))
+      }
+  }
+
+  claim if marker is :stop(id, index) and old @has_distinct_ids() {
+    every trip in @trips {
+      if trip.id == id and index < trip.stops.size { trip.stops[index] == :at(corner) }
+    }
+  }
+
   match marker {
     :home => @home = corner
     :stop(id, index) => {

@@ -14,8 +14,8 @@ data Typing { field: Text, plan: Plan, history: undo.History<Plan> }
 var typing: Typing? = none
 
 // A marker that's being dragged, and the corner that it's over. The whole page shows the plan as it
-// would be, but nothing is saved until the drop. Any change to the plan ends the trial, since it may
-// take the marker away, which would then never be dropped.
+// would be, but nothing is saved until the drop. Any change to the plan ends the trial, since it
+// may take the marker away, which would then never be dropped.
 var trial: (Marker, Corner)? = none
 
 pub live plan = {
@@ -23,6 +23,9 @@ pub live plan = {
   if @trial is some((marker, corner)) { shown.move(marker, corner) }
   shown
 }
+
+// The page tests check this after every event, whichever handler has changed the plan.
+tested claim @plan.has_distinct_ids()
 
 pub live journeys = @plan.journeys()
 pub live offers = @plan.offers(points)

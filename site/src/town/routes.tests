@@ -41,3 +41,8 @@ test "a route calls at its stops in order, even if it doubles back" {
   expect length([:b5, :b3, :b3, :b4]) == 250 + 260 + 260
   expect route([]).is_empty() and length([]) == 0
 }
+
+// The page shows kilometers to two places, and says that this rounds nothing away.
+test "every distance is a whole number of tens of meters" {
+  expect Corner.all.all(from => Corner.all.all(to => distance(from, to) % 10 == 0))
+}
