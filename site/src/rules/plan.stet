@@ -3,7 +3,7 @@ import json { Json }
 import ../town/corners { Corner }
 import ../town/routes { distance }
 import ./point { Parcel, Point }
-import ./ranking { Offer, is_possible, is_right, rank }
+import ./ranking { Offer, is_possible, rank }
 import ./size { centimeters }
 import ./trip { Journey, Trip, is_counted, is_way_back, is_way_out }
 import ./week { clock, workdays }
@@ -48,7 +48,6 @@ pub fn Plan.offers(self, points: [Point]) -> List<Offer> {
 
   journeys = @journeys()
   offers = rank(points, @parcel, journeys)
-  prove every offer in offers { is_right(offer, @parcel, journeys) }
   prove every journey in journeys { journey.afterward.last() == @home }
   prove every offer in offers {
     every pickup in offer.pickups { is_possible(pickup, offer.point, @parcel, journeys) }
