@@ -82,6 +82,16 @@ test "a drag is forgotten if an edit takes its marker away" {
   expect_page_shows(tab, example, Choices {})
 }
 
+// The browser reports a move by itself if the edit shifts the page under the pointer.
+test "a drag that an edit has ended doesn't start again as the pointer moves" {
+  tab = open_wide()
+  carry_home_east(tab)
+  tab.press_in("Clear all trips", "enter")
+  tab.point_at(css("#plan"), 1650.0, 650.0)
+  tab.pointer_up()
+  expect tab.value("Home") == "b5"
+}
+
 test "a click on Home brings the open trip back there, and otherwise does nothing" {
   tab = open_wide()
   tab.click(css(".home rect"))
@@ -119,4 +129,22 @@ test "a finger can drag a marker" {
   tab.finger_move(css("#plan"), 350.0, 630.0)
   tab.finger_up()
   expect tab.value("Home") == "b3"
+}
+
+test "a finger that's lifted doesn't drop the marker that another is dragging" {
+  tab = open_blank_tab()
+  tab.add_touch_screen()
+  tab.resize(1440, 900)
+  tab.visit("/")
+  tab.finger_down(css("#plan"), 390.0, 1140.0, finger: 1)
+  tab.finger_move(css("#plan"), 350.0, 630.0, finger: 1)
+  tab.finger_down(css("#plan"), 1660.0, 380.0, finger: 2)
+  tab.finger_move(css("#plan"), 1420.0, 340.0, finger: 2)
+  tab.finger_up(finger: 1)
+  expect tab.stored(:local, "plan") is none
+  tab.finger_up(finger: 2)
+  var moved = example
+  moved.trips[0].stops[1] = :at(:f2)
+  expect_page_shows(tab, moved, Choices {})
+  expect tab.stored(:local, "plan") is not none
 }

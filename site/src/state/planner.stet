@@ -75,6 +75,8 @@ fn interrupt() { (@trial, @typing) = (none, none) }
 
 pub fn try_move(marker: Marker, corner: Corner) { @trial = (marker, corner) }
 
+pub fn is_moving(marker: Marker) -> Bool { @trial is some((moving, _)) and moving == marker }
+
 pub fn cancel_move() { @trial = none }
 
 pub fn keep_move() {

@@ -24,8 +24,11 @@ pub view Draggable(marker: Marker, corner: Corner, children: view()) {
     if event.button == 0 and @grip is none { @grip = Grip { pointer: event.id } }
   }
 
+  // A change to the plan, or the drag of another marker, ends this drag for good.
+  fn was_interrupted() -> Bool { @grip?.has_moved == true and not planner.is_moving(marker) }
+
   fn drag(event: PointerEvent) {
-    if @grip?.pointer != event.id { return }
+    if @grip?.pointer != event.id or was_interrupted() { return }
     target = corner_under(event) else return
     if target == corner { return }
     @grip = Grip { pointer: event.id, has_moved: true }
@@ -35,7 +38,12 @@ pub view Draggable(marker: Marker, corner: Corner, children: view()) {
   // A marker covers its corner, so a click on it has to do what a click on the corner would.
   fn drop(event: PointerEvent) {
     if @grip?.pointer != event.id { return }
-    if @grip?.has_moved == true { planner.keep_move() } else { editor.add_stop(corner) }
+    if @grip?.has_moved == false {
+      editor.add_stop(corner)
+    } else if not was_interrupted() {
+      planner.keep_move()
+    }
+
     @grip = none
   }
 
