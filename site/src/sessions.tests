@@ -8,7 +8,7 @@ import ./readback { Choices, expect_page_shows }
 import ./rules/plan { Plan, example }
 import ./rules/size { centimeters }
 import ./rules/trip { Pace, Stop, Trip }
-import ./rules/week { TimeOfDay, Weekday }
+import ./rules/week { TimeOfDay, Weekday, clock }
 import ./steps { enter }
 import ./town/corners { Corner }
 import ./town/points { points }
@@ -124,15 +124,14 @@ fn Session.take_step(edit self, step: Step) {
   }
 }
 
-// A walk on Saturday at 10:00, and back at 12:00.
 const new_trip = Trip {
   id: 0,
   name: "",
   stops: [:home],
   days: [:saturday],
   pace: :walk,
-  leaves: 600,
-  returns: 720,
+  leaves: clock(10),
+  returns: clock(12),
 }
 
 fn Session.edit_trip(edit self, index: Size, change: TripEdit) {
@@ -307,6 +306,32 @@ fn run_session(steps: [Step]) {
     expect tab.is_disabled(role(:button, "Undo")) == session.history.done.is_empty()
     expect tab.is_disabled(role(:button, "Redo")) == session.history.undone.is_empty()
   }
+}
+
+// Drawn sessions seldom type in one field twice, or click on the corner that Home is on.
+test "typing in a field again is the same step, unless Undo or another field came between" {
+  run_session([
+    :edit_trip(0, :leave_at(clock(8, 5))),
+    :edit_trip(0, :leave_at(clock(8, 10))),
+    :undo,
+    :edit_trip(0, :leave_at(clock(8, 15))),
+    :edit_trip(1, :leave_at(clock(8, 20))),
+    :edit_trip(1, :start_back_at(clock(10))),
+    :undo,
+    :undo,
+    :undo,
+    :redo,
+  ])
+}
+
+test "a stop that's added at Home follows it, and one where Home used to be doesn't" {
+  run_session([
+    :drag(0, :d5, :drop),
+    :edit_trip(1, :add_stop(:d5)),
+    :edit_trip(1, :add_stop(:b5)),
+    :pick_home(:f3),
+    :choose_point(2),
+  ])
 }
 
 // Steps that empty the plan or the history are rare, so that most steps have something to change.
