@@ -32,39 +32,68 @@ Where the brief is silent, the page decides as follows.
 - **Hours.** You get in at the minute it opens, but not at the minute it closes.
 - **Trips** take the shortest streets between their stops, at 80 m a minute on foot or 250 by bike,
   and spend no time at a stop. A way back that's timed before you left is on the next day, and it
-  never starts before you've got there.
-- **Detour** is the extra distance. Each delivery day gets its smallest, and a point is ranked by its
-  worst day, since you can't choose the day. Ties go to the shorter carry. The best three are shortlisted.
+  never starts before you've got there. A trip that has no day, or goes nowhere, isn't counted.
+- **Detour** is the extra distance. Each delivery day gets its smallest. Of equal ones it gets the
+  shorter carry, then the earlier time, and then the trip that's first in your list.
+- **Rank.** A point is ranked by its worst day, since you can't choose the day. Ties go to the
+  shorter carry. The best three are shortlisted.
 - **Carry** runs from the point, along the rest of the trip, until you next stop at home. So a box
   that's collected on the way to work goes to work and back. If a trip ends elsewhere, the shortest
   way home is added.
 - **Fit.** A box may be turned onto any face, but isn't tilted. Shops take any size. A side can be
   from 0.1 to 300 cm.
+- **Reasons.** A point that's ruled out gets the first of these that's true: no trip, no delivery day,
+  too big, always closed, sent back, too far to carry. "Sent back" names the days that would fail
+  however far you'd carry the box, so it leaves out a day that only your limit rules out.
+- **Undo** takes back one change. Typing on in one field is one change, or none if it ends where it
+  began. A reload, or a change in another tab, clears the history.
+- **Dragging** shows the plan as it would be, and saves it at the drop. Escape, any change to the plan
+  or dragging another marker ends the drag, and puts the marker back.
 
 ## What's proved
 
-These hold for any parcel, points and journeys, where a journey is one direction of a trip. The
-claims are in site/src/rules, and are about calls that return.
+These hold for any plan and any points. The claims are in site/src/rules and town/routes.stet, and
+are about calls that return. They run from the plan to the list that `Plan.offers` gives the page.
 
-- A point is listed exactly when the box fits and each delivery day has a chance. A chance is a call,
-  between two stops of a journey that's made that day, when the parcel has come and hasn't been sent
-  back, the door is open, and the carry is within your limit (ranking.stet, chance.stet).
-- Each pickup that's advised is such a chance, and no other for that day has a smaller detour. A
-  point's detour and carry are the largest among its pickups, and the list is in that order.
+- The journeys that are searched are just your counted trips, out and back, each with its own days,
+  pace and stops. The way out starts when you said. The way back starts in the first minute at which
+  its time has come and you've got there (trip.stet, plan.stet).
+- A point is listed exactly when the box fits, there's a delivery day, and each one has a chance. A
+  chance is a call, between two stops of a journey that's made that day, when the parcel has come and
+  hasn't been sent back, the door is open, and the carry is within your limit (ranking.stet, chance.stet).
+- A detour is how much longer the journey is with the call than without, and is never negative. A
+  carry is the length of the way from the door, by your later stops, to the first that's at home. It's
+  never less than the distance from that door to home (visit.stet, plan.stet).
+- Each pickup that's advised is a chance. No other for that day has a smaller detour, or the same
+  detour and a shorter carry, or the same of both and an earlier time. A point's detour and carry are
+  the largest among its pickups, and the list is in that order.
+- A point has a reason exactly when it isn't listed, and the reason is true. "Sent back" names all the
+  delivery days that have no chance at any carry, and no others (obstacle.stet).
 - The time at the door is the journey's start plus the time to cover the distance to the door
   (visit.stet). The door counts as open just when that time is within its hours, even those that run
   past midnight (hours.stet).
 - A box is said to fit just when one of its six orientations does (size.stet).
+- `Plan.move` moves Home or one stop, and changes nothing else. `Plan.add_trip` adds one trip, with
+  an id of its own, and changes nothing else.
+
+The proofs take the town's table of distances as given. The build checks, for all corners, that a
+distance is the same both ways, is zero only from a corner to itself, and is never shortened by going
+by a third corner.
 
 ## What's only tested
 
-- The proofs take street distances, and their sum along a list of stops, as given. Tests check, for
-  every pair of corners, that the route keeps to the streets and that there's no shorter one.
-- Turning trips into journeys, the meters of a detour or a carry, and which of a day's equal detours
-  is chosen. Besides worked examples, the whole ranking is compared with a slow, separate model on
-  generated weeks (rules/model.tests).
-- Which reason is given for ruling a point out.
-- All that's drawn, typed, dragged, saved and undone. Page tests read back the figures and routes.
+- That those distances follow the streets. For every pair of corners, the route keeps to the streets
+  and there's no shorter one (town/routes.tests).
+- The two speeds, which reason is given when several are true, and the order of calls or points that
+  tie in all that's named above. The ranking, each day's advice and the reasons are compared with a
+  slow, separate model on generated weeks (rules/model.tests). It shares the town with the real code.
+- That the page shows the saved plan. Eight seeded sessions of about fifty steps edit, drag, undo,
+  reload and use a second tab (sessions.tests). After each step, the saved plan has to be the one that
+  those steps should give. The shortlist, the table, the advice and the route have to be the model's
+  for that plan, in the page's own wording (readback.tests).
+- That no two trips share an id, which the advice needs to name the right one. Page tests check it
+  after every event. A saved plan that was edited by hand isn't checked for it.
+- The wording, the hours chart, the locker drawings and the layout, by examples alone.
 
 ## The code
 
