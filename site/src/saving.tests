@@ -3,6 +3,7 @@ import json
 import test_tabs { BrowserTab, css, open_tab }
 import ./readback { Choices, expect_page_shows }
 import ./rules/plan { Plan, example }
+import ./rules/size { centimeters }
 
 with test_tabs
 
@@ -30,4 +31,65 @@ test "removing a stop doesn't take another that a missed save has put in its pla
   tab.click("Remove stop 2")
   expect tab.texts(css(".stop-name"))
     == ["Home", "North Road & Hill Road", "Mill Lane & Loom Street"]
+}
+
+// Each way that the page has of changing the plan, apart from those that ask to wipe out trips.
+type Control = undo | redo | remove_stop | reorder_stops | drag_stop | add_stop | rename | resize
+
+// Returns the plan that should follow. A step that goes by what the tab showed, as Undo or a stop's
+// place does, only brings the tab up to date. Any other is made on top of their plan.
+fn use_control(tab: BrowserTab, control: Control, take theirs: Plan) -> Plan {
+  match control {
+    :undo => tab.click("Undo")
+    :redo => tab.click("Redo")
+    :remove_stop => tab.click("Remove stop 2")
+    :reorder_stops => {
+      tab.focus(css(".stops li:first-child button:first-of-type"))
+      for key in ["space", "down", "space"] { tab.press(key) }
+    }
+    :drag_stop => {
+      tab.point_at(css("#plan"), 1660.0, 380.0)
+      tab.pointer_down()
+      tab.point_at(css("#plan"), 1420.0, 340.0)
+      tab.pointer_up()
+    }
+    :add_stop => {
+      tab.click(css("[data-corner=a3]"))
+      theirs.trips[0].stops.push(:at(:a3))
+    }
+    :rename => {
+      tab.type("Name", "Office")
+      theirs.trips[0].name = "Office"
+    }
+    :resize => {
+      tab.click("Oven")
+      theirs.parcel.size = centimeters(58, 36, 40)
+    }
+  }
+
+  theirs
+}
+
+test "whichever control is used after a missed save, all that was saved is kept and shown" {
+  set_time_limit(2m)
+  tab = open_tab("/")
+  tab.resize(1440, 900)
+  for step in ["Book", "Poster", "Undo", "Edit Work"] { tab.click(step) }
+  var theirs = Plan { ..example, home: :a1 }
+  theirs.trips[0].stops = if each(false, true) { [] } else { [:at(:h1), :at(:c6), :at(:g2)] }
+  save_unheard(tab, theirs)
+  expected = use_control(tab, each(Control.all), theirs)
+  expect tab.stored(:local, "plan") == json.encode(expected)
+  expect_page_shows(tab, expected, Choices { open_trip: 1 })
+}
+
+test "while nothing can be saved, changes still add up and can be undone" {
+  tab = open_tab("/")
+  tab.click("Poster")
+  tab.set_storage_full(true)
+  for step in ["Edit Work", "Remove stop 2", "Remove stop 1", "Book", "Undo", "Undo"] {
+    tab.click(step)
+  }
+
+  expect tab.texts(css(".stop-name")) == ["Home"] and tab.value("Length in cm") == "90"
 }
