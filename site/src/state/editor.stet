@@ -36,6 +36,19 @@ pub fn add_stop(corner: Corner) {
   change_trip(it => it.add_stop(corner, home))
 }
 
+pub fn remove_stop(index: Size) {
+  if planner.catch_up() { return }
+  change_trip(trip => { _ = trip.stops.remove(index) })
+}
+
+pub fn move_stop(from: Size, to: Size) {
+  if planner.catch_up() { return }
+  change_trip(trip => {
+    moved = trip.stops.remove(from)
+    trip.stops.insert(to, moved)
+  })
+}
+
 pub fn delete_trip() {
   id = @open_id
   planner.change(plan => plan.trips.retain(trip => trip.id != id))

@@ -53,15 +53,25 @@ pub fn change(make_change: pure fn(edit Plan), field: Text? = none) {
 }
 
 pub fn undo_change() {
+  if catch_up() { return }
   interrupt()
   var restored = copy @store.value
   if @history.undo(edit restored) { @store.set(restored) }
 }
 
 pub fn redo_change() {
+  if catch_up() { return }
   interrupt()
   var restored = copy @store.value
   if @history.redo(edit restored) { @store.set(restored) }
+}
+
+// A tab that was frozen may have missed another's save. This takes that in, and returns true if
+// there was one. A step that goes by what was shown, as Undo or a stop's place does, is then void.
+pub fn catch_up() -> Bool {
+  shown = copy @store.value
+  @store.read_again()
+  @store.value != shown
 }
 
 // Undoing after another tab has saved would erase that tab's work.
@@ -80,6 +90,7 @@ pub fn is_moving(marker: Marker) -> Bool { @trial is some((moving, _)) and movin
 pub fn cancel_move() { @trial = none }
 
 pub fn keep_move() {
+  if catch_up() { return }
   (marker, corner) = replace(edit @trial, none) else return
   change(saved => saved.move(marker, corner))
 }

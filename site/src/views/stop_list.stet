@@ -26,13 +26,6 @@ fn name_of(stop: Stop) -> Text {
   }
 }
 
-fn move_stop(from: Size, to: Size) {
-  editor.change_trip(trip => {
-    moved = trip.stops.remove(from)
-    trip.stops.insert(to, moved)
-  })
-}
-
 pub view StopList(stops: List<Stop>) {
   <div class="stops">
     <Sortable
@@ -40,14 +33,14 @@ pub view StopList(stops: List<Stop>) {
       id={row => (row.stop, row.repeat)}
       name={row => name_of(row.stop)}
       label="Stops"
-      on.move={move_stop(value.from.index, value.to.index)}
+      on.move={editor.move_stop(value.from.index, value.to.index)}
     >
       view row(row) {
         <span class="stop-name">{name_of(row.stop)}</span>
         <button
           class="ghost icon small"
           aria-label="Remove stop {row.index + 1}"
-          on.click={editor.change_trip(trip => { _ = trip.stops.remove(row.index) })}
+          on.click={editor.remove_stop(row.index)}
         >
           <Icon name={icons.x}/>
         </button>
