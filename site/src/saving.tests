@@ -1,7 +1,7 @@
 // Page tests of the saved plan, when something other than this tab has written it.
 import json
 import test_tabs { BrowserTab, css, open_tab }
-import ./readback { Choices, expect_page_shows }
+import ./readback { Choices, expect_page_shows, open_with }
 import ./rules/plan { Plan, example }
 import ./rules/size { centimeters }
 
@@ -92,4 +92,32 @@ test "while nothing can be saved, changes still add up and can be undone" {
   }
 
   expect tab.texts(css(".stop-name")) == ["Home"] and tab.value("Length in cm") == "90"
+}
+
+test "trips that were saved with one id are told apart" {
+  var plan = example
+  plan.trips[1].id = 1
+  tab = open_with(plan)
+  expect tab.texts(css(".offer .when"))
+    == ["Work", "Work", "Choir", "Work"].map(trip => "On the way back from {trip}")
+  tab.click("Edit Choir")
+  tab.click("Delete trip")
+  expect tab.texts(css(".trip strong")) == ["Work", "Park"]
+}
+
+test "a day that was saved twice is shown once" {
+  var plan = example
+  plan.parcel.delivery_days = [:friday, :tuesday, :tuesday]
+  plan.trips[1].days = [:wednesday, :wednesday]
+  tab = open_with(plan)
+  expect tab.texts(css(".comes strong")) == ["Tue", "Fri"]
+  expect tab.count(css(".call[data-hue='2']")) == 2
+}
+
+test "a trip can be added beside one that has the largest id" {
+  var plan = example
+  plan.trips[1].id = Int.max_value()
+  tab = open_with(plan)
+  tab.click("Add a trip")
+  expect tab.count(css(".trip")) == 4
 }
