@@ -6,7 +6,7 @@ import ./point { Parcel, Point }
 import ./ranking { Offer, is_possible, rank }
 import ./size { centimeters }
 import ./trip { Journey, Trip, is_counted, is_way_back, is_way_out }
-import ./week { clock, workdays }
+import ./week { are_same_days, clock, is_in_week_order, workdays }
 
 pub data Plan { home: Corner, trips: List<Trip>, parcel: Parcel }
 pub Plan is Json
@@ -61,6 +61,35 @@ pub fn Plan.has_distinct_ids(self) -> Bool {
   every later in 0..@trips.size {
     every earlier in 0..later { @trips[earlier].id != @trips[later].id }
   }
+}
+
+// Saved text may have been edited by hand, so this mends what the page counts on.
+pub fn read_plan(text: Str) -> Plan? {
+  spec saved = json.try_decode<Plan>(text)
+  claim (result is none) == (saved is none)
+  claim if result is some(plan) { is_tidy(plan) }
+  claim if result is some(plan) and saved is some(written) { means_the_same(plan, written) }
+
+  json.try_decode<Plan>(text)
+}
+
+spec fn is_tidy(plan: Plan) -> Bool {
+  plan.has_distinct_ids()
+    and is_in_week_order(plan.parcel.delivery_days)
+    and every trip in plan.trips { is_in_week_order(trip.days) }
+}
+
+// They differ only in the order and repeats of their days, and in ids that weren't distinct.
+spec fn means_the_same(plan: Plan, written: Plan) -> Bool {
+  plan.home == written.home
+    and plan.parcel == Parcel { ..written.parcel, delivery_days: plan.parcel.delivery_days }
+    and are_same_days(plan.parcel.delivery_days, written.parcel.delivery_days)
+    and plan.trips.size == written.trips.size
+    and every i, trip in plan.trips {
+      trip == Trip { ..written.trips[i], id: trip.id, days: trip.days }
+        and are_same_days(trip.days, written.trips[i].days)
+        and (trip.id == written.trips[i].id or not written.has_distinct_ids())
+    }
 }
 
 // Adds a trip that starts from home and goes nowhere yet.

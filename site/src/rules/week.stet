@@ -35,6 +35,17 @@ pub fn time_of(moment: Int) -> TimeOfDay { moment.floor_mod(minutes_a_day) }
 
 pub fn clock(hour: Int, minute: Int = 0) -> Int { hour * 60 + minute }
 
+// No day comes twice.
+pub spec fn is_in_week_order(days: [Weekday]) -> Bool {
+  every later in 0..days.size {
+    every earlier in 0..later { Int(days[earlier]) < Int(days[later]) }
+  }
+}
+
+pub spec fn are_same_days(days: [Weekday], others: [Weekday]) -> Bool {
+  every day: Weekday { days.has(day) == others.has(day) }
+}
+
 // `days` with `day` put in or taken out, in the order of the week.
 pub fn toggled(days: [Weekday], day: Weekday) -> List<Weekday> {
   Weekday.all.filter(each => days.has(each) != (each == day))

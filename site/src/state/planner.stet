@@ -1,11 +1,11 @@
 // Her plan, which is saved in the browser, and the ranking that follows from it.
 import storage
 import extra/undo
-import ../rules/plan { Marker, Plan, example }
+import ../rules/plan { Marker, Plan, example, read_plan }
 import ../town/corners { Corner }
 import ../town/points { points }
 
-live store = storage.slot("plan", example, on.outside_change: follow_other_tab())
+live store = storage.slot("plan", example, from_text: read_plan, on.outside_change: follow_other_tab())
 var history = undo.History<Plan>.new()
 
 // The field that's being typed in, and how things stood before its first key.
