@@ -78,7 +78,9 @@ fn Session.take_step(edit self, step: Step) {
     }
     :add_trip(to) => {
       @tab.click("Add a trip")
-      id = (plan.trips.map(trip => trip.id).max() else 0) + 1
+      free = List.filled_by(plan.trips.size + 1, i => i + 1)
+        .filter(number => plan.trips.all(trip => trip.id != number))
+      id = free[0]
       plan.trips.push(Trip { ..new_trip, id })
       @record(plan)
       @choices.open_trip = id

@@ -6,7 +6,7 @@ import ./point { Parcel, Point }
 import ./ranking { Offer, is_possible, rank }
 import ./size { centimeters }
 import ./trip { Journey, Trip, is_counted, is_way_back, is_way_out }
-import ./week { are_same_days, clock, is_in_week_order, workdays }
+import ./week { are_same_days, clock, in_week_order, is_in_week_order, workdays }
 
 pub data Plan { home: Corner, trips: List<Trip>, parcel: Parcel }
 pub Plan is Json
@@ -70,7 +70,20 @@ pub fn read_plan(text: Str) -> Plan? {
   claim if result is some(plan) { is_tidy(plan) }
   claim if result is some(plan) and saved is some(written) { means_the_same(plan, written) }
 
-  json.try_decode<Plan>(text)
+  (try json.try_decode<Plan>(text)).tidied()
+}
+
+fn Plan.tidied(self) -> Plan {
+  claim is_tidy(result) and means_the_same(result, self)
+
+  keeps_ids = @has_distinct_ids()
+  trips = List.filled_by(@trips.size, i => {
+    trip = @trips[i]
+    Trip { ..trip, id: if keeps_ids { trip.id } else { i + 1 }, days: in_week_order(trip.days) }
+  })
+
+  parcel = Parcel { ..@parcel, delivery_days: in_week_order(@parcel.delivery_days) }
+  Plan { ..self, trips, parcel }
 }
 
 spec fn is_tidy(plan: Plan) -> Bool {
@@ -92,14 +105,15 @@ spec fn means_the_same(plan: Plan, written: Plan) -> Bool {
     }
 }
 
-// Adds a trip that starts from home and goes nowhere yet.
+// Adds a trip that starts from home and goes nowhere yet. It gets the lowest id that's free.
 pub fn Plan.add_trip(edit self) {
   claim every trip in old @trips { trip.id != @trips.last()?.id }
   claim if old @has_distinct_ids() { @has_distinct_ids() }
   claim @trips.size == old @trips.size + 1
   claim identical(Plan { ..self, trips: @trips[..@trips.size - 1] }, old self)
 
-  id = (@trips.map(trip => trip.id).max() else 0) + 1
+  var id = 1
+  while @trips.any(trip => trip.id == id) { id += 1 }
   @trips.push(Trip {
     id,
     name: "",

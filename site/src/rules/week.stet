@@ -46,6 +46,12 @@ pub spec fn are_same_days(days: [Weekday], others: [Weekday]) -> Bool {
   every day: Weekday { days.has(day) == others.has(day) }
 }
 
+pub fn in_week_order(days: [Weekday]) -> List<Weekday> {
+  claim is_in_week_order(result) and are_same_days(result, days)
+
+  Weekday.all.filter(day => days.has(day))
+}
+
 // `days` with `day` put in or taken out, in the order of the week.
 pub fn toggled(days: [Weekday], day: Weekday) -> List<Weekday> {
   Weekday.all.filter(each => days.has(each) != (each == day))
