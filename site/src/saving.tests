@@ -1,6 +1,6 @@
 // Page tests of the saved plan, when something other than this tab has written it.
 import json
-import test_tabs { BrowserTab, css, open_tab }
+import test_tabs { BrowserTab, css, open_tab, role }
 import ./readback { Choices, expect_page_shows, open_with }
 import ./rules/plan { Plan, example }
 import ./rules/size { centimeters }
@@ -120,4 +120,22 @@ test "a trip can be added beside one that has the largest id" {
   tab = open_with(plan)
   tab.click("Add a trip")
   expect tab.count(css(".trip")) == 4
+}
+
+test "she's told when the example is standing in for a plan that can't be read" {
+  tab = open_tab("/")
+  expect tab.count(role(:alert)) == 0
+  tab.store(:local, "plan", `{"home":"z9"}`)
+  tab.reload()
+  expect tab.texts(role(:alert))
+    == ["Your saved plan couldn't be read, so this is the example. A change will replace it."]
+  tab.click("Book")
+  expect tab.count(role(:alert)) == 0 and tab.stored(:local, "plan.unread") == `{"home":"z9"}`
+}
+
+test "a saved limit on carrying is shown, even if it isn't one of the usual choices" {
+  var plan = example
+  plan.parcel.carry_limit = 1300
+  tab = open_with(plan)
+  expect tab.value("I'll carry it") == "1300"
 }
