@@ -15,6 +15,7 @@ import ./views/words
 pub data Choices { point: Point? = none, day: Weekday? = none, open_trip: Int? = none }
 
 pub fn expect_page_shows(tab: BrowserTab, plan: Plan, choices: Choices) {
+  expect_inputs(tab, plan)
   listings = modeled(plan)
   expect_shortlist(tab, plan, listings)
   expect_table(tab, plan, listings)
@@ -31,6 +32,17 @@ pub fn expect_page_shows(tab: BrowserTab, plan: Plan, choices: Choices) {
   } else {
     expect tab.count(css(".carry-line")) == 0
   }
+}
+
+fn expect_inputs(tab: BrowserTab, plan: Plan) {
+  parcel = plan.parcel
+  expect tab.value("Home") == plan.home.name
+  expect tab.texts(css(".trip strong")) == plan.trips.map(trip => words.trip_name(trip))
+  expect ["Length", "Width", "Height"].map(side => tab.value("{side} in cm"))
+    == [parcel.size.width, parcel.size.depth, parcel.size.height].map(words.centimeters)
+  expect tab.texts(css(".parcel fieldset [aria-pressed=true]"))
+    == parcel.delivery_days.map(day => Text(day.short))
+  expect tab.value("I'll carry it") == (parcel.carry_limit.map(limit => "{limit}") else "")
 }
 
 fn expect_shortlist(tab: BrowserTab, plan: Plan, listings: [Listing]) {

@@ -2,7 +2,8 @@
 import json
 import test_tabs { BrowserTab, css, open_tab, role }
 import ./readback { Choices, expect_page_shows, open_with }
-import ./rules/plan { Plan, example }
+import ./rules/plan { Plan, example, read_plan }
+import ./rules/point { Parcel }
 import ./rules/size { centimeters }
 
 with test_tabs
@@ -138,4 +139,11 @@ test "a saved limit on carrying is shown, even if it isn't one of the usual choi
   plan.parcel.carry_limit = 1300
   tab = open_with(plan)
   expect tab.value("I'll carry it") == "1300"
+}
+
+test "whatever parcel was saved, the form and the results show it" (parcel: Parcel) {
+  set_time_limit(3m)
+  saved = Plan { ..example, parcel }
+  plan = read_plan(json.encode(saved)) else panic("a plan reads back")
+  expect_page_shows(open_with(saved), plan, Choices {})
 }
