@@ -27,6 +27,7 @@ pub live plan = {
 // The page tests check this after every event, whichever handler has changed the plan.
 tested claim @plan.has_distinct_ids()
 
+pub live is_unreadable = @store.is_unreadable
 pub live journeys = @plan.journeys()
 pub live offers = @plan.offers(points)
 pub live can_undo = @history.can_undo()

@@ -21,7 +21,12 @@ table Dimension | label: Str {
   height        | "Height"
 }
 
-const carry_limits = [250, 500, 750, 1000, 1500, 2000]
+// A saved plan may have a limit that isn't one of the usual ones.
+fn carry_limits(chosen: Int?) -> List<Int> {
+  var limits: List<Int> = [250, 500, 750, 1000, 1500, 2000]
+  if chosen is some(limit) and not limits.has(limit) { limits.push(limit) }
+  limits
+}
 
 pub view ParcelForm() {
   live parcel = planner.plan.parcel
@@ -43,7 +48,7 @@ pub view ParcelForm() {
         on.change={planner.change(plan => plan.parcel.carry_limit = value)}
       >
         <option value="">"any distance"</option>
-        for limit in carry_limits key limit {
+        for limit in carry_limits(@parcel.carry_limit) key limit {
           <option value={limit}>"up to {words.meters(limit)}"</option>
         }
       </select>

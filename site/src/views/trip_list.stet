@@ -13,6 +13,11 @@ import ./words
 pub view TripList() {
   <section id="trips" class="panel trips" aria-label="Your weekly trips" tabindex="-1">
     <h2>"Your weekly trips"</h2>
+    if planner.is_unreadable {
+      <p class="ruled-out" role="alert">
+        "Your saved plan couldn't be read, so this is the example. A change will replace it."
+      </p>
+    }
     <label class="inline">
       "Home"
       <select value={planner.plan.home} on.change={planner.change(plan => plan.home = value)}>
