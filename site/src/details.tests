@@ -43,6 +43,14 @@ test "a point that fails for one day shows which" {
     == ["No chance to collect", "Collect Thu 17:48", "Collect Thu 17:48"]
 }
 
+// Tuesday fails however far she'd carry it. On the other days, home is 700 m from the door.
+test "the verdict names every day on which she has no chance, even for her limit" {
+  tab = open_on("Bridge Books")
+  tab.type("I'll carry it", "up to 500 m")
+  expect tab.texts(css(".advice strong")) == List.filled(3, Text("No chance to collect"))
+  expect tab.texts(css(".verdict")) == ["Sent back uncollected if it comes on Tue, Wed or Thu"]
+}
+
 // From work it's 1,520 m, which is just over six minutes by bike.
 test "the chart shows the hours, and that she's never there during them" {
   tab = open_on("Post Office")
