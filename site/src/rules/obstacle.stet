@@ -53,6 +53,11 @@ pub fn obstacle_at(point: Point, parcel: Parcel, journeys: [Journey]) -> Obstacl
     every day in days { not has_chance(point, parcel, day, journeys) }
   }
 
+  // Nor is she left to trust a day on which she couldn't.
+  claim if result is some(:sent_back(days)) {
+    every day in parcel.delivery_days { days.has(day) or has_chance(point, parcel, day, journeys) }
+  }
+
   if offer_from(point, parcel, journeys) is not none { return none }
   if journeys.is_empty() { return :no_trips }
   if parcel.delivery_days.is_empty() { return :no_delivery_day }
