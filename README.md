@@ -43,8 +43,8 @@ Where the brief is silent, the page decides as follows.
 - **Fit.** A box may be turned onto any face, but isn't tilted. Shops take any size. A side can be
   from 0.1 to 300 cm.
 - **Reasons.** A point that's ruled out gets the first of these that's true: no trip, no delivery day,
-  too big, always closed, sent back, too far to carry. "Sent back" names the days that would fail
-  however far you'd carry the box, so it leaves out a day that only your limit rules out.
+  too big, always closed, sent back, too far to carry. "Too far" means that it would be listed but
+  for your limit. "Sent back" names every delivery day that has no chance within that limit.
 - **Undo** takes back one change. Typing on in one field is one change, or none if it ends where it
   began. A reload, or a change in another tab, clears the history.
 - **Dragging** shows the plan as it would be, and saves it at the drop. Escape, any change to the plan
@@ -68,7 +68,8 @@ are about calls that return. They run from the plan to the list that `Plan.offer
   detour and a shorter carry, or the same of both and an earlier time. A point's detour and carry are
   the largest among its pickups, and the list is in that order.
 - A point has a reason exactly when it isn't listed, and the reason is true. "Sent back" names all the
-  delivery days that have no chance at any carry, and no others (obstacle.stet).
+  delivery days that have no chance, and no others. For one at least, a longer carry wouldn't help
+  (obstacle.stet).
 - The time at the door is the journey's start plus the time to cover the distance to the door
   (visit.stet). The door counts as open just when that time is within its hours, even those that run
   past midnight (hours.stet).

@@ -151,9 +151,11 @@ pub fn modeled_obstacle(point: Point, plan: Plan) -> Obstacle? {
   if plan.parcel.delivery_days.is_empty() { return :no_delivery_day }
   if not has_room(point, plan.parcel) { return :too_big }
   if not calls.any(call => door_is_open(point, call.moment)) { return :always_closed }
-  missed = plan.parcel.delivery_days.filter(day => collecting(calls, point, day, none).is_empty())
-  if not missed.is_empty() { return :sent_back(missed) }
-  if listing_for(point, plan) is none { :too_far_to_carry } else { none }
+  (days, limit) = (plan.parcel.delivery_days, plan.parcel.carry_limit)
+  missed = days.filter(day => collecting(calls, point, day, limit).is_empty())
+  if missed.is_empty() { return none }
+  if days.any(day => collecting(calls, point, day, none).is_empty()) { return :sent_back(missed) }
+  :too_far_to_carry
 }
 
 fn expect_agreement(plan: Plan) {

@@ -15,8 +15,8 @@ pub type Obstacle =
   | always_closed
   // It would be listed, but for her limit on carrying.
   | too_far_to_carry
-  // If the parcel came on one of these days, it would be sent back before she could get it, however
-  // far she'd carry it.
+  // If the parcel came on one of these days, it would be sent back before she could get it. For at
+  // least one of them, that's so however far she'd carry it.
   | sent_back(List<Weekday>)
 
 spec fn is_ever_open(point: Point, visits: [Visit]) -> Bool {
@@ -42,10 +42,8 @@ pub fn obstacle_at(point: Point, parcel: Parcel, journeys: [Journey]) -> Obstacl
 
   claim if result is some(:too_far_to_carry) { qualifies(point, unbounded, journeys) }
   claim if result is some(:sent_back(days)) {
-    not days.is_empty() and every day: Weekday {
-      days.has(day)
-        == (parcel.delivery_days.has(day) and not has_chance(point, unbounded, day, journeys))
-    }
+    days.all(day => parcel.delivery_days.has(day))
+      and any day in days { not has_chance(point, unbounded, day, journeys) }
   }
 
   // She's never warned off a day on which she could have collected it.
@@ -65,8 +63,8 @@ pub fn obstacle_at(point: Point, parcel: Parcel, journeys: [Journey]) -> Obstacl
   visits = visits_to(point.corner, journeys)
   if not opens_for_any(point, visits) { return :always_closed }
   unlimited = Parcel { ..parcel, carry_limit: none }
-  missed = parcel.delivery_days.filter(day => best_chance(point, unlimited, day, visits) is none)
-  if missed.is_empty() { :too_far_to_carry } else { :sent_back(missed) }
+  if offer_from(point, unlimited, journeys) is not none { return :too_far_to_carry }
+  :sent_back(parcel.delivery_days.filter(day => best_chance(point, parcel, day, visits) is none))
 }
 
 fn opens_for_any(point: Point, visits: [Visit]) -> Bool {

@@ -14,8 +14,10 @@ test "each obstacle is told from the others" {
   expect obstacle_at(shop, Parcel { ..shoebox, carry_limit: 100 }, walks) == :too_far_to_carry
 }
 
-test "only the days that fail are named, and the carry isn't blamed for them" {
-  parcel = Parcel { ..shoebox, delivery_days: [:monday, :tuesday, :friday], carry_limit: 100 }
-  expect obstacle_at(shop, parcel, walk_home([:tuesday], clock(10)))
-    == :sent_back([:tuesday, :friday])
+test "just the days that fail are named, and the carry isn't blamed if more wouldn't be enough" {
+  parcel = Parcel { ..shoebox, delivery_days: [:monday, :tuesday, :friday] }
+  walks = walk_home([:tuesday], clock(10))
+  expect obstacle_at(shop, parcel, walks) == :sent_back([:tuesday, :friday])
+  expect obstacle_at(shop, Parcel { ..parcel, carry_limit: 100 }, walks)
+    == :sent_back([:monday, :tuesday, :friday])
 }
