@@ -91,6 +91,14 @@ test "with no trips the page asks for one, and can show the example again" {
   expect shortlist(tab).size == 3
 }
 
+test "showing the example's trips leaves her home and her parcel alone" {
+  tab = open_tab("/")
+  tab.type("Home", "High Street & Guild Street")
+  for step in ["Poster", "Clear all trips", "Show the example"] { tab.click(step) }
+  expect (tab.value("Home"), tab.value("Length in cm")) == ("f3", "90")
+  expect tab.texts(css(".trip strong")) == ["Work", "Choir", "Park"]
+}
+
 test "trips follow when home is moved" {
   tab = open_tab("/")
   tab.type("Home", "High Street & Guild Street")
