@@ -78,7 +78,8 @@ fn Session.take_step(edit self, step: Step) {
     }
     :add_trip(to) => {
       @tab.click("Add a trip")
-      free = List.filled_by(plan.trips.size + 1, i => i + 1)
+      free = List
+        .filled_by(plan.trips.size + 1, i => i + 1)
         .filter(number => plan.trips.all(trip => trip.id != number))
       id = free[0]
       plan.trips.push(Trip { ..new_trip, id })
@@ -88,7 +89,7 @@ fn Session.take_step(edit self, step: Step) {
     }
     :clear_or_restore => if plan.trips.is_empty() {
       @tab.press_in("Show the example", "enter")
-      @record(example)
+      @record(Plan { ..plan, trips: example.trips })
     } else {
       @tab.press_in("Clear all trips", "enter")
       @record(Plan { ..plan, trips: [] })
