@@ -60,4 +60,4 @@ pub fn clear_trips() {
   close()
 }
 
-pub fn restore_example() { planner.change(plan => plan = example) }
+pub fn restore_example() { planner.change(plan => plan.trips = example.trips) }
