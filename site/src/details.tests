@@ -1,5 +1,5 @@
 // Page tests of what's shown about one point.
-import test_tabs { BrowserTab, css, open_tab }
+import test_tabs { BrowserTab, css, open_tab, role, wait }
 import ./steps { enter }
 
 with test_tabs
@@ -59,6 +59,14 @@ test "the chart shows the hours, and that she's never there during them" {
   expect tab.attribute(css("[data-day=monday] .call:last-child"), "aria-label")
     == "17:51, closed. On the way back from Work."
   expect tab.has_text(css(".verdict"), "Closed whenever you'd get there")
+}
+
+test "the keyboard can find out when she'd be at the door" {
+  tab = open_on("Mill Flowers")
+  tab.focus(css("li:last-child .delivery"))
+  tab.press("tab")
+  wait(1s)
+  expect tab.texts(role(:tooltip)) == ["08:04, closed. On the way to Work."]
 }
 
 test "the chart carries late hours over into the next morning" {
