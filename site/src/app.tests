@@ -63,6 +63,14 @@ test "the map says why a point is ruled out, even if a trip was being drawn" {
   expect tab.texts(css(".caption")) == ["Post Office: Closed whenever you'd get there"]
 }
 
+// A corner's tooltip is its address, which the field for adding a stop lists too.
+test "whatever has a tooltip can take the focus" {
+  tab = open_tab("/")
+  for step in ["Station Lockers on the map", "Edit Work"] { tab.click(step) }
+  expect tab.count(css("[data-tip]:not(.corner)")) > 12
+  expect tab.count(css("[data-tip]:not(.corner, button, [tabindex='0'])")) == 0
+}
+
 test "the page fits a phone, where the map stays in sight while a trip is open" {
   tab = open_tab("/")
   tab.resize(360, 740)
