@@ -62,6 +62,7 @@ view Call(point: Point, call: Chance) {
     class="call"
     class.closed={not gets_in}
     role="img"
+    tabindex="0"
     aria-label={description}
     data-tip={description}
     data-hue={hue(call.visit.journey.trip_id)}
