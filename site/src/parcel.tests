@@ -117,6 +117,15 @@ test "two tabs keep each other's changes, and Undo can't erase them" {
   expect first.is_disabled("Undo")
 }
 
+test "a side that was typed gives way to another tab's, and can't undo it" {
+  (first, second) = (open_tab("/"), open_tab("/"))
+  first.type("Height in cm", "7")
+  second.click("Oven")
+  expect first.value("Height in cm") == "36"
+  first.press("x")
+  expect second.value("Height in cm") == "36"
+}
+
 test "a saved plan that can't be read gives way to the example" {
   tab = open_tab("/")
   tab.store(:local, "plan", `{"home":"z9"}`)
