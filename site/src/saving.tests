@@ -147,3 +147,20 @@ test "whatever parcel was saved, the form and the results show it" (parcel: Parc
   plan = read_plan(json.encode(saved)) else panic("a plan reads back")
   expect_page_shows(open_with(saved), plan, Choices {})
 }
+
+test "whichever field she's in the middle of, it shows a plan that's saved elsewhere" {
+  tab = open_tab("/")
+  tab.click("Edit Work")
+  (field, typed, saved) = each(
+    ("Length in cm", "7", "45"),
+    ("Width in cm", "7.", "30"),
+    ("Height in cm", "7", "18"),
+    ("Name", "Gym", "Work"),
+    ("Leave at", "09:15", "08:00"),
+    ("Start back at", "09:15", "17:45"),
+  )
+
+  tab.type(field, typed)
+  tab.store(:local, "plan", json.encode(Plan { ..example, home: :a1 }))
+  expect tab.value(field) == saved
+}
