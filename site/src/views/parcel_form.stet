@@ -95,18 +95,24 @@ view SizeFields(size: Cuboid) {
   }
 }
 
+// What's been typed in a side's field, the side that was there before, and the one that it gave.
+data Entry { text: Text, before: Side, side: Side }
+
 // A side counts as soon as it's typed. If it waited for her to leave the field, the results would
 // move under the click that she leaves it by. Once she has left, it shows the side that's in use.
 view SideField(label: Str, side: Side, on.set: Side, on.check: Bool) {
-  var typed: Text? = none
-  var before_typing = side
+  var typed: Entry? = none
+
+  // What she typed no longer stands once something else has changed the side.
+  live entry = if @typed?.side == side { @typed } else { none }
 
   // 301 is typed by way of 30, which mustn't be left standing as the size.
-  fn read(entry: Str) {
-    if @typed is none { @before_typing = side }
-    @typed = Text(entry)
-    on.set(read_side(entry) else @before_typing)
-    on.check(entry.is_blank() or read_side(entry) is not none)
+  fn read(text: Str) {
+    before = @entry?.before else side
+    given = read_side(text) else before
+    @typed = Entry { text, before, side: given }
+    on.set(given)
+    on.check(text.is_blank() or read_side(text) is not none)
   }
 
   <label>
@@ -115,7 +121,7 @@ view SideField(label: Str, side: Side, on.set: Side, on.check: Bool) {
       <input
         inputmode="decimal"
         aria-label="{label} in cm"
-        value={@typed else words.centimeters(side)}
+        value={@entry?.text else words.centimeters(side)}
         on.input={read(value)}
         on.blur={@typed = none}
         on.keydown.enter={@typed = none}
