@@ -17,6 +17,19 @@ It's written in Stet, whose pages are experimental, and it has only been tried i
     stet test --thorough --scripts     # some of the tests need Chromium
     stet release                       # writes the site to site/dist
 
+## Questions for the owner
+
+- **Should waiting at a stop count?** She collects only while on the move. So if she works from 08:00
+  to 17:45 on the Post Office's own corner, it's "closed whenever you'd get there". The alternative
+  is to count the time before she starts back as a chance with no detour.
+- **Should trips be checked against each other?** Each stands alone. She may be advised to collect on
+  a Wednesday walk that overlaps her day at work. And after a one-way trip the box is taken straight
+  home, though her next trip may start from there and be longer, so the real carry can pass her limit.
+- **Should a box be tilted?** It isn't, so a thin 70 cm rod is refused by a 38 × 41 × 64 cm
+  compartment that would take it corner to corner. That errs on the safe side.
+- **Is it worth outlasting a crash?** A browser that's killed can lose the last minute of changes.
+  Stet's `:unsent` storage would keep them, but plans that are saved today would have to be moved.
+
 ## The rules
 
 - A point is listed only if you have a chance to collect for **every** possible delivery day, before
@@ -47,6 +60,11 @@ Where the brief is silent, the page decides as follows.
   for your limit. "Sent back" names every delivery day that has no chance within that limit.
 - **Undo** takes back one change. Typing on in one field is one change, or none if it ends where it
   began. A reload, or a change in another tab, clears the history.
+- **Other tabs.** A tab that was frozen may have missed another's save. Undo, Redo, and removing,
+  reordering or dragging a stop then only bring it up to date. Other changes go on top of that save.
+- **Saved plans.** If one can't be read, the page says so and shows the example. In one that was
+  edited by hand, repeated days are dropped, and the trips are renumbered if two share an id.
+- **Show the example** brings back the example's trips, and leaves your home and parcel alone.
 - **Dragging** shows the plan as it would be, and saves it at the drop. Escape, any change to the plan
   or dragging another marker ends the drag, and puts the marker back.
 
@@ -76,6 +94,8 @@ are about calls that return. They run from the plan to the list that `Plan.offer
 - A box is said to fit just when one of its six orientations does (size.stet).
 - `Plan.move` moves Home or one stop, and changes nothing else. `Plan.add_trip` adds one trip, with
   an id of its own, and changes nothing else.
+- `read_plan` accepts any saved text that decodes as a plan. In its answer no two trips share an id,
+  and days are in order without repeats. Nothing else differs from what was saved (plan.stet).
 
 The proofs take the town's table of distances as given. The build checks, for all corners, that a
 distance is the same both ways, is zero only from a corner to itself, and is never shortened by going
@@ -90,10 +110,13 @@ by a third corner.
   slow, separate model on generated weeks (rules/model.tests). It shares the town with the real code.
 - That the page shows the saved plan. Eight seeded sessions of about fifty steps edit, drag, undo,
   reload and use a second tab (sessions.tests). After each step, the saved plan has to be the one that
-  those steps should give. The shortlist, the table, the advice and the route have to be the model's
-  for that plan, in the page's own wording (readback.tests).
-- That no two trips share an id, which the advice needs to name the right one. Page tests check it
-  after every event. A saved plan that was edited by hand isn't checked for it.
+  those steps should give. Home, the trips' names and the parcel's fields have to show it. The
+  shortlist, the table, the advice and the route have to be the model's for that plan, in the page's
+  own wording (readback.tests).
+- That a tab that missed a save keeps the other's work, and that adding a trip never panics
+  (saving.tests, rules/plan.tests).
+- That no edit makes two trips share an id, which the advice needs to name the right one. Page tests
+  check it after every event.
 - The wording, the hours chart, the locker drawings and the layout, by examples alone.
 
 ## The code

@@ -34,7 +34,7 @@ test "removing a stop doesn't take another that a missed save has put in its pla
     == ["Home", "North Road & Hill Road", "Mill Lane & Loom Street"]
 }
 
-// Each way that the page has of changing the plan, apart from those that ask to wipe out trips.
+// A control for each kind of change, apart from those that ask to wipe out trips.
 type Control = undo | redo | remove_stop | reorder_stops | drag_stop | add_stop | rename | resize
 
 // Returns the plan that should follow. A step that goes by what the tab showed, as Undo or a stop's
