@@ -136,9 +136,10 @@ test "she's told when the example is standing in for a plan that can't be read" 
 
 test "a saved limit on carrying is shown, even if it isn't one of the usual choices" {
   var plan = example
-  plan.parcel.carry_limit = 1300
+  limit = each(1300, 0)
+  plan.parcel.carry_limit = limit
   tab = open_with(plan)
-  expect tab.value("I'll carry it") == "1300"
+  expect tab.value("I'll carry it") == "{limit}"
 }
 
 test "whatever parcel was saved, the form and the results show it" (parcel: Parcel) {

@@ -5,7 +5,9 @@ import ../rules/plan { Marker, Plan, example, read_plan }
 import ../town/corners { Corner }
 import ../town/points { points }
 
-live store = storage.slot("plan", example, from_text: read_plan, on.outside_change: follow_other_tab())
+live store =
+  storage.slot("plan", example, from_text: read_plan, on.outside_change: follow_other_tab())
+
 var history = undo.History<Plan>.new()
 
 // The field that's being typed in, and how things stood before its first key.
