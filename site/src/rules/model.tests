@@ -1,17 +1,19 @@
 // Compares the ranking with a slow, plain model, which lives through four weeks a trip at a time.
 // It shares only the town and its distances with the real code.
+import random { Rng }
 import ../town/corners { Corner }
 import ../town/points { points }
 import ../town/routes { distance }
 import ./chance { Chance }
-import ./obstacle { Obstacle, obstacle_at }
+import ./obstacle { Obstacle, obstacle_at, weekly_calls }
 import ./plan { Plan, example }
 import ./point { Parcel, Point }
 import ./size { centimeters }
 import ./trip { Stop, Trip }
-import ./week { Weekday, clock, every_day }
+import ./visit { visits_to }
+import ./week { TimeOfDay, Weekday, clock, every_day }
 
-// One direction of a trip, on one day. `later` is where she goes once it's over.
+// One direction of a trip, on one day. `later` is where the box goes once it's over.
 data Outing { trip: Trip, is_way_back: Bool, start: Int, stops: List<Corner>, later: List<Corner> }
 
 // `to_door` is the stops that she makes on her way to the point, and `carried` those with the box.
@@ -52,6 +54,34 @@ fn outings_on(trip: Trip, home: Corner, day: Int) -> List<Outing> {
   ]
 }
 
+// Every one-way trip and way back that ends at another corner, in the order that they set out. The
+// sort keeps those of one minute in the order of her list.
+fn timetable(plan: Plan) -> List<Outing> {
+  var outings = List<Outing>()
+  for trip in plan.trips {
+    for day in -14..22 { outings.append(outings_on(trip, plan.home, day)) }
+  }
+
+  outings
+    .filter(outing => outing.trip.returns is none or outing.is_way_back)
+    .filter(outing => outing.stops.first() != outing.stops.last())
+    .sorted_by(outing => outing.start)
+}
+
+// The box stays where `made` ends, and goes with whatever sets out from there within 24 hours.
+fn moves_after(made: [Outing], coming: [Outing]) -> List<Corner> {
+  last = made.last() else return []
+  var set_out = last.start, here = last.stops.last(), stops = List<Corner>()
+  for outing in coming {
+    if outing.start - made[0].start >= 24 * 60 { break }
+    if outing.start <= set_out or outing.stops[0] != here { continue }
+    (set_out, here) = (outing.start, outing.stops.last())
+    stops.extend(outing.stops[1..])
+  }
+
+  stops
+}
+
 fn calls_along(point: Corner, outing: Outing, home: Corner) -> List<Call> {
   var calls = List<Call>()
   for place in 1..outing.stops.size {
@@ -79,10 +109,17 @@ fn calls_along(point: Corner, outing: Outing, home: Corner) -> List<Call> {
 
 // Calls are in the order of her trips, with each one's ways out before its ways back.
 fn calls_at(point: Point, plan: Plan) -> List<Call> {
+  coming = timetable(plan)
   var calls = List<Call>()
   for trip in plan.trips {
     var outings = List<Outing>()
-    for day in -7..21 { outings.append(outings_on(trip, plan.home, day)) }
+    for day in -7..21 {
+      made = outings_on(trip, plan.home, day)
+      for outing in made {
+        outings.push(Outing { ..outing, later: outing.later + moves_after(made, coming) })
+      }
+    }
+
     for outing in outings.sorted_by(each => each.is_way_back) {
       calls.append(calls_along(point.corner, outing, plan.home))
     }
@@ -228,5 +265,43 @@ test "trips that tie agree with the model" {
         expect_agreement(plan)
       }
     }
+  }
+}
+
+// Generated trips seldom meet. These share four corners, and times that are equal or a minute
+// apart.
+const places: List<Stop> = [:home, :at(:e5), :at(:f4), :at(:c3)]
+const times: List<TimeOfDay> = [0, clock(8, 29), clock(8, 30), clock(8, 31), clock(17), 1439]
+
+fn draw_trip(edit rng: Rng, id: Int) -> Trip {
+  var trip = Trip { ..example.trips[rng.below(2)], id, stops: [], days: [], returns: none }
+  for _ in 0..2 + rng.below(2) { trip.stops.push(places[rng.below(places.size)]) }
+  for day in Weekday.all {
+    if rng.below(3) > 0 { trip.days.push(day) }
+  }
+
+  trip.leaves = times[rng.below(times.size)]
+  if rng.below(3) == 0 { trip.returns = times[rng.below(times.size)] }
+  trip
+}
+
+pub fn draw_linked_week(seed: Int) -> Plan {
+  var rng = random.new(seed), plan = Plan { ..example, trips: [] }
+  for id in 1..=2 + rng.below(6) { plan.trips.push(draw_trip(edit rng, id)) }
+  if rng.below(2) == 0 { plan.parcel.carry_limit = 1000 + 500 * rng.below(5) }
+  plan
+}
+
+test "the ranking of trips that lead on from one another agrees with the model" (seed: Int) {
+  set_time_limit(2m)
+  expect_agreement(draw_linked_week(seed))
+}
+
+// The ranking only shows the best calls, and a long carry is seldom among them.
+test "every call of the week has the model's carry" (seed: Int, corner: Corner) {
+  plan = draw_linked_week(seed)
+  expected = calls_at(Point { ..points[0], corner }, plan)
+  for call in weekly_calls(visits_to(corner, plan.journeys())) {
+    expect expected.has(as_call(call))
   }
 }
