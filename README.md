@@ -23,8 +23,7 @@ It's written in Stet, whose pages are experimental, and it has only been tried i
   to 17:45 on the Post Office's own corner, it's "closed whenever you'd get there". The alternative
   is to count the time before she starts back as a chance with no detour.
 - **Should trips be checked against each other?** Each stands alone. She may be advised to collect on
-  a Wednesday walk that overlaps her day at work. And after a one-way trip the box is taken straight
-  home, though her next trip may start from there and be longer, so the real carry can pass her limit.
+  a Wednesday walk that overlaps her day at work.
 - **Should a box be tilted?** It isn't, so a thin 70 cm rod is refused by a 38 × 41 × 64 cm
   compartment that would take it corner to corner. That errs on the safe side.
 - **Is it worth outlasting a crash?** A browser that's killed can lose the last minute of changes.
@@ -51,8 +50,16 @@ Where the brief is silent, the page decides as follows.
 - **Rank.** A point is ranked by its worst day, since you can't choose the day. Ties go to the
   shorter carry. The best three are shortlisted.
 - **Carry** runs from the point, along the rest of the trip, until you next stop at home. So a box
-  that's collected on the way to work goes to work and back. If a trip ends elsewhere, the shortest
-  way home is added.
+  that's collected on the way to work goes to work and back. If the trip is over and the box hasn't
+  been home, it goes on with your next journey from that corner, and so on until you stop at home. So
+  the same call can have different carries on different days.
+  - A journey here is a counted one-way trip, or the way back of a counted there-and-back trip, on a
+    day that it's made. It has to start at that corner and end at another, so the box waits while
+    you're out for lunch.
+  - The next one is the first to set out later than the journey before it set out. Of two in the same
+    minute, it's the first in your list.
+  - It has to set out **less than 24 hours** after the "Leave at" time of the trip on which you collect.
+  - If there's none, the shortest way home from where the box has got to is added.
 - **Fit.** A box may be turned onto any face, but isn't tilted. Shops take any size. A side can be
   from 0.1 to 300 cm.
 - **Reasons.** A point that's ruled out gets the first of these that's true: no trip, no delivery day,

@@ -25,14 +25,26 @@ fn open_week(trips: List<Trip>, carry_limit: Int? = none) -> BrowserTab {
   open_with(Plan { ..example, trips, parcel: Parcel { ..example.parcel, carry_limit } })
 }
 
+fn advice_at(tab: BrowserTab, name: Str) -> List<Text> {
+  tab.press_in("{name} on the map", "enter")
+  tab.texts(css(".advice > *"))
+}
+
+// The advice for Ferry Kiosk, if it's to collect on the way to work the morning after each
+// delivery.
+fn next_mornings(carry: Str) -> List<Text> {
+  ["Wed", "Thu", "Fri"].flat_map(day => [
+    "Collect {day} 08:32",
+    "During Work",
+    "No detour, carry {carry}",
+  ])
+}
+
 test "a box that's collected on the way to work goes home by the gym" {
   tab = open_week([to_work, by_the_gym])
   expect tab.texts(css("li:first-child > .offer > *"))
     == ["1", "Ferry Kiosk", "No detour", "During Work", "Carry the box up to 2.07 km"]
-  expect tab.texts(css(".advice > *")) == ["Wed", "Thu", "Fri"].flat_map(day => {
-    ["Collect {day} 08:32", "During Work", "No detour, carry 2.07 km"]
-  })
-
+  expect tab.texts(css(".advice > *")) == next_mornings("2.07 km")
   expect tab.texts(css(".carried")) == ["With the box, 2.07 km"]
   expect tab.attribute(css(".carry-line"), "points")
     == "980,1130 1250,1100 1460,1120 1400,870 1460,1120 1250,1100 980,1130 690,1120 390,1140"
@@ -48,4 +60,53 @@ test "the way home by the gym counts against her limit" {
     tab.press_in("{name} on the map", "enter")
     expect tab.texts(css(".verdict")) == ["You'd have to carry the box too far"]
   }
+}
+
+test "the box goes on with one trip after another" {
+  to_gym = Trip { ..by_the_gym, stops: [office, gym] }
+  tab = open_week([to_work, to_gym, ride(3, "Back", [gym, :home], clock(19, 15))])
+  expect advice_at(tab, "Ferry Kiosk") == next_mornings("2.07 km")
+}
+
+test "she waits for a day on which the same call has a shorter carry" {
+  back = Trip {
+    ..ride(3, "Back", [office, :home], clock(17, 45)),
+    days: [:monday, :tuesday, :thursday, :friday],
+  }
+
+  tab = open_week([to_work, Trip { ..by_the_gym, days: [:wednesday] }, back])
+  expect advice_at(tab, "Ferry Kiosk") == ["Thu", "Thu", "Fri"].flat_map(day => [
+    "Collect {day} 08:32",
+    "During Work",
+    "No detour, carry 1.13 km",
+  ])
+  expect tab.texts(css("li:first-child > .offer > :is(.name, .carry)"))
+    == ["Ferry Kiosk", "Carry the box up to 1.13 km"]
+}
+
+test "the box waits while she's out for lunch" {
+  lunch = Trip {
+    ..ride(3, "Lunch", [office, :at(:f5)], clock(12)),
+    pace: :walk,
+    returns: clock(12, 30),
+  }
+
+  tab = open_week([to_work, by_the_gym, lunch])
+  expect tab.texts(css("li:first-child > .offer > :is(.name, .carry)"))
+    == ["Ferry Kiosk", "Carry the box up to 2.07 km"]
+}
+
+fn open_with_gym_on_thursday(leaves: TimeOfDay) -> BrowserTab {
+  tab = open_week([
+    Trip { ..to_work, days: [:wednesday] },
+    Trip { ..by_the_gym, days: [:thursday], leaves },
+  ])
+  for day in ["Wednesday", "Thursday"] { tab.click("It might come on {day}") }
+  tab
+}
+
+// If she collected on Wednesday, the box would go by the gym, which is 2.06 km.
+test "a trip that sets out a minute short of 24 hours later takes the box" {
+  expect advice_at(open_with_gym_on_thursday(clock(8, 29)), "Salt Hardware")
+    == ["Collect Thu 08:33", "During Gym", "+520 m (3 min), carry 1.12 km"]
 }

@@ -2,40 +2,62 @@
 import json { Json }
 import ../town/corners { Corner }
 import ../town/routes { distance }
+import ./onward { followed_home, is_followed, last_journeys }
 import ./point { Parcel, Point }
 import ./ranking { Offer, is_possible, rank }
 import ./size { centimeters }
-import ./trip { Journey, Trip, is_counted, is_way_back, is_way_out }
-import ./week { are_same_days, clock, in_week_order, is_in_week_order, workdays }
+import ./trip { Journey, Trip, comes_home }
+import ./week { are_same_days, clock, in_week_order, is_in_week_order, weekday_of, workdays }
 
 pub data Plan { home: Corner, trips: List<Trip>, parcel: Parcel }
 pub Plan is Json
 
-// It's the way out or the way back of one of her trips.
+// It's the way out or the way back of one of her trips, with the stops that the box goes on to.
 pub spec fn is_her_journey(plan: Plan, journey: Journey) -> Bool {
   any trip in plan.trips {
-    is_counted(trip, plan.home)
-      and (is_way_out(journey, trip, plan.home) or is_way_back(journey, trip, plan.home))
+    any alone in trip.journeys(plan.home) {
+      is_followed(journey, alone, trip, last_journeys(plan.trips, plan.home))
+    }
   }
 }
 
 pub fn Plan.journeys(self) -> List<Journey> {
-  claim every journey: Journey { result.has(journey) == is_her_journey(self, journey) }
+  claim every journey in result { is_her_journey(self, journey) }
 
-  @trips.flat_map(trip => trip.journeys(@home))
+  // None is left out, on any of its days.
+  claim every trip in @trips {
+    every alone in trip.journeys(@home) {
+      every day in trip.days {
+        any journey in result {
+          is_followed(journey, alone, trip, last_journeys(@trips, @home)) and journey.days.has(day)
+        }
+      }
+    }
+  }
+
+  // If every trip brings her home, none has any bearing on another.
+  claim if every trip in @trips { comes_home(trip, @home) } {
+    result == @trips.flat_map(trip => trip.journeys(@home))
+  }
+
+  lasts = last_journeys(@trips, @home)
+  @trips.flat_map(trip => followed_home(trip, @home, lasts))
 }
 
 // The ranking that the page shows.
 pub fn Plan.offers(self, points: [Point]) -> List<Offer> {
   claim result == rank(points, @parcel, @journeys())
 
-  // She's only sent on a trip of her own, and the carry runs from that point's door to her home.
+  // She's only sent on a trip of her own. The carry is the one for the day on which she makes it,
+  // runs from that point's door to her home, and is within her limit.
   claim every offer in result {
     every pickup in offer.pickups {
       visit = pickup.chance.visit
       is_her_journey(self, visit.journey)
+        and visit.journey.days.has(weekday_of(pickup.chance.day))
         and visit.carried_along.first() == offer.point.corner
         and visit.carried_along.last() == @home
+        and visit.carry <= (@parcel.carry_limit else visit.carry)
     }
   }
 
@@ -48,7 +70,7 @@ pub fn Plan.offers(self, points: [Point]) -> List<Offer> {
 
   journeys = @journeys()
   offers = rank(points, @parcel, journeys)
-  prove every journey in journeys { journey.afterward.last() == @home }
+  prove every journey in journeys { journey.home == @home }
   prove every offer in offers {
     every pickup in offer.pickups { is_possible(pickup, offer.point, @parcel, journeys) }
   }

@@ -40,8 +40,9 @@ pub data Journey {
   // 24 hours for the way back from a night shift.
   days: List<Weekday>,
   leaves: Int,
-  // The stops that she goes on to once this journey is over, which end at home.
+  // The marked stops that a box goes on to once this journey is over, on any of those days.
   afterward: List<Corner>,
+  home: Corner,
 }
 
 // The corners that the trip takes her to, in order.
@@ -55,6 +56,12 @@ pub spec fn is_counted(trip: Trip, home: Corner) -> Bool {
   not trip.days.is_empty() and any corner in corners { corner != corners[0] }
 }
 
+// She's at home when it's over.
+pub spec fn comes_home(trip: Trip, home: Corner) -> Bool {
+  corners = corners_on(trip, home)
+  home == if trip.returns is none { corners.last() } else { corners.first() }
+}
+
 // By this minute, the clock has shown the time that she gave for starting back, and she has had
 // time to get there.
 spec fn may_start_back(trip: Trip, home: Corner, minute: Int) -> Bool {
@@ -64,26 +71,29 @@ spec fn may_start_back(trip: Trip, home: Corner, minute: Int) -> Bool {
     and since_leaving * trip.pace.meters_a_minute >= meters_along(corners_on(trip, home))
 }
 
-spec fn is_part_of(journey: Journey, trip: Trip) -> Bool {
-  journey.trip_id == trip.id and journey.days == trip.days and journey.pace == trip.pace
+spec fn is_part_of(journey: Journey, trip: Trip, home: Corner) -> Bool {
+  journey.trip_id == trip.id
+    and journey.days == trip.days
+    and journey.pace == trip.pace
+    and journey.home == home
 }
 
 pub spec fn is_way_out(journey: Journey, trip: Trip, home: Corner) -> Bool {
   corners = corners_on(trip, home)
-  is_part_of(journey, trip)
+  is_part_of(journey, trip, home)
     and not journey.is_way_back
     and journey.stops == corners
     and journey.leaves == trip.leaves
-    and journey.afterward == if trip.returns is none { [home] } else { corners.reversed() + [home] }
+    and journey.afterward == if trip.returns is none { [] } else { corners.reversed() }
 }
 
 pub spec fn is_way_back(journey: Journey, trip: Trip, home: Corner) -> Bool {
-  is_part_of(journey, trip)
+  is_part_of(journey, trip, home)
     and journey.is_way_back
     and journey.stops == corners_on(trip, home).reversed()
     and may_start_back(trip, home, journey.leaves)
     and not may_start_back(trip, home, journey.leaves - 1)
-    and journey.afterward == [home]
+    and journey.afterward.is_empty()
 }
 
 pub fn Trip.corners(self, home: Corner) -> List<Corner> {
@@ -123,6 +133,7 @@ pub fn Trip.starts_back(self, home: Corner) -> Int? {
   max(if returns < @leaves { returns + minutes_a_day } else { returns }, @arrives(home))
 }
 
+// The trip by itself. onward.stet adds what follows it.
 pub fn Trip.journeys(self, home: Corner) -> List<Journey> {
   claim result.size == if not is_counted(self, home) { 0 } else if @returns is none { 1 } else { 2 }
   claim if result.size > 0 { is_way_out(result[0], self, home) }
@@ -137,10 +148,11 @@ pub fn Trip.journeys(self, home: Corner) -> List<Journey> {
     pace: @pace,
     days: @days,
     leaves: @leaves,
-    afterward: [home],
+    afterward: [],
+    home,
   }
 
   leaves = @starts_back(home) else return [out]
   back = Journey { ..out, is_way_back: true, stops: stops.reversed(), leaves }
-  [Journey { ..out, afterward: back.stops + [home] }, back]
+  [Journey { ..out, afterward: back.stops }, back]
 }

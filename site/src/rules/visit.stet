@@ -20,7 +20,7 @@ pub data Visit {
 
 // However they're worked out, a call saves no distance, and the box has to get from there to home.
 pub spec fn is_plausible(visit: Visit, point: Corner) -> Bool {
-  home = visit.journey.afterward.last() else return true
+  home = visit.journey.home
   visit.detour >= 0
     and visit.carried_along.first() == point
     and visit.carried_along.last() == home
@@ -66,13 +66,14 @@ pub fn visit_to(point: Corner, journey: Journey, leg: Int) -> Visit {
     == meters_along(to_door) + meters_along(from_door) - meters_along(journey.stops)
 
   // The box goes wherever she goes until she's home.
-  claim is_until_home(result.carried_along, from_door + journey.afterward)
+  claim is_until_home(result.carried_along, from_door + journey.afterward + [journey.home])
   claim result.carry == meters_along(result.carried_along)
   claim is_plausible(result, point)
 
   (from, to) = (journey.stops[leg], journey.stops[leg + 1])
   meters_to_door = length(journey.stops[..leg + 1]) + distance(from, point)
-  carried_along = until_home([point] + journey.stops[leg + 1..] + journey.afterward)
+  marked = [point] + journey.stops[leg + 1..] + journey.afterward
+  carried_along = until_home(marked + [journey.home])
   proof splits_at(journey.stops, leg)
   proof splits_at(journey.stops[leg..], 1)
   proof splits_at(from_door, 1)
