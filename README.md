@@ -59,7 +59,8 @@ Where the brief is silent, the page decides as follows.
   - The next one is the first to set out later than the journey before it set out. Of two in the same
     minute, it's the first in your list.
   - It has to set out **less than 24 hours** after the "Leave at" time of the trip on which you collect.
-  - If there's none, the shortest way home from where the box has got to is added.
+  - If there's none, the shortest way home from where the box has got to is added. That day's advice
+    then says "Assumes you go straight home from" and the corner's address.
 - **Fit.** A box may be turned onto any face, but isn't tilted. Shops take any size. A side can be
   from 0.1 to 300 cm.
 - **Reasons.** A point that's ruled out gets the first of these that's true: no trip, no delivery day,

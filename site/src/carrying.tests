@@ -4,7 +4,7 @@ import ./readback { open_with }
 import ./rules/plan { Plan, example }
 import ./rules/point { Parcel }
 import ./rules/trip { Stop, Trip }
-import ./rules/week { TimeOfDay, clock, workdays }
+import ./rules/week { TimeOfDay, clock, every_day, workdays }
 import ./steps { shortlist }
 
 with test_tabs
@@ -16,6 +16,8 @@ const gym = Stop.at(:f4)
 
 const to_work = ride(1, "Work", [:home, office], clock(8, 30))
 const by_the_gym = ride(2, "Gym", [office, gym, :home], clock(17, 45))
+
+const from_office = "Assumes you go straight home from Ferry Street & East Quay"
 
 fn ride(id: Int, name: Str, stops: List<Stop>, leaves: TimeOfDay) -> Trip {
   Trip { id, name, stops, days: workdays, pace: :bike, leaves, returns: none }
@@ -32,12 +34,10 @@ fn advice_at(tab: BrowserTab, name: Str) -> List<Text> {
 
 // The advice for Ferry Kiosk, if it's to collect on the way to work the morning after each
 // delivery.
-fn next_mornings(carry: Str) -> List<Text> {
-  ["Wed", "Thu", "Fri"].flat_map(day => [
-    "Collect {day} 08:32",
-    "During Work",
-    "No detour, carry {carry}",
-  ])
+fn next_mornings(carry: Str, notes: List<Text> = []) -> List<Text> {
+  ["Wed", "Thu", "Fri"].flat_map(day => {
+    ["Collect {day} 08:32", "During Work", "No detour, carry {carry}"] + notes
+  })
 }
 
 test "a box that's collected on the way to work goes home by the gym" {
@@ -109,4 +109,38 @@ fn open_with_gym_on_thursday(leaves: TimeOfDay) -> BrowserTab {
 test "a trip that sets out a minute short of 24 hours later takes the box" {
   expect advice_at(open_with_gym_on_thursday(clock(8, 29)), "Salt Hardware")
     == ["Collect Thu 08:33", "During Gym", "+520 m (3 min), carry 1.12 km"]
+}
+
+test "a trip that sets out 24 hours later doesn't, and going straight home is said to be assumed" {
+  expect advice_at(open_with_gym_on_thursday(clock(8, 30)), "Salt Hardware")
+    == ["Collect Wed 08:34", "During Work", "+520 m (3 min), carry 1.12 km", from_office]
+}
+
+test "with no later trip, each day's advice says what it assumes" {
+  expect advice_at(open_week([to_work]), "Ferry Kiosk")
+    == next_mornings("1.13 km", notes: [from_office])
+}
+
+test "trips that never take her home are followed for a day, and then she's taken to go there" {
+  trips = [
+    to_work,
+    Trip { ..by_the_gym, stops: [office, gym] },
+    ride(3, "Back", [gym, office], clock(19, 15)),
+  ]
+  tab = open_week(trips.map(trip => Trip { ..trip, days: every_day }))
+  expect advice_at(tab, "Ferry Kiosk") == next_mornings("2.07 km", notes: [from_office])
+}
+
+// The kiosk holds Thursday's parcel until Monday, so without Monday's ride it has to be Friday's.
+test "what's assumed starts from where the box has got to, and is said only on its own day" {
+  tab = open_week([
+    Trip { ..to_work, days: [:wednesday, :thursday, :friday] },
+    Trip { ..by_the_gym, stops: [office, gym], days: [:friday] },
+    ride(3, "Back", [office, :home], clock(18)),
+  ])
+
+  expect advice_at(tab, "Ferry Kiosk")
+    == next_mornings("1.13 km")[..6]
+      + next_mornings("2.07 km")[6..]
+      + ["Assumes you go straight home from Park Road & Guild Street"]
 }

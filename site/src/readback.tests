@@ -1,7 +1,9 @@
 // Reads the page's figures back, and compares them with what rules/model.tests says of a plan.
 import json
 import test_tabs { BrowserTab, css, open_blank_tab }
-import ./rules/model { Call, Listing, modeled, modeled_chances, modeled_obstacle, speed_of }
+import ./rules/model {
+  Call, Listing, draw_linked_week, modeled, modeled_chances, modeled_obstacle, speed_of,
+}
 import ./rules/plan { Plan, example }
 import ./rules/point { Point }
 import ./rules/trip { Trip }
@@ -9,6 +11,7 @@ import ./rules/week { Weekday, toggled }
 import ./town/corners { Corner }
 import ./town/points { points }
 import ./town/routes { distance, route }
+import ./town/streets { address }
 import ./views/words
 
 // What she has chosen to look at, which isn't part of the plan.
@@ -104,11 +107,17 @@ fn advice_lines(best: Call?, plan: Plan, delivery: Weekday) -> List<Text> {
   call = best else return ["No chance to collect"]
   minutes = call.detour.ceil_div(speed_of(trip_of(call, plan)))
   extra = if minutes == 0 { "" } else { " ({minutes} min)" }
-  [
+  var lines: List<Text> = [
     "Collect {words.day_and_time(call.moment, delivery)}",
     occasion(call, plan),
     "{words.detour(call.detour)}{extra}, carry {words.meters(call.carry)}",
   ]
+
+  if call.assumed_from is some(corner) {
+    lines.push("Assumes you go straight home from {address(corner)}")
+  }
+
+  lines
 }
 
 // Unless she has chosen one of the delivery days, the map shows the worst.
@@ -158,5 +167,16 @@ test "each point's figures and advice for the example week are the model's" with
   for point in points {
     tab.press_in("{point.name} on the map", "enter")
     expect_page_shows(tab, example, Choices { point })
+  }
+}
+
+test "the figures and advice for trips that lead on from one another are the model's"
+    with test_tabs {
+  set_time_limit(2m)
+  plan = draw_linked_week(each(0..6))
+  tab = open_with(plan)
+  for point in points {
+    tab.press_in("{point.name} on the map", "enter")
+    expect_page_shows(tab, plan, Choices { point })
   }
 }

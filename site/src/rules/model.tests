@@ -25,6 +25,7 @@ pub data Call {
   carried: List<Corner>,
   detour: Int,
   carry: Int,
+  assumed_from: Corner?,
 }
 
 // A point that should be listed, with the call to make for each delivery day.
@@ -87,10 +88,15 @@ fn calls_along(point: Corner, outing: Outing, home: Corner) -> List<Call> {
   for place in 1..outing.stops.size {
     var route = copy outing.stops
     route.insert(place, point)
-    var carried = List<Corner>()
-    for stop in route[place..] + outing.later + [home] {
+    var carried = List<Corner>(), assumed_from: Corner? = none
+    for stop in route[place..] + outing.later {
       carried.push(stop)
       if stop == home { break }
+    }
+
+    if carried.last() != home {
+      assumed_from = carried.last()
+      carried.push(home)
     }
 
     calls.push(Call {
@@ -101,6 +107,7 @@ fn calls_along(point: Corner, outing: Outing, home: Corner) -> List<Call> {
       carried,
       detour: meters(route) - meters(outing.stops),
       carry: meters(carried),
+      assumed_from,
     })
   }
 
@@ -222,6 +229,7 @@ fn as_call(chance: Chance) -> Call {
     carried: visit.carried_along,
     detour: visit.detour,
     carry: visit.carry,
+    assumed_from: visit.assumed_from,
   }
 }
 

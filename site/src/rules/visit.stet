@@ -16,6 +16,8 @@ pub data Visit {
   // The stops that she makes with the box, from the pickup point to home, and the meters they take.
   carried_along: List<Corner>,
   carry: Int,
+  // Where she's taken to go straight home from, if none of her marked stops gets the box there.
+  assumed_from: Corner?,
 }
 
 // However they're worked out, a call saves no distance, and the box has to get from there to home.
@@ -70,6 +72,13 @@ pub fn visit_to(point: Corner, journey: Journey, leg: Int) -> Visit {
   claim result.carry == meters_along(result.carried_along)
   claim is_plausible(result, point)
 
+  // She's told of the one stretch that she didn't mark, and only if there is one.
+  spec ahead = from_door + journey.afterward
+  claim (result.assumed_from is none) == ahead.has(journey.home)
+  claim if result.assumed_from is some(corner) {
+    ahead.last() == corner and result.carried_along == ahead + [journey.home]
+  }
+
   (from, to) = (journey.stops[leg], journey.stops[leg + 1])
   meters_to_door = length(journey.stops[..leg + 1]) + distance(from, point)
   marked = [point] + journey.stops[leg + 1..] + journey.afterward
@@ -86,6 +95,7 @@ pub fn visit_to(point: Corner, journey: Journey, leg: Int) -> Visit {
     detour: distance(from, point) + distance(point, to) - distance(from, to),
     carried_along,
     carry: length(carried_along),
+    assumed_from: if marked.has(journey.home) { none } else { marked.last() },
   }
 }
 

@@ -5,6 +5,7 @@ import ../rules/visit { Visit }
 import ../rules/week { Weekday, day_of, weekday_of }
 import ../state/planner
 import ../state/spotlight
+import ../town/streets { address }
 import ./words
 
 pub view Deliveries(point: Point, visits: List<Visit>) {
@@ -39,6 +40,9 @@ view Delivery(point: Point, visits: List<Visit>, delivery: Weekday) {
         <strong>"Collect {words.day_and_time(chance.moment(), delivery)}"</strong>
         <span>{words.journey(chance.visit.journey, planner.plan.trips)}</span>
         <span class="cost">{cost(chance.visit)}</span>
+        if chance.visit.assumed_from is some(corner) {
+          <span>"Assumes you go straight home from {address(corner)}"</span>
+        }
       } else {
         <strong class="ruled-out">"No chance to collect"</strong>
       }
