@@ -8,9 +8,9 @@ test "each trip is listed with its length and its times" {
   tab = open_tab("/")
   expect tab.texts(css(".trip .length")) == ["1.61 km", "870 m", "1.29 km"]
   expect tab.texts(css(".trip small")) == [
-    "Mon–Fri at 08:00, back at 17:45",
-    "Wed at 19:00, back at 21:00",
-    "Sun at 10:30, back at 12:30",
+    "Mon–Fri at 08:00, starts back at 17:45",
+    "Wed at 19:00, starts back at 21:00",
+    "Sun at 10:30, starts back at 12:30",
   ]
 }
 
@@ -38,7 +38,7 @@ test "a time that's left blank changes nothing" {
   tab.click("Edit Work")
   enter(tab, "Leave at", "")
   tab.click("Done")
-  expect tab.texts(css(".trip small")).first() == "Mon–Fri at 08:00, back at 17:45"
+  expect tab.texts(css(".trip small")).first() == "Mon–Fri at 08:00, starts back at 17:45"
 }
 
 test "a way back that's overnight, too early or not made is explained" {
