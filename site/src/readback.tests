@@ -2,7 +2,8 @@
 import json
 import test_tabs { BrowserTab, css, open_blank_tab }
 import ./rules/model {
-  Call, Listing, draw_linked_week, modeled, modeled_chances, modeled_obstacle, speed_of,
+  Call, Listing, draw_linked_week, modeled, modeled_chances, modeled_obstacle, modeled_starts,
+  speed_of,
 }
 import ./rules/plan { Plan, example }
 import ./rules/point { Point }
@@ -41,11 +42,20 @@ fn expect_inputs(tab: BrowserTab, plan: Plan) {
   parcel = plan.parcel
   expect tab.value("Home") == plan.home.name
   expect tab.texts(css(".trip strong")) == plan.trips.map(trip => words.trip_name(trip))
+  expect tab.texts(css(".trip small:not(.ruled-out)"))
+    == plan.trips.filter_map(trip => times_of(trip, plan.home))
   expect ["Length", "Width", "Height"].map(side => tab.value("{side} in cm"))
     == [parcel.size.width, parcel.size.depth, parcel.size.height].map(words.centimeters)
   expect tab.texts(css(".parcel fieldset [aria-pressed=true]"))
     == parcel.delivery_days.map(day => Text(day.short))
   expect tab.value("I'll carry it") == (parcel.carry_limit.map(limit => "{limit}") else "")
+}
+
+// Each time in the list is one at which she sets out, and has to read as one.
+fn times_of(trip: Trip, home: Corner) -> Text? {
+  starts = modeled_starts(trip, home).map(start => words.time(start))
+  if starts.is_empty() { return none }
+  "{words.days(trip.days)} at {starts.join(", starts back at ")}"
 }
 
 fn expect_shortlist(tab: BrowserTab, plan: Plan, listings: [Listing]) {

@@ -55,6 +55,11 @@ fn outings_on(trip: Trip, home: Corner, day: Int) -> List<Outing> {
   ]
 }
 
+// When she sets out on each direction of the trip. There are none if it isn't counted.
+pub fn modeled_starts(trip: Trip, home: Corner) -> List<Int> {
+  outings_on(trip, home, Int(trip.days.first() else return [])).map(outing => outing.start)
+}
+
 // Every one-way trip and way back that ends at another corner, in the order that they set out. The
 // sort keeps those of one minute in the order of her list.
 fn timetable(plan: Plan) -> List<Outing> {
