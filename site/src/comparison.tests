@@ -33,3 +33,18 @@ test "the table can be sorted by nearness, and opens a point" {
   tab.click(css("tbody button", text: "Salt Hardware"))
   expect tab.texts(css(".details h2")) == ["Salt Hardware"]
 }
+
+test "on a phone, each point's rank, detour and carry can be read without scrolling sideways" {
+  tab = open_tab("/")
+  tab.resize(390, 800)
+  panel = tab.bounding_box(css(".comparison"))
+  for number in 2..=4 {
+    cells = tab.bounding_boxes(css("tbody td:nth-child({number})"))
+    expect cells.size == 12
+    for cell in cells {
+      expect cell.width > 0.0 and cell.x + cell.width <= panel.x + panel.width
+    }
+  }
+
+  expect column(tab, 3).first() == "+110 m" and not tab.overflows_horizontally(css("html"))
+}
