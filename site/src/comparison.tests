@@ -1,5 +1,8 @@
 // Page tests of the table of every point.
 import test_tabs { BrowserTab, css, open_tab }
+import ./readback { open_with }
+import ./rules/plan { Plan, example }
+import ./rules/trip { Stop, Trip }
 
 with test_tabs
 
@@ -47,4 +50,22 @@ test "on a phone, each point's rank, detour and carry can be read without scroll
   }
 
   expect column(tab, 3).first() == "+110 m" and not tab.overflows_horizontally(css("html"))
+}
+
+// The table is also narrow in a small window, where it's beside her trips.
+test "at any width, nothing in the table is cut off or has to be scrolled to" {
+  set_time_limit(2m)
+  tour = [Stop.home] + List.filled_by(60, i => Stop.at(if i % 2 == 0 { :h1 } else { :a6 }))
+  tab = open_with(each(example, Plan {
+    ..example,
+    trips: [Trip { ..example.trips[0], stops: tour, returns: none }],
+  }))
+
+  for width in 320..=1440 by 35 {
+    tab.resize(width, 800)
+    expect tab.bounding_boxes(css("tbody td")).size == 12 * 6
+    expect not tab.overflows_horizontally(
+      css("html, .comparison, .comparison :has(table), tbody td")
+    )
+  }
 }
