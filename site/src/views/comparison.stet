@@ -59,7 +59,7 @@ pub view Comparison() {
 
   <section class="panel comparison" aria-label="Every point in town">
     <h2>"Every point in town"</h2>
-    <data_table.Table table={@table} label="Points" cards={false} class="pin-first">
+    <data_table.Table table={@table} label="Points" class="in-pane">
       view cell(row, field) { <Cell row={row} field={field}/> }
     </data_table.Table>
   </section>
