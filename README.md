@@ -17,18 +17,6 @@ It's written in Stet, whose pages are experimental, and it has only been tried i
     stet test --thorough --scripts     # some of the tests need Chromium
     stet release                       # writes the site to site/dist
 
-## Questions for the owner
-
-- **Should waiting at a stop count?** She collects only while on the move. So if she works from 08:00
-  to 17:45 on the Post Office's own corner, it's "closed whenever you'd get there". The alternative
-  is to count the time before she starts back as a chance with no detour.
-- **Should trips be checked against each other?** Each stands alone. She may be advised to collect on
-  a Wednesday walk that overlaps her day at work.
-- **Should a box be tilted?** It isn't, so a thin 70 cm rod is refused by a 38 × 41 × 64 cm
-  compartment that would take it corner to corner. That errs on the safe side.
-- **Is it worth outlasting a crash?** A browser that's killed can lose the last minute of changes.
-  Stet's `:unsent` storage would keep them, but plans that are saved today would have to be moved.
-
 ## The rules
 
 - A point is listed only if you have a chance to collect for **every** possible delivery day, before
@@ -45,6 +33,8 @@ Where the brief is silent, the page decides as follows.
 - **Trips** take the shortest streets between their stops, at 80 m a minute on foot or 250 by bike,
   and spend no time at a stop. A way back that's timed before you left is on the next day, and it
   never starts before you've got there. A trip that has no day, or goes nowhere, isn't counted.
+  Trips that overlap are neither refused nor flagged.
+- **Waiting** at a stop is no chance to collect. If you can step out, mark that as a trip.
 - **Detour** is the extra distance. Each delivery day gets its smallest. Of equal ones it gets the
   shorter carry, then the earlier time, and then the trip that's first in your list.
 - **Rank.** A point is ranked by its worst day, since you can't choose the day. Ties go to the
@@ -70,8 +60,10 @@ Where the brief is silent, the page decides as follows.
   began. A reload, or a change in another tab, clears the history.
 - **Other tabs.** A tab that was frozen may have missed another's save. Undo, Redo, and removing,
   reordering or dragging a stop then only bring it up to date. Other changes go on top of that save.
-- **Saved plans.** If one can't be read, the page says so and shows the example. In one that was
-  edited by hand, repeated days are dropped, and the trips are renumbered if two share an id.
+- **Saved plans.** A browser that's killed may lose the last minute of changes. If a plan can't be
+  read, the page says so and shows the example. In one that was edited by hand, repeated days are
+  dropped, and the trips are renumbered if two share an id.
+- **The table** becomes a card for each point where it's too narrow for its columns, as on a phone.
 - **Show the example** brings back the example's trips, and leaves your home and parcel alone.
 - **Dragging** shows the plan as it would be, and saves it at the drop. Escape, any change to the plan
   or dragging another marker ends the drag, and puts the marker back.
@@ -87,9 +79,16 @@ are about calls that return. They run from the plan to the list that `Plan.offer
 - A point is listed exactly when the box fits, there's a delivery day, and each one has a chance. A
   chance is a call, between two stops of a journey that's made that day, when the parcel has come and
   hasn't been sent back, the door is open, and the carry is within your limit (ranking.stet, chance.stet).
-- A detour is how much longer the journey is with the call than without, and is never negative. A
-  carry is the length of the way from the door, by your later stops, to the first that's at home. It's
-  never less than the distance from that door to home (visit.stet, plan.stet).
+- A detour is how much longer the journey is with the call than without, and is never negative
+  (visit.stet).
+- Once a trip is over, the box goes on with just the journeys that the rule for the carry gives for
+  that day, and working them out always ends (onward.stet, plan.stet).
+- A carry is the length of the way from the door, by the rest of the trip and those journeys, to the
+  first stop at home. Going straight home is assumed exactly when there's no such stop, and then from
+  the last one. A carry is never less than the distance from the door to home, and no pickup that's
+  advised takes it past your limit (visit.stet, plan.stet).
+- If every trip ends at home, the box never goes on with another, and each trip is searched as it
+  would be alone (plan.stet).
 - Each pickup that's advised is a chance. No other for that day has a smaller detour, or the same
   detour and a shorter carry, or the same of both and an earlier time. A point's detour and carry are
   the largest among its pickups, and the list is in that order.
@@ -115,17 +114,19 @@ by a third corner.
   and there's no shorter one (town/routes.tests).
 - The two speeds, which reason is given when several are true, and the order of calls or points that
   tie in all that's named above. The ranking, each day's advice and the reasons are compared with a
-  slow, separate model on generated weeks (rules/model.tests). It shares the town with the real code.
+  slow, separate model on generated weeks, including ones whose trips lead on from one another
+  (rules/model.tests). It shares the town with the real code.
 - That the page shows the saved plan. Eight seeded sessions of about fifty steps edit, drag, undo,
   reload and use a second tab (sessions.tests). After each step, the saved plan has to be the one that
-  those steps should give. Home, the trips' names and the parcel's fields have to show it. The
-  shortlist, the table, the advice and the route have to be the model's for that plan, in the page's
+  those steps should give. Home, the trips' names and times and the parcel's fields have to show it.
+  The shortlist, the table, the advice and the route have to be the model's for that plan, in the page's
   own wording (readback.tests).
 - That a tab that missed a save keeps the other's work, and that adding a trip never panics
   (saving.tests, rules/plan.tests).
 - That no edit makes two trips share an id, which the advice needs to name the right one. Page tests
   check it after every event.
-- The wording, the hours chart, the locker drawings and the layout, by examples alone.
+- That nothing in the table is cut off, at widths from 320 to 1,440 px (comparison.tests).
+- The wording, the hours chart, the locker drawings and the rest of the layout, by examples alone.
 
 ## The code
 
