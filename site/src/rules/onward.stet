@@ -8,8 +8,6 @@ data Departure { journey: Journey, day: Int }
 
 fn Departure.moment(self) -> Int { @day * minutes_a_day + @journey.leaves }
 
-fn Departure.ends_at_home(self) -> Bool { @journey.stops.last() == @journey.home }
-
 // She makes `journey` on `day`. It goes from where `before` left the box to another corner, and
 // sets out later than `before` did, but in time.
 spec fn can_follow(journey: Journey, day: Int, before: Departure, deadline: Int) -> Bool {
@@ -60,6 +58,8 @@ fn next_after(before: Departure, journeys: [Journey], deadline: Int) -> Departur
   first
 }
 
+spec fn ends_at_home(journey: Journey) -> Bool { journey.stops.last() == journey.home }
+
 // The box goes on from `start` with one next journey after another, until one of them ends at home
 // or there's none. If one stops at home before its end, visit.stet puts the box down there.
 spec fn is_way_on(
@@ -70,13 +70,14 @@ spec fn is_way_on(
 ) -> Bool {
   last = taken.last() else start
   is_run(taken, start, journeys, deadline)
-    and (last.ends_at_home() or is_stranded(last, journeys, deadline))
+    and (ends_at_home(last.journey) or is_stranded(last, journeys, deadline))
 }
 
+// Each of them is the next after the one before it, which hasn't got the box home.
 spec fn is_run(taken: [Departure], start: Departure, journeys: [Journey], deadline: Int) -> Bool {
   every i, next in taken {
     before = if i == 0 { start } else { taken[i - 1] }
-    not before.ends_at_home() and is_next(next, before, journeys, deadline)
+    not ends_at_home(before.journey) and is_next(next, before, journeys, deadline)
   }
 }
 
@@ -86,7 +87,7 @@ fn departures_after(start: Departure, journeys: [Journey], deadline: Int) -> Lis
   claim is_way_on(result, start, journeys, deadline)
 
   var taken = List<Departure>(), before = start
-  while not before.ends_at_home() {
+  while before.journey.stops.last() != before.journey.home {
     invariant before == (taken.last() else start) and start.moment() <= before.moment()
     invariant is_run(taken, start, journeys, deadline)
     decreases max(0, deadline - before.moment())
