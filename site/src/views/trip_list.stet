@@ -83,5 +83,9 @@ fn schedule(trip: Trip, home: Corner) -> Text {
   if trip.days.is_empty() { return "Not counted until it has a day" }
   if not trip.is_complete(home) { return "Not counted until it goes somewhere" }
   out = "{words.days(trip.days)} at {words.time(trip.leaves)}"
-  if trip.starts_back(home) is some(back) { "{out}, starts back at {words.time(back)}" } else { out }
+  if trip.starts_back(home) is some(back) {
+    "{out}, starts back at {words.time(back)}"
+  } else {
+    out
+  }
 }
