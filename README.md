@@ -6,6 +6,7 @@ lockers of Otterwick, a made-up town, by the detour that they add to trips you a
 1. **Mark your week.** Add a trip, click the corners that it takes you to, and set its days and
    times. Drag Home or any stop, and the ranking follows.
 2. **Describe the parcel:** its size, the days it might come and, if you like, how far you'll carry it.
+   Give it an earliest date to plan by real dates, around your days off and by when you need it.
 3. **Read the shortlist.** Choose any point to see the way there, when to collect for each delivery
    day, its hours against your week and how the box fits, or else why it's ruled out.
 
@@ -19,14 +20,30 @@ It's written in Stet, whose pages are experimental, and it has only been tried i
 
 ## The rules
 
-- A point is listed only if you have a chance to collect for **every** possible delivery day, before
-  the parcel is sent back. The table at the bottom shows the others too, unranked, with the reason.
+- A point is listed only if you have a chance to collect for **every** possible delivery day, on a
+  trip that you really make, before the parcel is sent back and by the date that you need it. The
+  table at the bottom shows the others too, unranked, with the reason.
+- No advice or carry counts on a trip that's off.
+- Giving only an earliest date changes no point, rank, detour, carry or pickup time.
 - Opening hours are checked at the moment you'd arrive, detour included.
 - The parcel has to fit one of a locker's compartments in some orientation.
 
 Where the brief is silent, the page decides as follows.
 
-- **Days.** The week repeats, so there are weekdays and no dates. With no delivery day, nothing is listed.
+- **Days.** The week repeats. With no delivery day, nothing is listed.
+- **Dates.** With an earliest date, each delivery day is the first such weekday on or after it. They're
+  listed in date order, and days are written as "Thu 14 Jan". The hours chart still shows your usual
+  week. Today's date plays no part. Dates run from 2000 to 2099, and others are refused.
+- **Days off** run from a first to a last date, both included, for all trips or for one. They may
+  overlap, and are refused if they end before they begin.
+  - A trip isn't made, out or back, if its "Leave at" time falls on a date that's off for it. One that
+    began the night before is made in full.
+  - A trip that isn't made is no chance to collect, and takes no waiting box. Parcels are held as usual.
+  - A held day's square is marked if you skip a counted trip that would have set out on that day.
+  - Days off for one trip go when it's deleted or cleared. Those for all trips stay.
+- **Need it by.** A chance counts only if you're at the door by the end of that date.
+- **Without an earliest date,** days off and "Need it by" are kept but not counted, and the shortlist
+  says so.
 - **Holding.** A parcel is ready once the van has been, which is at a set time for each point. It's
   sent back at the end of its last day. Days on which the point is closed count too.
 - **Hours.** You get in at the minute it opens, but not at the minute it closes.
@@ -45,17 +62,19 @@ Where the brief is silent, the page decides as follows.
   the same call can have different carries on different days.
   - A journey here is a counted one-way trip, or the way back of a counted there-and-back trip, on a
     day that it's made. It has to start at that corner and end at another, so the box waits while
-    you're out for lunch.
+    you're out for lunch. A round that ends where it began takes no waiting box, even if it stops at home.
   - The next one is the first to set out later than the journey before it set out. Of two in the same
-    minute, it's the first in your list.
+    minute, it's the first in your list. It takes the box even if you couldn't have got there yet.
   - It has to set out **less than 24 hours** after the "Leave at" time of the trip on which you collect.
   - If there's none, the shortest way home from where the box has got to is added. That day's advice
     then says "Assumes you go straight home from" and the corner's address.
 - **Fit.** A box may be turned onto any face, but isn't tilted. Shops take any size. A side can be
   from 0.1 to 300 cm.
 - **Reasons.** A point that's ruled out gets the first of these that's true: no trip, no delivery day,
-  too big, always closed, sent back, too far to carry. "Too far" means that it would be listed but
-  for your limit. "Sent back" names every delivery day that has no chance within that limit.
+  too big, always closed, sent back, too far to carry, too late. All but the last are judged as if
+  there were no "Need it by". "No trip" and "always closed" go by your usual week, and the later ones
+  heed days off. "Too far" means that it would be listed but for your limit. "Sent back" names every
+  delivery day that has no chance within that limit, and "too late" every one that has none in time.
 - **Undo** takes back one change. Typing on in one field is one change, or none if it ends where it
   began. A reload, or a change in another tab, clears the history.
 - **Other tabs.** A tab that was frozen may have missed another's save. Undo, Redo, and removing,
@@ -63,7 +82,10 @@ Where the brief is silent, the page decides as follows.
 - **Saved plans.** A browser that's killed may lose the last minute of changes. If a plan can't be
   read, the page says so and shows the example. In one that was edited by hand, repeated days are
   dropped, and the trips are renumbered if two share an id.
-- **The table** becomes a card for each point where it's too narrow for its columns, as on a phone.
+- **The table** is a table in windows from 1,024 px up. In narrower ones it becomes a card for each
+  point where its columns don't fit, as on a phone.
+- **Pins** are all named in windows from 1,024 px up, with no name covering another. In narrower ones,
+  only the shortlisted and the chosen are.
 - **Show the example** brings back the example's trips, and leaves your home and parcel alone.
 - **Dragging** shows the plan as it would be, and saves it at the drop. Escape, any change to the plan
   or dragging another marker ends the drag, and puts the marker back.
