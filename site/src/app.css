@@ -1,7 +1,8 @@
 main {
   display: grid;
   grid-template-columns: 19.5rem minmax(0, 1fr);
-  grid-template-areas: "header header" "inputs outputs";
+  grid-template-areas: "header header" "inputs outputs" "inputs all-points";
+  grid-template-rows: auto auto 1fr;
   gap: 1rem;
   align-items: start;
   max-width: 100rem;
@@ -47,7 +48,11 @@ hgroup p { margin: 0; color: var(--muted-foreground) }
   align-items: start;
 }
 
+.all-points { grid-area: all-points }
+
+/* Beside her trips, the table would be too narrow for its columns. */
 @media (width < 1200px) {
+  main { grid-template-areas: "header header" "inputs outputs" "all-points all-points" }
   .outputs { grid-template-columns: minmax(0, 1fr) }
 }
 
@@ -56,7 +61,7 @@ hgroup p { margin: 0; color: var(--muted-foreground) }
   main { display: flex; flex-direction: column; align-items: stretch; padding: 0.75rem 0.75rem 2rem }
   .inputs, .outputs { display: contents }
   .inputs > :global(*) { order: 1 }
-  .outputs > :global(.panel) { order: 2 }
+  .outputs > :global(.panel), .all-points { order: 2 }
   header { gap: 0.25rem }
   h1 { font-size: 1.3rem }
   hgroup p { font-size: 0.85rem; line-height: 1.3 }

@@ -61,8 +61,8 @@ view Page() {
       <TownMap/>
       <Shortlist/>
       if spotlight.point is some(point) { <Details point={point}/> }
-      <Comparison/>
     </div>
+    <div class="all-points"><Comparison/></div>
     <tooltips.Tooltips/>
   </main>
 }

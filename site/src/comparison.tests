@@ -52,7 +52,6 @@ test "on a phone, each point's rank, detour and carry can be read without scroll
   expect column(tab, 3).first() == "+110 m" and not tab.overflows_horizontally(css("html"))
 }
 
-// The table is also narrow in a small window, where it's beside her trips.
 test "at any width, nothing in the table is cut off or has to be scrolled to" {
   set_time_limit(2m)
   tour = [Stop.home] + List.filled_by(60, i => Stop.at(if i % 2 == 0 { :h1 } else { :a6 }))
@@ -66,6 +65,24 @@ test "at any width, nothing in the table is cut off or has to be scrolled to" {
     expect tab.bounding_boxes(css("tbody td")).size == 12 * 6
     expect not tab.overflows_horizontally(
       css("html, .comparison, .comparison :has(table), tbody td")
+    )
+  }
+}
+
+// At 1,200 px it moves in beside her trips, where it's at its narrowest.
+test "from 1,024 px up, it's a table with a line for each point and its headings in full" {
+  tab = open_tab("/")
+  for width in [1024, 1100, 1199, 1200, 1280, 1920] {
+    tab.resize(width, 800)
+    headings = tab.bounding_boxes(css("thead th"))
+    cells = tab.bounding_boxes(css("tbody td"))
+    expect headings.size == 6 and cells.size == 12 * 6
+    for i, cell in cells {
+      expect (cell.x, cell.y) == (headings[i % 6].x, cells[i - i % 6].y)
+    }
+
+    expect not tab.overflows_horizontally(
+      css("html, .comparison :has(table), thead th *, tbody td")
     )
   }
 }

@@ -1,4 +1,4 @@
-.comparison { grid-column: 1 / -1; padding: 1.125rem 1.25rem }
+.comparison { padding: 1.125rem 1.25rem }
 .comparison :global(td) { white-space: normal }
 .link { font-weight: 600 }
 small { display: block; font-weight: 400 }
