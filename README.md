@@ -85,7 +85,8 @@ Where the brief is silent, the page decides as follows.
 - **The table** is a table in windows from 1,024 px up. In narrower ones it becomes a card for each
   point where its columns don't fit, as on a phone.
 - **Pins** are all named in windows from 1,024 px up, with no name covering another. In narrower ones,
-  only the shortlisted and the chosen are.
+  only the shortlisted and the chosen are. The name of Home or a trip moves up or down to make room,
+  and only covers another if so many end together that there's no free line near their corner.
 - **Show the example** brings back the example's trips, and leaves your home and parcel alone.
 - **Dragging** shows the plan as it would be, and saves it at the drop. Escape, any change to the plan
   or dragging another marker ends the drag, and puts the marker back.

@@ -41,7 +41,8 @@ test "the map draws each trip, and the way to the best point and on to home" {
 
 test "the pins are numbered as the shortlist is, and only those that work are marked" {
   tab = open_tab("/")
-  expect tab.texts(css(".pin .label")) == ["Marigold Grocer", "Night Owl", "Mill Flowers"]
+  expect tab.texts(css(".pin.shortlisted .label"))
+    == ["Marigold Grocer", "Night Owl", "Mill Flowers"]
   expect tab.texts(css(".pin .number")) == ["3", "2", "1"]
   expect tab.count(css(".pin.listed")) == 9
 }

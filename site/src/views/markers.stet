@@ -4,9 +4,9 @@ import ../rules/trip { Trip }
 import ../state/editor
 import ../state/planner
 import ../town/corners { Corner }
-import ../town/points { points }
 import ../town/streets { address }
 import ./draggable { Draggable }
+import ./labels { marker_drops }
 import ./lines { hue }
 import ./words
 
@@ -31,18 +31,20 @@ pub view CornerTargets(trip: Trip) {
 }
 
 pub view Markers() {
+  live drops = marker_drops(planner.plan)
+
   <Draggable marker={:home} corner={planner.plan.home}>
     <g class="home">
       <rect x="-36" y="-36" width="72" height="72" rx="20"/>
       <Icon name={icons.house} x="-22" y="-22" width="44" height="44"/>
-      <text class="label" y={label_drop(planner.plan.home) + 14}>"Home"</text>
+      <text class="label" y={@drops.home}>"Home"</text>
     </g>
   </Draggable>
-  for trip in planner.plan.trips { <StopMarkers trip={trip}/> }
+  for trip in planner.plan.trips { <StopMarkers trip={trip} drop={@drops.trips.get(trip.id)}/> }
 }
 
 // A trip's name goes by its last stop that isn't home.
-view StopMarkers(trip: Trip) {
+view StopMarkers(trip: Trip, drop: Int?) {
   live named = trip.stops.find_last_where(stop => stop != :home)
 
   for index, stop in trip.stops key index {
@@ -52,14 +54,9 @@ view StopMarkers(trip: Trip) {
         <circle class="reach" r="30"/>
         <circle class="ring" r="17"/>
         if index == @named {
-          <text class="label" y={label_drop(corner)}>{words.trip_name(trip)}</text>
+          <text class="label" y={drop}>{words.trip_name(trip)}</text>
         }
       </g>
     </Draggable>
   }
-}
-
-// Where there's a pickup point, a marker's name leaves room for that one's above it.
-fn label_drop(corner: Corner) -> Int {
-  if points.any(point => point.corner == corner) { 86 } else { 50 }
 }

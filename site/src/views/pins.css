@@ -1,5 +1,7 @@
 .pin { color: var(--muted-foreground); cursor: pointer; outline: none }
 .pin > * { transform: scale(var(--marker-scale, 1)) }
+/* A click between a pin and its name, which may be to one side, chooses it too. */
+.reach { fill: transparent }
 .drop { font-size: 38px; transition: scale 0.15s; scale: 0.85 }
 path { fill: var(--muted); stroke: var(--input); stroke-width: 4; stroke-linejoin: round }
 
@@ -24,4 +26,11 @@ text { text-anchor: middle; dominant-baseline: central; font-weight: 700 }
   paint-order: stroke;
   font-size: 33px;
   pointer-events: none;
+}
+
+.pin:not(.shortlisted, [aria-pressed="true"]) .label { font-weight: 500 }
+
+/* A smaller plan has no room for all twelve names. */
+@media (width < 1024px) {
+  .pin:not(.shortlisted, [aria-pressed="true"]) .label { display: none }
 }

@@ -6,6 +6,7 @@ import ../rules/ranking { shortlist_size }
 import ../state/planner
 import ../state/spotlight
 import ../town/points { points }
+import ./labels { pin_label }
 import ./words
 
 pub fn icon_for(point: Point) -> icons.Drawing {
@@ -35,6 +36,7 @@ view Pin(point: Point) {
     on.keydown.enter={spotlight.choose_point(point)}
     on.keydown.space.prevent={spotlight.choose_point(point)}
   >
+    <circle class="reach" cy="-30" r="55"/>
     <g class="drop">
       <path d="M0 0L-25-31A36 36 0 1 1 25-31Z"/>
       if @is_shortlisted and @index is some(at) {
@@ -43,12 +45,8 @@ view Pin(point: Point) {
         <Icon name={icon_for(point)} x="-19" y="-76" width="38" height="38"/>
       }
     </g>
-    if @is_shortlisted or @is_chosen {
-      // A name by the edge of the plan is moved inward, so that it isn't cut off.
-      (x, y) =
-        (max(0, 140 - point.corner.x), if point.corner == planner.plan.home { 62 } else { 44 })
-      <text class="label" x={x} y={y}>{point.name}</text>
-    }
+    label = pin_label(point, planner.plan.home)
+    <text class="label" x={label.x - point.corner.x} y={label.y - point.corner.y}>{point.name}</text>
   </g>
 }
 
