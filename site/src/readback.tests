@@ -1,12 +1,13 @@
 // Reads the page's figures back, and compares them with what rules/model.tests says of a plan.
 import json
 import test_tabs { BrowserTab, css, open_blank_tab }
+import zone
 import ./rules/model {
   Call, Listing, draw_linked_week, modeled, modeled_chances, modeled_obstacle, modeled_starts,
-  speed_of,
+  speed_of, draw_dated_plan, modeled_date, modeled_day, modeled_deliveries,
 }
 import ./rules/plan { Plan, example }
-import ./rules/point { Point }
+import ./rules/point { Parcel, Point }
 import ./rules/trip { Trip }
 import ./rules/week { Weekday, toggled }
 import ./town/corners { Corner }
@@ -85,7 +86,7 @@ fn expect_table(tab: BrowserTab, plan: Plan, listings: [Listing]) {
 
   for point in points {
     reason = modeled_obstacle(point, plan) else continue
-    cells.extend([point.name, words.obstacle(reason), "–", "–", "–"])
+    cells.extend([point.name, words.obstacle(reason, plan.parcel), "–", "–", "–"])
   }
 
   expect tab.texts(
@@ -95,13 +96,16 @@ fn expect_table(tab: BrowserTab, plan: Plan, listings: [Listing]) {
 
 fn expect_details(tab: BrowserTab, plan: Plan, point: Point) {
   obstacle = modeled_obstacle(point, plan)
-  verdict = obstacle.map(reason => words.obstacle(reason)) else "Works whichever day it comes"
+  verdict =
+    obstacle.map(reason => words.obstacle(reason, plan.parcel)) else "Works whichever day it comes"
   expect tab.texts(css(".details h2, .verdict")) == [point.name, verdict]
-  var advice = List<Text>(), possible_days = List<Text>()
+  var advice = List<Text>(), possible_days = List<Text>(), last_days = List<Text>()
   if obstacle is not some(:no_trips | :no_delivery_day | :too_big) {
-    for delivery in plan.parcel.delivery_days {
+    for delivery in modeled_deliveries(plan.parcel) {
       calls = modeled_chances(point, plan, delivery)
-      advice.push(delivery.short)
+      comes = modeled_day(plan.parcel, delivery)
+      advice.push(day_name(comes, plan.parcel, delivery))
+      last_days.push("Sent back after {day_name(comes + point.hold_days, plan.parcel, delivery)}")
       advice.append(advice_lines(calls.first(), plan, delivery))
       for day in Set.of(calls.map(call => call.moment / 1440).sorted()) {
         possible_days.push(Weekday.all[day % 7].short.first_bytes(2))
@@ -111,6 +115,17 @@ fn expect_details(tab: BrowserTab, plan: Plan, point: Point) {
 
   expect tab.texts(css(".comes strong, .advice > *")) == advice
   expect tab.texts(css(".days .possible")) == possible_days
+  expect tab.texts(css(".held small")) == last_days
+}
+
+fn day_name(day: Int, parcel: Parcel, delivery: Weekday) -> Text {
+  date = modeled_date(parcel, day) else return words.day(day, delivery, parcel)
+  zone.format("%a %-d %b", date.start_of_day())
+}
+
+fn time_of_call(call: Call, parcel: Parcel, delivery: Weekday) -> Text {
+  if parcel.earliest is none { return words.day_and_time(call.moment, delivery, parcel) }
+  "{day_name(call.moment / 1440, parcel, delivery)} at {words.time(call.moment)}"
 }
 
 fn advice_lines(best: Call?, plan: Plan, delivery: Weekday) -> List<Text> {
@@ -118,7 +133,7 @@ fn advice_lines(best: Call?, plan: Plan, delivery: Weekday) -> List<Text> {
   minutes = call.detour.ceil_div(speed_of(trip_of(call, plan)))
   extra = if minutes == 0 { "" } else { " ({minutes} min)" }
   var lines: List<Text> = [
-    "Collect {words.day_and_time(call.moment, delivery)}",
+    "Collect {time_of_call(call, plan.parcel, delivery)}",
     occasion(call, plan),
     "{words.detour(call.detour)}{extra}, carry {words.meters(call.carry)}",
   ]
@@ -132,16 +147,22 @@ fn advice_lines(best: Call?, plan: Plan, delivery: Weekday) -> List<Text> {
 
 // Unless she has chosen one of the delivery days, the map shows the worst.
 fn expect_route(tab: BrowserTab, plan: Plan, listing: Listing, chosen: Weekday?) {
-  days = plan.parcel.delivery_days
+  (parcel, days) = (plan.parcel, modeled_deliveries(plan.parcel))
   worst = listing.advice.map(call => (call.detour, call.carry)).max()
   at = days.find_where(day => day == chosen)
     else listing.advice.find_where(call => (call.detour, call.carry) == worst)
     else panic("a point that's listed has advice")
 
   call = listing.advice[at]
-  (time, when) = (words.day_and_time(call.moment, days[at]), occasion(call, plan))
+  (time, when) = (time_of_call(call, parcel, days[at]), occasion(call, plan))
+  comes = if parcel.earliest is none {
+    Text(days[at].label)
+  } else {
+    day_name(modeled_day(parcel, days[at]), parcel, days[at])
+  }
+
   expect tab.texts(css(".caption p:first-child, .carried")) == [
-    "If it comes on {days[at].label}, collect it {time}, {when[..1].lower_ascii()}{when[1..]}.",
+    "If it comes on {comes}, collect it {time}, {when[..1].lower_ascii()}{when[1..]}.",
     "With the box, {words.meters(call.carry)}",
   ]
 
@@ -184,6 +205,16 @@ test "the figures and advice for trips that lead on from one another are the mod
     with test_tabs {
   set_time_limit(2m)
   plan = draw_linked_week(each(0..6))
+  tab = open_with(plan)
+  for point in points {
+    tab.press_in("{point.name} on the map", "enter")
+    expect_page_shows(tab, plan, Choices { point })
+  }
+}
+
+test "the figures and advice for plans with dates are the model's" with test_tabs {
+  set_time_limit(2m)
+  plan = draw_dated_plan(each(0..6))
   tab = open_with(plan)
   for point in points {
     tab.press_in("{point.name} on the map", "enter")

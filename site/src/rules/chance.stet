@@ -19,8 +19,8 @@ pub spec fn can_collect(
   day: Int,
 ) -> Bool {
   moment = day * minutes_a_day + visit.arrives
-  delivered = Int(delivery) * minutes_a_day + point.ready_from
-  sent_back = (Int(delivery) + point.hold_days + 1) * minutes_a_day
+  delivered = parcel.comes_on(delivery) * minutes_a_day + point.ready_from
+  sent_back = (parcel.comes_on(delivery) + point.hold_days + 1) * minutes_a_day
   visit.journey.days.has(weekday_of(day))
     and delivered <= moment < sent_back
     and is_open_at(point.hours, moment)
@@ -38,11 +38,12 @@ pub fn chances(point: Point, parcel: Parcel, delivery: Weekday, visits: [Visit])
     }
   }
 
+  comes = parcel.comes_on(delivery)
   var found = List<Chance>()
   for visit in visits {
     // A journey may get to the door a day or more after its trip began.
     lag = day_of(visit.arrives)
-    for day in Int(delivery) - lag..=point.last_day(delivery) - lag {
+    for day in comes - lag..=point.last_day(comes) - lag {
       chance = Chance { visit, day }
       if works(point, parcel, delivery, chance) { found.push(chance) }
     }
@@ -55,10 +56,10 @@ fn works(point: Point, parcel: Parcel, delivery: Weekday, chance: Chance) -> Boo
   claim result == can_collect(point, parcel, delivery, chance.visit, chance.day)
 
   if parcel.carry_limit is some(limit) and chance.visit.carry > limit { return false }
-  moment = chance.moment()
+  (moment, comes) = (chance.moment(), parcel.comes_on(delivery))
   chance.visit.journey.days.has(weekday_of(chance.day))
-    and moment >= point.ready_at(delivery)
-    and day_of(moment) <= point.last_day(delivery)
+    and moment >= point.ready_at(comes)
+    and day_of(moment) <= point.last_day(comes)
     and is_open(point.hours, moment)
 }
 

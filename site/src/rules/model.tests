@@ -1,13 +1,17 @@
-// Compares the ranking with a slow, plain model, which lives through four weeks a trip at a time.
-// It shares only the town and its distances with the real code.
+// Compares the ranking with a slow, plain model, which lives through five weeks a trip at a time.
+// It shares only the town and its distances with the real code. Its day 0 is the Monday of the week
+// of the earliest date.
 import random { Rng }
+import time
 import ../town/corners { Corner }
 import ../town/points { points }
 import ../town/routes { distance }
+import ./calendar { Date, day_for }
 import ./chance { Chance }
 import ./obstacle { Obstacle, obstacle_at, weekly_calls }
 import ./plan { Plan, example }
 import ./point { Parcel, Point }
+import ./samples { date }
 import ./size { centimeters }
 import ./trip { Stop, Trip }
 import ./visit { visits_to }
@@ -37,6 +41,23 @@ fn meters(stops: [Corner]) -> Int {
 
 fn falls_on(days: [Weekday], day: Int) -> Bool { days.has(Weekday.all[(day + 70) % 7]) }
 
+// Without an earliest date, days have no dates.
+pub fn modeled_date(parcel: Parcel, day: Int) -> time.Date? {
+  (try parcel.earliest).monday().plus_days(day)
+}
+
+// The first such weekday that isn't before the earliest date.
+pub fn modeled_day(parcel: Parcel, delivery: Weekday) -> Int {
+  day = Int(delivery)
+  is_too_soon =
+    modeled_date(parcel, day) is some(its) and parcel.earliest is some(first) and its < first
+  if is_too_soon { day + 7 } else { day }
+}
+
+pub fn modeled_deliveries(parcel: Parcel) -> List<Weekday> {
+  parcel.delivery_days.sorted_by(delivery => modeled_day(parcel, delivery))
+}
+
 pub fn speed_of(trip: Trip) -> Int {
   if trip.pace == :walk { 80 } else { 250 }
 }
@@ -65,7 +86,7 @@ pub fn modeled_starts(trip: Trip, home: Corner) -> List<Int> {
 fn timetable(plan: Plan) -> List<Outing> {
   var outings = List<Outing>()
   for trip in plan.trips {
-    for day in -14..22 { outings.append(outings_on(trip, plan.home, day)) }
+    for day in -14..29 { outings.append(outings_on(trip, plan.home, day)) }
   }
 
   outings
@@ -125,7 +146,7 @@ fn calls_at(point: Point, plan: Plan) -> List<Call> {
   var calls = List<Call>()
   for trip in plan.trips {
     var outings = List<Outing>()
-    for day in -7..21 {
+    for day in -7..28 {
       made = outings_on(trip, plan.home, day)
       for outing in made {
         outings.push(Outing { ..outing, later: outing.later + moves_after(made, coming) })
@@ -141,7 +162,7 @@ fn calls_at(point: Point, plan: Plan) -> List<Call> {
 }
 
 fn door_is_open(point: Point, moment: Int) -> Bool {
-  for day in -8..22 {
+  for day in -8..29 {
     for opening in point.hours {
       time = moment - day * 1440
       if opening.opens <= time < opening.closes and falls_on(opening.days, day) { return true }
@@ -161,25 +182,25 @@ fn has_room(point: Point, parcel: Parcel) -> Bool {
 }
 
 // Those of `calls` at which she could take away a parcel that came on `delivery`.
-fn collecting(calls: [Call], point: Point, delivery: Weekday, limit: Int?) -> List<Call> {
-  midnight = Int(delivery) * 1440
+fn collecting(calls: [Call], point: Point, parcel: Parcel, delivery: Weekday) -> List<Call> {
+  midnight = modeled_day(parcel, delivery) * 1440
   calls.filter(call => {
     point.ready_from <= call.moment - midnight < (point.hold_days + 1) * 1440
       and door_is_open(point, call.moment)
-      and (limit is not some(most) or call.carry <= most)
+      and (parcel.carry_limit is not some(most) or call.carry <= most)
   })
 }
 
 // Her chances to collect a parcel that came on `delivery`, from the best to the worst.
 pub fn modeled_chances(point: Point, plan: Plan, delivery: Weekday) -> List<Call> {
-  collecting(calls_at(point, plan), point, delivery, plan.parcel.carry_limit)
+  collecting(calls_at(point, plan), point, plan.parcel, delivery)
     .sorted_by(call => (call.detour, call.carry, call.moment))
 }
 
 fn listing_for(point: Point, plan: Plan) -> Listing? {
   if not has_room(point, plan.parcel) or plan.parcel.delivery_days.is_empty() { return none }
   var listing = Listing { name: point.name, detour: 0, carry: 0, advice: [] }
-  for delivery in plan.parcel.delivery_days {
+  for delivery in modeled_deliveries(plan.parcel) {
     best = try modeled_chances(point, plan, delivery).first()
     listing.detour = max(listing.detour, best.detour)
     listing.carry = max(listing.carry, best.carry)
@@ -200,11 +221,18 @@ pub fn modeled_obstacle(point: Point, plan: Plan) -> Obstacle? {
   if plan.parcel.delivery_days.is_empty() { return :no_delivery_day }
   if not has_room(point, plan.parcel) { return :too_big }
   if not calls.any(call => door_is_open(point, call.moment)) { return :always_closed }
-  (days, limit) = (plan.parcel.delivery_days, plan.parcel.carry_limit)
-  missed = days.filter(day => collecting(calls, point, day, limit).is_empty())
+  missed = days_missed(calls, point, plan.parcel)
   if missed.is_empty() { return none }
-  if days.any(day => collecting(calls, point, day, none).is_empty()) { return :sent_back(missed) }
-  :too_far_to_carry
+  any_distance = Parcel { ..plan.parcel, carry_limit: none }
+  if days_missed(calls, point, any_distance).is_empty() {
+    :too_far_to_carry
+  } else {
+    :sent_back(missed)
+  }
+}
+
+fn days_missed(calls: [Call], point: Point, parcel: Parcel) -> List<Weekday> {
+  modeled_deliveries(parcel).filter(day => collecting(calls, point, parcel, day).is_empty())
 }
 
 fn expect_agreement(plan: Plan) {
@@ -216,20 +244,21 @@ fn expect_agreement(plan: Plan) {
 
 // The real code's answer, in the model's terms.
 fn ranked(plan: Plan) -> List<Listing> {
+  monday = modeled_date(plan.parcel, 0).map(day_for) else 0
   plan.offers(points).map(offer => Listing {
     name: offer.point.name,
     detour: offer.detour,
     carry: offer.carry,
-    advice: offer.pickups.map(pickup => as_call(pickup.chance)),
+    advice: offer.pickups.map(pickup => as_call(pickup.chance, monday)),
   })
 }
 
-fn as_call(chance: Chance) -> Call {
+fn as_call(chance: Chance, monday: Int) -> Call {
   visit = chance.visit
   Call {
     trip_id: visit.journey.trip_id,
     is_way_back: visit.journey.is_way_back,
-    moment: chance.moment(),
+    moment: chance.moment() - monday * 1440,
     to_door: visit.stops()[..visit.leg + 2],
     carried: visit.carried_along,
     detour: visit.detour,
@@ -315,6 +344,49 @@ test "every call of the week has the model's carry" (seed: Int, corner: Corner) 
   plan = draw_linked_week(seed)
   expected = calls_at(Point { ..points[0], corner }, plan)
   for call in weekly_calls(visits_to(corner, plan.journeys())) {
-    expect expected.has(as_call(call))
+    expect expected.has(as_call(call, 0))
   }
+}
+
+// The first and last that are allowed, the ends of a leap February and of a year, and a plain one.
+const starts: List<Text> = ["2000-01-01", "2099-12-10", "2028-02-20", "2027-12-20", "2027-01-11"]
+
+fn draw_date(edit rng: Rng, start: Date, days: Int) -> Date {
+  start.plus_days(rng.below(days)) else panic("it's far from the year 9999")
+}
+
+// A week that links up, or the example's, with an earliest date and any delivery days.
+pub fn draw_dated_plan(seed: Int) -> Plan {
+  var rng = random.new(seed)
+  var plan = if rng.below(3) == 0 { example } else { draw_linked_week(seed) }
+  start = date(starts[rng.below(starts.size)])
+  plan.parcel.earliest = draw_date(edit rng, start, 7)
+  plan.parcel.delivery_days = []
+  for day in Weekday.all {
+    if rng.below(5) < 2 { plan.parcel.delivery_days.push(day) }
+  }
+
+  plan
+}
+
+test "a plan with dates agrees with the model" (seed: Int) {
+  set_time_limit(2m)
+  expect_agreement(draw_dated_plan(seed))
+}
+
+// The ranking, with each day's advice timed from the start of the week in which the parcel comes.
+fn by_weekday(plan: Plan) -> List<Listing> {
+  plan.offers(points).map(offer => {
+    advice = offer.pickups.sorted_by(pickup => Int(pickup.delivery)).map(pickup => {
+      as_call(pickup.chance, plan.parcel.comes_on(pickup.delivery) - Int(pickup.delivery))
+    })
+
+    Listing { name: offer.point.name, detour: offer.detour, carry: offer.carry, advice }
+  })
+}
+
+test "giving only an earliest date changes no point, rank, detour, carry or time" (seed: Int) {
+  dated = draw_dated_plan(seed)
+  expect by_weekday(dated)
+    == by_weekday(Plan { ..dated, parcel: Parcel { ..dated.parcel, earliest: none } })
 }

@@ -64,7 +64,7 @@ pub fn obstacle_at(point: Point, parcel: Parcel, journeys: [Journey]) -> Obstacl
   if not opens_for_any(point, visits) { return :always_closed }
   unlimited = Parcel { ..parcel, carry_limit: none }
   if offer_from(point, unlimited, journeys) is not none { return :too_far_to_carry }
-  :sent_back(parcel.delivery_days.filter(day => best_chance(point, parcel, day, visits) is none))
+  :sent_back(parcel.deliveries().filter(day => best_chance(point, parcel, day, visits) is none))
 }
 
 fn opens_for_any(point: Point, visits: [Visit]) -> Bool {

@@ -1,8 +1,9 @@
 // Shops and lockers, and the parcel that has to be collected from one.
 import ../town/corners { Corner }
+import ./calendar { Date, day_for }
 import ./hours { Opening }
 import ./size { Cuboid, fits_somehow }
-import ./week { TimeOfDay, Weekday, minutes_a_day }
+import ./week { TimeOfDay, Weekday, minutes_a_day, weekday_of }
 
 pub data Compartment { name: Text, space: Cuboid }
 
@@ -27,13 +28,33 @@ pub data Parcel {
   delivery_days: List<Weekday>,
   // The most meters that she's willing to carry it.
   carry_limit: Int? = none,
+  earliest: Date? = none,
 }
 
-pub fn Point.ready_at(self, delivery: Weekday) -> Int {
-  Int(delivery) * minutes_a_day + @ready_from
+// The first of the seven days in which it comes.
+pub fn Parcel.first_day(self) -> Int {
+  if @earliest is some(date) { day_for(date) } else { 0 }
 }
 
-pub fn Point.last_day(self, delivery: Weekday) -> Int { Int(delivery) + @hold_days }
+// The day that one of its delivery days stands for.
+pub fn Parcel.comes_on(self, delivery: Weekday) -> Int {
+  claim weekday_of(result) == delivery and @first_day() <= result < @first_day() + 7
+
+  @first_day() + (Int(delivery) - @first_day()).floor_mod(7)
+}
+
+// Its delivery days, from the first to come to the last.
+pub fn Parcel.deliveries(self) -> List<Weekday> {
+  claim is_permutation(result, @delivery_days)
+  claim every i in 1..result.size { @comes_on(result[i - 1]) <= @comes_on(result[i]) }
+
+  @delivery_days.sorted_by(delivery => @comes_on(delivery))
+}
+
+// These two take the day on which the parcel comes.
+pub fn Point.ready_at(self, comes: Int) -> Int { comes * minutes_a_day + @ready_from }
+
+pub fn Point.last_day(self, comes: Int) -> Int { comes + @hold_days }
 
 pub spec fn has_room_for(point: Point, size: Cuboid) -> Bool {
   match point.kind {

@@ -55,7 +55,7 @@ pub spec fn is_best(pickup: Pickup, point: Point, parcel: Parcel, journeys: [Jou
 
 // There's the best advice for each delivery day, and the figures are the worst of them.
 pub spec fn is_right(offer: Offer, parcel: Parcel, journeys: [Journey]) -> Bool {
-  offer.pickups.map(pickup => pickup.delivery) == parcel.delivery_days
+  offer.pickups.map(pickup => pickup.delivery) == parcel.deliveries()
     and offer.pickups.any(pickup => pickup.chance.visit.detour == offer.detour)
     and offer.pickups.any(pickup => pickup.chance.visit.carry == offer.carry)
     and every pickup in offer.pickups {
@@ -69,7 +69,7 @@ pub spec fn is_right(offer: Offer, parcel: Parcel, journeys: [Journey]) -> Bool 
 pub fn offer_from(point: Point, parcel: Parcel, journeys: [Journey]) -> Offer? {
   claim (result is not none) == qualifies(point, parcel, journeys)
   claim if result is some(offer) {
-    offer.point == point and offer.pickups.map(pickup => pickup.delivery) == parcel.delivery_days
+    offer.point == point and offer.pickups.map(pickup => pickup.delivery) == parcel.deliveries()
   }
 
   claim if result is some(offer) {
@@ -99,7 +99,7 @@ pub fn offer_from(point: Point, parcel: Parcel, journeys: [Journey]) -> Offer? {
   if not point.takes(parcel.size) { return none }
   visits = visits_to(point.corner, journeys)
   var pickups = List<Pickup>()
-  for delivery in parcel.delivery_days {
+  for delivery in parcel.deliveries() {
     invariant every pickup in pickups { journeys.has(pickup.chance.visit.journey) }
 
     pickups.push(Pickup { delivery, chance: try best_chance(point, parcel, delivery, visits) })

@@ -1,6 +1,8 @@
 // Plain values for the rules' tests to vary. Home is at b5, and b4 is 250 m up Chapel Road, halfway
 // to b3. That's just over 3 minutes on foot from either end.
+import time
 import ../town/corners { Corner }
+import ./calendar { Date }
 import ./hours { Opening }
 import ./point { Parcel, Point }
 import ./size { centimeters }
@@ -32,3 +34,9 @@ pub fn walk_home(days: List<Weekday>, leaves: TimeOfDay) -> List<Journey> {
 
   trip.journeys(Corner.b5)
 }
+
+pub fn date(text: Str) -> Date {
+  time.Date.parse(text) else panic("it's written as 2027-01-12")
+}
+
+pub fn january(day: Int) -> Date { date("2027-01-{day.zero_pad(2)}") }

@@ -1,6 +1,7 @@
-// Days and times. Trips and opening hours repeat every week, so there are no dates here. Day 0 is
-// the Monday of the week in which the parcel comes, and a moment is a count of minutes since that
-// day began. Both can be negative, as for a night shift that starts on the Sunday before.
+// Days and times. Trips and opening hours repeat every week. Day 0 is a Monday, and a moment is a
+// count of minutes since that day began. If the parcel has a date, calendar.stet numbers the days,
+// and otherwise it comes in the week of day 0. Both can be negative, as for a night shift that
+// starts on the Sunday before.
 
 pub const minutes_a_day = 1440
 

@@ -27,7 +27,7 @@ fn row_for(point: Point) -> Row {
   Row {
     name: point.name,
     place: index.map(at => at + 1),
-    obstacle: obstacle.map(reason => words.obstacle(reason)),
+    obstacle: obstacle.map(reason => words.obstacle(reason, planner.plan.parcel)),
     detour: index.map(at => planner.offers[at].detour),
     carry: index.map(at => planner.offers[at].carry),
     from_home: distance(planner.plan.home, point.corner),

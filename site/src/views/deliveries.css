@@ -19,6 +19,7 @@ li { margin: 0 }
 .delivery[aria-pressed="true"] { background: color-mix(in srgb, var(--carry) 7%, transparent) }
 
 .comes { display: grid; width: 2.75rem; color: var(--muted-foreground); font-size: 0.8rem; line-height: 1.2 }
+.comes.dated { width: 6.25rem }
 .comes strong { color: var(--foreground); font-size: 1.05rem }
 .advice { display: grid; flex: 1 1 11rem; line-height: 1.35; overflow-wrap: anywhere }
 .advice span, small { color: var(--muted-foreground); font-size: 0.85rem }

@@ -12,7 +12,7 @@ pub view Deliveries(point: Point, visits: List<Visit>) {
   <div>
     <h3>"When to collect"</h3>
     <ul>
-      for delivery in planner.plan.parcel.delivery_days key delivery {
+      for delivery in planner.plan.parcel.deliveries() key delivery {
         <li><Delivery point={point} visits={visits} delivery={delivery}/></li>
       }
     </ul>
@@ -25,7 +25,8 @@ pub view Deliveries(point: Point, visits: List<Visit>) {
 }
 
 view Delivery(point: Point, visits: List<Visit>, delivery: Weekday) {
-  live best = best_chance(point, planner.plan.parcel, delivery, visits)
+  live parcel = planner.plan.parcel
+  live best = best_chance(point, @parcel, delivery, visits)
 
   // The map shows no route to a point that isn't listed.
   <button
@@ -34,10 +35,12 @@ view Delivery(point: Point, visits: List<Visit>, delivery: Weekday) {
     disabled={spotlight.offer is none}
     on.click={spotlight.choose_day(delivery)}
   >
-    <span class="comes">"Comes " <strong>{delivery.short}</strong></span>
+    <span class="comes" class.dated={@parcel.earliest is not none}>
+      "Comes " <strong>{words.delivery_day(delivery, @parcel)}</strong>
+    </span>
     <span class="advice">
       if @best is some(chance) {
-        <strong>"Collect {words.day_and_time(chance.moment(), delivery)}"</strong>
+        <strong>"Collect {words.day_and_time(chance.moment(), delivery, @parcel)}"</strong>
         <span>{words.journey(chance.visit.journey, planner.plan.trips)}</span>
         <span class="cost">{cost(chance.visit)}</span>
         if chance.visit.assumed_from is some(corner) {
@@ -58,12 +61,13 @@ fn cost(visit: Visit) -> Text {
 
 // A square for each day that the parcel is held.
 view HeldDays(point: Point, visits: List<Visit>, delivery: Weekday, best: Chance?) {
-  live possible =
-    chances(point, planner.plan.parcel, delivery, visits).map(chance => day_of(chance.moment()))
+  live parcel = planner.plan.parcel
+  live comes = @parcel.comes_on(delivery)
+  live possible = chances(point, @parcel, delivery, visits).map(chance => day_of(chance.moment()))
 
   <span class="held">
     <span class="days" aria-hidden="true">
-      for day in Int(delivery)..=point.last_day(delivery) key day {
+      for day in @comes..=point.last_day(@comes) key day {
         <span
           class.possible={@possible.has(day)}
           class.best={best is some(chance) and day_of(chance.moment()) == day}
@@ -72,6 +76,6 @@ view HeldDays(point: Point, visits: List<Visit>, delivery: Weekday, best: Chance
         </span>
       }
     </span>
-    <small>"Sent back after {words.day(point.last_day(delivery), delivery)}"</small>
+    <small>"Sent back after {words.day(point.last_day(@comes), delivery, @parcel)}"</small>
   </span>
 }

@@ -25,7 +25,7 @@ pub view Details(point: Point) {
         </p>
       </hgroup>
       if spotlight.obstacle is some(reason) {
-        <strong class="verdict ruled-out">{words.obstacle(reason)}</strong>
+        <strong class="verdict ruled-out">{words.obstacle(reason, planner.plan.parcel)}</strong>
       } else {
         <strong class="verdict works">
           <Icon name={icons.check}/>"Works whichever day it comes"

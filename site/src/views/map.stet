@@ -36,7 +36,10 @@ pub view TownMap() {
       } else if spotlight.pickup is some(pickup) {
         <RouteCaption pickup={pickup}/>
       } else if spotlight.point is some(point) and spotlight.obstacle is some(reason) {
-        <p>"{point.name}: " <strong class="ruled-out">{words.obstacle(reason)}</strong></p>
+        <p>
+          "{point.name}: "
+          <strong class="ruled-out">{words.obstacle(reason, planner.plan.parcel)}</strong>
+        </p>
       } else {
         <p>"Drag Home to where you live, and choose any pin to see its hours."</p>
       }
@@ -47,10 +50,16 @@ pub view TownMap() {
 view RouteCaption(pickup: Pickup) {
   chance = pickup.chance
   journey = words.journey(chance.visit.journey, planner.plan.trips)
+  parcel = planner.plan.parcel
+  comes = if parcel.earliest is none {
+    Text(pickup.delivery.label)
+  } else {
+    words.delivery_day(pickup.delivery, parcel)
+  }
 
   <p>
-    "If it comes on {pickup.delivery.label}, collect it "
-    <strong>{words.day_and_time(chance.moment(), pickup.delivery)}</strong>
+    "If it comes on {comes}, collect it "
+    <strong>{words.day_and_time(chance.moment(), pickup.delivery, parcel)}</strong>
     ", {journey[..1].lower_ascii()}{journey[1..]}."
   </p>
   <p class="key">

@@ -40,7 +40,9 @@ pub view Markers() {
       <text class="label" y={@drops.home}>"Home"</text>
     </g>
   </Draggable>
-  for trip in planner.plan.trips { <StopMarkers trip={trip} drop={@drops.trips.get(trip.id)}/> }
+  for trip in planner.plan.trips {
+    <StopMarkers trip={trip} drop={@drops.trips.get(trip.id)}/>
+  }
 }
 
 // A trip's name goes by its last stop that isn't home.

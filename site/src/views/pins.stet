@@ -46,7 +46,9 @@ view Pin(point: Point) {
       }
     </g>
     label = pin_label(point, planner.plan.home)
-    <text class="label" x={label.x - point.corner.x} y={label.y - point.corner.y}>{point.name}</text>
+    <text class="label" x={label.x - point.corner.x} y={label.y - point.corner.y}>
+      {point.name}
+    </text>
   </g>
 }
 
@@ -55,5 +57,6 @@ fn verdict(point: Point) -> Text {
     return words.detour(offer.detour)
   }
 
-  words.obstacle(obstacle_at(point, planner.plan.parcel, planner.journeys) else never)
+  reason = obstacle_at(point, planner.plan.parcel, planner.journeys) else never
+  words.obstacle(reason, planner.plan.parcel)
 }

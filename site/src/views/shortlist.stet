@@ -77,7 +77,9 @@ view Nearest() {
       "Nearest to home, {words.meters(distance(planner.plan.home, @point.corner))} away"
     </small>
     <strong>{@point.name}</strong>
-    if @obstacle is some(reason) { <span class="ruled-out">{words.obstacle(reason)}</span> }
+    if @obstacle is some(reason) {
+      <span class="ruled-out">{words.obstacle(reason, planner.plan.parcel)}</span>
+    }
     if @place is some(at) {
       <span>"It works too, and is number {at + 1} by detour"</span>
     }

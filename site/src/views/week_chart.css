@@ -24,3 +24,4 @@
 .axis { position: relative; grid-column: 2; height: 0.875rem; color: var(--muted-foreground); font-size: 0.75rem }
 .axis span { position: absolute; translate: -50% -0.25rem }
 .key-open::before { width: 1.25rem; height: 0.75rem; border-radius: 3px }
+.usual { padding-top: 0.375rem }

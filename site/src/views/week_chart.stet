@@ -35,6 +35,9 @@ pub view WeekChart(point: Point, visits: List<Visit>) {
       <span class="key-in">"You'd get in"</span>
       <span class="key-out">"You'd find it closed"</span>
     </p>
+    if planner.plan.parcel.earliest is not none {
+      <p class="hint usual">"This chart shows your usual week, without dates or days off."</p>
+    }
   </div>
 }
 

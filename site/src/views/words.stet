@@ -1,6 +1,9 @@
 // How distances, times and verdicts are put into words.
+import time { month_names }
+import ../rules/calendar { date_of }
 import ../rules/hours { Opening }
 import ../rules/obstacle { Obstacle }
+import ../rules/point { Parcel }
 import ../rules/size { Cuboid }
 import ../rules/trip { Journey, Trip }
 import ../rules/week { Weekday, day_of, minutes_a_day, time_of, weekday_of }
@@ -18,14 +21,26 @@ pub fn time(moment: Int) -> Text {
   "{(time_of(moment) / 60).zero_pad(2)}:{(time_of(moment) % 60).zero_pad(2)}"
 }
 
-// A day, as seen from the day of delivery. One that's a week or more later is "next" something.
-pub fn day(number: Int, delivery: Weekday) -> Text {
+// Such as "Thu 14 Jan".
+pub fn date(number: Int) -> Text {
+  shown = date_of(number)
+  "{weekday_of(number).short} {shown.day} {month_names[shown.month - 1].first_bytes(3)}"
+}
+
+pub fn delivery_day(delivery: Weekday, parcel: Parcel) -> Text {
+  day(parcel.comes_on(delivery), delivery, parcel)
+}
+
+// Without dates, a day that's a week or more after the day of delivery is "next" something.
+pub fn day(number: Int, delivery: Weekday, parcel: Parcel) -> Text {
+  if parcel.earliest is not none { return date(number) }
   name = weekday_of(number).short
   if number - Int(delivery) >= 7 { "next {name}" } else { name }
 }
 
-pub fn day_and_time(moment: Int, delivery: Weekday) -> Text {
-  "{day(day_of(moment), delivery)} {time(moment)}"
+pub fn day_and_time(moment: Int, delivery: Weekday, parcel: Parcel) -> Text {
+  between = if parcel.earliest is none { " " } else { " at " }
+  "{day(day_of(moment), delivery, parcel)}{between}{time(moment)}"
 }
 
 // Three or more days in a row are written as a range.
@@ -74,19 +89,19 @@ pub fn journey(made: Journey, trips: [Trip]) -> Text {
   "On the way {if made.is_way_back { "back from" } else { "to" }} {trip_name(trip)}"
 }
 
-pub fn obstacle(reason: Obstacle) -> Text {
+pub fn obstacle(reason: Obstacle, parcel: Parcel) -> Text {
   match reason {
     :no_trips => "Waiting for a trip"
     :no_delivery_day => "Waiting for a delivery day"
     :too_big => "Your parcel fits none of its compartments"
     :always_closed => "Closed whenever you'd get there"
     :too_far_to_carry => "You'd have to carry the box too far"
-    :sent_back(missed) => "Sent back uncollected if it comes on {either(missed)}"
+    :sent_back(missed) => "Sent back uncollected if it comes on {either(missed, parcel)}"
   }
 }
 
-fn either(options: [Weekday]) -> Text {
-  names = options.map(each => Text(each.short))
+fn either(options: [Weekday], parcel: Parcel) -> Text {
+  names = options.map(each => delivery_day(each, parcel))
   if names.size < 2 { return names.join("") }
   "{names[..names.size - 1].join(", ")} or {names[names.size - 1]}"
 }

@@ -1,0 +1,51 @@
+// Page tests of planning by dates. Unless a test says otherwise, it's the example week, and the
+// earliest date is Tuesday 12 January 2027.
+import test_tabs { BrowserTab, css }
+import ./readback { open_with }
+import ./rules/plan { Plan, example }
+import ./rules/point { Parcel }
+import ./rules/samples { date, january }
+import ./steps { choose, ranking }
+
+with test_tabs
+
+const dated = Parcel { ..example.parcel, earliest: january(12) }
+
+fn open_for(parcel: Parcel) -> BrowserTab { open_with(Plan { ..example, parcel }) }
+
+test "an earliest date gives the same shortlist, with a date for each day" {
+  tab = open_for(dated)
+  expect ranking(tab) == ["Mill Flowers +110 m", "Night Owl +120 m", "Marigold Grocer +160 m"]
+  expect tab.texts(css("li:last-child > .delivery :is(strong, small)"))
+    == ["Thu 14 Jan", "Collect Thu 14 Jan at 17:47", "Sent back after Sat 16 Jan"]
+  expect tab.texts(css(".caption p")).first()
+    == "If it comes on Tue 12 Jan, collect it Tue 12 Jan at 17:47, on the way back from Work."
+  choose(tab, "Bridge Books")
+  expect tab.texts(css(".caption"))
+    == ["Bridge Books: Sent back uncollected if it comes on Tue 12 Jan"]
+}
+
+test "delivery days are in date order, even over the end of a year" {
+  tab = open_for(Parcel {
+    ..dated,
+    earliest: date("2027-12-30"),
+    delivery_days: [:monday, :friday, :saturday],
+  })
+
+  expect ranking(tab).first() == "Marigold Grocer No detour"
+  expect tab.texts(css(".comes strong")) == ["Fri 31 Dec", "Sat 1 Jan", "Mon 3 Jan"]
+  expect tab.texts(css(".advice strong")) == List.filled(3, Text("Collect Wed 5 Jan at 21:03"))
+}
+
+test "a day that's a week after delivery has its date, and isn't \"next\" anything" {
+  tab = open_for(dated)
+  choose(tab, "Hill Pharmacy")
+  expect tab.texts(css(".held small")).last() == "Sent back after Thu 21 Jan"
+  expect not tab.has_text(css("main"), "next ")
+}
+
+test "with dates, the hours chart says that it shows her usual week" {
+  note = "This chart shows your usual week, without dates or days off."
+  expect not open_for(example.parcel).is_visible(note)
+  expect open_for(dated).is_visible(note)
+}

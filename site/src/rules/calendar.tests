@@ -1,0 +1,12 @@
+import ./samples { date }
+import ./week { weekday_of }
+
+expect weekday_of(day_for(date("2027-01-12"))) == :tuesday
+
+test "every date has the day after the date before it, and its own weekday" {
+  first = date("2000-01-01")
+  for i, each in first.through(date("2099-12-31")) {
+    expect day_for(each) == day_for(first) + i and date_of(day_for(each)) == each
+    expect Int(weekday_of(day_for(each))) + 1 == each.weekday()
+  }
+}
