@@ -34,6 +34,8 @@ Where the brief is silent, the page decides as follows.
 - **Dates.** With an earliest date, each delivery day is the first such weekday on or after it. They're
   listed in date order, and days are written as "Thu 14 Jan". The hours chart still shows your usual
   week. Today's date plays no part. Dates run from 2000 to 2099, and others are refused.
+- **Typing a date.** It counts once you finish its year, empty the field, press Enter or leave, and a
+  date from the calendar counts at once. One that's refused or half-typed changes nothing.
 - **Days off** run from a first to a last date, both included, for all trips or for one. They may
   overlap, and are refused if they end before they begin.
   - A trip isn't made, out or back, if its "Leave at" time falls on a date that's off for it. One that

@@ -49,6 +49,7 @@ fn expect_inputs(tab: BrowserTab, plan: Plan) {
     == [parcel.size.width, parcel.size.depth, parcel.size.height].map(words.centimeters)
   expect tab.texts(css(".parcel fieldset [aria-pressed=true]"))
     == parcel.delivery_days.map(day => Text(day.short))
+  expect tab.value("Earliest date") == (parcel.earliest.map(date => "{date}") else "")
   expect tab.value("I'll carry it") == (parcel.carry_limit.map(limit => "{limit}") else "")
 }
 

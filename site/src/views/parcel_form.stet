@@ -2,6 +2,7 @@
 import ../rules/size { Cuboid, Side, centimeters, longest_side }
 import ../rules/week { toggled }
 import ../state/planner
+import ./date_field { DateField }
 import ./day_picker { DayPicker }
 import ./words
 
@@ -40,6 +41,12 @@ pub view ParcelForm() {
       on.toggle={planner.change(
         plan => plan.parcel.delivery_days = toggled(plan.parcel.delivery_days, value)
       )}
+    />
+    <DateField
+      id="earliest"
+      label="Earliest date"
+      date={@parcel.earliest}
+      on.set={planner.change(plan => plan.parcel.earliest = value)}
     />
     <label class="inline">
       "I'll carry it"

@@ -1,0 +1,95 @@
+// Page tests of entering the parcel's dates, a key at a time as the browser takes them.
+import test_tabs { BrowserTab, css, open_tab, role }
+import ./readback { open_with }
+import ./rules/plan { Plan, example }
+import ./rules/point { Parcel }
+import ./rules/samples { january }
+
+with test_tabs
+
+const field = "Earliest date"
+
+fn open_dated() -> BrowserTab {
+  open_with(Plan { ..example, parcel: Parcel { ..example.parcel, earliest: january(12) } })
+}
+
+fn first_delivery(tab: BrowserTab) -> Text { tab.texts(css(".comes strong"))[0] }
+
+// The field has the month, the day and then the year.
+fn press_keys(tab: BrowserTab, keys: Str) {
+  tab.focus(field)
+  for key in keys.words() { tab.press(key) }
+}
+
+test "a date counts as soon as its year is typed, and is saved, shared and undone" {
+  (tab, other) = (open_tab("/"), open_tab("/"))
+  tab.type(field, "2027-01-13")
+  expect first_delivery(tab) == "Wed 13 Jan" and other.value(field) == "2027-01-13"
+  other.reload()
+  expect first_delivery(other) == "Wed 13 Jan"
+  tab.click("Undo")
+  expect (tab.value(field), first_delivery(tab)) == ("", "Tue") and tab.is_disabled("Undo")
+}
+
+test "a new day waits for Enter or for her to leave, so the 2nd isn't used on the way to the 20th" {
+  tab = open_dated()
+  press_keys(tab, "0 1 2")
+  expect tab.value(field) == "2027-01-02" and first_delivery(tab) == "Tue 12 Jan"
+  tab.press("0")
+  if each(true, false) { tab.press("enter") } else { tab.focus("Book") }
+  expect first_delivery(tab) == "Wed 20 Jan"
+  tab.click("Undo")
+  expect tab.value(field) == "2027-01-12" and tab.is_disabled("Undo")
+}
+
+test "a date that comes with no key, as one from the calendar does, counts at once" {
+  tab = open_dated()
+  press_keys(tab, "0 1 2 0")
+  tab.fire_event(field, "input")
+  expect first_delivery(tab) == "Wed 20 Jan"
+}
+
+test "a date outside 2000 to 2099 is refused, and no part of it is ever saved" {
+  tab = open_dated()
+  saved = tab.stored(:local, "plan")
+  always(
+    () => tab.stored(:local, "plan") == saved,
+    () => {
+      tab.type(field, each("1999-12-31", "2100-02-03"))
+      expect tab.texts(role(:alert)) == ["Dates run from 2000 to 2099. Nothing has changed."]
+      tab.focus("Book")
+    },
+  )
+
+  expect tab.value(field) == "2027-01-12" and tab.is_disabled("Undo")
+  tab.type(field, "2000-01-01")
+  expect first_delivery(tab) == "Tue 4 Jan" and tab.count(role(:alert)) == 0
+  tab.focus("Book")
+  tab.type(field, "2099-12-31")
+  expect tab.texts(css(".comes strong")) == ["Thu 31 Dec", "Tue 5 Jan", "Wed 6 Jan"]
+}
+
+test "a half-typed date changes nothing, and goes when she leaves" {
+  (tab, before) = if each(true, false) { (open_dated(), "2027-01-12") } else { (open_tab("/"), "") }
+  press_keys(tab, each("0 2 backspace", "0 2 1 4 2 0"))
+  tab.focus("Book")
+  expect tab.is_disabled("Undo") and tab.is_focused("Book")
+  expect tab.value(field) == before and tab.count(css("#earliest:invalid")) == 0
+  expect tab.count(css(".parcel [role=alert]")) == 1
+}
+
+test "a date is cleared by emptying the field, or by its button" {
+  tab = open_dated()
+  if each(true, false) { tab.type(field, "") } else { tab.click("Clear Earliest date") }
+  expect (tab.value(field), first_delivery(tab)) == ("", "Tue")
+  tab.click("Undo")
+  expect tab.value(field) == "2027-01-12" and tab.is_disabled("Undo")
+}
+
+test "a date that's being typed gives way to another tab's, and can't undo it" {
+  (tab, other) = (open_dated(), open_tab("/"))
+  press_keys(tab, "0 2")
+  other.type(field, "2027-03-09")
+  tab.focus("Book")
+  expect tab.value(field) == "2027-03-09" and first_delivery(other) == "Tue 9 Mar"
+}
