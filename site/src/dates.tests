@@ -5,7 +5,7 @@ import ./readback { open_with }
 import ./rules/plan { Plan, example }
 import ./rules/point { Parcel }
 import ./rules/samples { date, january }
-import ./steps { choose, ranking }
+import ./steps { choose, enter, ranking, verdict_on }
 
 with test_tabs
 
@@ -48,4 +48,36 @@ test "with dates, the hours chart says that it shows her usual week" {
   note = "This chart shows your usual week, without dates or days off."
   expect not open_for(example.parcel).is_visible(note)
   expect open_for(dated).is_visible(note)
+}
+
+test "only the chances by the date that she needs it count" {
+  tab = open_for(Parcel { ..dated, delivery_days: [:tuesday] })
+  expect ranking(tab).first() == "Marigold Grocer No detour"
+  expect tab.texts(css(".advice strong")) == ["Collect Wed 13 Jan at 21:03"]
+  enter(tab, "Need it by", "2027-01-12")
+  expect ranking(tab)[2] == "Marigold Grocer +160 m"
+  choose(tab, "Marigold Grocer")
+  expect tab.texts(css(".advice strong")) == ["Collect Tue 12 Jan at 17:49"]
+  expect tab.texts(css(".days .possible")) == ["Tu"]
+  expect verdict_on(tab, "Ferry Kiosk") == "Too late if it comes on Tue 12 Jan"
+  expect tab.texts(css(".advice strong")) == ["No chance to collect in time"]
+  enter(tab, "Need it by", "2027-01-11")
+  expect ranking(tab).is_empty() and tab.count(css(".pin.listed")) == 0
+  expect tab.has_text(css(".summary"), "No point is sure to work. Try a later “Need it by”, ")
+}
+
+test "the other reasons come first, as if she'd given no such date" {
+  tab = open_for(Parcel { ..dated, needed_by: january(12), carry_limit: 750 })
+  expect verdict_on(tab, "Bridge Books") == "Sent back uncollected if it comes on Tue 12 Jan"
+  expect verdict_on(tab, "Mill Flowers") == "You'd have to carry the box too far"
+  expect verdict_on(tab, "Marigold Grocer") == "Too late if it comes on Wed 13 Jan or Thu 14 Jan"
+}
+
+test "without an earliest date, \"Need it by\" is kept but not counted, and the shortlist says so" {
+  tab = open_for(Parcel { ..dated, needed_by: january(11) })
+  expect ranking(tab).is_empty() and tab.count(css(".uncounted")) == 0
+  tab.click("Clear Earliest date")
+  expect ranking(tab).size == 3 and tab.value("Need it by") == "2027-01-11"
+  expect tab.texts(css(".shortlist .uncounted"))
+    == ["“Need it by” isn't being counted, because the parcel has no earliest date."]
 }

@@ -50,6 +50,7 @@ fn expect_inputs(tab: BrowserTab, plan: Plan) {
   expect tab.texts(css(".parcel fieldset [aria-pressed=true]"))
     == parcel.delivery_days.map(day => Text(day.short))
   expect tab.value("Earliest date") == (parcel.earliest.map(date => "{date}") else "")
+  expect tab.value("Need it by") == (parcel.needed_by.map(date => "{date}") else "")
   expect tab.value("I'll carry it") == (parcel.carry_limit.map(limit => "{limit}") else "")
 }
 
@@ -107,7 +108,7 @@ fn expect_details(tab: BrowserTab, plan: Plan, point: Point) {
       comes = modeled_day(plan.parcel, delivery)
       advice.push(day_name(comes, plan.parcel, delivery))
       last_days.push("Sent back after {day_name(comes + point.hold_days, plan.parcel, delivery)}")
-      advice.append(advice_lines(calls.first(), plan, delivery))
+      advice.append(advice_lines(calls.first(), point, plan, delivery))
       for day in Set.of(calls.map(call => call.moment / 1440).sorted()) {
         possible_days.push(Weekday.all[day % 7].short.first_bytes(2))
       }
@@ -129,8 +130,13 @@ fn time_of_call(call: Call, parcel: Parcel, delivery: Weekday) -> Text {
   "{day_name(call.moment / 1440, parcel, delivery)} at {words.time(call.moment)}"
 }
 
-fn advice_lines(best: Call?, plan: Plan, delivery: Weekday) -> List<Text> {
-  call = best else return ["No chance to collect"]
+fn advice_lines(best: Call?, point: Point, plan: Plan, delivery: Weekday) -> List<Text> {
+  call = best else {
+    any_time = Plan { ..plan, parcel: Parcel { ..plan.parcel, needed_by: none } }
+    is_late = not modeled_chances(point, any_time, delivery).is_empty()
+    return [if is_late { "No chance to collect in time" } else { "No chance to collect" }]
+  }
+
   minutes = call.detour.ceil_div(speed_of(trip_of(call, plan)))
   extra = if minutes == 0 { "" } else { " ({minutes} min)" }
   var lines: List<Text> = [

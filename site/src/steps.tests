@@ -15,3 +15,8 @@ pub fn ranking(tab: BrowserTab) -> List<Text> {
 }
 
 pub fn choose(tab: BrowserTab, point: Str) { tab.press_in("{point} on the map", "enter") }
+
+pub fn verdict_on(tab: BrowserTab, point: Str) -> Text {
+  choose(tab, point)
+  tab.texts(css(".verdict")).join("")
+}

@@ -1,4 +1,5 @@
 // Her chances to collect a parcel that was delivered to one point on one day.
+import ./calendar { day_for }
 import ./hours { is_open, is_open_at }
 import ./point { Parcel, Point }
 import ./visit { Visit }
@@ -10,7 +11,7 @@ pub data Chance { visit: Visit, day: Int }
 pub fn Chance.moment(self) -> Int { @day * minutes_a_day + @visit.arrives }
 
 // She makes the trip that day. When she's at the door the parcel has come and hasn't been sent
-// back, and the door is open. The box isn't too far to carry.
+// back, the door is open, and it's in time. The box isn't too far to carry.
 pub spec fn can_collect(
   point: Point,
   parcel: Parcel,
@@ -24,7 +25,14 @@ pub spec fn can_collect(
   visit.journey.days.has(weekday_of(day))
     and delivered <= moment < sent_back
     and is_open_at(point.hours, moment)
+    and is_in_time(parcel, moment)
     and visit.carry <= (parcel.carry_limit else visit.carry)
+}
+
+// It's before the end of the date that she needs it by, if the parcel has both its dates.
+pub spec fn is_in_time(parcel: Parcel, moment: Int) -> Bool {
+  date = parcel.needed_by else return true
+  parcel.earliest is none or moment < (day_for(date) + 1) * minutes_a_day
 }
 
 pub fn chances(point: Point, parcel: Parcel, delivery: Weekday, visits: [Visit]) -> List<Chance> {
@@ -57,6 +65,7 @@ fn works(point: Point, parcel: Parcel, delivery: Weekday, chance: Chance) -> Boo
 
   if parcel.carry_limit is some(limit) and chance.visit.carry > limit { return false }
   (moment, comes) = (chance.moment(), parcel.comes_on(delivery))
+  if parcel.last_useful_day() is some(last) and day_of(moment) > last { return false }
   chance.visit.journey.days.has(weekday_of(chance.day))
     and moment >= point.ready_at(comes)
     and day_of(moment) <= point.last_day(comes)

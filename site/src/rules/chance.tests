@@ -1,5 +1,6 @@
+import ./calendar { day_for }
 import ./hours { Opening }
-import ./samples { shoebox, shop, walk_home }
+import ./samples { january, shoebox, shop, walk_home }
 import ./trip { Journey }
 import ./visit { visits_to }
 import ./week { clock, every_day }
@@ -67,4 +68,12 @@ test "of equal detours, the shorter carry beats the earlier time" {
   out = Journey { ..back, stops: [:b5, :b3], leaves: clock(10), afterward: [:b3, :b5] }
   expect best_moment(shop, :monday, [out]) == 1440 + clock(10, 3)
   expect best_moment(shop, :monday, [out, back]) == 1440 + clock(15, 3)
+}
+
+test "she's in time until the last minute of the date that she needs it by" {
+  always = Point { ..shop, hours: [Opening { days: every_day, opens: 0, closes: 1440 }] }
+  parcel = Parcel { ..shoebox, earliest: january(11), needed_by: january(12) }
+  expect best_moment(always, :monday, walk_home([:tuesday], clock(23, 56)), parcel: parcel)
+    == day_for(january(13)) * 1440 - 1
+  expect best_moment(always, :monday, walk_home([:tuesday], clock(23, 57)), parcel: parcel) is none
 }

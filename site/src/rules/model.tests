@@ -181,12 +181,18 @@ fn has_room(point: Point, parcel: Parcel) -> Bool {
   })
 }
 
+fn is_late(parcel: Parcel, call: Call) -> Bool {
+  at_the_door = modeled_date(parcel, call.moment / 1440) else return false
+  parcel.needed_by is some(needed) and at_the_door > needed
+}
+
 // Those of `calls` at which she could take away a parcel that came on `delivery`.
 fn collecting(calls: [Call], point: Point, parcel: Parcel, delivery: Weekday) -> List<Call> {
   midnight = modeled_day(parcel, delivery) * 1440
   calls.filter(call => {
     point.ready_from <= call.moment - midnight < (point.hold_days + 1) * 1440
       and door_is_open(point, call.moment)
+      and not is_late(parcel, call)
       and (parcel.carry_limit is not some(most) or call.carry <= most)
   })
 }
@@ -221,9 +227,13 @@ pub fn modeled_obstacle(point: Point, plan: Plan) -> Obstacle? {
   if plan.parcel.delivery_days.is_empty() { return :no_delivery_day }
   if not has_room(point, plan.parcel) { return :too_big }
   if not calls.any(call => door_is_open(point, call.moment)) { return :always_closed }
-  missed = days_missed(calls, point, plan.parcel)
-  if missed.is_empty() { return none }
-  any_distance = Parcel { ..plan.parcel, carry_limit: none }
+  any_time = Parcel { ..plan.parcel, needed_by: none }
+  (missed, late) = (days_missed(calls, point, any_time), days_missed(calls, point, plan.parcel))
+  if missed.is_empty() {
+    return if late.is_empty() { none } else { :too_late(late) }
+  }
+
+  any_distance = Parcel { ..any_time, carry_limit: none }
   if days_missed(calls, point, any_distance).is_empty() {
     :too_far_to_carry
   } else {
@@ -355,12 +365,13 @@ fn draw_date(edit rng: Rng, start: Date, days: Int) -> Date {
   start.plus_days(rng.below(days)) else panic("it's far from the year 9999")
 }
 
-// A week that links up, or the example's, with an earliest date and any delivery days.
+// A week that links up, or the example's, with dates and any delivery days.
 pub fn draw_dated_plan(seed: Int) -> Plan {
   var rng = random.new(seed)
   var plan = if rng.below(3) == 0 { example } else { draw_linked_week(seed) }
   start = date(starts[rng.below(starts.size)])
   plan.parcel.earliest = draw_date(edit rng, start, 7)
+  if rng.below(2) == 0 { plan.parcel.needed_by = draw_date(edit rng, start, 20) }
   plan.parcel.delivery_days = []
   for day in Weekday.all {
     if rng.below(5) < 2 { plan.parcel.delivery_days.push(day) }
@@ -386,7 +397,14 @@ fn by_weekday(plan: Plan) -> List<Listing> {
 }
 
 test "giving only an earliest date changes no point, rank, detour, carry or time" (seed: Int) {
-  dated = draw_dated_plan(seed)
+  var dated = draw_dated_plan(seed)
+  dated.parcel.needed_by = none
   expect by_weekday(dated)
     == by_weekday(Plan { ..dated, parcel: Parcel { ..dated.parcel, earliest: none } })
+}
+
+test "without an earliest date, the other dates have no effect" (seed: Int) {
+  var plan = draw_dated_plan(seed)
+  plan.parcel.earliest = none
+  expect ranked(plan) == ranked(Plan { ..plan, parcel: Parcel { ..plan.parcel, needed_by: none } })
 }

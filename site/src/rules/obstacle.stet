@@ -18,6 +18,9 @@ pub type Obstacle =
   // If the parcel came on one of these days, it would be sent back before she could get it. For at
   // least one of them, that's so however far she'd carry it.
   | sent_back(List<Weekday>)
+  // It would be listed, but for the date that she needs it by, which she'd miss if the parcel came
+  // on one of these days. The others are all judged as if she'd given no such date.
+  | too_late(List<Weekday>)
 
 spec fn is_ever_open(point: Point, visits: [Visit]) -> Bool {
   any visit in visits {
@@ -32,7 +35,8 @@ pub fn obstacle_at(point: Point, parcel: Parcel, journeys: [Journey]) -> Obstacl
   claim (result is none) == (offer_from(point, parcel, journeys) is not none)
 
   // The reason that's given is true.
-  spec unbounded = Parcel { ..parcel, carry_limit: none }
+  spec whenever = Parcel { ..parcel, needed_by: none }
+  spec unbounded = Parcel { ..whenever, carry_limit: none }
   claim if result is some(:no_trips) { journeys.is_empty() }
   claim if result is some(:no_delivery_day) { parcel.delivery_days.is_empty() }
   claim if result is some(:too_big) { not has_room_for(point, parcel.size) }
@@ -40,7 +44,10 @@ pub fn obstacle_at(point: Point, parcel: Parcel, journeys: [Journey]) -> Obstacl
     not is_ever_open(point, visits_to(point.corner, journeys))
   }
 
-  claim if result is some(:too_far_to_carry) { qualifies(point, unbounded, journeys) }
+  claim if result is some(:too_far_to_carry) {
+    qualifies(point, unbounded, journeys) and not qualifies(point, whenever, journeys)
+  }
+
   claim if result is some(:sent_back(days)) {
     days.all(day => parcel.delivery_days.has(day))
       and any day in days { not has_chance(point, unbounded, day, journeys) }
@@ -48,12 +55,24 @@ pub fn obstacle_at(point: Point, parcel: Parcel, journeys: [Journey]) -> Obstacl
 
   // She's never warned off a day on which she could have collected it.
   claim if result is some(:sent_back(days)) {
-    every day in days { not has_chance(point, parcel, day, journeys) }
+    every day in days { not has_chance(point, whenever, day, journeys) }
   }
 
   // Nor is she left to trust a day on which she couldn't.
   claim if result is some(:sent_back(days)) {
-    every day in parcel.delivery_days { days.has(day) or has_chance(point, parcel, day, journeys) }
+    every day in parcel.delivery_days {
+      days.has(day) or has_chance(point, whenever, day, journeys)
+    }
+  }
+
+  // Her date is blamed just when nothing else rules the point out, and for just the days it fails.
+  claim (result is some(:too_late(_)))
+    == (qualifies(point, whenever, journeys) and not qualifies(point, parcel, journeys))
+  claim if result is some(:too_late(days)) {
+    every day: Weekday {
+      days.has(day)
+        == (parcel.delivery_days.has(day) and not has_chance(point, parcel, day, journeys))
+    }
   }
 
   if offer_from(point, parcel, journeys) is not none { return none }
@@ -62,9 +81,18 @@ pub fn obstacle_at(point: Point, parcel: Parcel, journeys: [Journey]) -> Obstacl
   if not point.takes(parcel.size) { return :too_big }
   visits = visits_to(point.corner, journeys)
   if not opens_for_any(point, visits) { return :always_closed }
-  unlimited = Parcel { ..parcel, carry_limit: none }
+  unhurried = Parcel { ..parcel, needed_by: none }
+  if parcel.needed_by is not none and offer_from(point, unhurried, journeys) is not none {
+    return :too_late(days_missed(point, parcel, visits))
+  }
+
+  unlimited = Parcel { ..unhurried, carry_limit: none }
   if offer_from(point, unlimited, journeys) is not none { return :too_far_to_carry }
-  :sent_back(parcel.deliveries().filter(day => best_chance(point, parcel, day, visits) is none))
+  :sent_back(days_missed(point, unhurried, visits))
+}
+
+fn days_missed(point: Point, parcel: Parcel, visits: [Visit]) -> List<Weekday> {
+  parcel.deliveries().filter(day => best_chance(point, parcel, day, visits) is none)
 }
 
 fn opens_for_any(point: Point, visits: [Visit]) -> Bool {

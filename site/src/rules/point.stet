@@ -29,6 +29,8 @@ pub data Parcel {
   // The most meters that she's willing to carry it.
   carry_limit: Int? = none,
   earliest: Date? = none,
+  // This only counts if there's an earliest date.
+  needed_by: Date? = none,
 }
 
 // The first of the seven days in which it comes.
@@ -49,6 +51,11 @@ pub fn Parcel.deliveries(self) -> List<Weekday> {
   claim every i in 1..result.size { @comes_on(result[i - 1]) <= @comes_on(result[i]) }
 
   @delivery_days.sorted_by(delivery => @comes_on(delivery))
+}
+
+// The last day on which it's any use to her.
+pub fn Parcel.last_useful_day(self) -> Int? {
+  if @earliest is none { none } else { @needed_by.map(date => day_for(date)) }
 }
 
 // These two take the day on which the parcel comes.

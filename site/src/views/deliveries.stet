@@ -1,6 +1,6 @@
 // What to do for each day that the parcel might come.
 import ../rules/chance { Chance, best_chance, chances }
-import ../rules/point { Point }
+import ../rules/point { Parcel, Point }
 import ../rules/visit { Visit }
 import ../rules/week { Weekday, day_of, weekday_of }
 import ../state/planner
@@ -47,7 +47,9 @@ view Delivery(point: Point, visits: List<Visit>, delivery: Weekday) {
           <span>"Assumes you go straight home from {address(corner)}"</span>
         }
       } else {
-        <strong class="ruled-out">"No chance to collect"</strong>
+        whenever = Parcel { ..@parcel, needed_by: none }
+        is_late = best_chance(point, whenever, delivery, visits) is not none
+        <strong class="ruled-out">"No chance to collect{if is_late { " in time" } else { "" }}"</strong>
       }
     </span>
     <HeldDays point={point} visits={visits} delivery={delivery} best={@best}/>

@@ -48,6 +48,12 @@ pub view ParcelForm() {
       date={@parcel.earliest}
       on.set={planner.change(plan => plan.parcel.earliest = value)}
     />
+    <DateField
+      id="needed-by"
+      label="Need it by"
+      date={@parcel.needed_by}
+      on.set={planner.change(plan => plan.parcel.needed_by = value)}
+    />
     <label class="inline">
       "I'll carry it"
       <select

@@ -1,5 +1,6 @@
 .shortlist { display: grid; gap: 0.75rem }
 .summary { margin: 0.125rem 0 0; color: var(--muted-foreground) }
+.uncounted { margin: 0 }
 ol { display: grid; gap: 0.625rem; margin: 0; padding: 0; list-style: none }
 li { margin: 0 }
 

@@ -1,6 +1,7 @@
 // The best few points, and how the nearest one compares.
 import icons { Icon }
 import ../rules/obstacle { obstacle_at }
+import ../rules/plan { Plan }
 import ../rules/ranking { Offer, shortlist_size }
 import ../state/planner
 import ../state/spotlight
@@ -16,6 +17,7 @@ pub view Shortlist() {
       <h2>"On your way"</h2>
       <p class="summary" role="status">{summary()}</p>
     </hgroup>
+    if not_counted(planner.plan) is some(note) { <p class="alert warning uncounted" role="status">{note}</p> }
     if not @best.is_empty() {
       <ol>
         for i, offer in @best key offer.point.name { <li><Card place={i + 1} offer={offer}/></li> }
@@ -36,11 +38,17 @@ fn summary() -> Text {
     return "Choose the days that the parcel might come."
   }
 
+  later = if planner.plan.parcel.last_useful_day() is none { "" } else { "a later “Need it by”, " }
   match planner.offers.size {
-    0 => "No point is sure to work. Try another trip, fewer delivery days, a longer carry or a smaller box."
+    0 => "No point is sure to work. Try {later}another trip, fewer delivery days, a longer carry or a smaller box."
     1 => "Only 1 of {points.size} points works whichever day it comes."
     count => "{count} of {points.size} points work whichever day it comes."
   }
+}
+
+fn not_counted(plan: Plan) -> Text? {
+  if plan.parcel.earliest is not none or plan.parcel.needed_by is none { return none }
+  "“Need it by” isn't being counted, because the parcel has no earliest date."
 }
 
 view Card(place: Int, offer: Offer) {

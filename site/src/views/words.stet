@@ -97,6 +97,7 @@ pub fn obstacle(reason: Obstacle, parcel: Parcel) -> Text {
     :always_closed => "Closed whenever you'd get there"
     :too_far_to_carry => "You'd have to carry the box too far"
     :sent_back(missed) => "Sent back uncollected if it comes on {either(missed, parcel)}"
+    :too_late(missed) => "Too late if it comes on {either(missed, parcel)}"
   }
 }
 
