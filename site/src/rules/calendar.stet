@@ -12,3 +12,20 @@ const first_thursday = 3
 pub fn day_for(date: time.Date) -> Int { date.day_number() + first_thursday }
 
 pub fn date_of(day: Int) -> time.Date { time.Date.from_day_number(day - first_thursday) }
+
+// Both dates are included.
+pub data DaysOff { first: Date, last: Date } where first <= last
+
+pub fn is_off(days_off: [DaysOff], day: Int) -> Bool {
+  days_off.any(each => day_for(each.first) <= day <= day_for(each.last))
+}
+
+// In which weeks something that's weekly takes place.
+pub type Dates = all_but(List<DaysOff>) | only(List<Int>)
+
+pub fn Dates.has(self, day: Int) -> Bool {
+  match self {
+    :all_but(days_off) => not is_off(days_off, day)
+    :only(days) => days.has(day)
+  }
+}

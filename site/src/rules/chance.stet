@@ -3,7 +3,7 @@ import ./calendar { day_for }
 import ./hours { is_open, is_open_at }
 import ./point { Parcel, Point }
 import ./visit { Visit }
-import ./week { Weekday, day_of, minutes_a_day, weekday_of }
+import ./week { Weekday, day_of, minutes_a_day }
 
 // A visit, on the trip that begins on a certain day.
 pub data Chance { visit: Visit, day: Int }
@@ -22,7 +22,7 @@ pub spec fn can_collect(
   moment = day * minutes_a_day + visit.arrives
   delivered = parcel.comes_on(delivery) * minutes_a_day + point.ready_from
   sent_back = (parcel.comes_on(delivery) + point.hold_days + 1) * minutes_a_day
-  visit.journey.days.has(weekday_of(day))
+  visit.journey.is_made_on(day)
     and delivered <= moment < sent_back
     and is_open_at(point.hours, moment)
     and is_in_time(parcel, moment)
@@ -66,9 +66,9 @@ fn works(point: Point, parcel: Parcel, delivery: Weekday, chance: Chance) -> Boo
   if parcel.carry_limit is some(limit) and chance.visit.carry > limit { return false }
   (moment, comes) = (chance.moment(), parcel.comes_on(delivery))
   if parcel.last_useful_day() is some(last) and day_of(moment) > last { return false }
-  chance.visit.journey.days.has(weekday_of(chance.day))
-    and moment >= point.ready_at(comes)
+  moment >= point.ready_at(comes)
     and day_of(moment) <= point.last_day(comes)
+    and chance.visit.journey.is_made_on(chance.day)
     and is_open(point.hours, moment)
 }
 

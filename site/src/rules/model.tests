@@ -6,7 +6,7 @@ import time
 import ../town/corners { Corner }
 import ../town/points { points }
 import ../town/routes { distance }
-import ./calendar { Date, day_for }
+import ./calendar { Date, DaysOff, day_for }
 import ./chance { Chance }
 import ./obstacle { Obstacle, obstacle_at, weekly_calls }
 import ./plan { Plan, example }
@@ -76,6 +76,20 @@ fn outings_on(trip: Trip, home: Corner, day: Int) -> List<Outing> {
   ]
 }
 
+pub fn is_off_on(plan: Plan, trip: Trip, day: Int) -> Bool {
+  today = modeled_date(plan.parcel, day) else return false
+  (plan.days_off + trip.days_off).any(off => off.first <= today and today <= off.last)
+}
+
+// A trip is made in full or not at all, by the date on which she leaves.
+fn made_on(plan: Plan, trip: Trip, day: Int) -> List<Outing> {
+  if is_off_on(plan, trip, day) { [] } else { outings_on(trip, plan.home, day) }
+}
+
+pub fn without_days_off(plan: Plan) -> Plan {
+  Plan { ..plan, days_off: [], trips: plan.trips.map(trip => Trip { ..trip, days_off: [] }) }
+}
+
 // When she sets out on each direction of the trip. There are none if it isn't counted.
 pub fn modeled_starts(trip: Trip, home: Corner) -> List<Int> {
   outings_on(trip, home, Int(trip.days.first() else return [])).map(outing => outing.start)
@@ -86,7 +100,7 @@ pub fn modeled_starts(trip: Trip, home: Corner) -> List<Int> {
 fn timetable(plan: Plan) -> List<Outing> {
   var outings = List<Outing>()
   for trip in plan.trips {
-    for day in -14..29 { outings.append(outings_on(trip, plan.home, day)) }
+    for day in -14..29 { outings.append(made_on(plan, trip, day)) }
   }
 
   outings
@@ -147,7 +161,7 @@ fn calls_at(point: Point, plan: Plan) -> List<Call> {
   for trip in plan.trips {
     var outings = List<Outing>()
     for day in -7..28 {
-      made = outings_on(trip, plan.home, day)
+      made = made_on(plan, trip, day)
       for outing in made {
         outings.push(Outing { ..outing, later: outing.later + moves_after(made, coming) })
       }
@@ -222,11 +236,12 @@ pub fn modeled(plan: Plan) -> List<Listing> {
 
 // Where several reasons are true, the first of them is given.
 pub fn modeled_obstacle(point: Point, plan: Plan) -> Obstacle? {
-  calls = calls_at(point, plan)
-  if calls.is_empty() { return :no_trips }
+  usual = calls_at(point, without_days_off(plan))
+  if usual.is_empty() { return :no_trips }
   if plan.parcel.delivery_days.is_empty() { return :no_delivery_day }
   if not has_room(point, plan.parcel) { return :too_big }
-  if not calls.any(call => door_is_open(point, call.moment)) { return :always_closed }
+  if not usual.any(call => door_is_open(point, call.moment)) { return :always_closed }
+  calls = if plan == without_days_off(plan) { usual } else { calls_at(point, plan) }
   any_time = Parcel { ..plan.parcel, needed_by: none }
   (missed, late) = (days_missed(calls, point, any_time), days_missed(calls, point, plan.parcel))
   if missed.is_empty() {
@@ -247,8 +262,9 @@ fn days_missed(calls: [Call], point: Point, parcel: Parcel) -> List<Weekday> {
 
 fn expect_agreement(plan: Plan) {
   expect ranked(plan) == modeled(plan)
+  (journeys, usual) = (plan.journeys(), plan.usual_journeys())
   for point in points {
-    expect obstacle_at(point, plan.parcel, plan.journeys()) == modeled_obstacle(point, plan)
+    expect obstacle_at(point, plan.parcel, journeys, usual) == modeled_obstacle(point, plan)
   }
 }
 
@@ -365,7 +381,7 @@ fn draw_date(edit rng: Rng, start: Date, days: Int) -> Date {
   start.plus_days(rng.below(days)) else panic("it's far from the year 9999")
 }
 
-// A week that links up, or the example's, with dates and any delivery days.
+// A week that links up, or the example's, with dates, days off and any delivery days.
 pub fn draw_dated_plan(seed: Int) -> Plan {
   var rng = random.new(seed)
   var plan = if rng.below(3) == 0 { example } else { draw_linked_week(seed) }
@@ -375,6 +391,13 @@ pub fn draw_dated_plan(seed: Int) -> Plan {
   plan.parcel.delivery_days = []
   for day in Weekday.all {
     if rng.below(5) < 2 { plan.parcel.delivery_days.push(day) }
+  }
+
+  for _ in 0..rng.below(6) {
+    first = draw_date(edit rng, start, 14)
+    off = DaysOff { first, last: draw_date(edit rng, first, 1 + rng.below(7)) }
+    at = rng.below(plan.trips.size + 1)
+    if at == plan.trips.size { plan.days_off.push(off) } else { plan.trips[at].days_off.push(off) }
   }
 
   plan
@@ -397,7 +420,7 @@ fn by_weekday(plan: Plan) -> List<Listing> {
 }
 
 test "giving only an earliest date changes no point, rank, detour, carry or time" (seed: Int) {
-  var dated = draw_dated_plan(seed)
+  var dated = without_days_off(draw_dated_plan(seed))
   dated.parcel.needed_by = none
   expect by_weekday(dated)
     == by_weekday(Plan { ..dated, parcel: Parcel { ..dated.parcel, earliest: none } })
@@ -406,5 +429,39 @@ test "giving only an earliest date changes no point, rank, detour, carry or time
 test "without an earliest date, the other dates have no effect" (seed: Int) {
   var plan = draw_dated_plan(seed)
   plan.parcel.earliest = none
-  expect ranked(plan) == ranked(Plan { ..plan, parcel: Parcel { ..plan.parcel, needed_by: none } })
+  bare = Plan { ..without_days_off(plan), parcel: Parcel { ..plan.parcel, needed_by: none } }
+  expect ranked(plan) == ranked(bare)
+}
+
+test "every call on every date has the model's carry, and none is on a day off" (
+  seed: Int,
+  corner: Corner,
+) {
+  plan = draw_dated_plan(seed)
+  monday = day_for(modeled_date(plan.parcel, 0) else panic("it has dates"))
+  var found = List<Call>()
+  for visit in visits_to(corner, plan.journeys()) {
+    for day in monday - 7..monday + 28 {
+      if visit.journey.is_made_on(day) { found.push(as_call(Chance { visit, day }, monday)) }
+    }
+  }
+
+  // It may be held from the earliest date until six days and a fortnight later.
+  from = plan.parcel.first_day() - monday
+  expected = calls_at(Point { ..points[0], corner }, plan)
+  expect found.all(call => expected.has(call))
+  expect expected.all(
+    call => found.has(call) or not (from <= call.moment.floor_div(1440) <= from + 20)
+  )
+}
+
+// Sunday's walk is still going on Tuesday, and the lockers don't hold a parcel until the next one.
+test "a trip that lasts for days agrees with the model" {
+  stops = [Stop.home] + List.filled_by(110, i => Stop.at(if i % 2 == 0 { :h1 } else { :a6 }))
+  tour = Trip { ..example.trips[2], stops, returns: none }
+  parcel = Parcel { ..example.parcel, earliest: date("2027-01-12"), delivery_days: [:tuesday] }
+  off = date(each("2027-01-10", "2027-01-11"))
+  plan = Plan { ..example, trips: [tour], parcel, days_off: [DaysOff { first: off, last: off }] }
+  expect ranked(plan).any(row => row.name == "Station Lockers") == (off.day == 11)
+  expect_agreement(plan)
 }

@@ -11,7 +11,7 @@ pub type Obstacle =
   | no_trips
   | no_delivery_day
   | too_big
-  // It's closed at every moment that a trip would bring her there.
+  // It's closed at every moment that a trip of her usual week would bring her there.
   | always_closed
   // It would be listed, but for her limit on carrying.
   | too_far_to_carry
@@ -31,17 +31,23 @@ spec fn is_ever_open(point: Point, visits: [Visit]) -> Bool {
   }
 }
 
-pub fn obstacle_at(point: Point, parcel: Parcel, journeys: [Journey]) -> Obstacle? {
+// `journeys` are those that she really makes, and `usual` those of a week with no days off.
+pub fn obstacle_at(
+  point: Point,
+  parcel: Parcel,
+  journeys: [Journey],
+  usual: [Journey],
+) -> Obstacle? {
   claim (result is none) == (offer_from(point, parcel, journeys) is not none)
 
   // The reason that's given is true.
   spec whenever = Parcel { ..parcel, needed_by: none }
   spec unbounded = Parcel { ..whenever, carry_limit: none }
-  claim if result is some(:no_trips) { journeys.is_empty() }
+  claim if result is some(:no_trips) { usual.is_empty() }
   claim if result is some(:no_delivery_day) { parcel.delivery_days.is_empty() }
   claim if result is some(:too_big) { not has_room_for(point, parcel.size) }
   claim if result is some(:always_closed) {
-    not is_ever_open(point, visits_to(point.corner, journeys))
+    not is_ever_open(point, visits_to(point.corner, usual))
   }
 
   claim if result is some(:too_far_to_carry) {
@@ -76,11 +82,11 @@ pub fn obstacle_at(point: Point, parcel: Parcel, journeys: [Journey]) -> Obstacl
   }
 
   if offer_from(point, parcel, journeys) is not none { return none }
-  if journeys.is_empty() { return :no_trips }
+  if usual.is_empty() { return :no_trips }
   if parcel.delivery_days.is_empty() { return :no_delivery_day }
   if not point.takes(parcel.size) { return :too_big }
+  if not opens_for_any(point, visits_to(point.corner, usual)) { return :always_closed }
   visits = visits_to(point.corner, journeys)
-  if not opens_for_any(point, visits) { return :always_closed }
   unhurried = Parcel { ..parcel, needed_by: none }
   if parcel.needed_by is not none and offer_from(point, unhurried, journeys) is not none {
     return :too_late(days_missed(point, parcel, visits))

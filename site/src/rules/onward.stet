@@ -1,7 +1,7 @@
 // Where the box goes when the trip on which she collects it ends away from home.
 import ../town/corners { Corner }
 import ./trip { Journey, Trip, comes_home, is_counted, is_way_back, is_way_out }
-import ./week { Weekday, day_of, minutes_a_day, weekday_of }
+import ./week { Weekday, day_of, minutes_a_day }
 
 // A journey, on the trip that begins on a certain day.
 data Departure { journey: Journey, day: Int }
@@ -12,7 +12,7 @@ fn Departure.moment(self) -> Int { @day * minutes_a_day + @journey.leaves }
 // sets out later than `before` did, but in time.
 spec fn can_follow(journey: Journey, day: Int, before: Departure, deadline: Int) -> Bool {
   corner = before.journey.stops.last()
-  journey.days.has(weekday_of(day))
+  journey.is_made_on(day)
     and journey.stops.first() == corner
     and journey.stops.last() != corner
     and before.day * minutes_a_day + before.journey.leaves
@@ -52,7 +52,7 @@ fn next_after(before: Departure, journeys: [Journey], deadline: Int) -> Departur
     if journey.stops.first() != corner or journey.stops.last() == corner { continue }
     day = day_of(before.moment() - journey.leaves) + 1
     is_sooner = day * minutes_a_day + journey.leaves < (first?.moment() else deadline)
-    if is_sooner and journey.days.has(weekday_of(day)) { first = Departure { journey, day } }
+    if is_sooner and journey.is_made_on(day) { first = Departure { journey, day } }
   }
 
   first
@@ -119,22 +119,22 @@ pub fn last_journeys(trips: [Trip], home: Corner) -> List<Journey> {
 }
 
 // The stops that the box goes on to once `trip`, begun on `day`, is over.
-pub fn stops_after(trip: Trip, day: Weekday, home: Corner, lasts: [Journey]) -> List<Corner> {
+pub fn stops_after(trip: Trip, day: Int, home: Corner, lasts: [Journey]) -> List<Corner> {
   claim if comes_home(trip, home) { result.is_empty() }
 
-  spec set_out = Int(day) * minutes_a_day + trip.leaves
+  spec set_out = day * minutes_a_day + trip.leaves
   claim every journey: Journey {
     if is_last_of(journey, trip, home) {
       any taken: List<Departure> {
-        is_way_on(taken, Departure { journey, day: Int(day) }, lasts, set_out + 24 * 60)
+        is_way_on(taken, Departure { journey, day }, lasts, set_out + 24 * 60)
           and result == taken.flat_map(next => next.journey.stops[1..])
       }
     }
   }
 
   journey = trip.journeys(home).last() else return []
-  deadline = Int(day) * minutes_a_day + trip.leaves + minutes_a_day
-  departures_after(Departure { journey, day: Int(day) }, lasts, deadline)
+  deadline = day * minutes_a_day + trip.leaves + minutes_a_day
+  departures_after(Departure { journey, day }, lasts, deadline)
     .flat_map(next => next.journey.stops[1..])
 }
 
@@ -147,12 +147,12 @@ spec fn is_on_some_days(journey: Journey, alone: Journey) -> Bool {
 // `journey` is `alone` on some of its days, with the stops that come after it on each of those.
 pub spec fn is_followed(journey: Journey, alone: Journey, trip: Trip, lasts: [Journey]) -> Bool {
   is_on_some_days(journey, alone) and every day in journey.days {
-    journey.afterward == alone.afterward + stops_after(trip, day, alone.home, lasts)
+    journey.afterward == alone.afterward + stops_after(trip, Int(day), alone.home, lasts)
   }
 }
 
 // The trip's journeys, each with the stops that the box goes on to. Where those differ from day to
-// day, there's a journey for each set of days that shares them.
+// day, there's a journey for each set of days that shares them. It's for when every week is alike.
 pub fn followed_home(trip: Trip, home: Corner, lasts: [Journey]) -> List<Journey> {
   claim every journey in result {
     any alone in trip.journeys(home) { is_followed(journey, alone, trip, lasts) }
@@ -168,7 +168,7 @@ pub fn followed_home(trip: Trip, home: Corner, lasts: [Journey]) -> List<Journey
 
   claim if comes_home(trip, home) { result == trip.journeys(home) }
 
-  by_day = Weekday.all.map(day => stops_after(trip, day, home, lasts))
+  by_day = Weekday.all.map(day => stops_after(trip, Int(day), home, lasts))
   trip.journeys(home).flat_map(alone => split_by_way(alone, by_day))
 }
 
@@ -190,5 +190,48 @@ fn split_by_way(alone: Journey, by_day: [List<Corner>]) -> List<Journey> {
   ways.map(later => {
     days = alone.days.filter(day => by_day[Int(day)] == later)
     Journey { ..alone, days, afterward: alone.afterward + later }
+  })
+}
+
+// `journey` is `alone` on some dates that it's made, with the stops that come after it on each.
+pub spec fn is_followed_by_date(
+  journey: Journey,
+  alone: Journey,
+  trip: Trip,
+  lasts: [Journey],
+) -> Bool {
+  :only(days) = journey.dates else return false
+  journey == Journey { ..alone, dates: journey.dates, afterward: journey.afterward }
+    and every day in days {
+      alone.is_made_on(day)
+        and journey.afterward == alone.afterward + stops_after(trip, day, alone.home, lasts)
+    }
+}
+
+// With days off, no two weeks need be alike, so `alone` is followed on each date that could bring
+// her to a door from day `from` to day `to`. Dates on which the box goes the same way share a
+// journey.
+pub fn followed_by_date(
+  alone: Journey,
+  trip: Trip,
+  lasts: [Journey],
+  from: Int,
+  to: Int,
+) -> List<Journey> {
+  claim every journey in result { is_followed_by_date(journey, alone, trip, lasts) }
+  claim every day in from - alone.longest_lag()..=to {
+    if alone.is_made_on(day) {
+      any journey in result { journey.is_made_on(day) }
+    }
+  }
+
+  var made = List<(Int, List<Corner>)>()
+  for day in from - alone.longest_lag()..=to {
+    if alone.is_made_on(day) { made.push((day, stops_after(trip, day, alone.home, lasts))) }
+  }
+
+  Set.of(made.map(each => each.1)).map(later => {
+    days = made.filter(each => each.1 == later).map(each => each.0)
+    Journey { ..alone, dates: :only(days), afterward: alone.afterward + later }
   })
 }

@@ -13,7 +13,7 @@ fn ride(stops: List<Stop>, leaves: TimeOfDay, returns: TimeOfDay? = none) -> Tri
 
 // Where the box goes after the first of the trips.
 fn after(trips: [Trip], day: Weekday = :monday) -> List<Corner> {
-  stops_after(trips[0], day, home, last_journeys(trips, home))
+  stops_after(trips[0], Int(day), home, last_journeys(trips, home))
 }
 
 test "the box takes the first to set out, and of two in one minute the first in the list" {

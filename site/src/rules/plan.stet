@@ -2,46 +2,83 @@
 import json { Json }
 import ../town/corners { Corner }
 import ../town/routes { distance }
-import ./onward { followed_home, is_followed, last_journeys }
-import ./point { Parcel, Point }
+import ./calendar { DaysOff }
+import ./onward { followed_by_date, followed_home, is_followed, is_followed_by_date, last_journeys }
+import ./point { Parcel, Point, longest_hold }
 import ./ranking { Offer, is_possible, rank }
 import ./size { centimeters }
 import ./trip { Journey, Trip, comes_home }
-import ./week { are_same_days, clock, in_week_order, is_in_week_order, weekday_of, workdays }
+import ./week { are_same_days, clock, in_week_order, is_in_week_order, workdays }
 
-pub data Plan { home: Corner, trips: List<Trip>, parcel: Parcel }
+// `days_off` are those for all trips.
+pub data Plan { home: Corner, trips: List<Trip>, parcel: Parcel, days_off: List<DaysOff> = [] }
 pub Plan is Json
+
+pub fn Plan.has_days_off(self) -> Bool {
+  not @days_off.is_empty() or @trips.any(trip => not trip.days_off.is_empty())
+}
+
+// Without an earliest date, there's no telling which days they are.
+pub fn Plan.counts_days_off(self) -> Bool { @parcel.earliest is not none and @has_days_off() }
+
+// Her trips, each with all the days off that count for it.
+fn Plan.trips_as_made(self) -> List<Trip> {
+  @trips.map(trip => {
+    Trip { ..trip, days_off: if @parcel.earliest is none { [] } else { trip.days_off + @days_off } }
+  })
+}
+
+// The journeys of her usual week, each by itself.
+pub fn Plan.usual_journeys(self) -> List<Journey> {
+  @trips.flat_map(trip => Trip { ..trip, days_off: [] }.journeys(@home))
+}
 
 // It's the way out or the way back of one of her trips, with the stops that the box goes on to.
 pub spec fn is_her_journey(plan: Plan, journey: Journey) -> Bool {
-  any trip in plan.trips {
-    any alone in trip.journeys(plan.home) {
-      is_followed(journey, alone, trip, last_journeys(plan.trips, plan.home))
-    }
+  any trip in plan.trips_as_made() {
+    any alone in trip.journeys(plan.home) { stands_for(plan, journey, alone, trip) }
   }
 }
 
+spec fn stands_for(plan: Plan, journey: Journey, alone: Journey, trip: Trip) -> Bool {
+  lasts = last_journeys(plan.trips_as_made(), plan.home)
+  if plan.counts_days_off() {
+    is_followed_by_date(journey, alone, trip, lasts)
+  } else {
+    is_followed(journey, alone, trip, lasts)
+  }
+}
+
+// The journeys that she really makes.
 pub fn Plan.journeys(self) -> List<Journey> {
   claim every journey in result { is_her_journey(self, journey) }
 
   // None is left out, on any of its days.
-  claim every trip in @trips {
+  claim every trip in @trips_as_made() {
     every alone in trip.journeys(@home) {
       every day in trip.days {
         any journey in result {
-          is_followed(journey, alone, trip, last_journeys(@trips, @home)) and journey.days.has(day)
+          stands_for(self, journey, alone, trip) and journey.days.has(day)
         }
       }
     }
   }
 
   // If every trip brings her home, none has any bearing on another.
-  claim if every trip in @trips { comes_home(trip, @home) } {
-    result == @trips.flat_map(trip => trip.journeys(@home))
+  claim if not @counts_days_off() and every trip in @trips { comes_home(trip, @home) } {
+    result == @trips_as_made().flat_map(trip => trip.journeys(@home))
   }
 
-  lasts = last_journeys(@trips, @home)
-  @trips.flat_map(trip => followed_home(trip, @home, lasts))
+  trips = @trips_as_made()
+  lasts = last_journeys(trips, @home)
+  if not @counts_days_off() {
+    return trips.flat_map(trip => followed_home(trip, @home, lasts))
+  }
+
+  (from, to) = (@parcel.first_day(), @parcel.first_day() + 6 + longest_hold)
+  trips.flat_map(trip => {
+    trip.journeys(@home).flat_map(alone => followed_by_date(alone, trip, lasts, from, to))
+  })
 }
 
 // The ranking that the page shows.
@@ -54,7 +91,7 @@ pub fn Plan.offers(self, points: [Point]) -> List<Offer> {
     every pickup in offer.pickups {
       visit = pickup.chance.visit
       is_her_journey(self, visit.journey)
-        and visit.journey.days.has(weekday_of(pickup.chance.day))
+        and visit.journey.is_made_on(pickup.chance.day)
         and visit.carried_along.first() == offer.point.corner
         and visit.carried_along.last() == @home
         and visit.carry <= (@parcel.carry_limit else visit.carry)
@@ -117,6 +154,7 @@ spec fn is_tidy(plan: Plan) -> Bool {
 // They differ only in the order and repeats of their days, and in ids that weren't distinct.
 spec fn means_the_same(plan: Plan, written: Plan) -> Bool {
   plan.home == written.home
+    and plan.days_off == written.days_off
     and plan.parcel == Parcel { ..written.parcel, delivery_days: plan.parcel.delivery_days }
     and are_same_days(plan.parcel.delivery_days, written.parcel.delivery_days)
     and plan.trips.size == written.trips.size
@@ -153,7 +191,7 @@ pub type Marker = home | stop(trip_id: Int, index: Size)
 // A stop that has gone since it was picked up is left alone.
 pub fn Plan.move(edit self, marker: Marker, corner: Corner) {
   claim @home == if marker == :home { corner } else { old @home }
-  claim @parcel == old @parcel and @trips.size == old @trips.size
+  claim @parcel == old @parcel and @days_off == old @days_off and @trips.size == old @trips.size
 
   // No other stop moves, and no trip changes in any other way.
   claim every i, before in old @trips {

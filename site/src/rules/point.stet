@@ -10,7 +10,9 @@ pub data Compartment { name: Text, space: Cuboid }
 // A shop takes a parcel of any size. A locker's compartments are listed from the smallest up.
 pub type Kind = shop | locker(List<Compartment>)
 
-pub type HoldDays = Int where 0 <= it <= 14
+pub const longest_hold = 14
+
+pub type HoldDays = Int where 0 <= it <= longest_hold
 
 pub data Point {
   key name: Text,

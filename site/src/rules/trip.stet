@@ -1,7 +1,8 @@
 // The trips that someone makes every week, and the one-way journeys that they're made of.
 import ../town/corners { Corner }
-import ../town/routes { is_zero_only_in_place, length, meters_along }
-import ./week { TimeOfDay, Weekday, minutes_a_day }
+import ../town/routes { farthest, is_zero_only_in_place, length, meters_along }
+import ./calendar { Dates, DaysOff }
+import ./week { TimeOfDay, Weekday, day_of, minutes_a_day, weekday_of }
 
 pub type Speed = Int where it > 0
 
@@ -29,6 +30,8 @@ pub data Trip {
   leaves: TimeOfDay,
   // When she starts back along the same stops, if she does.
   returns: TimeOfDay?,
+  // Those that are for this trip alone. They're kept here so that they go when it does.
+  days_off: List<DaysOff> = [],
 }
 
 pub data Journey {
@@ -40,9 +43,19 @@ pub data Journey {
   // 24 hours for the way back from a night shift.
   days: List<Weekday>,
   leaves: Int,
+  // Which of those days it's really made on.
+  dates: Dates,
   // The marked stops that a box goes on to once this journey is over, on any of those days.
   afterward: List<Corner>,
   home: Corner,
+}
+
+// She makes it on the trip that begins on `day`.
+pub fn Journey.is_made_on(self, day: Int) -> Bool { @days.has(weekday_of(day)) and @dates.has(day) }
+
+// The most days after its trip begins that it could bring her to any door.
+pub fn Journey.longest_lag(self) -> Int {
+  day_of(@leaves + (length(@stops) + farthest).floor_div(@pace.meters_a_minute))
 }
 
 // The corners that the trip takes her to, in order.
@@ -74,6 +87,7 @@ spec fn may_start_back(trip: Trip, home: Corner, minute: Int) -> Bool {
 spec fn is_part_of(journey: Journey, trip: Trip, home: Corner) -> Bool {
   journey.trip_id == trip.id
     and journey.days == trip.days
+    and journey.dates == :all_but(trip.days_off)
     and journey.pace == trip.pace
     and journey.home == home
 }
@@ -148,6 +162,7 @@ pub fn Trip.journeys(self, home: Corner) -> List<Journey> {
     pace: @pace,
     days: @days,
     leaves: @leaves,
+    dates: :all_but(@days_off),
     afterward: [],
     home,
   }

@@ -1,7 +1,9 @@
 // Her plan, which is saved in the browser, and the ranking that follows from it.
 import storage
 import extra/undo
+import ../rules/obstacle { Obstacle, obstacle_at }
 import ../rules/plan { Marker, Plan, example, read_plan }
+import ../rules/point { Point }
 import ../town/corners { Corner }
 import ../town/points { points }
 
@@ -31,9 +33,14 @@ tested claim @plan.has_distinct_ids()
 
 pub live is_unreadable = @store.is_unreadable
 pub live journeys = @plan.journeys()
+pub live usual_journeys = @plan.usual_journeys()
 pub live offers = @plan.offers(points)
 pub live can_undo = @history.can_undo()
 pub live can_redo = @history.can_redo()
+
+pub fn obstacle(point: Point) -> Obstacle? {
+  obstacle_at(point, @plan.parcel, @journeys, @usual_journeys)
+}
 
 // Every change is saved at once, and is one step for Undo. Keys that are typed one after another
 // in the same `field` share a step, and if they end where they began, they leave none.

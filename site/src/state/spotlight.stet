@@ -1,5 +1,4 @@
 // The point that's being looked at, and the delivery day that the map shows a route for.
-import ../rules/obstacle { obstacle_at }
 import ../rules/point { Point }
 import ../rules/ranking { Offer, Pickup }
 import ../rules/week { Weekday }
@@ -19,7 +18,7 @@ pub live point: Point? = if @chosen_point is none {
 pub live offer = planner.offers.first_where(offer => offer.point == @point)
 
 pub live obstacle = if @point is some(shown) {
-  obstacle_at(shown, planner.plan.parcel, planner.journeys)
+  planner.obstacle(shown)
 } else {
   none
 }

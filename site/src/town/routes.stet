@@ -2,6 +2,9 @@
 import ./corners { Corner }
 import ./streets { stretches }
 
+// No two corners are further apart than this many meters.
+pub const farthest = 5000
+
 data Way { meters: Size, first_step: Corner }
 
 // The build checks this for every three corners, so that proofs can rely on it.
@@ -18,6 +21,7 @@ const ways: Ways = find_ways()
 fn is_sound(table: [List<Way>], from: Int, via: Int, to: Int) -> Bool {
   direct = table[from][to].meters
   (direct == 0) == (from == to)
+    and direct <= farthest
     and direct == table[to][from].meters
     and direct <= table[from][via].meters + table[via][to].meters
 }
@@ -58,6 +62,7 @@ fn direct_ways() -> List<List<Way>> {
 pub fn distance(from: Corner, to: Corner) -> Size {
   claim never panics
   claim (result == 0) == (from == to)
+  claim result <= farthest
 
   proof sound_at(ways, Int(from), Int(to), Int(to))
   ways[Int(from)][Int(to)].meters

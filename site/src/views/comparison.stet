@@ -1,7 +1,6 @@
 // Every point in town, listed or not, in a table.
 import fields
 import extra/data_table { column }
-import ../rules/obstacle { obstacle_at }
 import ../rules/point { Point }
 import ../state/planner
 import ../state/spotlight
@@ -23,7 +22,7 @@ Row is fields.Fields
 
 fn row_for(point: Point) -> Row {
   index = planner.offers.find_where(offer => offer.point == point)
-  obstacle = obstacle_at(point, planner.plan.parcel, planner.journeys)
+  obstacle = planner.obstacle(point)
   Row {
     name: point.name,
     place: index.map(at => at + 1),

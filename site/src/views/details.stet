@@ -13,6 +13,7 @@ import ./words
 
 pub view Details(point: Point) {
   live visits = visits_to(point.corner, planner.journeys)
+  live usual_visits = visits_to(point.corner, planner.usual_journeys)
 
   <section id="details" class="panel details" aria-label="About {point.name}">
     <header>
@@ -41,7 +42,7 @@ pub view Details(point: Point) {
           <LockerFit compartments={compartments} size={planner.plan.parcel.size}/>
         }
       </div>
-      <WeekChart point={point} visits={@visits}/>
+      <WeekChart point={point} visits={@usual_visits}/>
     </div>
   </section>
 }

@@ -1,6 +1,5 @@
 // The pickup points on the map.
 import icons { Icon }
-import ../rules/obstacle { obstacle_at }
 import ../rules/point { Point }
 import ../rules/ranking { shortlist_size }
 import ../state/planner
@@ -57,6 +56,6 @@ fn verdict(point: Point) -> Text {
     return words.detour(offer.detour)
   }
 
-  reason = obstacle_at(point, planner.plan.parcel, planner.journeys) else never
+  reason = planner.obstacle(point) else never
   words.obstacle(reason, planner.plan.parcel)
 }

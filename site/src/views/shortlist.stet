@@ -1,6 +1,5 @@
 // The best few points, and how the nearest one compares.
 import icons { Icon }
-import ../rules/obstacle { obstacle_at }
 import ../rules/plan { Plan }
 import ../rules/ranking { Offer, shortlist_size }
 import ../state/planner
@@ -26,14 +25,14 @@ pub view Shortlist() {
         "Each detour is the most that a trip would grow, on the worst delivery day."
       </p>
     }
-    if not planner.journeys.is_empty() and not planner.plan.parcel.delivery_days.is_empty() {
+    if not planner.usual_journeys.is_empty() and not planner.plan.parcel.delivery_days.is_empty() {
       <Nearest/>
     }
   </section>
 }
 
 fn summary() -> Text {
-  if planner.journeys.is_empty() { return "Mark a weekly trip to see what's on your way." }
+  if planner.usual_journeys.is_empty() { return "Mark a weekly trip to see what's on your way." }
   if planner.plan.parcel.delivery_days.is_empty() {
     return "Choose the days that the parcel might come."
   }
@@ -73,7 +72,7 @@ view Card(place: Int, offer: Offer) {
 
 view Nearest() {
   live point = nearest_point(planner.plan.home)
-  live obstacle = obstacle_at(@point, planner.plan.parcel, planner.journeys)
+  live obstacle = planner.obstacle(@point)
   live place = planner.offers.find_where(offer => offer.point == @point)
 
   <button
