@@ -80,7 +80,8 @@ Where the brief is silent, the page decides as follows.
 - **Undo** takes back one change. Typing on in one field is one change, or none if it ends where it
   began. A reload, or a change in another tab, clears the history.
 - **Other tabs.** A tab that was frozen may have missed another's save. Undo, Redo, and removing,
-  reordering or dragging a stop then only bring it up to date. Other changes go on top of that save.
+  reordering or dragging a stop then only bring it up to date, as does adding days off for one trip.
+  Other changes go on top of that save.
 - **Saved plans.** A browser that's killed may lose the last minute of changes. If a plan can't be
   read, the page says so and shows the example. In one that was edited by hand, repeated days are
   dropped, and the trips are renumbered if two share an id.

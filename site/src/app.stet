@@ -4,6 +4,7 @@ import widgets/tooltips
 import ./state/planner
 import ./state/spotlight
 import ./views/comparison { Comparison }
+import ./views/days_off { DaysOffList }
 import ./views/details { Details }
 import ./views/map { TownMap }
 import ./views/parcel_form { ParcelForm }
@@ -56,6 +57,7 @@ view Page() {
     <div class="inputs">
       <TripList/>
       <ParcelForm/>
+      <DaysOffList/>
     </div>
     <div class="outputs">
       <TownMap/>

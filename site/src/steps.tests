@@ -20,3 +20,11 @@ pub fn verdict_on(tab: BrowserTab, point: Str) -> Text {
   choose(tab, point)
   tab.texts(css(".verdict")).join("")
 }
+
+// They're in January 2027.
+pub fn add_days_off(tab: BrowserTab, first: Int, last: Int, trip: Str = "All trips") {
+  tab.type("First date", "2027-01-{first.zero_pad(2)}")
+  tab.type("Last date", "2027-01-{last.zero_pad(2)}")
+  tab.type("For", trip)
+  tab.click("Add days off")
+}

@@ -185,6 +185,22 @@ pub fn Plan.add_trip(edit self) {
   })
 }
 
+// These two take a trip's id, or none for all trips. A trip that has gone is left alone.
+pub fn Plan.add_days_off(edit self, off: DaysOff, trip_id: Int?) {
+  if edit @days_off_for(trip_id) is some(days_off) { days_off.push(off) }
+}
+
+pub fn Plan.remove_days_off(edit self, off: DaysOff, trip_id: Int?) {
+  if edit @days_off_for(trip_id) is some(days_off) and days_off.find(off) is some(at) {
+    _ = days_off.remove(at)
+  }
+}
+
+fn Plan.days_off_for(self, trip_id: Int?) -> edit List<DaysOff>? {
+  id = trip_id else return @days_off
+  @trips[try @trips.find_where(trip => trip.id == id)].days_off
+}
+
 // Something on the map that can be dragged to another corner.
 pub type Marker = home | stop(trip_id: Int, index: Size)
 

@@ -1,6 +1,6 @@
 // How distances, times and verdicts are put into words.
 import time { month_names }
-import ../rules/calendar { date_of }
+import ../rules/calendar { DaysOff, date_of, day_for }
 import ../rules/hours { Opening }
 import ../rules/obstacle { Obstacle }
 import ../rules/point { Parcel }
@@ -25,6 +25,12 @@ pub fn time(moment: Int) -> Text {
 pub fn date(number: Int) -> Text {
   shown = date_of(number)
   "{weekday_of(number).short} {shown.day} {month_names[shown.month - 1].first_bytes(3)}"
+}
+
+// These have their years, since they may be far from the parcel's dates.
+pub fn days_off(off: DaysOff) -> Text {
+  first = "{date(day_for(off.first))} {off.first.year}"
+  if off.first == off.last { first } else { "{first} – {date(day_for(off.last))} {off.last.year}" }
 }
 
 pub fn delivery_day(delivery: Weekday, parcel: Parcel) -> Text {
