@@ -2,7 +2,10 @@
 import test_tabs { BrowserTab, css, open_tab }
 import ./readback { open_with }
 import ./rules/plan { Plan, example }
+import ./rules/point { Parcel }
+import ./rules/samples { january }
 import ./rules/trip { Stop, Trip }
+import ./rules/week { every_day }
 
 with test_tabs
 
@@ -71,7 +74,14 @@ test "at any width, nothing in the table is cut off or has to be scrolled to" {
 
 // At 1,200 px it moves in beside her trips, where it's at its narrowest.
 test "from 1,024 px up, it's a table with a line for each point and its headings in full" {
-  tab = open_tab("/")
+  parcel = Parcel {
+    ..example.parcel,
+    delivery_days: every_day,
+    earliest: january(12),
+    needed_by: january(1),
+  }
+
+  tab = open_with(each(example, Plan { ..example, parcel }))
   for width in [1024, 1100, 1199, 1200, 1280, 1920] {
     tab.resize(width, 800)
     headings = tab.bounding_boxes(css("thead th"))

@@ -4,7 +4,7 @@ import test_tabs { BrowserTab, css, open_blank_tab }
 import zone
 import ./rules/model {
   Call, Listing, draw_linked_week, modeled, modeled_chances, modeled_obstacle, modeled_starts,
-  speed_of, draw_dated_plan, modeled_date, modeled_day, modeled_deliveries,
+  speed_of, draw_dated_plan, is_off_on, modeled_date, modeled_day, modeled_deliveries,
 }
 import ./rules/plan { Plan, example }
 import ./rules/point { Parcel, Point }
@@ -52,6 +52,12 @@ fn expect_inputs(tab: BrowserTab, plan: Plan) {
   expect tab.value("Earliest date") == (parcel.earliest.map(date => "{date}") else "")
   expect tab.value("Need it by") == (parcel.needed_by.map(date => "{date}") else "")
   expect tab.value("I'll carry it") == (parcel.carry_limit.map(limit => "{limit}") else "")
+  days_off = plan.days_off + plan.trips.flat_map(trip => trip.days_off)
+  expect tab.texts(css(".days-off li span"))
+    == days_off.sorted_by(off => off.first).map(off => words.days_off(off))
+  is_uncounted =
+    parcel.earliest is none and (parcel.needed_by is not none or not days_off.is_empty())
+  expect tab.count(css(".uncounted")) == if is_uncounted { 1 } else { 0 }
 }
 
 // Each time in the list is one at which she sets out, and has to read as one.
@@ -102,6 +108,7 @@ fn expect_details(tab: BrowserTab, plan: Plan, point: Point) {
     obstacle.map(reason => words.obstacle(reason, plan.parcel)) else "Works whichever day it comes"
   expect tab.texts(css(".details h2, .verdict")) == [point.name, verdict]
   var advice = List<Text>(), possible_days = List<Text>(), last_days = List<Text>()
+  var skipped_days = List<Text>()
   if obstacle is not some(:no_trips | :no_delivery_day | :too_big) {
     for delivery in modeled_deliveries(plan.parcel) {
       calls = modeled_chances(point, plan, delivery)
@@ -109,6 +116,10 @@ fn expect_details(tab: BrowserTab, plan: Plan, point: Point) {
       advice.push(day_name(comes, plan.parcel, delivery))
       last_days.push("Sent back after {day_name(comes + point.hold_days, plan.parcel, delivery)}")
       advice.append(advice_lines(calls.first(), point, plan, delivery))
+      for day in comes..=comes + point.hold_days {
+        if skips_a_trip(plan, day) { skipped_days.push(Weekday.all[day % 7].short.first_bytes(2)) }
+      }
+
       for day in Set.of(calls.map(call => call.moment / 1440).sorted()) {
         possible_days.push(Weekday.all[day % 7].short.first_bytes(2))
       }
@@ -118,6 +129,12 @@ fn expect_details(tab: BrowserTab, plan: Plan, point: Point) {
   expect tab.texts(css(".comes strong, .advice > *")) == advice
   expect tab.texts(css(".days .possible")) == possible_days
   expect tab.texts(css(".held small")) == last_days
+  expect tab.texts(css(".days .skipped")) == skipped_days
+}
+
+fn skips_a_trip(plan: Plan, day: Int) -> Bool {
+  counted = plan.trips.filter(trip => not modeled_starts(trip, plan.home).is_empty())
+  counted.any(trip => trip.days.has(Weekday.all[day % 7]) and is_off_on(plan, trip, day))
 }
 
 fn day_name(day: Int, parcel: Parcel, delivery: Weekday) -> Text {

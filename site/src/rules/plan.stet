@@ -2,13 +2,13 @@
 import json { Json }
 import ../town/corners { Corner }
 import ../town/routes { distance }
-import ./calendar { DaysOff }
+import ./calendar { DaysOff, is_off }
 import ./onward { followed_by_date, followed_home, is_followed, is_followed_by_date, last_journeys }
 import ./point { Parcel, Point, longest_hold }
 import ./ranking { Offer, is_possible, rank }
 import ./size { centimeters }
 import ./trip { Journey, Trip, comes_home }
-import ./week { are_same_days, clock, in_week_order, is_in_week_order, workdays }
+import ./week { are_same_days, clock, in_week_order, is_in_week_order, weekday_of, workdays }
 
 // `days_off` are those for all trips.
 pub data Plan { home: Corner, trips: List<Trip>, parcel: Parcel, days_off: List<DaysOff> = [] }
@@ -25,6 +25,15 @@ pub fn Plan.counts_days_off(self) -> Bool { @parcel.earliest is not none and @ha
 fn Plan.trips_as_made(self) -> List<Trip> {
   @trips.map(trip => {
     Trip { ..trip, days_off: if @parcel.earliest is none { [] } else { trip.days_off + @days_off } }
+  })
+}
+
+// A counted trip would have set out on that day, but for her days off.
+pub fn Plan.skips_a_trip(self, day: Int) -> Bool {
+  @parcel.earliest is not none and @trips.any(trip => {
+    trip.days.has(weekday_of(day))
+      and (is_off(trip.days_off, day) or is_off(@days_off, day))
+      and trip.is_complete(@home)
   })
 }
 

@@ -19,12 +19,12 @@ li { margin: 0 }
 .delivery[aria-pressed="true"] { background: color-mix(in srgb, var(--carry) 7%, transparent) }
 
 .comes { display: grid; width: 2.75rem; color: var(--muted-foreground); font-size: 0.8rem; line-height: 1.2 }
-.comes.dated { width: 6.25rem }
+.comes.dated { display: flex; gap: 0.375rem; align-items: baseline; width: 100% }
 .comes strong { color: var(--foreground); font-size: 1.05rem }
 .advice { display: grid; flex: 1 1 11rem; line-height: 1.35; overflow-wrap: anywhere }
 .advice span, small { color: var(--muted-foreground); font-size: 0.85rem }
 
-.held { display: grid; gap: 0.125rem; justify-items: end; margin-inline-start: auto }
+.held { position: relative; display: grid; gap: 0.125rem; justify-items: end; margin-inline-start: auto }
 .days { display: flex; gap: 2px }
 
 .days span {
@@ -42,3 +42,8 @@ li { margin: 0 }
 .days .best { color: var(--card); font-weight: 700 }
 
 .key span::before { width: 0.75rem; height: 0.75rem; border-radius: 3px; background: var(--square, var(--muted)) }
+
+/* A corner is marked, since she may still collect that day on another trip. */
+.days .skipped, .key .skipped::before {
+  background: linear-gradient(225deg, var(--carry) 0.35rem, var(--square, var(--muted)) 0.35rem);
+}

@@ -20,6 +20,7 @@ pub view Deliveries(point: Point, visits: List<Visit>) {
       <span class="best">"Best day"</span>
       <span class="possible">"Another chance"</span>
       <span>"Held, but no chance"</span>
+      if planner.plan.counts_days_off() { <span class="skipped">"You skip a trip"</span> }
     </p>
   </div>
 }
@@ -66,18 +67,26 @@ view HeldDays(point: Point, visits: List<Visit>, delivery: Weekday, best: Chance
   live parcel = planner.plan.parcel
   live comes = @parcel.comes_on(delivery)
   live possible = chances(point, @parcel, delivery, visits).map(chance => day_of(chance.moment()))
+  live skipped = {
+    held = List.filled_by(point.hold_days + 1, i => @comes + i)
+    held.filter(day => planner.plan.skips_a_trip(day))
+  }
 
   <span class="held">
     <span class="days" aria-hidden="true">
       for day in @comes..=point.last_day(@comes) key day {
         <span
           class.possible={@possible.has(day)}
+          class.skipped={@skipped.has(day)}
           class.best={best is some(chance) and day_of(chance.moment()) == day}
         >
           {weekday_of(day).short.first_bytes(2)}
         </span>
       }
     </span>
+    if not @skipped.is_empty() {
+      <span class="sr-only">"You skip a trip on {@skipped.map(words.date).join(", ")}."</span>
+    }
     <small>"Sent back after {words.day(point.last_day(@comes), delivery, @parcel)}"</small>
   </span>
 }

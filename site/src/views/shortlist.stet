@@ -46,8 +46,15 @@ fn summary() -> Text {
 }
 
 fn not_counted(plan: Plan) -> Text? {
-  if plan.parcel.earliest is not none or plan.parcel.needed_by is none { return none }
-  "“Need it by” isn't being counted, because the parcel has no earliest date."
+  if plan.parcel.earliest is not none { return none }
+  what = match (plan.has_days_off(), plan.parcel.needed_by is not none) {
+    (true, true) => "Your days off and “Need it by” aren't"
+    (true, false) => "Your days off aren't"
+    (false, true) => "“Need it by” isn't"
+    (false, false) => return none
+  }
+
+  "{what} being counted, because the parcel has no earliest date."
 }
 
 view Card(place: Int, offer: Offer) {
