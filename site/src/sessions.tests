@@ -5,11 +5,14 @@ import json
 import random { Rng }
 import test_tabs { BrowserTab, css, open_tab, role, wait }
 import ./readback { Choices, expect_page_shows }
+import ./rules/calendar { Date, DaysOff }
+import ./rules/model { modeled_deliveries }
 import ./rules/plan { Plan, example }
+import ./rules/samples { january }
 import ./rules/size { centimeters }
 import ./rules/trip { Pace, Stop, Trip }
 import ./rules/week { TimeOfDay, Weekday, clock }
-import ./steps { enter }
+import ./steps { add_days_off, enter }
 import ./town/corners { Corner }
 import ./town/points { points }
 import ./town/streets { address }
@@ -20,6 +23,7 @@ with test_tabs
 // One of however many trips, stops, markers or points there are.
 type Pick = Int where 0 <= it < 12
 type Length = Int where 1 <= it <= 70
+type InJanuary = Int where 1 <= it <= 31
 
 type Step =
   | edit_trip(Pick, TripEdit)
@@ -27,6 +31,8 @@ type Step =
   | drag(Pick, to: Corner, Ending)
   | pick_home(Corner)
   | add_trip(to: Corner)
+  | add_days_off(Pick, first: InJanuary, last: InJanuary)
+  | remove_days_off(Pick)
   | clear_or_restore
   | undo
   | redo
@@ -47,7 +53,13 @@ type TripEdit =
   | rename
   | delete
 
-type ParcelEdit = toggle_day(Weekday) | book | set_side(Pick, Length) | limit_carry(Pick)
+type ParcelEdit =
+  | toggle_day(Weekday)
+  | book
+  | set_side(Pick, Length)
+  | limit_carry(Pick)
+  | set_earliest(InJanuary?)
+  | set_needed_by(InJanuary?)
 
 // What happens while a marker is held over its new corner, before it's let go.
 type Ending = drop | escape | undo | clear_or_restore | toggle_in_other_tab(Weekday)
@@ -87,6 +99,8 @@ fn Session.take_step(edit self, step: Step) {
       @choices.open_trip = id
       @edit_trip(plan.trips.size - 1, :add_stop(to))
     }
+    :add_days_off(pick, first, last) => @add_days_off(pick, first, last)
+    :remove_days_off(pick) => @remove_days_off(pick)
     :clear_or_restore => if plan.trips.is_empty() {
       @tab.press_in("Show the example", "enter")
       @record(Plan { ..plan, trips: example.trips })
@@ -110,9 +124,10 @@ fn Session.take_step(edit self, step: Step) {
       @choices = Choices { point: points[pick] }
     }
     :choose_day(pick) => if @tab.count(css(".delivery:enabled")) > 0 {
-      at = pick % plan.parcel.delivery_days.size
+      days = modeled_deliveries(plan.parcel)
+      at = pick % days.size
       @tab.click(css("li:nth-child({at + 1}) > .delivery"))
-      @choices = Choices { point: @choices.point, day: plan.parcel.delivery_days[at] }
+      @choices = Choices { point: @choices.point, day: days[at] }
     }
     :reload => {
       @tab.reload()
@@ -227,9 +242,54 @@ fn Session.edit_parcel(edit self, change: ParcelEdit) {
       )
       plan.parcel.carry_limit = limit
     }
+    :set_earliest(day) => {
+      plan.parcel.earliest = day.map(it => january(it))
+      @type_date("Earliest date", plan.parcel.earliest)
+    }
+    :set_needed_by(day) => {
+      plan.parcel.needed_by = day.map(it => january(it))
+      @type_date("Need it by", plan.parcel.needed_by)
+    }
   }
 
   @record(plan, field: field)
+}
+
+fn Session.type_date(self, label: Str, date: Date?) {
+  @tab.type(label, date.map(given => "{given}") else "")
+  @tab.focus("Book")
+}
+
+// A trip is chosen by its name, so of two that share one, it's the first.
+fn Session.add_days_off(edit self, pick: Pick, first: InJanuary, last: InJanuary) {
+  var plan = copy @plan
+  names = plan.trips.map(trip => words.trip_name(trip))
+  name = names.get(pick % (names.size + 1)) else "All trips"
+  add_days_off(@tab, first, last, trip: name)
+  if last < first { return }
+  off = DaysOff { first: january(first), last: january(last) }
+  if names.find(name) is some(at) {
+    plan.trips[at].days_off.push(off)
+  } else {
+    plan.days_off.push(off)
+  }
+
+  @record(plan)
+}
+
+fn Session.remove_days_off(edit self, pick: Pick) {
+  var plan = copy @plan
+  var rows: List<(Size?, DaysOff)> = plan.days_off.map(off => (none, off))
+  for i, trip in plan.trips {
+    for off in trip.days_off { rows.push((i, off)) }
+  }
+
+  if rows.is_empty() { return }
+  @tab.click(css(".days-off li:nth-child({pick % rows.size + 1}) button"))
+  (owner, off) = rows.sorted_by(row => row.1.first)[pick % rows.size]
+  edit days_off = if owner is some(at) { plan.trips[at].days_off } else { plan.days_off }
+  _ = days_off.remove(days_off.find(off) else panic("it's listed"))
+  @record(plan)
 }
 
 fn Session.drag(edit self, pick: Pick, to: Corner, ending: Ending) {
@@ -374,10 +434,27 @@ fn draw_step(edit rng: Rng) -> Step {
   }
 }
 
-fn run_drawn_session(seed: Int) {
+fn draw_date_step(edit rng: Rng) -> Step {
+  (pick, day) = (rng.below(12), 10 + rng.below(10))
+  match rng.below(12) {
+    0..=2 => :edit_parcel(:set_earliest(day))
+    3 => :edit_parcel(:set_earliest(none))
+    4 => :edit_parcel(:set_needed_by(day + 4))
+    5 => :edit_parcel(:set_needed_by(none))
+    6..=9 => :add_days_off(pick, day, day - 1 + rng.below(6))
+    else => :remove_days_off(pick)
+  }
+}
+
+fn run_drawn_session(seed: Int, has_dates: Bool = false) {
   var rng = random.new(seed), steps = List<Step>()
   for _ in 0..50 {
-    step = draw_step(edit rng)
+    step = if has_dates and rng.below(5) < 2 {
+      draw_date_step(edit rng)
+    } else {
+      draw_step(edit rng)
+    }
+
     steps.push(step)
     if step is :drag(_, _, :clear_or_restore) { steps.push(:clear_or_restore) }
   }
@@ -389,4 +466,9 @@ fn run_drawn_session(seed: Int) {
 test "after any edits, drags and undos, the page shows the plan that's saved" {
   set_time_limit(3m)
   run_drawn_session(each(0..8))
+}
+
+test "so it does when she also edits dates and days off" {
+  set_time_limit(3m)
+  run_drawn_session(each(8..12), has_dates: true)
 }
