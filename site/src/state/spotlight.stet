@@ -17,11 +17,7 @@ pub live point: Point? = if @chosen_point is none {
 
 pub live offer = planner.offers.first_where(offer => offer.point == @point)
 
-pub live obstacle = if @point is some(shown) {
-  planner.obstacle(shown)
-} else {
-  none
-}
+pub live obstacle = if @point is some(shown) { planner.obstacle(shown) } else { none }
 
 // Until she chooses a day, it's the one with the longest detour, which the point is ranked by.
 pub live pickup = if @offer is some(listed) { pickup_to_show(listed, @chosen_day) } else { none }

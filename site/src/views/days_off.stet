@@ -113,6 +113,9 @@ fn read_days_off(first_text: Str, last_text: Str) -> DaysOff {
 
   first = read_date(first_text) else fail Refusal { message: date_range }
   last = read_date(last_text) else fail Refusal { message: date_range }
-  if last < first { fail Refusal { message: "Days off can't end before they begin." } }
+  if last < first {
+    fail Refusal { message: "Days off can't end before they begin." }
+  }
+
   DaysOff { first, last }
 }

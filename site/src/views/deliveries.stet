@@ -50,7 +50,9 @@ view Delivery(point: Point, visits: List<Visit>, delivery: Weekday) {
       } else {
         whenever = Parcel { ..@parcel, needed_by: none }
         is_late = best_chance(point, whenever, delivery, visits) is not none
-        <strong class="ruled-out">"No chance to collect{if is_late { " in time" } else { "" }}"</strong>
+        <strong class="ruled-out">
+          "No chance to collect{if is_late { " in time" } else { "" }}"
+        </strong>
       }
     </span>
     <HeldDays point={point} visits={visits} delivery={delivery} best={@best}/>

@@ -16,7 +16,9 @@ pub view Shortlist() {
       <h2>"On your way"</h2>
       <p class="summary" role="status">{summary()}</p>
     </hgroup>
-    if not_counted(planner.plan) is some(note) { <p class="alert warning uncounted" role="status">{note}</p> }
+    if not_counted(planner.plan) is some(note) {
+      <p class="alert warning uncounted" role="status">{note}</p>
+    }
     if not @best.is_empty() {
       <ol>
         for i, offer in @best key offer.point.name { <li><Card place={i + 1} offer={offer}/></li> }
