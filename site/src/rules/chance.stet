@@ -1,9 +1,9 @@
 // Her chances to collect a parcel that was delivered to one point on one day.
-import ./calendar { day_for }
-import ./hours { is_open, is_open_at }
+import ./calendar { Date, day_for }
+import ./hours { is_open, is_open_at, repeats_weekly }
 import ./point { Parcel, Point }
 import ./visit { Visit }
-import ./week { Weekday, day_of, minutes_a_day }
+import ./week { Weekday, day_of, minutes_a_day, weekday_of }
 
 // A visit, on the trip that begins on a certain day.
 pub data Chance { visit: Visit, day: Int }
@@ -94,4 +94,56 @@ pub fn best_chance(point: Point, parcel: Parcel, delivery: Weekday, visits: [Vis
 
   chances(point, parcel, delivery, visits)
     .min_by(chance => (chance.visit.detour, chance.visit.carry, chance.moment()))
+}
+
+// If every week is alike, an earliest date only moves the best chance by whole weeks.
+pub proof fn a_date_alone_changes_nothing(
+  point: Point,
+  parcel: Parcel,
+  date: Date,
+  delivery: Weekday,
+  visits: [Visit],
+) {
+  require parcel.earliest is none, parcel.needed_by is none
+  require every visit in visits { visit.journey.dates == :all_but([]) }
+
+  spec dated = Parcel { ..parcel, earliest: date }
+  spec shift = dated.comes_on(delivery) - parcel.comes_on(delivery)
+  spec before = best_chance(point, parcel, delivery, visits)
+  spec after = best_chance(point, dated, delivery, visits)
+  claim (before is none) == (after is none)
+  claim if before is some(a) and after is some(b) {
+    a.visit.detour == b.visit.detour
+      and a.visit.carry == b.visit.carry
+      and a.moment() + shift * minutes_a_day == b.moment()
+  }
+
+  prove shift.floor_mod(7) == 0
+  if before is some(a) {
+    weeks_are_alike(point, parcel, dated, delivery, a.visit, a.day, shift)
+  }
+
+  if after is some(b) {
+    weeks_are_alike(point, dated, parcel, delivery, b.visit, b.day, -shift)
+  }
+}
+
+proof fn weeks_are_alike(
+  point: Point,
+  parcel: Parcel,
+  moved: Parcel,
+  delivery: Weekday,
+  visit: Visit,
+  day: Int,
+  shift: Int,
+) {
+  require parcel.needed_by is none, moved == Parcel { ..parcel, earliest: moved.earliest }
+  require shift == moved.comes_on(delivery) - parcel.comes_on(delivery)
+  require visit.journey.dates == :all_but([]), can_collect(point, parcel, delivery, visit, day)
+  claim can_collect(point, moved, delivery, visit, day + shift)
+
+  prove shift.floor_mod(7) == 0
+  prove weekday_of(day + shift) == weekday_of(day)
+
+  repeats_weekly(point.hours, day * minutes_a_day + visit.arrives, shift)
 }

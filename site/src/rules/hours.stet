@@ -22,6 +22,13 @@ pub fn is_open(hours: [Opening], moment: Int) -> Bool {
   hours.any(opening => opening.covers(moment))
 }
 
+pub proof fn repeats_weekly(hours: [Opening], moment: Int, days: Int) {
+  require days.floor_mod(7) == 0, moment.abs() < 1 << 40, days.abs() < 1 << 20
+  claim is_open_at(hours, moment) == is_open_at(hours, moment + days * minutes_a_day)
+
+  prove is_open(hours, moment) == is_open(hours, moment + days * minutes_a_day)
+}
+
 fn Opening.covers(self, moment: Int) -> Bool {
   (today, time) = (day_of(moment), time_of(moment))
   opened_today = @days.has(weekday_of(today)) and @opens <= time < @closes

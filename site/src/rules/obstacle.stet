@@ -82,22 +82,32 @@ pub fn obstacle_at(
   }
 
   if offer_from(point, parcel, journeys) is not none { return none }
+  unhurried = Parcel { ..parcel, needed_by: none }
+  if parcel.needed_by is not none and offer_from(point, unhurried, journeys) is not none {
+    return :too_late(days_missed(point, parcel, journeys))
+  }
+
   if usual.is_empty() { return :no_trips }
   if parcel.delivery_days.is_empty() { return :no_delivery_day }
   if not point.takes(parcel.size) { return :too_big }
   if not opens_for_any(point, visits_to(point.corner, usual)) { return :always_closed }
-  visits = visits_to(point.corner, journeys)
-  unhurried = Parcel { ..parcel, needed_by: none }
-  if parcel.needed_by is not none and offer_from(point, unhurried, journeys) is not none {
-    return :too_late(days_missed(point, parcel, visits))
-  }
-
   unlimited = Parcel { ..unhurried, carry_limit: none }
   if offer_from(point, unlimited, journeys) is not none { return :too_far_to_carry }
-  :sent_back(days_missed(point, unhurried, visits))
+  prove any day in unlimited.delivery_days { not has_chance(point, unlimited, day, journeys) }
+  prove every day: Weekday {
+    if has_chance(point, unhurried, day, journeys) { has_chance(point, unlimited, day, journeys) }
+  }
+
+  :sent_back(days_missed(point, unhurried, journeys))
 }
 
-fn days_missed(point: Point, parcel: Parcel, visits: [Visit]) -> List<Weekday> {
+fn days_missed(point: Point, parcel: Parcel, journeys: [Journey]) -> List<Weekday> {
+  claim every day: Weekday {
+    result.has(day)
+      == (parcel.delivery_days.has(day) and not has_chance(point, parcel, day, journeys))
+  }
+
+  visits = visits_to(point.corner, journeys)
   parcel.deliveries().filter(day => best_chance(point, parcel, day, visits) is none)
 }
 

@@ -200,6 +200,7 @@ pub spec fn is_followed_by_date(
   trip: Trip,
   lasts: [Journey],
 ) -> Bool {
+  opaque
   :only(days) = journey.dates else return false
   journey == Journey { ..alone, dates: journey.dates, afterward: journey.afterward }
     and every day in days {
@@ -208,16 +209,33 @@ pub spec fn is_followed_by_date(
     }
 }
 
-// With days off, no two weeks need be alike, so `alone` is followed on each date that could bring
-// her to a door from day `from` to day `to`. Dates on which the box goes the same way share a
-// journey.
+// With days off, no two weeks need be alike. So the trip's journeys are followed on each date that
+// could bring her to a door from day `from` to day `to`.
 pub fn followed_by_date(
-  alone: Journey,
   trip: Trip,
+  home: Corner,
   lasts: [Journey],
   from: Int,
   to: Int,
 ) -> List<Journey> {
+  claim every journey in result {
+    any alone in trip.journeys(home) { is_followed_by_date(journey, alone, trip, lasts) }
+  }
+
+  claim every alone in trip.journeys(home) {
+    every day in from - alone.longest_lag()..=to {
+      if alone.is_made_on(day) {
+        any journey in result {
+          is_followed_by_date(journey, alone, trip, lasts) and journey.is_made_on(day)
+        }
+      }
+    }
+  }
+
+  trip.journeys(home).flat_map(alone => on_each_date(alone, trip, lasts, from, to))
+}
+
+fn on_each_date(alone: Journey, trip: Trip, lasts: [Journey], from: Int, to: Int) -> List<Journey> {
   claim every journey in result { is_followed_by_date(journey, alone, trip, lasts) }
   claim every day in from - alone.longest_lag()..=to {
     if alone.is_made_on(day) {
@@ -226,8 +244,38 @@ pub fn followed_by_date(
   }
 
   var made = List<(Int, List<Corner>)>()
-  for day in from - alone.longest_lag()..=to {
+  first = from - alone.longest_lag()
+  for day in first..to + 1 {
+    invariant every each in made {
+      alone.is_made_on(each.0) and each.1 == stops_after(trip, each.0, alone.home, lasts)
+    }
+
+    invariant every done in first..day {
+      if alone.is_made_on(done) {
+        any each in made { each.0 == done }
+      }
+    }
+
     if alone.is_made_on(day) { made.push((day, stops_after(trip, day, alone.home, lasts))) }
+  }
+
+  split_by_date(alone, made)
+}
+
+// `made` has the later stops for each date. Dates on which they're the same share a journey.
+fn split_by_date(alone: Journey, made: [(Int, List<Corner>)]) -> List<Journey> {
+  claim every journey in result {
+    journey == Journey { ..alone, dates: journey.dates, afterward: journey.afterward }
+      and journey.dates is :only(days)
+      and every day in days {
+        any each in made {
+          each.0 == day and journey.afterward == alone.afterward + each.1
+        }
+      }
+  }
+
+  claim every each in made {
+    any journey in result { journey.dates.has(each.0) }
   }
 
   Set.of(made.map(each => each.1)).map(later => {

@@ -2,13 +2,17 @@
 import json { Json }
 import ../town/corners { Corner }
 import ../town/routes { distance }
-import ./calendar { DaysOff, is_off }
+import ./calendar { Date, DaysOff, day_for, is_off }
+import ./chance { can_collect, is_in_time }
 import ./onward { followed_by_date, followed_home, is_followed, is_followed_by_date, last_journeys }
 import ./point { Parcel, Point, longest_hold }
 import ./ranking { Offer, is_possible, rank }
 import ./size { centimeters }
-import ./trip { Journey, Trip, comes_home }
-import ./week { are_same_days, clock, in_week_order, is_in_week_order, weekday_of, workdays }
+import ./trip { Journey, Trip, comes_home, is_counted }
+import ./visit { visit_to }
+import ./week {
+  Weekday, are_same_days, clock, in_week_order, is_in_week_order, weekday_of, workdays,
+}
 
 // `days_off` are those for all trips.
 pub data Plan { home: Corner, trips: List<Trip>, parcel: Parcel, days_off: List<DaysOff> = [] }
@@ -23,6 +27,15 @@ pub fn Plan.counts_days_off(self) -> Bool { @parcel.earliest is not none and @ha
 
 // Her trips, each with all the days off that count for it.
 fn Plan.trips_as_made(self) -> List<Trip> {
+  claim result.size == @trips.size
+  claim every i, trip in result { trip == Trip { ..@trips[i], days_off: trip.days_off } }
+  claim every i, trip in result {
+    every day: Int {
+      really_makes(self, @trips[i], day)
+        == (trip.days.has(weekday_of(day)) and not is_off(trip.days_off, day))
+    }
+  }
+
   @trips.map(trip => {
     Trip { ..trip, days_off: if @parcel.earliest is none { [] } else { trip.days_off + @days_off } }
   })
@@ -30,6 +43,10 @@ fn Plan.trips_as_made(self) -> List<Trip> {
 
 // A counted trip would have set out on that day, but for her days off.
 pub fn Plan.skips_a_trip(self, day: Int) -> Bool {
+  claim result == any trip in @trips {
+    is_counted(trip, @home) and trip.days.has(weekday_of(day)) and not really_makes(self, trip, day)
+  }
+
   @parcel.earliest is not none and @trips.any(trip => {
     trip.days.has(weekday_of(day))
       and (is_off(trip.days_off, day) or is_off(@days_off, day))
@@ -37,8 +54,21 @@ pub fn Plan.skips_a_trip(self, day: Int) -> Bool {
   })
 }
 
+// The trip is on that weekday, and no days off that count, its own or all trips', include the day.
+spec fn really_makes(plan: Plan, trip: Trip, day: Int) -> Bool {
+  trip.days.has(weekday_of(day))
+    and (plan.parcel.earliest is none
+      or not (includes(trip.days_off, day) or includes(plan.days_off, day)))
+}
+
+spec fn includes(days_off: [DaysOff], day: Int) -> Bool {
+  any off in days_off { day_for(off.first) <= day and day <= day_for(off.last) }
+}
+
 // The journeys of her usual week, each by itself.
 pub fn Plan.usual_journeys(self) -> List<Journey> {
+  claim result.is_empty() == every trip in @trips { not is_counted(trip, @home) }
+
   @trips.flat_map(trip => Trip { ..trip, days_off: [] }.journeys(@home))
 }
 
@@ -58,16 +88,62 @@ spec fn stands_for(plan: Plan, journey: Journey, alone: Journey, trip: Trip) -> 
   }
 }
 
+// None of her journeys is made on a day that's off for it.
+proof fn keeps_days_off(plan: Plan, journey: Journey, day: Int) {
+  require is_her_journey(plan, journey), journey.is_made_on(day)
+  claim any trip in plan.trips { trip.id == journey.trip_id and really_makes(plan, trip, day) }
+
+  prove any trip in plan.trips_as_made() {
+    trip.id == journey.trip_id and trip.days.has(weekday_of(day)) and not is_off(trip.days_off, day)
+  }
+}
+
+spec fn is_in_reach(journey: Journey, parcel: Parcel, day: Int) -> Bool {
+  parcel.first_day() - journey.longest_lag() <= day <= parcel.first_day() + 6 + longest_hold
+}
+
+// With days off, only the days that are in reach are searched. That loses her no chance.
+pub proof fn other_days_are_of_no_use(
+  point: Point,
+  parcel: Parcel,
+  delivery: Weekday,
+  journey: Journey,
+  leg: Int,
+  day: Int,
+) {
+  require 0 <= leg < journey.stops.size - 1, journey.leaves >= 0
+  claim if can_collect(point, parcel, delivery, visit_to(point.corner, journey, leg), day) {
+    is_in_reach(journey, parcel, day)
+  }
+}
+
 // The journeys that she really makes.
 pub fn Plan.journeys(self) -> List<Journey> {
   claim every journey in result { is_her_journey(self, journey) }
 
   // None is left out, on any of its days.
-  claim every trip in @trips_as_made() {
-    every alone in trip.journeys(@home) {
-      every day in trip.days {
-        any journey in result {
-          stands_for(self, journey, alone, trip) and journey.days.has(day)
+  claim if not @counts_days_off() {
+    every trip in @trips_as_made() {
+      every alone in trip.journeys(@home) {
+        every day in trip.days {
+          any journey in result {
+            stands_for(self, journey, alone, trip) and journey.days.has(day)
+          }
+        }
+      }
+    }
+  }
+
+  // With days off, none is left out on any date that it's made and could be of use.
+  claim if @counts_days_off() {
+    every trip in @trips_as_made() {
+      every alone in trip.journeys(@home) {
+        every day: Int {
+          if alone.is_made_on(day) and is_in_reach(alone, @parcel, day) {
+            any journey in result {
+              stands_for(self, journey, alone, trip) and journey.is_made_on(day)
+            }
+          }
         }
       }
     }
@@ -78,16 +154,76 @@ pub fn Plan.journeys(self) -> List<Journey> {
     result == @trips_as_made().flat_map(trip => trip.journeys(@home))
   }
 
-  trips = @trips_as_made()
-  lasts = last_journeys(trips, @home)
-  if not @counts_days_off() {
-    return trips.flat_map(trip => followed_home(trip, @home, lasts))
+  if @counts_days_off() {
+    dated_journeys(@trips_as_made(), @home, @parcel)
+  } else {
+    weekly_journeys(@trips_as_made(), @home)
+  }
+}
+
+fn weekly_journeys(trips: [Trip], home: Corner) -> List<Journey> {
+  claim every journey in result {
+    any trip in trips {
+      any alone in trip.journeys(home) {
+        is_followed(journey, alone, trip, last_journeys(trips, home))
+      }
+    }
   }
 
-  (from, to) = (@parcel.first_day(), @parcel.first_day() + 6 + longest_hold)
-  trips.flat_map(trip => {
-    trip.journeys(@home).flat_map(alone => followed_by_date(alone, trip, lasts, from, to))
-  })
+  claim every trip in trips {
+    every alone in trip.journeys(home) {
+      every day in trip.days {
+        any journey in result {
+          is_followed(journey, alone, trip, last_journeys(trips, home)) and journey.days.has(day)
+        }
+      }
+    }
+  }
+
+  claim if every trip in trips { comes_home(trip, home) } {
+    result == trips.flat_map(trip => trip.journeys(home))
+  }
+
+  lasts = last_journeys(trips, home)
+  trips.flat_map(trip => followed_home(trip, home, lasts))
+}
+
+fn dated_journeys(trips: [Trip], home: Corner, parcel: Parcel) -> List<Journey> {
+  claim every journey in result {
+    any trip in trips {
+      any alone in trip.journeys(home) {
+        is_followed_by_date(journey, alone, trip, last_journeys(trips, home))
+      }
+    }
+  }
+
+  claim every trip in trips {
+    every alone in trip.journeys(home) {
+      every day: Int {
+        if alone.is_made_on(day) and is_in_reach(alone, parcel, day) {
+          any journey in result {
+            is_followed_by_date(journey, alone, trip, last_journeys(trips, home))
+              and journey.is_made_on(day)
+          }
+        }
+      }
+    }
+  }
+
+  lasts = last_journeys(trips, home)
+  (from, to) = (parcel.first_day(), parcel.first_day() + 6 + longest_hold)
+  trips.flat_map(trip => followed_by_date(trip, home, lasts, from, to))
+}
+
+// With no days off, chance.stet's rule for a date alone applies, since her journeys are the same.
+pub proof fn a_date_alone_keeps_her_journeys(plan: Plan, date: Date) {
+  require not plan.has_days_off()
+
+  spec dated = Plan { ..plan, parcel: Parcel { ..plan.parcel, earliest: date } }
+  claim dated.journeys() == plan.journeys()
+  claim every journey in plan.journeys() { journey.dates == :all_but([]) }
+
+  prove identical(dated.trips_as_made(), plan.trips_as_made())
 }
 
 // The ranking that the page shows.
@@ -107,6 +243,16 @@ pub fn Plan.offers(self, points: [Point]) -> List<Offer> {
     }
   }
 
+  // She's never sent on a trip that's off, or after the date that she needs it by.
+  claim every offer in result {
+    every pickup in offer.pickups {
+      is_in_time(@parcel, pickup.chance.moment()) and any trip in @trips {
+        trip.id == pickup.chance.visit.journey.trip_id
+          and really_makes(self, trip, pickup.chance.day)
+      }
+    }
+  }
+
   // A point never looks nearer than it is, and never breaks her limit on carrying.
   claim every offer in result {
     offer.detour >= 0
@@ -119,6 +265,16 @@ pub fn Plan.offers(self, points: [Point]) -> List<Offer> {
   prove every journey in journeys { journey.home == @home }
   prove every offer in offers {
     every pickup in offer.pickups { is_possible(pickup, offer.point, @parcel, journeys) }
+  }
+
+  prove every journey in journeys {
+    every day: Int {
+      if journey.is_made_on(day) {
+        any trip in @trips { trip.id == journey.trip_id and really_makes(self, trip, day) }
+      }
+    }
+  } by {
+    keeps_days_off(self, journey, day)
   }
 
   offers
@@ -178,7 +334,7 @@ spec fn means_the_same(plan: Plan, written: Plan) -> Bool {
 pub fn Plan.add_trip(edit self) {
   claim every trip in old @trips { trip.id != @trips.last()?.id }
   claim if old @has_distinct_ids() { @has_distinct_ids() }
-  claim @trips.size == old @trips.size + 1
+  claim @trips.size == old @trips.size + 1 and @trips[@trips.size - 1].days_off.is_empty()
   claim identical(Plan { ..self, trips: @trips[..@trips.size - 1] }, old self)
 
   var id = 1
@@ -196,6 +352,19 @@ pub fn Plan.add_trip(edit self) {
 
 // These two take a trip's id, or none for all trips. A trip that has gone is left alone.
 pub fn Plan.add_days_off(edit self, off: DaysOff, trip_id: Int?) {
+  claim @days_off == if trip_id is none { old @days_off + [off] } else { old @days_off }
+  claim @home == old @home and @parcel == old @parcel and @trips.size == old @trips.size
+  claim if old @has_distinct_ids() {
+    every i, before in old @trips {
+      @trips[i]
+        == if before.id == trip_id {
+          Trip { ..before, days_off: before.days_off + [off] }
+        } else {
+          before
+        }
+    }
+  }
+
   if edit @days_off_for(trip_id) is some(days_off) { days_off.push(off) }
 }
 

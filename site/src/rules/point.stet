@@ -3,7 +3,7 @@ import ../town/corners { Corner }
 import ./calendar { Date, day_for }
 import ./hours { Opening }
 import ./size { Cuboid, fits_somehow }
-import ./week { TimeOfDay, Weekday, minutes_a_day, weekday_of }
+import ./week { TimeOfDay, Weekday, are_same_days, minutes_a_day, weekday_of }
 
 pub data Compartment { name: Text, space: Cuboid }
 
@@ -49,7 +49,7 @@ pub fn Parcel.comes_on(self, delivery: Weekday) -> Int {
 
 // Its delivery days, from the first to come to the last.
 pub fn Parcel.deliveries(self) -> List<Weekday> {
-  claim is_permutation(result, @delivery_days)
+  claim is_permutation(result, @delivery_days) and are_same_days(result, @delivery_days)
   claim every i in 1..result.size { @comes_on(result[i - 1]) <= @comes_on(result[i]) }
 
   @delivery_days.sorted_by(delivery => @comes_on(delivery))

@@ -4,6 +4,7 @@ import ../town/routes {
   distance, distances_are_sound, is_no_short_cut, length, meters_along, splits_at,
 }
 import ./trip { Journey }
+import ./week { day_of }
 
 // A call at a pickup point, straight after the journey's stop number `leg`.
 pub data Visit {
@@ -62,6 +63,7 @@ pub fn visit_to(point: Corner, journey: Journey, leg: Int) -> Visit {
   spec minutes = result.arrives - journey.leaves
   spec speed = journey.pace.meters_a_minute
   claim minutes * speed <= meters_along(to_door) < (minutes + 1) * speed
+  claim minutes >= 0 and day_of(result.arrives) <= journey.longest_lag()
 
   // The detour is how much longer the whole journey gets.
   claim result.detour
