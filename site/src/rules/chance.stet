@@ -118,7 +118,6 @@ pub proof fn a_date_alone_changes_nothing(
       and a.moment() + shift * minutes_a_day == b.moment()
   }
 
-  prove shift.floor_mod(7) == 0
   if before is some(a) {
     weeks_are_alike(point, parcel, dated, delivery, a.visit, a.day, shift)
   }
@@ -141,9 +140,6 @@ proof fn weeks_are_alike(
   require shift == moved.comes_on(delivery) - parcel.comes_on(delivery)
   require visit.journey.dates == :all_but([]), can_collect(point, parcel, delivery, visit, day)
   claim can_collect(point, moved, delivery, visit, day + shift)
-
-  prove shift.floor_mod(7) == 0
-  prove weekday_of(day + shift) == weekday_of(day)
 
   repeats_weekly(point.hours, day * minutes_a_day + visit.arrives, shift)
 }

@@ -222,8 +222,6 @@ pub proof fn a_date_alone_keeps_her_journeys(plan: Plan, date: Date) {
   spec dated = Plan { ..plan, parcel: Parcel { ..plan.parcel, earliest: date } }
   claim dated.journeys() == plan.journeys()
   claim every journey in plan.journeys() { journey.dates == :all_but([]) }
-
-  prove identical(dated.trips_as_made(), plan.trips_as_made())
 }
 
 // The ranking that the page shows.
