@@ -102,56 +102,78 @@ are about calls that return. They run from the plan to the list that `Plan.offer
 - The journeys that are searched are just your counted trips, out and back, each with its own days,
   pace and stops. The way out starts when you said. The way back starts in the first minute at which
   its time has come and you've got there (trip.stet, plan.stet).
+- With days off, they're searched on just the dates that you make them, among those that could be of
+  use. No other date could give you a chance. Without an earliest date, no days off count (plan.stet).
+- Each delivery day is the first such weekday on or after the earliest date, and the advice is in that
+  order (point.stet, ranking.stet).
 - A point is listed exactly when the box fits, there's a delivery day, and each one has a chance. A
   chance is a call, between two stops of a journey that's made that day, when the parcel has come and
-  hasn't been sent back, the door is open, and the carry is within your limit (ranking.stet, chance.stet).
+  hasn't been sent back, the door is open, it's by the end of any "Need it by" date that counts, and the
+  carry is within your limit (ranking.stet, chance.stet).
+- No pickup that's advised is on a trip that's off, or after the date that you need it (plan.stet).
+- With no days off or "Need it by", an earliest date changes none of your journeys. At each point, each
+  delivery day then has a chance just if it had one, with the same detour, carry and time of the week
+  (plan.stet, chance.stet).
 - A detour is how much longer the journey is with the call than without, and is never negative
   (visit.stet).
 - Once a trip is over, the box goes on with just the journeys that the rule for the carry gives for
-  that day, and working them out always ends (onward.stet, plan.stet).
+  that day, none of which is off, and working them out always ends. With no days off, that's worked out
+  for one week, which stands for them all (onward.stet, plan.stet).
 - A carry is the length of the way from the door, by the rest of the trip and those journeys, to the
   first stop at home. Going straight home is assumed exactly when there's no such stop, and then from
   the last one. A carry is never less than the distance from the door to home, and no pickup that's
   advised takes it past your limit (visit.stet, plan.stet).
-- If every trip ends at home, the box never goes on with another, and each trip is searched as it
-  would be alone (plan.stet).
+- A box never goes on from a trip that ends at home. If they all do, and no days off count, each is
+  searched as it would be alone (onward.stet, plan.stet).
 - Each pickup that's advised is a chance. No other for that day has a smaller detour, or the same
   detour and a shorter carry, or the same of both and an earlier time. A point's detour and carry are
   the largest among its pickups, and the list is in that order.
 - A point has a reason exactly when it isn't listed, and the reason is true. "Sent back" names all the
-  delivery days that have no chance, and no others. For one at least, a longer carry wouldn't help
-  (obstacle.stet).
+  delivery days that have no chance, and no others. For one at least, a longer carry wouldn't help.
+  "Too late" is given exactly when only your date rules the point out, and names just the days that have
+  no chance in time. The other reasons are true without that date (obstacle.stet).
+- `Plan.skips_a_trip`, which marks the squares, is true just when a counted trip is off on one of its days.
 - The time at the door is the journey's start plus the time to cover the distance to the door
   (visit.stet). The door counts as open just when that time is within its hours, even those that run
   past midnight (hours.stet).
 - A box is said to fit just when one of its six orientations does (size.stet).
 - `Plan.move` moves Home or one stop, and changes nothing else. `Plan.add_trip` adds one trip, with
-  an id of its own, and changes nothing else.
+  an id of its own and no days off, and changes nothing else. `Plan.add_days_off` adds them for the
+  trip that's named, or for all, and changes nothing else.
 - `read_plan` accepts any saved text that decodes as a plan. In its answer no two trips share an id,
   and days are in order without repeats. Nothing else differs from what was saved (plan.stet).
 
 The proofs take the town's table of distances as given. The build checks, for all corners, that a
-distance is the same both ways, is zero only from a corner to itself, and is never shortened by going
-by a third corner.
+distance is the same both ways, is zero only from a corner to itself, is at most 5 km, and is never
+shortened by going by a third corner. They also take the numbering of dates as given.
 
 ## What's only tested
 
 - That those distances follow the streets. For every pair of corners, the route keeps to the streets
   and there's no shorter one (town/routes.tests).
+- That every date from 2000 to 2099 is numbered in turn, and has its own weekday (rules/calendar.tests).
+- That "always closed" and the chart are given your usual week, and that an earliest date alone leaves
+  the order of the whole list as it was (rules/model.tests, dates.tests).
 - The two speeds, which reason is given when several are true, and the order of calls or points that
   tie in all that's named above. The ranking, each day's advice and the reasons are compared with a
-  slow, separate model on generated weeks, including ones whose trips lead on from one another
-  (rules/model.tests). It shares the town with the real code.
-- That the page shows the saved plan. Eight seeded sessions of about fifty steps edit, drag, undo,
-  reload and use a second tab (sessions.tests). After each step, the saved plan has to be the one that
-  those steps should give. Home, the trips' names and times and the parcel's fields have to show it.
+  slow, separate model on generated weeks, including ones whose trips lead on from one another, and
+  ones with dates and days off (rules/model.tests). It shares the town with the real code.
+- That the page shows the saved plan. Twelve seeded sessions of about fifty steps edit, drag, undo,
+  reload and use a second tab, and four of them use dates (sessions.tests). After each step, the saved
+  plan has to be the one that those steps should give. Home, the trips' names and times, the parcel's
+  fields and the days off have to show it.
   The shortlist, the table, the advice and the route have to be the model's for that plan, in the page's
   own wording (readback.tests).
 - That a tab that missed a save keeps the other's work, and that adding a trip never panics
   (saving.tests, rules/plan.tests).
 - That no edit makes two trips share an id, which the advice needs to name the right one. Page tests
   check it after every event.
-- That nothing in the table is cut off, at widths from 320 to 1,440 px (comparison.tests).
+- That refused and half-typed dates change nothing, that days off are removed one at a time and go with
+  their trip, and that older saved plans open (date_fields.tests, days_off.tests).
+- That nothing in the table is cut off, at widths from 320 to 1,440 px, and that it's a table from
+  1,024 px up (comparison.tests).
+- That no pin's name covers a street's or another's, and that the names of Home and two trips find room
+  on any corner (labels.tests). That's with the test machine's fonts.
 - The wording, the hours chart, the locker drawings and the rest of the layout, by examples alone.
 
 ## The code
@@ -164,5 +186,6 @@ It leaves out these parts:
 
 - dialog and toasts, because nothing needs confirming: every change shows at once, and Undo is in the header.
 - tabs and panes, because the trips, the map and the results are meant to be seen together.
+- data_table for the days off, because they're a short list in a narrow column, with nothing to sort.
 - MultiSelect, because seven days fit in one row of buttons.
 - sortable's dragging helper, because it has a finger rest before it lifts, and a marker should move at once.
