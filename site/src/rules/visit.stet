@@ -30,23 +30,38 @@ pub spec fn is_plausible(visit: Visit, point: Corner) -> Bool {
     and visit.carry >= distance(point, home)
 }
 
+spec fn is_call_on(visit: Visit, point: Corner, journeys: [Journey]) -> Bool {
+  journeys.has(visit.journey)
+    and 0 <= visit.leg < visit.journey.stops.size - 1
+    and visit == visit_to(point, visit.journey, visit.leg)
+}
+
+spec fn has_calls(visits: [Visit], point: Corner, journey: Journey, legs: Int) -> Bool {
+  every leg in 0..legs { visits.has(visit_to(point, journey, leg)) }
+}
+
 // Every way to call at `point` on one of the journeys.
 pub fn visits_to(point: Corner, journeys: [Journey]) -> List<Visit> {
   claim every journey in journeys {
     every leg in 0..journey.stops.size - 1 { result.has(visit_to(point, journey, leg)) }
   }
 
-  claim every visit in result {
-    journeys.has(visit.journey)
-      and 0 <= visit.leg < visit.journey.stops.size - 1
-      and visit == visit_to(point, visit.journey, visit.leg)
-  }
-
+  claim every visit in result { is_call_on(visit, point, journeys) }
   claim every visit in result { is_plausible(visit, point) }
 
   var visits = List<Visit>()
-  for journey in journeys {
-    for leg in 0..journey.stops.size - 1 { visits.push(visit_to(point, journey, leg)) }
+  for at, journey in journeys {
+    // The proof is found without the invariants, but only by a long search.
+    invariant every visit in visits { is_call_on(visit, point, journeys) }
+    invariant every done in journeys[..at] { has_calls(visits, point, done, done.stops.size - 1) }
+
+    for leg in 0..journey.stops.size - 1 {
+      invariant every visit in visits { is_call_on(visit, point, journeys) }
+      invariant every done in journeys[..at] { has_calls(visits, point, done, done.stops.size - 1) }
+      invariant has_calls(visits, point, journey, leg)
+
+      visits.push(visit_to(point, journey, leg))
+    }
   }
 
   visits
