@@ -7,6 +7,7 @@ lockers of Otterwick, a made-up town, by the detour that they add to trips you a
    times. Drag Home or any stop, and the ranking follows.
 2. **Describe the parcel:** its size, the days it might come and, if you like, how far you'll carry it.
    Give it an earliest date to plan by real dates, around your days off and by when you need it.
+   Tick "It may be a day late" to allow for a parcel that slips.
 3. **Read the shortlist.** Choose any point to see the way there, when to collect for each delivery
    day, its hours against your week and how the box fits, or else why it's ruled out.
 
@@ -25,15 +26,24 @@ It's written in Stet, whose pages are experimental, and it has only been tried i
   table at the bottom shows the others too, unranked, with the reason.
 - No advice or carry counts on a trip that's off.
 - Giving only an earliest date changes no point, rank, detour, carry or pickup time.
+- With "It may be a day late" ticked, the day after each one that it's due is a delivery day too, or
+  the Monday after a Saturday. It only slips once, and is held from the day that it really comes.
+- Ticking that box never adds a point to the list, makes a detour or a carry smaller, or changes the
+  days that you've pressed or your dates. Unticked, as it is at first and in older plans, it has no effect.
 - Opening hours are checked at the moment you'd arrive, detour included.
 - The parcel has to fit one of a locker's compartments in some orientation.
 
 Where the brief is silent, the page decides as follows.
 
 - **Days.** The week repeats. With no delivery day, nothing is listed.
-- **Dates.** With an earliest date, each delivery day is the first such weekday on or after it. They're
-  listed in date order, and days are written as "Thu 14 Jan". The hours chart still shows your usual
-  week. Today's date plays no part. Dates run from 2000 to 2099, and others are refused.
+- **Dates.** With an earliest date, each day that you've pressed is the first such weekday on or after
+  it. Delivery days are listed in date order, and written as "Thu 14 Jan". The hours chart still shows
+  your usual week. Today's date plays no part. Dates run from 2000 to 2099, and others are refused.
+- **Late days** have rows in "When to collect", marked "if it's late", unless the parcel might have come
+  on that day anyway. The reasons and the map's caption don't mark them.
+  - With dates, a weekday can have two rows. If it's due on Tue 12 or Mon 18 Jan, Tue 19 Jan is a late day.
+  - Without dates, the rows run from Monday to Sunday, so a parcel that slips from the weekend is first.
+  - If the row that you chose goes, the map shows another of that weekday, or else the worst day.
 - **Typing a date.** It counts once you finish its year, empty the field, press Enter or leave, and a
   date from the calendar counts at once. One that's refused or half-typed changes nothing.
 - **Days off** run from a first to a last date, both included, for all trips or for one. They may
