@@ -39,6 +39,15 @@ test "delivery days are in date order, even over the end of a year" {
   expect tab.texts(css(".advice strong")) == List.filled(3, Text("Collect Wed 5 Jan at 21:03"))
 }
 
+test "a row stays chosen, and keeps the focus, when its day moves to another week" {
+  tab = open_for(dated)
+  enter(tab, "Earliest date", "2027-01-19")
+  tab.press_in(css("li:last-child > .delivery"), "enter")
+  tab.press("ctrl+z")
+  expect tab.texts(css(".delivery[aria-pressed=true] .comes strong")) == ["Thu 14 Jan"]
+  expect tab.is_focused(css("li:last-child > .delivery"))
+}
+
 test "a day that's a week after delivery has its date, and isn't \"next\" anything" {
   tab = open_for(dated)
   choose(tab, "Hill Pharmacy")

@@ -4,7 +4,7 @@ import test_tabs { BrowserTab, css, open_blank_tab }
 import zone
 import ./rules/model {
   Call, Listing, draw_linked_week, modeled, modeled_chances, modeled_obstacle, modeled_starts,
-  speed_of, draw_dated_plan, is_off_on, modeled_date, modeled_day, modeled_deliveries,
+  speed_of, draw_dated_plan, is_off_on, modeled_date, modeled_deliveries,
 }
 import ./rules/plan { Plan, example }
 import ./rules/point { Parcel, Point }
@@ -112,11 +112,12 @@ fn expect_details(tab: BrowserTab, plan: Plan, point: Point) {
   if obstacle is not some(:no_trips | :no_delivery_day | :too_big) {
     for delivery in modeled_deliveries(plan.parcel) {
       calls = modeled_chances(point, plan, delivery)
-      comes = modeled_day(plan.parcel, delivery)
-      advice.push(day_name(comes, plan.parcel, delivery))
-      last_days.push("Sent back after {day_name(comes + point.hold_days, plan.parcel, delivery)}")
+      advice.push(day_name(delivery, plan.parcel, delivery))
+      last_days.push(
+        "Sent back after {day_name(delivery + point.hold_days, plan.parcel, delivery)}"
+      )
       advice.append(advice_lines(calls.first(), point, plan, delivery))
-      for day in comes..=comes + point.hold_days {
+      for day in delivery..=delivery + point.hold_days {
         if skips_a_trip(plan, day) { skipped_days.push(Weekday.all[day % 7].short.first_bytes(2)) }
       }
 
@@ -137,17 +138,17 @@ fn skips_a_trip(plan: Plan, day: Int) -> Bool {
   counted.any(trip => trip.days.has(Weekday.all[day % 7]) and is_off_on(plan, trip, day))
 }
 
-fn day_name(day: Int, parcel: Parcel, delivery: Weekday) -> Text {
+fn day_name(day: Int, parcel: Parcel, delivery: Int) -> Text {
   date = modeled_date(parcel, day) else return words.day(day, delivery, parcel)
   zone.format("%a %-d %b", date.start_of_day())
 }
 
-fn time_of_call(call: Call, parcel: Parcel, delivery: Weekday) -> Text {
+fn time_of_call(call: Call, parcel: Parcel, delivery: Int) -> Text {
   if parcel.earliest is none { return words.day_and_time(call.moment, delivery, parcel) }
   "{day_name(call.moment / 1440, parcel, delivery)} at {words.time(call.moment)}"
 }
 
-fn advice_lines(best: Call?, point: Point, plan: Plan, delivery: Weekday) -> List<Text> {
+fn advice_lines(best: Call?, point: Point, plan: Plan, delivery: Int) -> List<Text> {
   call = best else {
     any_time = Plan { ..plan, parcel: Parcel { ..plan.parcel, needed_by: none } }
     is_late = not modeled_chances(point, any_time, delivery).is_empty()
@@ -173,16 +174,16 @@ fn advice_lines(best: Call?, point: Point, plan: Plan, delivery: Weekday) -> Lis
 fn expect_route(tab: BrowserTab, plan: Plan, listing: Listing, chosen: Weekday?) {
   (parcel, days) = (plan.parcel, modeled_deliveries(plan.parcel))
   worst = listing.advice.map(call => (call.detour, call.carry)).max()
-  at = days.find_where(day => day == chosen)
+  at = days.find_where(day => Weekday.all[day % 7] == chosen)
     else listing.advice.find_where(call => (call.detour, call.carry) == worst)
     else panic("a point that's listed has advice")
 
   call = listing.advice[at]
   (time, when) = (time_of_call(call, parcel, days[at]), occasion(call, plan))
   comes = if parcel.earliest is none {
-    Text(days[at].label)
+    Text(Weekday.all[days[at]].label)
   } else {
-    day_name(modeled_day(parcel, days[at]), parcel, days[at])
+    day_name(days[at], parcel, days[at])
   }
 
   expect tab.texts(css(".caption p:first-child, .carried")) == [

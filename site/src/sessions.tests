@@ -127,7 +127,7 @@ fn Session.take_step(edit self, step: Step) {
       days = modeled_deliveries(plan.parcel)
       at = pick % days.size
       @tab.click(css("li:nth-child({at + 1}) > .delivery"))
-      @choices = Choices { point: @choices.point, day: days[at] }
+      @choices = Choices { point: @choices.point, day: Weekday.all[days[at] % 7] }
     }
     :reload => {
       @tab.reload()

@@ -3,7 +3,7 @@ import ./calendar { Date, day_for }
 import ./hours { is_open, is_open_at, repeats_weekly }
 import ./point { Parcel, Point }
 import ./visit { Visit }
-import ./week { Weekday, day_of, minutes_a_day, weekday_of }
+import ./week { day_of, minutes_a_day, weekday_of }
 
 // A visit, on the trip that begins on a certain day.
 pub data Chance { visit: Visit, day: Int }
@@ -15,13 +15,13 @@ pub fn Chance.moment(self) -> Int { @day * minutes_a_day + @visit.arrives }
 pub spec fn can_collect(
   point: Point,
   parcel: Parcel,
-  delivery: Weekday,
+  delivery: Int,
   visit: Visit,
   day: Int,
 ) -> Bool {
   moment = day * minutes_a_day + visit.arrives
-  delivered = parcel.comes_on(delivery) * minutes_a_day + point.ready_from
-  sent_back = (parcel.comes_on(delivery) + point.hold_days + 1) * minutes_a_day
+  delivered = delivery * minutes_a_day + point.ready_from
+  sent_back = (delivery + point.hold_days + 1) * minutes_a_day
   visit.journey.is_made_on(day)
     and delivered <= moment < sent_back
     and is_open_at(point.hours, moment)
@@ -35,7 +35,7 @@ pub spec fn is_in_time(parcel: Parcel, moment: Int) -> Bool {
   parcel.earliest is none or moment < (day_for(date) + 1) * minutes_a_day
 }
 
-pub fn chances(point: Point, parcel: Parcel, delivery: Weekday, visits: [Visit]) -> List<Chance> {
+pub fn chances(point: Point, parcel: Parcel, delivery: Int, visits: [Visit]) -> List<Chance> {
   claim every chance in result {
     visits.has(chance.visit) and can_collect(point, parcel, delivery, chance.visit, chance.day)
   }
@@ -46,12 +46,11 @@ pub fn chances(point: Point, parcel: Parcel, delivery: Weekday, visits: [Visit])
     }
   }
 
-  comes = parcel.comes_on(delivery)
   var found = List<Chance>()
   for visit in visits {
     // A journey may get to the door a day or more after its trip began.
     lag = day_of(visit.arrives)
-    for day in comes - lag..=point.last_day(comes) - lag {
+    for day in delivery - lag..=point.last_day(delivery) - lag {
       chance = Chance { visit, day }
       if works(point, parcel, delivery, chance) { found.push(chance) }
     }
@@ -60,14 +59,14 @@ pub fn chances(point: Point, parcel: Parcel, delivery: Weekday, visits: [Visit])
   found
 }
 
-fn works(point: Point, parcel: Parcel, delivery: Weekday, chance: Chance) -> Bool {
+fn works(point: Point, parcel: Parcel, delivery: Int, chance: Chance) -> Bool {
   claim result == can_collect(point, parcel, delivery, chance.visit, chance.day)
 
   if parcel.carry_limit is some(limit) and chance.visit.carry > limit { return false }
-  (moment, comes) = (chance.moment(), parcel.comes_on(delivery))
+  moment = chance.moment()
   if parcel.last_useful_day() is some(last) and day_of(moment) > last { return false }
-  moment >= point.ready_at(comes)
-    and day_of(moment) <= point.last_day(comes)
+  moment >= point.ready_at(delivery)
+    and day_of(moment) <= point.last_day(delivery)
     and chance.visit.journey.is_made_on(chance.day)
     and is_open(point.hours, moment)
 }
@@ -79,7 +78,7 @@ pub spec fn is_no_worse(chance: Chance, visit: Visit, day: Int) -> Bool {
   chance.day * minutes_a_day + chance.visit.arrives <= day * minutes_a_day + visit.arrives
 }
 
-pub fn best_chance(point: Point, parcel: Parcel, delivery: Weekday, visits: [Visit]) -> Chance? {
+pub fn best_chance(point: Point, parcel: Parcel, delivery: Int, visits: [Visit]) -> Chance? {
   claim if result is some(best) {
     visits.has(best.visit) and can_collect(point, parcel, delivery, best.visit, best.day)
   }
@@ -101,16 +100,18 @@ pub proof fn a_date_alone_changes_nothing(
   point: Point,
   parcel: Parcel,
   date: Date,
-  delivery: Weekday,
+  delivery: Int,
+  dated_delivery: Int,
   visits: [Visit],
 ) {
   require parcel.earliest is none, parcel.needed_by is none
+  require weekday_of(delivery) == weekday_of(dated_delivery)
   require every visit in visits { visit.journey.dates == :all_but([]) }
 
   spec dated = Parcel { ..parcel, earliest: date }
-  spec shift = dated.comes_on(delivery) - parcel.comes_on(delivery)
+  spec shift = dated_delivery - delivery
   spec before = best_chance(point, parcel, delivery, visits)
-  spec after = best_chance(point, dated, delivery, visits)
+  spec after = best_chance(point, dated, dated_delivery, visits)
   claim (before is none) == (after is none)
   claim if before is some(a) and after is some(b) {
     a.visit.detour == b.visit.detour
@@ -123,7 +124,7 @@ pub proof fn a_date_alone_changes_nothing(
   }
 
   if after is some(b) {
-    weeks_are_alike(point, dated, parcel, delivery, b.visit, b.day, -shift)
+    weeks_are_alike(point, dated, parcel, dated_delivery, b.visit, b.day, -shift)
   }
 }
 
@@ -131,15 +132,15 @@ proof fn weeks_are_alike(
   point: Point,
   parcel: Parcel,
   moved: Parcel,
-  delivery: Weekday,
+  delivery: Int,
   visit: Visit,
   day: Int,
   shift: Int,
 ) {
   require parcel.needed_by is none, moved == Parcel { ..parcel, earliest: moved.earliest }
-  require shift == moved.comes_on(delivery) - parcel.comes_on(delivery)
+  require shift.floor_mod(7) == 0
   require visit.journey.dates == :all_but([]), can_collect(point, parcel, delivery, visit, day)
-  claim can_collect(point, moved, delivery, visit, day + shift)
+  claim can_collect(point, moved, delivery + shift, visit, day + shift)
 
   repeats_weekly(point.hours, day * minutes_a_day + visit.arrives, shift)
 }

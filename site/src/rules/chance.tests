@@ -3,7 +3,7 @@ import ./hours { Opening }
 import ./samples { january, shoebox, shop, walk_home }
 import ./trip { Journey }
 import ./visit { visits_to }
-import ./week { clock, every_day }
+import ./week { Weekday, clock, every_day }
 
 fn best_moment(
   point: Point,
@@ -11,7 +11,7 @@ fn best_moment(
   journeys: [Journey],
   parcel: Parcel = shoebox,
 ) -> Int? {
-  best_chance(point, parcel, delivery, visits_to(point.corner, journeys))?.moment()
+  best_chance(point, parcel, parcel.due_on(delivery), visits_to(point.corner, journeys))?.moment()
 }
 
 test "hours are checked when she arrives, and not when she sets out" {

@@ -15,7 +15,7 @@ import ./samples { date }
 import ./size { centimeters }
 import ./trip { Stop, Trip }
 import ./visit { visits_to }
-import ./week { TimeOfDay, Weekday, clock, every_day }
+import ./week { TimeOfDay, Weekday, clock, every_day, weekday_of }
 
 // One direction of a trip, on one day. `later` is where the box goes once it's over.
 data Outing { trip: Trip, is_way_back: Bool, start: Int, stops: List<Corner>, later: List<Corner> }
@@ -47,16 +47,19 @@ pub fn modeled_date(parcel: Parcel, day: Int) -> time.Date? {
 }
 
 // The first such weekday that isn't before the earliest date.
-pub fn modeled_day(parcel: Parcel, delivery: Weekday) -> Int {
-  day = Int(delivery)
+fn day_due(parcel: Parcel, weekday: Weekday) -> Int {
+  day = Int(weekday)
   is_too_soon =
     modeled_date(parcel, day) is some(its) and parcel.earliest is some(first) and its < first
   if is_too_soon { day + 7 } else { day }
 }
 
-pub fn modeled_deliveries(parcel: Parcel) -> List<Weekday> {
-  parcel.delivery_days.sorted_by(delivery => modeled_day(parcel, delivery))
+pub fn modeled_deliveries(parcel: Parcel) -> List<Int> {
+  Set.of(parcel.delivery_days.map(weekday => day_due(parcel, weekday))).map(day => day).sorted()
 }
+
+// The number that the real code has for the model's day 0.
+pub fn real_monday(parcel: Parcel) -> Int { modeled_date(parcel, 0).map(day_for) else 0 }
 
 pub fn speed_of(trip: Trip) -> Int {
   if trip.pace == :walk { 80 } else { 250 }
@@ -201,8 +204,8 @@ fn is_late(parcel: Parcel, call: Call) -> Bool {
 }
 
 // Those of `calls` at which she could take away a parcel that came on `delivery`.
-fn collecting(calls: [Call], point: Point, parcel: Parcel, delivery: Weekday) -> List<Call> {
-  midnight = modeled_day(parcel, delivery) * 1440
+fn collecting(calls: [Call], point: Point, parcel: Parcel, delivery: Int) -> List<Call> {
+  midnight = delivery * 1440
   calls.filter(call => {
     point.ready_from <= call.moment - midnight < (point.hold_days + 1) * 1440
       and door_is_open(point, call.moment)
@@ -212,7 +215,7 @@ fn collecting(calls: [Call], point: Point, parcel: Parcel, delivery: Weekday) ->
 }
 
 // Her chances to collect a parcel that came on `delivery`, from the best to the worst.
-pub fn modeled_chances(point: Point, plan: Plan, delivery: Weekday) -> List<Call> {
+pub fn modeled_chances(point: Point, plan: Plan, delivery: Int) -> List<Call> {
   collecting(calls_at(point, plan), point, plan.parcel, delivery)
     .sorted_by(call => (call.detour, call.carry, call.moment))
 }
@@ -256,8 +259,11 @@ pub fn modeled_obstacle(point: Point, plan: Plan) -> Obstacle? {
   }
 }
 
-fn days_missed(calls: [Call], point: Point, parcel: Parcel) -> List<Weekday> {
-  modeled_deliveries(parcel).filter(day => collecting(calls, point, parcel, day).is_empty())
+// They're numbered as in the real code, since they go into one of its Obstacles.
+fn days_missed(calls: [Call], point: Point, parcel: Parcel) -> List<Int> {
+  modeled_deliveries(parcel)
+    .filter(day => collecting(calls, point, parcel, day).is_empty())
+    .map(day => real_monday(parcel) + day)
 }
 
 fn expect_agreement(plan: Plan) {
@@ -270,7 +276,7 @@ fn expect_agreement(plan: Plan) {
 
 // The real code's answer, in the model's terms.
 fn ranked(plan: Plan) -> List<Listing> {
-  monday = modeled_date(plan.parcel, 0).map(day_for) else 0
+  monday = real_monday(plan.parcel)
   plan.offers(points).map(offer => Listing {
     name: offer.point.name,
     detour: offer.detour,
@@ -411,8 +417,8 @@ test "a plan with dates agrees with the model" (seed: Int) {
 // The ranking, with each day's advice timed from the start of the week in which the parcel comes.
 fn by_weekday(plan: Plan) -> List<Listing> {
   plan.offers(points).map(offer => {
-    advice = offer.pickups.sorted_by(pickup => Int(pickup.delivery)).map(pickup => {
-      as_call(pickup.chance, plan.parcel.comes_on(pickup.delivery) - Int(pickup.delivery))
+    advice = offer.pickups.sorted_by(pickup => Int(weekday_of(pickup.delivery))).map(pickup => {
+      as_call(pickup.chance, pickup.delivery - Int(weekday_of(pickup.delivery)))
     })
 
     Listing { name: offer.point.name, detour: offer.detour, carry: offer.carry, advice }

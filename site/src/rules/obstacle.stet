@@ -5,7 +5,7 @@ import ./point { Parcel, Point, has_room_for }
 import ./ranking { has_chance, offer_from, qualifies }
 import ./trip { Journey }
 import ./visit { Visit, visits_to }
-import ./week { Weekday, minutes_a_day, weekday_of }
+import ./week { minutes_a_day, weekday_of }
 
 pub type Obstacle =
   | no_trips
@@ -17,10 +17,10 @@ pub type Obstacle =
   | too_far_to_carry
   // If the parcel came on one of these days, it would be sent back before she could get it. For at
   // least one of them, that's so however far she'd carry it.
-  | sent_back(List<Weekday>)
+  | sent_back(List<Int>)
   // It would be listed, but for the date that she needs it by, which she'd miss if the parcel came
   // on one of these days. The others are all judged as if she'd given no such date.
-  | too_late(List<Weekday>)
+  | too_late(List<Int>)
 
 spec fn is_ever_open(point: Point, visits: [Visit]) -> Bool {
   any visit in visits {
@@ -55,7 +55,7 @@ pub fn obstacle_at(
   }
 
   claim if result is some(:sent_back(days)) {
-    days.all(day => parcel.delivery_days.has(day))
+    days.all(day => parcel.deliveries().has(day))
       and any day in days { not has_chance(point, unbounded, day, journeys) }
   }
 
@@ -66,18 +66,16 @@ pub fn obstacle_at(
 
   // Nor is she left to trust a day on which she couldn't.
   claim if result is some(:sent_back(days)) {
-    every day in parcel.delivery_days {
-      days.has(day) or has_chance(point, whenever, day, journeys)
-    }
+    every day in parcel.deliveries() { days.has(day) or has_chance(point, whenever, day, journeys) }
   }
 
   // Her date is blamed just when nothing else rules the point out, and for just the days it fails.
   claim (result is some(:too_late(_)))
     == (qualifies(point, whenever, journeys) and not qualifies(point, parcel, journeys))
   claim if result is some(:too_late(days)) {
-    every day: Weekday {
+    every day: Int {
       days.has(day)
-        == (parcel.delivery_days.has(day) and not has_chance(point, parcel, day, journeys))
+        == (parcel.deliveries().has(day) and not has_chance(point, parcel, day, journeys))
     }
   }
 
@@ -93,18 +91,18 @@ pub fn obstacle_at(
   if not opens_for_any(point, visits_to(point.corner, usual)) { return :always_closed }
   unlimited = Parcel { ..unhurried, carry_limit: none }
   if offer_from(point, unlimited, journeys) is not none { return :too_far_to_carry }
-  prove any day in unlimited.delivery_days { not has_chance(point, unlimited, day, journeys) }
-  prove every day: Weekday {
+  prove any day in unlimited.deliveries() { not has_chance(point, unlimited, day, journeys) }
+  prove every day: Int {
     if has_chance(point, unhurried, day, journeys) { has_chance(point, unlimited, day, journeys) }
   }
 
   :sent_back(days_missed(point, unhurried, journeys))
 }
 
-fn days_missed(point: Point, parcel: Parcel, journeys: [Journey]) -> List<Weekday> {
-  claim every day: Weekday {
+fn days_missed(point: Point, parcel: Parcel, journeys: [Journey]) -> List<Int> {
+  claim every day: Int {
     result.has(day)
-      == (parcel.delivery_days.has(day) and not has_chance(point, parcel, day, journeys))
+      == (parcel.deliveries().has(day) and not has_chance(point, parcel, day, journeys))
   }
 
   visits = visits_to(point.corner, journeys)

@@ -10,9 +10,7 @@ import ./ranking { Offer, is_possible, rank }
 import ./size { centimeters }
 import ./trip { Journey, Trip, comes_home, is_counted }
 import ./visit { visit_to }
-import ./week {
-  Weekday, are_same_days, clock, in_week_order, is_in_week_order, weekday_of, workdays,
-}
+import ./week { are_same_days, clock, in_week_order, is_in_week_order, weekday_of, workdays }
 
 // `days_off` are those for all trips.
 pub data Plan { home: Corner, trips: List<Trip>, parcel: Parcel, days_off: List<DaysOff> = [] }
@@ -106,12 +104,12 @@ spec fn is_in_reach(journey: Journey, parcel: Parcel, day: Int) -> Bool {
 pub proof fn other_days_are_of_no_use(
   point: Point,
   parcel: Parcel,
-  delivery: Weekday,
+  delivery: Int,
   journey: Journey,
   leg: Int,
   day: Int,
 ) {
-  require 0 <= leg < journey.stops.size - 1, journey.leaves >= 0
+  require 0 <= leg < journey.stops.size - 1, journey.leaves >= 0, parcel.deliveries().has(delivery)
   claim if can_collect(point, parcel, delivery, visit_to(point.corner, journey, leg), day) {
     is_in_reach(journey, parcel, day)
   }

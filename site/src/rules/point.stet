@@ -3,7 +3,7 @@ import ../town/corners { Corner }
 import ./calendar { Date, day_for }
 import ./hours { Opening }
 import ./size { Cuboid, fits_somehow }
-import ./week { TimeOfDay, Weekday, are_same_days, minutes_a_day, weekday_of }
+import ./week { TimeOfDay, Weekday, minutes_a_day, weekday_of }
 
 pub data Compartment { name: Text, space: Cuboid }
 
@@ -35,24 +35,29 @@ pub data Parcel {
   needed_by: Date? = none,
 }
 
-// The first of the seven days in which it comes.
+// The first of the seven days in which it's due.
 pub fn Parcel.first_day(self) -> Int {
   if @earliest is some(date) { day_for(date) } else { 0 }
 }
 
-// The day that one of its delivery days stands for.
-pub fn Parcel.comes_on(self, delivery: Weekday) -> Int {
-  claim weekday_of(result) == delivery and @first_day() <= result < @first_day() + 7
+// The day that one of the weekdays that she has pressed stands for.
+pub fn Parcel.due_on(self, weekday: Weekday) -> Int {
+  claim weekday_of(result) == weekday and @first_day() <= result < @first_day() + 7
 
-  @first_day() + (Int(delivery) - @first_day()).floor_mod(7)
+  @first_day() + (Int(weekday) - @first_day()).floor_mod(7)
 }
 
-// Its delivery days, from the first to come to the last.
-pub fn Parcel.deliveries(self) -> List<Weekday> {
-  claim is_permutation(result, @delivery_days) and are_same_days(result, @delivery_days)
-  claim every i in 1..result.size { @comes_on(result[i - 1]) <= @comes_on(result[i]) }
+pub fn Parcel.is_due_on(self, day: Int) -> Bool {
+  @delivery_days.any(weekday => @due_on(weekday) == day)
+}
 
-  @delivery_days.sorted_by(delivery => @comes_on(delivery))
+// The days on which it might come, from the first to the last. The other rules call one a
+// `delivery`.
+pub fn Parcel.deliveries(self) -> List<Int> {
+  claim every day: Int { result.has(day) == @is_due_on(day) }
+  claim every i in 1..result.size { result[i - 1] < result[i] }
+
+  List.filled_by(7, i => @first_day() + i).filter(day => @is_due_on(day))
 }
 
 // The last day on which it's any use to her.

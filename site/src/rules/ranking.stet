@@ -3,23 +3,17 @@ import ./chance { Chance, best_chance, can_collect, is_no_worse }
 import ./point { Parcel, Point, has_room_for }
 import ./trip { Journey }
 import ./visit { Visit, is_plausible, visit_to, visits_to }
-import ./week { Weekday }
 
 pub const shortlist_size = 3
 
-// What to do if the parcel comes on `delivery`.
-pub data Pickup { key delivery: Weekday, chance: Chance }
+// What to do if the parcel comes on day `delivery`.
+pub data Pickup { key delivery: Int, chance: Chance }
 
 // A point that works whichever day the parcel comes. She can't choose that day, so `detour` and
 // `carry` are the longest that any of the pickups has.
 pub data Offer { point: Point, pickups: List<Pickup>, detour: Int, carry: Int }
 
-pub spec fn has_chance(
-  point: Point,
-  parcel: Parcel,
-  delivery: Weekday,
-  journeys: [Journey],
-) -> Bool {
+pub spec fn has_chance(point: Point, parcel: Parcel, delivery: Int, journeys: [Journey]) -> Bool {
   any visit in visits_to(point.corner, journeys) {
     any day: Int { can_collect(point, parcel, delivery, visit, day) }
   }
@@ -29,7 +23,7 @@ pub spec fn has_chance(
 pub spec fn qualifies(point: Point, parcel: Parcel, journeys: [Journey]) -> Bool {
   has_room_for(point, parcel.size)
     and not parcel.delivery_days.is_empty()
-    and every delivery in parcel.delivery_days { has_chance(point, parcel, delivery, journeys) }
+    and every delivery in parcel.deliveries() { has_chance(point, parcel, delivery, journeys) }
 }
 
 // The pickup is a call at this point on one of the journeys, at which she can collect.

@@ -1,12 +1,12 @@
 // The point that's being looked at, and the delivery day that the map shows a route for.
 import ../rules/point { Point }
 import ../rules/ranking { Offer, Pickup }
-import ../rules/week { Weekday }
+import ../rules/week { weekday_of }
 import ./editor
 import ./planner
 
 var chosen_point: Point? = none
-var chosen_day: Weekday? = none
+var chosen_day: Int? = none
 
 // Until she chooses a point, the spotlight follows the best one.
 pub live point: Point? = if @chosen_point is none {
@@ -28,12 +28,14 @@ pub fn choose_point(chosen: Point) {
   editor.close()
 }
 
-pub fn choose_day(day: Weekday) {
+pub fn choose_day(day: Int) {
   @chosen_day = day
   editor.close()
 }
 
-fn pickup_to_show(listed: Offer, day: Weekday?) -> Pickup? {
-  if listed.pickups.first_where(each => each.delivery == day) is some(chosen) { return chosen }
-  listed.pickups.min_by(each => (-each.chance.visit.detour, -each.chance.visit.carry))
+// A new earliest date may move her day to another week, and her choice goes with it.
+fn pickup_to_show(listed: Offer, day: Int?) -> Pickup? {
+  listed.pickups.first_where(each => each.delivery == day)
+    else listed.pickups.first_where(each => weekday_of(each.delivery) == day.map(weekday_of))
+    else listed.pickups.min_by(each => (-each.chance.visit.detour, -each.chance.visit.carry))
 }

@@ -9,10 +9,12 @@ import ../town/streets { address }
 import ./words
 
 pub view Deliveries(point: Point, visits: List<Visit>) {
+  live parcel = planner.plan.parcel
+
   <div>
     <h3>"When to collect"</h3>
     <ul>
-      for delivery in planner.plan.parcel.deliveries() key delivery {
+      for delivery in @parcel.deliveries() key row_key(delivery, @parcel) {
         <li><Delivery point={point} visits={visits} delivery={delivery}/></li>
       }
     </ul>
@@ -25,7 +27,12 @@ pub view Deliveries(point: Point, visits: List<Visit>) {
   </div>
 }
 
-view Delivery(point: Point, visits: List<Visit>, delivery: Weekday) {
+// It isn't the date, so that a row keeps the focus when Undo moves it to another week.
+fn row_key(delivery: Int, parcel: Parcel) -> (Weekday, Int) {
+  (weekday_of(delivery), (delivery - parcel.first_day()) / 7)
+}
+
+view Delivery(point: Point, visits: List<Visit>, delivery: Int) {
   live parcel = planner.plan.parcel
   live best = best_chance(point, @parcel, delivery, visits)
 
@@ -65,18 +72,17 @@ fn cost(visit: Visit) -> Text {
 }
 
 // A square for each day that the parcel is held.
-view HeldDays(point: Point, visits: List<Visit>, delivery: Weekday, best: Chance?) {
+view HeldDays(point: Point, visits: List<Visit>, delivery: Int, best: Chance?) {
   live parcel = planner.plan.parcel
-  live comes = @parcel.comes_on(delivery)
   live possible = chances(point, @parcel, delivery, visits).map(chance => day_of(chance.moment()))
   live skipped = {
-    held = List.filled_by(point.hold_days + 1, i => @comes + i)
+    held = List.filled_by(point.hold_days + 1, i => delivery + i)
     held.filter(day => planner.plan.skips_a_trip(day))
   }
 
   <span class="held">
     <span class="days" aria-hidden="true">
-      for day in @comes..=point.last_day(@comes) key day {
+      for day in delivery..=point.last_day(delivery) key day {
         <span
           class.possible={@possible.has(day)}
           class.skipped={@skipped.has(day)}
@@ -89,6 +95,6 @@ view HeldDays(point: Point, visits: List<Visit>, delivery: Weekday, best: Chance
     if not @skipped.is_empty() {
       <span class="sr-only">"You skip a trip on {@skipped.map(words.date).join(", ")}."</span>
     }
-    <small>"Sent back after {words.day(point.last_day(@comes), delivery, @parcel)}"</small>
+    <small>"Sent back after {words.day(point.last_day(delivery), delivery, @parcel)}"</small>
   </span>
 }

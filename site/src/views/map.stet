@@ -1,6 +1,7 @@
 // The map: the street plan, with her trips and the pickup points on top.
 import extra/zoomable { Zoomable }
 import ../rules/ranking { Pickup }
+import ../rules/week { weekday_of }
 import ../state/editor
 import ../state/planner
 import ../state/spotlight
@@ -52,7 +53,7 @@ view RouteCaption(pickup: Pickup) {
   journey = words.journey(chance.visit.journey, planner.plan.trips)
   parcel = planner.plan.parcel
   comes = if parcel.earliest is none {
-    Text(pickup.delivery.label)
+    Text(weekday_of(pickup.delivery).label)
   } else {
     words.delivery_day(pickup.delivery, parcel)
   }

@@ -33,18 +33,16 @@ pub fn days_off(off: DaysOff) -> Text {
   if off.first == off.last { first } else { "{first} – {date(day_for(off.last))} {off.last.year}" }
 }
 
-pub fn delivery_day(delivery: Weekday, parcel: Parcel) -> Text {
-  day(parcel.comes_on(delivery), delivery, parcel)
-}
+pub fn delivery_day(delivery: Int, parcel: Parcel) -> Text { day(delivery, delivery, parcel) }
 
 // Without dates, a day that's a week or more after the day of delivery is "next" something.
-pub fn day(number: Int, delivery: Weekday, parcel: Parcel) -> Text {
+pub fn day(number: Int, delivery: Int, parcel: Parcel) -> Text {
   if parcel.earliest is not none { return date(number) }
   name = weekday_of(number).short
-  if number - Int(delivery) >= 7 { "next {name}" } else { name }
+  if number - delivery >= 7 { "next {name}" } else { name }
 }
 
-pub fn day_and_time(moment: Int, delivery: Weekday, parcel: Parcel) -> Text {
+pub fn day_and_time(moment: Int, delivery: Int, parcel: Parcel) -> Text {
   between = if parcel.earliest is none { " " } else { " at " }
   "{day(day_of(moment), delivery, parcel)}{between}{time(moment)}"
 }
@@ -107,7 +105,7 @@ pub fn obstacle(reason: Obstacle, parcel: Parcel) -> Text {
   }
 }
 
-fn either(options: [Weekday], parcel: Parcel) -> Text {
+fn either(options: [Int], parcel: Parcel) -> Text {
   names = options.map(each => delivery_day(each, parcel))
   if names.size < 2 { return names.join("") }
   "{names[..names.size - 1].join(", ")} or {names[names.size - 1]}"
