@@ -1,6 +1,6 @@
-// Compares the ranking with a slow, plain model, which lives through five weeks a trip at a time.
-// It shares only the town and its distances with the real code. Its day 0 is the Monday of the week
-// of the earliest date.
+// Compares the ranking with a slow, plain model, which lives through about five weeks a trip at a
+// time. It shares only the town and its distances with the real code. Its day 0 is the Monday of
+// the week of the earliest date.
 import random { Rng }
 import time
 import ../town/corners { Corner }
@@ -11,11 +11,11 @@ import ./chance { Chance }
 import ./obstacle { Obstacle, obstacle_at, weekly_calls }
 import ./plan { Plan, example }
 import ./point { Parcel, Point }
-import ./samples { date }
+import ./samples { date, january }
 import ./size { centimeters }
 import ./trip { Stop, Trip }
 import ./visit { visits_to }
-import ./week { TimeOfDay, Weekday, clock, every_day, weekday_of }
+import ./week { TimeOfDay, Weekday, clock, day_of, every_day, weekday_of }
 
 // One direction of a trip, on one day. `later` is where the box goes once it's over.
 data Outing { trip: Trip, is_way_back: Bool, start: Int, stops: List<Corner>, later: List<Corner> }
@@ -54,8 +54,21 @@ fn day_due(parcel: Parcel, weekday: Weekday) -> Int {
   if is_too_soon { day + 7 } else { day }
 }
 
+pub fn days_due(parcel: Parcel) -> List<Int> {
+  parcel.delivery_days.map(weekday => day_due(parcel, weekday))
+}
+
 pub fn modeled_deliveries(parcel: Parcel) -> List<Int> {
-  Set.of(parcel.delivery_days.map(weekday => day_due(parcel, weekday))).map(day => day).sorted()
+  var days = Set.of(days_due(parcel))
+  if parcel.may_be_late {
+    for due in days_due(parcel) {
+      var late = due + 1
+      if falls_on([:sunday], late) { late += 1 }
+      days.add(if parcel.earliest is none and late == 7 { 0 } else { late })
+    }
+  }
+
+  days.map(day => day).sorted()
 }
 
 // The number that the real code has for the model's day 0.
@@ -103,7 +116,7 @@ pub fn modeled_starts(trip: Trip, home: Corner) -> List<Int> {
 fn timetable(plan: Plan) -> List<Outing> {
   var outings = List<Outing>()
   for trip in plan.trips {
-    for day in -14..29 { outings.append(made_on(plan, trip, day)) }
+    for day in -14..31 { outings.append(made_on(plan, trip, day)) }
   }
 
   outings
@@ -163,7 +176,7 @@ fn calls_at(point: Point, plan: Plan) -> List<Call> {
   var calls = List<Call>()
   for trip in plan.trips {
     var outings = List<Outing>()
-    for day in -7..28 {
+    for day in -7..30 {
       made = made_on(plan, trip, day)
       for outing in made {
         outings.push(Outing { ..outing, later: outing.later + moves_after(made, coming) })
@@ -179,7 +192,7 @@ fn calls_at(point: Point, plan: Plan) -> List<Call> {
 }
 
 fn door_is_open(point: Point, moment: Int) -> Bool {
-  for day in -8..29 {
+  for day in -8..31 {
     for opening in point.hours {
       time = moment - day * 1440
       if opening.opens <= time < opening.closes and falls_on(opening.days, day) { return true }
@@ -310,9 +323,11 @@ test "the ranking, the advice and the reasons agree with the model" (
   sides: (Length, Length, Length),
   delivery_days: List<Weekday>,
   limit: Hundreds?,
+  may_be_late: Bool,
 ) {
   size = centimeters(sides.0, sides.1, sides.2)
-  parcel = Parcel { size, delivery_days, carry_limit: limit.map(hundreds => hundreds * 100) }
+  carry_limit = limit.map(hundreds => hundreds * 100)
+  parcel = Parcel { size, delivery_days, carry_limit, may_be_late }
   plan = Plan { home, trips: [Trip { ..first, id: 1 }, Trip { ..second, id: 2 }], parcel }
   expect_agreement(plan)
 }
@@ -414,6 +429,40 @@ test "a plan with dates agrees with the model" (seed: Int) {
   expect_agreement(draw_dated_plan(seed))
 }
 
+pub fn with_late_days(plan: Plan) -> Plan {
+  Plan { ..plan, parcel: Parcel { ..plan.parcel, may_be_late: true } }
+}
+
+test "a plan with dates, whose parcel may be late, agrees with the model" (seed: Int) {
+  set_time_limit(2m)
+  expect_agreement(with_late_days(draw_dated_plan(seed)))
+}
+
+test "the delivery days are the model's, whichever are pressed and whenever the first is" {
+  for pressed in 0..128 {
+    delivery_days = Weekday.all.filter(day => (pressed >> Int(day)) & 1 == 1)
+    for first in 10..18 {
+      earliest: Date? = if first == 10 { none } else { january(first) }
+      for may_be_late in [false, true] {
+        parcel = Parcel { ..example.parcel, delivery_days, earliest, may_be_late }
+        expect parcel.deliveries().map(day => day - real_monday(parcel))
+          == modeled_deliveries(parcel)
+      }
+    }
+  }
+}
+
+// It's due on Saturday the 16th, comes on the 18th, and her only trip is on the last day it's held.
+test "with days off, the last day that the latest parcel could be held is searched" {
+  point = Point { ..points[2], hold_days: 14 }
+  parcel = Parcel { ..example.parcel, earliest: january(10), delivery_days: [:saturday] }
+  days_off: List<DaysOff> = [DaysOff { first: january(18), last: january(31) }]
+  trip = Trip { ..example.trips[0], days: every_day }
+  [offer] = with_late_days(Plan { ..example, trips: [trip], parcel, days_off }).offers([point])
+    else panic("it's listed")
+  expect day_of(offer.pickups[1].chance.moment()) == day_for(date("2027-02-01"))
+}
+
 // The ranking, with each day's advice timed from the start of the week in which the parcel comes.
 fn by_weekday(plan: Plan) -> List<Listing> {
   plan.offers(points).map(offer => {
@@ -432,6 +481,24 @@ test "giving only an earliest date changes no point, rank, detour, carry or time
     == by_weekday(Plan { ..dated, parcel: Parcel { ..dated.parcel, earliest: none } })
 }
 
+// With dates, a weekday may have a second row. Its advice has to be that of the first, a week on.
+test "nor does it for a parcel that may be late" (seed: Int) {
+  var dated = with_late_days(without_days_off(draw_dated_plan(seed)))
+  dated.parcel.needed_by = none
+  undated = Plan { ..dated, parcel: Parcel { ..dated.parcel, earliest: none } }
+  (after, before) = (dated.offers(points), undated.offers(points))
+  expect after.map(offer => (offer.point, offer.detour, offer.carry))
+    == before.map(offer => (offer.point, offer.detour, offer.carry))
+  for i, offer in after {
+    for pickup in offer.pickups {
+      weekday = Int(weekday_of(pickup.delivery))
+      same = before[i].pickups.first_where(each => each.delivery == weekday)
+      expect same.map(each => as_call(each.chance, 0))
+        == as_call(pickup.chance, pickup.delivery - weekday)
+    }
+  }
+}
+
 test "without an earliest date, the other dates have no effect" (seed: Int) {
   var plan = draw_dated_plan(seed)
   plan.parcel.earliest = none
@@ -447,17 +514,17 @@ test "every call on every date has the model's carry, and none is on a day off" 
   monday = day_for(modeled_date(plan.parcel, 0) else panic("it has dates"))
   var found = List<Call>()
   for visit in visits_to(corner, plan.journeys()) {
-    for day in monday - 7..monday + 28 {
+    for day in monday - 7..monday + 30 {
       if visit.journey.is_made_on(day) { found.push(as_call(Chance { visit, day }, monday)) }
     }
   }
 
-  // It may be held from the earliest date until six days and a fortnight later.
+  // It may be held from the earliest date until eight days and a fortnight later.
   from = plan.parcel.first_day() - monday
   expected = calls_at(Point { ..points[0], corner }, plan)
   expect found.all(call => expected.has(call))
   expect expected.all(
-    call => found.has(call) or not (from <= call.moment.floor_div(1440) <= from + 20)
+    call => found.has(call) or not (from <= call.moment.floor_div(1440) <= from + 22)
   )
 }
 

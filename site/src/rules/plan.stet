@@ -5,7 +5,7 @@ import ../town/routes { distance }
 import ./calendar { Date, DaysOff, day_for, is_off }
 import ./chance { can_collect, is_in_time }
 import ./onward { followed_by_date, followed_home, is_followed, is_followed_by_date, last_journeys }
-import ./point { Parcel, Point, longest_hold }
+import ./point { Parcel, Point, latest_delivery, longest_hold }
 import ./ranking { Offer, is_possible, rank }
 import ./size { centimeters }
 import ./trip { Journey, Trip, comes_home, is_counted }
@@ -97,7 +97,7 @@ proof fn keeps_days_off(plan: Plan, journey: Journey, day: Int) {
 }
 
 spec fn is_in_reach(journey: Journey, parcel: Parcel, day: Int) -> Bool {
-  parcel.first_day() - journey.longest_lag() <= day <= parcel.first_day() + 6 + longest_hold
+  parcel.first_day() - journey.longest_lag() <= day <= parcel.first_day() + latest_delivery + longest_hold
 }
 
 // With days off, only the days that are in reach are searched. That loses her no chance.
@@ -209,7 +209,7 @@ fn dated_journeys(trips: [Trip], home: Corner, parcel: Parcel) -> List<Journey> 
   }
 
   lasts = last_journeys(trips, home)
-  (from, to) = (parcel.first_day(), parcel.first_day() + 6 + longest_hold)
+  (from, to) = (parcel.first_day(), parcel.first_day() + latest_delivery + longest_hold)
   trips.flat_map(trip => followed_by_date(trip, home, lasts, from, to))
 }
 

@@ -27,13 +27,19 @@ pub data Point {
 
 pub data Parcel {
   size: Cuboid,
+  // The weekdays that she has pressed, on which it may be due.
   delivery_days: List<Weekday>,
   // The most meters that she's willing to carry it.
   carry_limit: Int? = none,
   earliest: Date? = none,
   // This only counts if there's an earliest date.
   needed_by: Date? = none,
+  may_be_late: Bool = false,
 }
+
+// The most days after its first day that a parcel can come. It's due on a Saturday, six days on,
+// and slips to the Monday.
+pub const latest_delivery = 8
 
 // The first of the seven days in which it's due.
 pub fn Parcel.first_day(self) -> Int {
@@ -51,13 +57,33 @@ pub fn Parcel.is_due_on(self, day: Int) -> Bool {
   @delivery_days.any(weekday => @due_on(weekday) == day)
 }
 
+// It comes on a day that it's due or, if it may be late, on the next, which after a Saturday is the
+// Monday. Without dates the week repeats, so a day of the next week is one of this week's.
+pub spec fn might_come_on(parcel: Parcel, day: Int) -> Bool {
+  any weekday in parcel.delivery_days {
+    due = parcel.due_on(weekday)
+    late = if weekday == :saturday { due + 2 } else { due + 1 }
+    day == due
+      or (parcel.may_be_late and day == if parcel.earliest is none { late % 7 } else { late })
+  }
+}
+
+// The day on which it comes if it was due on `weekday`, and is late.
+fn Parcel.late_on(self, weekday: Weekday) -> Int {
+  day = @due_on(weekday) + if weekday == :saturday { 2 } else { 1 }
+  if @earliest is none { Int(weekday_of(day)) } else { day }
+}
+
 // The days on which it might come, from the first to the last. The other rules call one a
 // `delivery`.
 pub fn Parcel.deliveries(self) -> List<Int> {
-  claim every day: Int { result.has(day) == @is_due_on(day) }
+  claim every day: Int { result.has(day) == might_come_on(self, day) }
+  claim every day in result { @first_day() <= day <= @first_day() + latest_delivery }
   claim every i in 1..result.size { result[i - 1] < result[i] }
 
-  List.filled_by(7, i => @first_day() + i).filter(day => @is_due_on(day))
+  List.filled_by(latest_delivery + 1, i => @first_day() + i).filter(day => {
+    @is_due_on(day) or (@may_be_late and @delivery_days.any(weekday => @late_on(weekday) == day))
+  })
 }
 
 // The last day on which it's any use to her.
