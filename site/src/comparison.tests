@@ -81,7 +81,8 @@ test "from 1,024 px up, it's a table with a line for each point and its headings
     needed_by: january(1),
   }
 
-  tab = open_with(each(example, Plan { ..example, parcel }))
+  late = Parcel { ..parcel, may_be_late: true }
+  tab = open_with(Plan { ..example, parcel: each(example.parcel, parcel, late) })
   for width in [1024, 1100, 1199, 1200, 1280, 1920] {
     tab.resize(width, 800)
     headings = tab.bounding_boxes(css("thead th"))

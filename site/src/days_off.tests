@@ -101,4 +101,5 @@ test "a plan that was saved before there were dates opens as it did" {
   expect shortlist(tab) == ["Mill Flowers", "Night Owl", "Marigold Grocer"]
   expect tab.texts(css(".trip strong")) == ["Office"] and tab.count(role(:alert)) == 0
   expect listed(tab).is_empty() and tab.texts(css(".comes strong")) == ["Tue"]
+  expect not tab.is_checked("It may be a day late")
 }

@@ -4,7 +4,7 @@ import test_tabs { BrowserTab, css, open_blank_tab }
 import zone
 import ./rules/model {
   Call, Listing, draw_linked_week, modeled, modeled_chances, modeled_obstacle, modeled_starts,
-  speed_of, draw_dated_plan, is_off_on, modeled_date, modeled_deliveries,
+  speed_of, draw_dated_plan, is_off_on, modeled_date, modeled_deliveries, days_due, with_late_days,
 }
 import ./rules/plan { Plan, example }
 import ./rules/point { Parcel, Point }
@@ -49,6 +49,7 @@ fn expect_inputs(tab: BrowserTab, plan: Plan) {
     == [parcel.size.width, parcel.size.depth, parcel.size.height].map(words.centimeters)
   expect tab.texts(css(".parcel fieldset [aria-pressed=true]"))
     == parcel.delivery_days.map(day => Text(day.short))
+  expect tab.is_checked("It may be a day late") == parcel.may_be_late
   expect tab.value("Earliest date") == (parcel.earliest.map(date => "{date}") else "")
   expect tab.value("Need it by") == (parcel.needed_by.map(date => "{date}") else "")
   expect tab.value("I'll carry it") == (parcel.carry_limit.map(limit => "{limit}") else "")
@@ -113,6 +114,7 @@ fn expect_details(tab: BrowserTab, plan: Plan, point: Point) {
     for delivery in modeled_deliveries(plan.parcel) {
       calls = modeled_chances(point, plan, delivery)
       advice.push(day_name(delivery, plan.parcel, delivery))
+      if not days_due(plan.parcel).has(delivery) { advice.push("if it's late") }
       last_days.push(
         "Sent back after {day_name(delivery + point.hold_days, plan.parcel, delivery)}"
       )
@@ -127,7 +129,7 @@ fn expect_details(tab: BrowserTab, plan: Plan, point: Point) {
     }
   }
 
-  expect tab.texts(css(".comes strong, .advice > *")) == advice
+  expect tab.texts(css(".comes > *, .advice > *")) == advice
   expect tab.texts(css(".days .possible")) == possible_days
   expect tab.texts(css(".held small")) == last_days
   expect tab.texts(css(".days .skipped")) == skipped_days
@@ -240,6 +242,17 @@ test "the figures and advice for trips that lead on from one another are the mod
 test "the figures and advice for plans with dates are the model's" with test_tabs {
   set_time_limit(2m)
   plan = draw_dated_plan(each(0..6))
+  tab = open_with(plan)
+  for point in points {
+    tab.press_in("{point.name} on the map", "enter")
+    expect_page_shows(tab, plan, Choices { point })
+  }
+}
+
+test "so they are for a parcel that may be late, with dates and without" with test_tabs {
+  set_time_limit(2m)
+  var plan = with_late_days(draw_dated_plan(each(6..9)))
+  if each(false, true) { plan.parcel.earliest = none }
   tab = open_with(plan)
   for point in points {
     tab.press_in("{point.name} on the map", "enter")

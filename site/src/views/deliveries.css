@@ -19,8 +19,10 @@ li { margin: 0 }
 .delivery[aria-pressed="true"] { background: color-mix(in srgb, var(--carry) 7%, transparent) }
 
 .comes { display: grid; width: 2.75rem; color: var(--muted-foreground); font-size: 0.8rem; line-height: 1.2 }
+ul:has(.late) .comes:not(.dated) { width: 3.5rem }
 .comes.dated { display: flex; gap: 0.375rem; align-items: baseline; width: 100% }
 .comes strong { color: var(--foreground); font-size: 1.05rem }
+.late { white-space: nowrap; font-style: italic }
 .advice { display: grid; flex: 1 1 11rem; line-height: 1.35; overflow-wrap: anywhere }
 .advice span, small { color: var(--muted-foreground); font-size: 0.85rem }
 

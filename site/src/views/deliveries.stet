@@ -45,6 +45,7 @@ view Delivery(point: Point, visits: List<Visit>, delivery: Int) {
   >
     <span class="comes" class.dated={@parcel.earliest is not none}>
       "Comes " <strong>{words.delivery_day(delivery, @parcel)}</strong>
+      if not @parcel.is_due_on(delivery) { " " <span class="late">"if it's late"</span> }
     </span>
     <span class="advice">
       if @best is some(chance) {

@@ -42,6 +42,14 @@ pub view ParcelForm() {
         plan => plan.parcel.delivery_days = toggled(plan.parcel.delivery_days, value)
       )}
     />
+    <label>
+      <input
+        type="checkbox"
+        checked={@parcel.may_be_late}
+        on.change={planner.change(plan => plan.parcel.may_be_late = checked)}
+      />
+      "It may be a day late"
+    </label>
     <DateField
       id="earliest"
       label="Earliest date"
