@@ -4,7 +4,7 @@ import test_tabs { BrowserTab, css, open_blank_tab }
 import zone
 import ./rules/model {
   Call, Listing, draw_linked_week, modeled, modeled_chances, modeled_obstacle, modeled_starts,
-  speed_of, draw_dated_plan, is_off_on, modeled_date, modeled_deliveries, days_due, with_late_days,
+  speed_of, draw_dated_plan, is_off_on, modeled_date, modeled_deliveries, days_due, with_late_days, real_monday,
 }
 import ./rules/plan { Plan, example }
 import ./rules/point { Parcel, Point }
@@ -16,8 +16,8 @@ import ./town/routes { distance, route }
 import ./town/streets { address }
 import ./views/words
 
-// What she has chosen to look at, which isn't part of the plan.
-pub data Choices { point: Point? = none, day: Weekday? = none, open_trip: Int? = none }
+// What she has chosen to look at, which isn't part of the plan. The day has its real number.
+pub data Choices { point: Point? = none, day: Int? = none, open_trip: Int? = none }
 
 pub fn expect_page_shows(tab: BrowserTab, plan: Plan, choices: Choices) {
   expect_inputs(tab, plan)
@@ -172,11 +172,13 @@ fn advice_lines(best: Call?, point: Point, plan: Plan, delivery: Int) -> List<Te
   lines
 }
 
-// Unless she has chosen one of the delivery days, the map shows the worst.
-fn expect_route(tab: BrowserTab, plan: Plan, listing: Listing, chosen: Weekday?) {
+// Unless she has chosen one of the delivery days, the map shows the worst. If hers has gone, the
+// first of that weekday stands for it.
+fn expect_route(tab: BrowserTab, plan: Plan, listing: Listing, chosen: Int?) {
   (parcel, days) = (plan.parcel, modeled_deliveries(plan.parcel))
   worst = listing.advice.map(call => (call.detour, call.carry)).max()
-  at = days.find_where(day => Weekday.all[day % 7] == chosen)
+  at = days.find_where(day => real_monday(parcel) + day == chosen)
+    else days.find_where(day => chosen is some(hers) and day % 7 == hers % 7)
     else listing.advice.find_where(call => (call.detour, call.carry) == worst)
     else panic("a point that's listed has advice")
 

@@ -6,7 +6,7 @@ import random { Rng }
 import test_tabs { BrowserTab, css, open_tab, role, wait }
 import ./readback { Choices, expect_page_shows }
 import ./rules/calendar { Date, DaysOff }
-import ./rules/model { modeled_deliveries }
+import ./rules/model { modeled_deliveries, real_monday }
 import ./rules/plan { Plan, example }
 import ./rules/samples { january }
 import ./rules/size { centimeters }
@@ -55,6 +55,7 @@ type TripEdit =
 
 type ParcelEdit =
   | toggle_day(Weekday)
+  | toggle_late
   | book
   | set_side(Pick, Length)
   | limit_carry(Pick)
@@ -127,7 +128,7 @@ fn Session.take_step(edit self, step: Step) {
       days = modeled_deliveries(plan.parcel)
       at = pick % days.size
       @tab.click(css("li:nth-child({at + 1}) > .delivery"))
-      @choices = Choices { point: @choices.point, day: Weekday.all[days[at] % 7] }
+      @choices = Choices { point: @choices.point, day: real_monday(plan.parcel) + days[at] }
     }
     :reload => {
       @tab.reload()
@@ -216,6 +217,10 @@ fn Session.edit_parcel(edit self, change: ParcelEdit) {
     :toggle_day(day) => {
       @tab.click("It might come on {day.label}")
       plan.parcel.delivery_days = flipped(plan.parcel.delivery_days, day)
+    }
+    :toggle_late => {
+      @tab.click("It may be a day late")
+      plan.parcel.may_be_late = not plan.parcel.may_be_late
     }
     :book => {
       @tab.click("Book")
@@ -397,6 +402,22 @@ test "a stop that's added at Home follows it, and one where Home used to be does
   ])
 }
 
+// It's due on Tue 12 to Thu 14 or on Mon 18, so the last row is a second Tuesday.
+test "a late row stays chosen while its day does, and then gives way to one of that weekday" {
+  run_session([
+    :edit_parcel(:set_earliest(12)),
+    :edit_parcel(:toggle_day(:monday)),
+    :edit_parcel(:toggle_late),
+    :choose_day(5),
+    :edit_parcel(:toggle_late),
+    :undo,
+    :choose_day(3),
+    :edit_parcel(:toggle_day(:friday)),
+    :undo,
+    :edit_parcel(:toggle_late),
+  ])
+}
+
 // Steps that empty the plan or the history are rare, so that most steps have something to change.
 fn draw_step(edit rng: Rng) -> Step {
   pick = rng.below(12)
@@ -446,10 +467,21 @@ fn draw_date_step(edit rng: Rng) -> Step {
   }
 }
 
-fn run_drawn_session(seed: Int, has_dates: Bool = false) {
+fn draw_late_step(edit rng: Rng) -> Step {
+  match rng.below(3) {
+    0 => :edit_parcel(:toggle_late)
+    1 => :edit_parcel(:toggle_day(Weekday.all[rng.below(7)]))
+    else => :choose_day(rng.below(12))
+  }
+}
+
+fn run_drawn_session(seed: Int, has_dates: Bool = false, has_late_days: Bool = false) {
   var rng = random.new(seed), steps = List<Step>()
+  if has_late_days { steps.push(:edit_parcel(:toggle_late)) }
   for _ in 0..50 {
-    step = if has_dates and rng.below(5) < 2 {
+    step = if has_late_days and rng.below(3) == 0 {
+      draw_late_step(edit rng)
+    } else if has_dates and rng.below(5) < 2 {
       draw_date_step(edit rng)
     } else {
       draw_step(edit rng)
@@ -471,4 +503,9 @@ test "after any edits, drags and undos, the page shows the plan that's saved" {
 test "so it does when she also edits dates and days off" {
   set_time_limit(3m)
   run_drawn_session(each(8..12), has_dates: true)
+}
+
+test "so it does when the parcel may be late" {
+  set_time_limit(3m)
+  run_drawn_session(each(12..15), has_dates: true, has_late_days: true)
 }
