@@ -4,7 +4,8 @@ import test_tabs { BrowserTab, css, open_blank_tab }
 import zone
 import ./rules/model {
   Call, Listing, draw_linked_week, modeled, modeled_chances, modeled_obstacle, modeled_starts,
-  speed_of, draw_dated_plan, is_off_on, modeled_date, modeled_deliveries, days_due, with_late_days, real_monday,
+  speed_of, draw_dated_plan, is_off_on, modeled_date, modeled_deliveries, days_due, with_late_days,
+  real_monday,
 }
 import ./rules/plan { Plan, example }
 import ./rules/point { Parcel, Point }

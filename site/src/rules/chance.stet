@@ -35,6 +35,18 @@ pub spec fn is_in_time(parcel: Parcel, moment: Int) -> Bool {
   parcel.earliest is none or moment < (day_for(date) + 1) * minutes_a_day
 }
 
+spec fn has_chances(
+  found: [Chance],
+  point: Point,
+  parcel: Parcel,
+  delivery: Int,
+  visit: Visit,
+) -> Bool {
+  every day: Int {
+    if can_collect(point, parcel, delivery, visit, day) { found.has(Chance { visit, day }) }
+  }
+}
+
 pub fn chances(point: Point, parcel: Parcel, delivery: Int, visits: [Visit]) -> List<Chance> {
   claim every chance in result {
     visits.has(chance.visit) and can_collect(point, parcel, delivery, chance.visit, chance.day)
@@ -47,10 +59,19 @@ pub fn chances(point: Point, parcel: Parcel, delivery: Int, visits: [Visit]) -> 
   }
 
   var found = List<Chance>()
-  for visit in visits {
+  for at, visit in visits {
+    invariant every done in visits[..at] { has_chances(found, point, parcel, delivery, done) }
+
     // A journey may get to the door a day or more after its trip began.
     lag = day_of(visit.arrives)
-    for day in delivery - lag..=point.last_day(delivery) - lag {
+    for day in delivery - lag..point.last_day(delivery) - lag + 1 {
+      invariant every done in visits[..at] { has_chances(found, point, parcel, delivery, done) }
+      invariant every before: Int {
+        if before < day and can_collect(point, parcel, delivery, visit, before) {
+          found.has(Chance { visit, day: before })
+        }
+      }
+
       chance = Chance { visit, day }
       if works(point, parcel, delivery, chance) { found.push(chance) }
     }
@@ -95,6 +116,19 @@ pub fn best_chance(point: Point, parcel: Parcel, delivery: Int, visits: [Visit])
     .min_by(chance => (chance.visit.detour, chance.visit.carry, chance.moment()))
 }
 
+pub spec fn costs_the_same(chance: Chance?, other: Chance?) -> Bool {
+  chance?.visit.detour == other?.visit.detour and chance?.visit.carry == other?.visit.carry
+}
+
+// Allowing for a late parcel changes no day's detour or carry.
+pub proof fn a_day_is_judged_alone(point: Point, parcel: Parcel, delivery: Int, visits: [Visit]) {
+  spec late = Parcel { ..parcel, may_be_late: true }
+  claim costs_the_same(
+    best_chance(point, parcel, delivery, visits),
+    best_chance(point, late, delivery, visits),
+  )
+}
+
 // If every week is alike, an earliest date only moves the best chance by whole weeks.
 pub proof fn a_date_alone_changes_nothing(
   point: Point,
@@ -105,8 +139,9 @@ pub proof fn a_date_alone_changes_nothing(
   visits: [Visit],
 ) {
   require parcel.earliest is none, parcel.needed_by is none
-  require weekday_of(delivery) == weekday_of(dated_delivery)
   require every visit in visits { visit.journey.dates == :all_but([]) }
+  require parcel.deliveries().has(delivery), weekday_of(delivery) == weekday_of(dated_delivery)
+  require Parcel { ..parcel, earliest: date }.deliveries().has(dated_delivery)
 
   spec dated = Parcel { ..parcel, earliest: date }
   spec shift = dated_delivery - delivery
@@ -138,7 +173,8 @@ proof fn weeks_are_alike(
   shift: Int,
 ) {
   require parcel.needed_by is none, moved == Parcel { ..parcel, earliest: moved.earliest }
-  require shift.floor_mod(7) == 0
+  require shift.floor_mod(7) == 0, parcel.deliveries().has(delivery)
+  require moved.deliveries().has(delivery + shift)
   require visit.journey.dates == :all_but([]), can_collect(point, parcel, delivery, visit, day)
   claim can_collect(point, moved, delivery + shift, visit, day + shift)
 

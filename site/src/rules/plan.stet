@@ -6,7 +6,7 @@ import ./calendar { Date, DaysOff, day_for, is_off }
 import ./chance { can_collect, is_in_time }
 import ./onward { followed_by_date, followed_home, is_followed, is_followed_by_date, last_journeys }
 import ./point { Parcel, Point, latest_delivery, longest_hold }
-import ./ranking { Offer, is_possible, rank }
+import ./ranking { Offer, is_possible, late_days_never_help, offer_from, rank }
 import ./size { centimeters }
 import ./trip { Journey, Trip, comes_home, is_counted }
 import ./visit { visit_to }
@@ -97,7 +97,9 @@ proof fn keeps_days_off(plan: Plan, journey: Journey, day: Int) {
 }
 
 spec fn is_in_reach(journey: Journey, parcel: Parcel, day: Int) -> Bool {
-  parcel.first_day() - journey.longest_lag() <= day <= parcel.first_day() + latest_delivery + longest_hold
+  parcel.first_day() - journey.longest_lag()
+    <= day
+    <= parcel.first_day() + latest_delivery + longest_hold
 }
 
 // With days off, only the days that are in reach are searched. That loses her no chance.
@@ -274,6 +276,32 @@ pub fn Plan.offers(self, points: [Point]) -> List<Offer> {
   }
 
   offers
+}
+
+// Ticking "It may be a day late" never adds a point to the list, or makes its figures smaller.
+pub proof fn ticking_never_helps(plan: Plan, points: [Point]) {
+  spec ticked = Plan { ..plan, parcel: Parcel { ..plan.parcel, may_be_late: true } }
+  claim every after in ticked.offers(points) {
+    any before in plan.offers(points) {
+      before.point == after.point and before.detour <= after.detour and before.carry <= after.carry
+    }
+  }
+
+  prove ticked.journeys() == plan.journeys()
+  spec journeys = plan.journeys()
+  prove every point in points {
+    if offer_from(point, ticked.parcel, journeys) is some(after) {
+      offer_from(point, plan.parcel, journeys) is some(before)
+        and before.detour <= after.detour
+        and before.carry <= after.carry
+    }
+  } by {
+    late_days_never_help(point, plan.parcel, journeys)
+  }
+
+  prove every after in rank(points, ticked.parcel, journeys) {
+    any before in rank(points, plan.parcel, journeys) { before.point == after.point }
+  }
 }
 
 // Advice names its trip by the id, so no two trips may share one.

@@ -53,7 +53,10 @@ pub fn Parcel.due_on(self, weekday: Weekday) -> Int {
   @first_day() + (Int(weekday) - @first_day()).floor_mod(7)
 }
 
+// A delivery day on which it isn't due is marked as a late one.
 pub fn Parcel.is_due_on(self, day: Int) -> Bool {
+  claim result == (@first_day() <= day < @first_day() + 7 and @delivery_days.has(weekday_of(day)))
+
   @delivery_days.any(weekday => @due_on(weekday) == day)
 }
 
@@ -79,11 +82,35 @@ fn Parcel.late_on(self, weekday: Weekday) -> Int {
 pub fn Parcel.deliveries(self) -> List<Int> {
   claim every day: Int { result.has(day) == might_come_on(self, day) }
   claim every day in result { @first_day() <= day <= @first_day() + latest_delivery }
+  claim result.is_empty() == @delivery_days.is_empty()
   claim every i in 1..result.size { result[i - 1] < result[i] }
 
   List.filled_by(latest_delivery + 1, i => @first_day() + i).filter(day => {
     @is_due_on(day) or (@may_be_late and @delivery_days.any(weekday => @late_on(weekday) == day))
   })
+}
+
+// An earliest date only moves its delivery days by whole weeks, though it may give one twice.
+pub proof fn a_date_keeps_its_weekdays(parcel: Parcel, date: Date) {
+  require parcel.earliest is none
+
+  spec dated = Parcel { ..parcel, earliest: date }
+  claim every day in dated.deliveries() { parcel.deliveries().has(Int(weekday_of(day))) }
+  claim every day in parcel.deliveries() {
+    any moved in dated.deliveries() { weekday_of(moved) == weekday_of(day) }
+  }
+
+  prove every weekday in parcel.delivery_days {
+    dated.deliveries().has(dated.due_on(weekday))
+      and (not parcel.may_be_late or dated.deliveries().has(dated.late_on(weekday)))
+  }
+
+  prove every day in parcel.deliveries() {
+    any weekday in parcel.delivery_days {
+      weekday_of(day) == weekday
+        or (parcel.may_be_late and weekday_of(day) == weekday_of(dated.late_on(weekday)))
+    }
+  }
 }
 
 // The last day on which it's any use to her.

@@ -1,5 +1,7 @@
 // Which points are listed, and in what order.
-import ./chance { Chance, best_chance, can_collect, is_no_worse }
+import ./chance {
+  Chance, best_chance, can_collect, is_no_worse, costs_the_same, a_day_is_judged_alone,
+}
 import ./point { Parcel, Point, has_room_for }
 import ./trip { Journey }
 import ./visit { Visit, is_plausible, visit_to, visits_to }
@@ -105,6 +107,41 @@ pub fn offer_from(point: Point, parcel: Parcel, journeys: [Journey]) -> Offer? {
   Offer { point, pickups, detour, carry }
 }
 
+// Allowing for a late parcel only adds days to those that a point is judged by.
+pub proof fn late_days_never_help(point: Point, parcel: Parcel, journeys: [Journey]) {
+  spec late = Parcel { ..parcel, may_be_late: true }
+  claim if offer_from(point, late, journeys) is some(after) {
+    offer_from(point, parcel, journeys) is some(before)
+      and before.detour <= after.detour
+      and before.carry <= after.carry
+  }
+
+  spec visits = visits_to(point.corner, journeys)
+  prove every day in parcel.deliveries() { late.deliveries().has(day) }
+  prove every day in parcel.deliveries() {
+    costs_the_same(best_chance(point, parcel, day, visits), best_chance(point, late, day, visits))
+  } by {
+    a_day_is_judged_alone(point, parcel, day, visits)
+  }
+
+  if offer_from(point, late, journeys) is some(after) {
+    prove every day in parcel.deliveries() {
+      any pickup in after.pickups { pickup.delivery == day }
+    }
+
+    prove every day in parcel.deliveries() {
+      best_chance(point, parcel, day, visits) is some(best)
+        and best.visit.detour <= after.detour
+        and best.visit.carry <= after.carry
+    }
+
+    prove qualifies(point, parcel, journeys)
+    if offer_from(point, parcel, journeys) is some(before) {
+      prove every pickup in before.pickups { parcel.deliveries().has(pickup.delivery) }
+    }
+  }
+}
+
 // Every point that qualifies, with the smallest detour first. Ties go to the shorter carry.
 pub fn rank(points: [Point], parcel: Parcel, journeys: [Journey]) -> List<Offer> {
   claim is_permutation(result, points.filter_map(point => offer_from(point, parcel, journeys)))
@@ -112,6 +149,7 @@ pub fn rank(points: [Point], parcel: Parcel, journeys: [Journey]) -> List<Offer>
     points.has(offer.point) and qualifies(offer.point, parcel, journeys)
   }
 
+  claim every offer in result { offer_from(offer.point, parcel, journeys) == offer }
   claim every offer in result { is_right(offer, parcel, journeys) }
   claim every point in points {
     if qualifies(point, parcel, journeys) { result.any(offer => offer.point == point) }
