@@ -8,7 +8,7 @@ import ../town/points { points }
 import ../town/routes { distance }
 import ./calendar { Date, DaysOff, day_for }
 import ./chance { Chance }
-import ./obstacle { Obstacle, obstacle_at, weekly_calls }
+import ./obstacle { Obstacle, weekly_calls }
 import ./plan { Plan, example }
 import ./point { Parcel, Point }
 import ./samples { date, january }
@@ -281,9 +281,9 @@ fn days_missed(calls: [Call], point: Point, parcel: Parcel) -> List<Int> {
 
 fn expect_agreement(plan: Plan) {
   expect ranked(plan) == modeled(plan)
-  (journeys, usual) = (plan.journeys(), plan.usual_journeys())
+  journeys = plan.journeys()
   for point in points {
-    expect obstacle_at(point, plan.parcel, journeys, usual) == modeled_obstacle(point, plan)
+    expect plan.obstacle(point, journeys) == modeled_obstacle(point, plan)
   }
 }
 

@@ -4,8 +4,8 @@ import ./hours { is_open, is_open_at }
 import ./point { Parcel, Point, has_room_for }
 import ./ranking { has_chance, offer_from, qualifies }
 import ./trip { Journey }
-import ./visit { Visit, visits_to }
-import ./week { minutes_a_day, weekday_of }
+import ./visit { Visit, minute_at_door, visits_to }
+import ./week { Weekday, minutes_a_day, weekday_of }
 
 pub type Obstacle =
   | no_trips
@@ -22,12 +22,16 @@ pub type Obstacle =
   // on one of these days. The others are all judged as if she'd given no such date.
   | too_late(List<Int>)
 
-spec fn is_ever_open(point: Point, visits: [Visit]) -> Bool {
-  any visit in visits {
-    any day: Int {
-      visit.journey.days.has(weekday_of(day))
-        and is_open_at(point.hours, day * minutes_a_day + visit.arrives)
-    }
+// A call somewhere along the journey, on one of its weekdays, would find the door open.
+pub spec fn finds_open(journey: Journey, point: Point) -> Bool {
+  any leg in 0..journey.stops.size - 1 {
+    is_ever_open(point, journey.days, minute_at_door(point.corner, journey, leg))
+  }
+}
+
+spec fn is_ever_open(point: Point, days: [Weekday], arrives: Int) -> Bool {
+  any day: Int {
+    days.has(weekday_of(day)) and is_open_at(point.hours, day * minutes_a_day + arrives)
   }
 }
 
@@ -47,7 +51,11 @@ pub fn obstacle_at(
   claim if result is some(:no_delivery_day) { parcel.delivery_days.is_empty() }
   claim if result is some(:too_big) { not has_room_for(point, parcel.size) }
   claim if result is some(:always_closed) {
-    not is_ever_open(point, visits_to(point.corner, usual))
+    every journey in usual { not finds_open(journey, point) }
+  }
+
+  claim if result is some(:too_far_to_carry | :sent_back(_)) {
+    any journey in usual { finds_open(journey, point) }
   }
 
   claim if result is some(:too_far_to_carry) {
@@ -88,7 +96,7 @@ pub fn obstacle_at(
   if usual.is_empty() { return :no_trips }
   if parcel.delivery_days.is_empty() { return :no_delivery_day }
   if not point.takes(parcel.size) { return :too_big }
-  if not opens_for_any(point, visits_to(point.corner, usual)) { return :always_closed }
+  if not opens_for_any(point, usual) { return :always_closed }
   unlimited = Parcel { ..unhurried, carry_limit: none }
   if offer_from(point, unlimited, journeys) is not none { return :too_far_to_carry }
   prove any day in unlimited.deliveries() { not has_chance(point, unlimited, day, journeys) }
@@ -109,10 +117,16 @@ fn days_missed(point: Point, parcel: Parcel, journeys: [Journey]) -> List<Int> {
   parcel.deliveries().filter(day => best_chance(point, parcel, day, visits) is none)
 }
 
-fn opens_for_any(point: Point, visits: [Visit]) -> Bool {
-  claim result == is_ever_open(point, visits)
+fn opens_for_any(point: Point, journeys: [Journey]) -> Bool {
+  claim result == any journey in journeys { finds_open(journey, point) }
 
-  weekly_calls(visits).any(call => is_open(point.hours, call.moment()))
+  visits_to(point.corner, journeys).any(visit => opens_for(point, visit))
+}
+
+fn opens_for(point: Point, visit: Visit) -> Bool {
+  claim result == is_ever_open(point, visit.journey.days, visit.arrives)
+
+  visit.journey.days.any(day => is_open(point.hours, Int(day) * minutes_a_day + visit.arrives))
 }
 
 // Each visit on each day of one week that it could be made, whether or not the door is open.

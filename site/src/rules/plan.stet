@@ -4,12 +4,13 @@ import ../town/corners { Corner }
 import ../town/routes { distance }
 import ./calendar { Date, DaysOff, day_for, is_off }
 import ./chance { can_collect, is_in_time }
+import ./obstacle { Obstacle, finds_open, obstacle_at }
 import ./onward { followed_by_date, followed_home, is_followed, is_followed_by_date, last_journeys }
 import ./point { Parcel, Point, latest_delivery, longest_hold }
 import ./ranking { Offer, is_possible, late_days_never_help, offer_from, rank }
 import ./size { centimeters }
 import ./trip { Journey, Trip, comes_home, is_counted }
-import ./visit { visit_to }
+import ./visit { minute_at_door, visit_to }
 import ./week { are_same_days, clock, in_week_order, is_in_week_order, weekday_of, workdays }
 
 // `days_off` are those for all trips.
@@ -66,9 +67,20 @@ spec fn includes(days_off: [DaysOff], day: Int) -> Bool {
 // The journeys of her usual week, each by itself.
 pub fn Plan.usual_journeys(self) -> List<Journey> {
   claim result.is_empty() == every trip in @trips { not is_counted(trip, @home) }
+  claim every journey in result {
+    any trip in @trips {
+      any own in trip.journeys(@home) { journey == in_every_week(own) }
+    }
+  }
+
+  claim every trip in @trips {
+    every own in trip.journeys(@home) { result.has(in_every_week(own)) }
+  }
 
   @trips.flat_map(trip => Trip { ..trip, days_off: [] }.journeys(@home))
 }
+
+spec fn in_every_week(journey: Journey) -> Journey { Journey { ..journey, dates: :all_but([]) } }
 
 // It's the way out or the way back of one of her trips, with the stops that the box goes on to.
 pub spec fn is_her_journey(plan: Plan, journey: Journey) -> Bool {
@@ -302,6 +314,42 @@ pub proof fn ticking_never_helps(plan: Plan, points: [Point]) {
   prove every after in rank(points, ticked.parcel, journeys) {
     any before in rank(points, plan.parcel, journeys) { before.point == after.point }
   }
+}
+
+// One of her trips would find the door open, out or back, in a week when it isn't off.
+spec fn usually_finds_open(plan: Plan, point: Point) -> Bool {
+  any trip in plan.trips {
+    any journey in trip.journeys(plan.home) { finds_open(journey, point) }
+  }
+}
+
+proof fn dates_move_no_call(journey: Journey, point: Point) {
+  claim finds_open(journey, point) == finds_open(in_every_week(journey), point)
+
+  prove every leg in 0..journey.stops.size - 1 {
+    minute_at_door(point.corner, journey, leg)
+      == minute_at_door(point.corner, in_every_week(journey), leg)
+  }
+}
+
+// The reason that the page shows. It's given her journeys, which are too slow to work out again for
+// each point.
+pub fn Plan.obstacle(self, point: Point, journeys: [Journey]) -> Obstacle? {
+  claim result == obstacle_at(point, @parcel, journeys, @usual_journeys())
+
+  // "Closed whenever you'd get there" is true of her own trips, whatever her days off.
+  claim if result is some(:always_closed) { not usually_finds_open(self, point) }
+
+  // Nor is the carry or the holding blamed for a door that she'd never find open.
+  claim if result is some(:too_far_to_carry | :sent_back(_)) { usually_finds_open(self, point) }
+
+  prove every own: Journey {
+    finds_open(own, point) == finds_open(in_every_week(own), point)
+  } by {
+    dates_move_no_call(own, point)
+  }
+
+  obstacle_at(point, @parcel, journeys, @usual_journeys())
 }
 
 // Advice names its trip by the id, so no two trips may share one.

@@ -30,6 +30,12 @@ pub spec fn is_plausible(visit: Visit, point: Corner) -> Bool {
     and visit.carry >= distance(point, home)
 }
 
+// The minute in which she'd be at the door, if she called straight after stop number `leg`.
+pub spec fn minute_at_door(point: Corner, journey: Journey, leg: Int) -> Int {
+  meters = meters_along(journey.stops[..leg + 1] + [point])
+  journey.leaves + meters.floor_div(journey.pace.meters_a_minute)
+}
+
 spec fn is_call_on(visit: Visit, point: Corner, journeys: [Journey]) -> Bool {
   journeys.has(visit.journey)
     and 0 <= visit.leg < visit.journey.stops.size - 1
@@ -40,6 +46,14 @@ spec fn has_calls(visits: [Visit], point: Corner, journey: Journey, legs: Int) -
   every leg in 0..legs { visits.has(visit_to(point, journey, leg)) }
 }
 
+spec fn has_times(visits: [Visit], point: Corner, journey: Journey, legs: Int) -> Bool {
+  every leg in 0..legs {
+    any visit in visits {
+      visit.journey == journey and visit.arrives == minute_at_door(point, journey, leg)
+    }
+  }
+}
+
 // Every way to call at `point` on one of the journeys.
 pub fn visits_to(point: Corner, journeys: [Journey]) -> List<Visit> {
   claim every journey in journeys {
@@ -48,17 +62,25 @@ pub fn visits_to(point: Corner, journeys: [Journey]) -> List<Visit> {
 
   claim every visit in result { is_call_on(visit, point, journeys) }
   claim every visit in result { is_plausible(visit, point) }
+  claim every visit in result {
+    visit.arrives == minute_at_door(point, visit.journey, visit.leg)
+  }
+
+  claim every journey in journeys { has_times(result, point, journey, journey.stops.size - 1) }
 
   var visits = List<Visit>()
   for at, journey in journeys {
     // The proof is found without the invariants, but only by a long search.
     invariant every visit in visits { is_call_on(visit, point, journeys) }
     invariant every done in journeys[..at] { has_calls(visits, point, done, done.stops.size - 1) }
+    invariant every done in journeys[..at] { has_times(visits, point, done, done.stops.size - 1) }
 
     for leg in 0..journey.stops.size - 1 {
       invariant every visit in visits { is_call_on(visit, point, journeys) }
       invariant every done in journeys[..at] { has_calls(visits, point, done, done.stops.size - 1) }
+      invariant every done in journeys[..at] { has_times(visits, point, done, done.stops.size - 1) }
       invariant has_calls(visits, point, journey, leg)
+      invariant has_times(visits, point, journey, leg)
 
       visits.push(visit_to(point, journey, leg))
     }
@@ -78,6 +100,7 @@ pub fn visit_to(point: Corner, journey: Journey, leg: Int) -> Visit {
   spec minutes = result.arrives - journey.leaves
   spec speed = journey.pace.meters_a_minute
   claim minutes * speed <= meters_along(to_door) < (minutes + 1) * speed
+  claim result.arrives == minute_at_door(point, journey, leg)
   claim minutes >= 0 and day_of(result.arrives) <= journey.longest_lag()
 
   // The detour is how much longer the whole journey gets.

@@ -1,7 +1,7 @@
 // Her plan, which is saved in the browser, and the ranking that follows from it.
 import storage
 import extra/undo
-import ../rules/obstacle { Obstacle, obstacle_at }
+import ../rules/obstacle { Obstacle }
 import ../rules/plan { Marker, Plan, example, read_plan }
 import ../rules/point { Point }
 import ../town/corners { Corner }
@@ -38,9 +38,7 @@ pub live offers = @plan.offers(points)
 pub live can_undo = @history.can_undo()
 pub live can_redo = @history.can_redo()
 
-pub fn obstacle(point: Point) -> Obstacle? {
-  obstacle_at(point, @plan.parcel, @journeys, @usual_journeys)
-}
+pub fn obstacle(point: Point) -> Obstacle? { @plan.obstacle(point, @journeys) }
 
 // Every change is saved at once, and is one step for Undo. Keys that are typed one after another
 // in the same `field` share a step, and if they end where they began, they leave none.
