@@ -35,18 +35,6 @@ pub spec fn is_in_time(parcel: Parcel, moment: Int) -> Bool {
   parcel.earliest is none or moment < (day_for(date) + 1) * minutes_a_day
 }
 
-spec fn has_chances(
-  found: [Chance],
-  point: Point,
-  parcel: Parcel,
-  delivery: Int,
-  visit: Visit,
-) -> Bool {
-  every day: Int {
-    if can_collect(point, parcel, delivery, visit, day) { found.has(Chance { visit, day }) }
-  }
-}
-
 pub fn chances(point: Point, parcel: Parcel, delivery: Int, visits: [Visit]) -> List<Chance> {
   claim every chance in result {
     visits.has(chance.visit) and can_collect(point, parcel, delivery, chance.visit, chance.day)
@@ -59,13 +47,10 @@ pub fn chances(point: Point, parcel: Parcel, delivery: Int, visits: [Visit]) -> 
   }
 
   var found = List<Chance>()
-  for at, visit in visits {
-    invariant every done in visits[..at] { has_chances(found, point, parcel, delivery, done) }
-
+  for visit in visits {
     // A journey may get to the door a day or more after its trip began.
     lag = day_of(visit.arrives)
     for day in delivery - lag..point.last_day(delivery) - lag + 1 {
-      invariant every done in visits[..at] { has_chances(found, point, parcel, delivery, done) }
       invariant every before: Int {
         if before < day and can_collect(point, parcel, delivery, visit, before) {
           found.has(Chance { visit, day: before })

@@ -10,7 +10,7 @@ import ./point { Parcel, Point, latest_delivery, longest_hold }
 import ./ranking { Offer, is_possible, late_days_never_help, offer_from, rank }
 import ./size { centimeters }
 import ./trip { Journey, Trip, comes_home, is_counted }
-import ./visit { minute_at_door, visit_to }
+import ./visit { visit_to }
 import ./week { are_same_days, clock, in_week_order, is_in_week_order, weekday_of, workdays }
 
 // `days_off` are those for all trips.
@@ -299,7 +299,6 @@ pub proof fn ticking_never_helps(plan: Plan, points: [Point]) {
     }
   }
 
-  prove ticked.journeys() == plan.journeys()
   spec journeys = plan.journeys()
   prove every point in points {
     if offer_from(point, ticked.parcel, journeys) is some(after) {
@@ -323,15 +322,6 @@ spec fn usually_finds_open(plan: Plan, point: Point) -> Bool {
   }
 }
 
-proof fn dates_move_no_call(journey: Journey, point: Point) {
-  claim finds_open(journey, point) == finds_open(in_every_week(journey), point)
-
-  prove every leg in 0..journey.stops.size - 1 {
-    minute_at_door(point.corner, journey, leg)
-      == minute_at_door(point.corner, in_every_week(journey), leg)
-  }
-}
-
 // The reason that the page shows. It's given her journeys, which are too slow to work out again for
 // each point.
 pub fn Plan.obstacle(self, point: Point, journeys: [Journey]) -> Obstacle? {
@@ -345,8 +335,6 @@ pub fn Plan.obstacle(self, point: Point, journeys: [Journey]) -> Obstacle? {
 
   prove every own: Journey {
     finds_open(own, point) == finds_open(in_every_week(own), point)
-  } by {
-    dates_move_no_call(own, point)
   }
 
   obstacle_at(point, @parcel, journeys, @usual_journeys())

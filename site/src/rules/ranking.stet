@@ -101,7 +101,6 @@ pub fn offer_from(point: Point, parcel: Parcel, journeys: [Journey]) -> Offer? {
     pickups.push(Pickup { delivery, chance: try best_chance(point, parcel, delivery, visits) })
   }
 
-  prove every delivery in parcel.deliveries() { has_chance(point, parcel, delivery, journeys) }
   detour = try pickups.map(pickup => pickup.chance.visit.detour).max()
   carry = try pickups.map(pickup => pickup.chance.visit.carry).max()
   Offer { point, pickups, detour, carry }
