@@ -43,7 +43,7 @@ Where the brief is silent, the page decides as follows.
   on that day anyway. The reasons and the map's caption don't mark them.
   - With dates, a weekday can have two rows. If it's due on Tue 12 or Mon 18 Jan, Tue 19 Jan is a late day.
   - Without dates, the rows run from Monday to Sunday, so a parcel that slips from the weekend is first.
-  - If the row that you chose goes, the map shows another of that weekday, or else the worst day.
+  - If the row that you chose goes, the map shows the first of that weekday, or else the worst day.
 - **Typing a date.** It counts once you finish its year, empty the field, press Enter or leave, and a
   date from the calendar counts at once. One that's refused or half-typed changes nothing.
 - **Days off** run from a first to a last date, both included, for all trips or for one. They may
@@ -114,16 +114,18 @@ are about calls that return. They run from the plan to the list that `Plan.offer
   its time has come and you've got there (trip.stet, plan.stet).
 - With days off, they're searched on just the dates that you make them, among those that could be of
   use. No other date could give you a chance. Without an earliest date, no days off count (plan.stet).
-- Each delivery day is the first such weekday on or after the earliest date, and the advice is in that
-  order (point.stet, ranking.stet).
+- The delivery days are just the first of each pressed weekday on or after the earliest date and, if
+  the box is ticked, the days that those slip to. The advice has each once, in order (point.stet,
+  ranking.stet). `Parcel.is_due_on`, which leaves a row unmarked, is true just of the former.
+- Ticking the box never adds a point to the list, or makes a point's detour or carry smaller (plan.stet).
 - A point is listed exactly when the box fits, there's a delivery day, and each one has a chance. A
   chance is a call, between two stops of a journey that's made that day, when the parcel has come and
   hasn't been sent back, the door is open, it's by the end of any "Need it by" date that counts, and the
   carry is within your limit (ranking.stet, chance.stet).
 - No pickup that's advised is on a trip that's off, or after the date that you need it (plan.stet).
-- With no days off or "Need it by", an earliest date changes none of your journeys. At each point, each
-  delivery day then has a chance just if it had one, with the same detour, carry and time of the week
-  (plan.stet, chance.stet).
+- With no days off or "Need it by", an earliest date changes none of your journeys, and the delivery
+  days fall on the same weekdays, late ones included. At each point, each then has a chance just if it
+  had one, with the same detour, carry and time of the week (plan.stet, point.stet, chance.stet).
 - A detour is how much longer the journey is with the call than without, and is never negative
   (visit.stet).
 - Once a trip is over, the box goes on with just the journeys that the rule for the carry gives for
@@ -142,6 +144,9 @@ are about calls that return. They run from the plan to the list that `Plan.offer
   delivery days that have no chance, and no others. For one at least, a longer carry wouldn't help.
   "Too late" is given exactly when only your date rules the point out, and names just the days that have
   no chance in time. The other reasons are true without that date (obstacle.stet).
+- "Closed whenever you'd get there" is true of your own trips: no call on any of them, out or back, on any
+  of its weekdays, would find the door open, even with no days off. "Sent back" and "too far" are only
+  given if one would. That's claimed of `Plan.obstacle`, which gives the page its reasons (plan.stet).
 - `Plan.skips_a_trip`, which marks the squares, is true just when a counted trip is off on one of its days.
 - The time at the door is the journey's start plus the time to cover the distance to the door
   (visit.stet). The door counts as open just when that time is within its hours, even those that run
@@ -162,16 +167,19 @@ shortened by going by a third corner. They also take the numbering of dates as g
 - That those distances follow the streets. For every pair of corners, the route keeps to the streets
   and there's no shorter one (town/routes.tests).
 - That every date from 2000 to 2099 is numbered in turn, and has its own weekday (rules/calendar.tests).
-- That "always closed" and the chart are given your usual week, and that an earliest date alone leaves
-  the order of the whole list as it was (rules/model.tests, dates.tests).
+- That the chart is given your usual week, that the other reasons are given the journeys that you really
+  make, and that an earliest date alone leaves the order of the whole list as it was (dates.tests,
+  rules/model.tests).
+- That ticking the box changes nothing else in the plan, and is saved, undone and shared between tabs
+  (late.tests, sessions.tests).
 - The two speeds, which reason is given when several are true, and the order of calls or points that
   tie in all that's named above. The ranking, each day's advice and the reasons are compared with a
   slow, separate model on generated weeks, including ones whose trips lead on from one another, and
-  ones with dates and days off (rules/model.tests). It shares the town with the real code.
-- That the page shows the saved plan. Twelve seeded sessions of about fifty steps edit, drag, undo,
-  reload and use a second tab, and four of them use dates (sessions.tests). After each step, the saved
-  plan has to be the one that those steps should give. Home, the trips' names and times, the parcel's
-  fields and the days off have to show it.
+  ones with dates, days off and late parcels (rules/model.tests). It shares the town with the real code.
+- That the page shows the saved plan. Fifteen seeded sessions of about fifty steps edit, drag, undo,
+  reload and use a second tab, and seven of them use dates, three with a late parcel (sessions.tests).
+  After each step, the saved plan has to be the one that those steps should give. Home, the trips' names
+  and times, the parcel's fields and the days off have to show it.
   The shortlist, the table, the advice and the route have to be the model's for that plan, in the page's
   own wording (readback.tests).
 - That a tab that missed a save keeps the other's work, and that adding a trip never panics
