@@ -106,72 +106,82 @@ Where the brief is silent, the page decides as follows.
 
 ## What's proved
 
-These hold for any plan and any points. The claims are in site/src/rules and town/routes.stet, and
-are about calls that return. They run from the plan to the list that `Plan.offers` gives the page.
+These hold for any plan and any points. The claims are in site/src/rules and town/routes.stet.
 
-- The journeys that are searched are just your counted trips, out and back, each with its own days,
-  pace and stops. The way out starts when you said. The way back starts in the first minute at which
-  its time has come and you've got there (trip.stet, plan.stet).
-- With days off, they're searched on just the dates that you make them, among those that could be of
-  use. No other date could give you a chance. Without an earliest date, no days off count (plan.stet).
-- The delivery days are just the first of each pressed weekday on or after the earliest date and, if
-  the box is ticked, the days that those slip to. The advice has each once, in order (point.stet,
-  ranking.stet). `Parcel.is_due_on`, which leaves a row unmarked, is true just of the former.
-- Ticking the box never adds a point to the list, or makes a point's detour or carry smaller (plan.stet).
-- A point is listed exactly when the box fits, there's a delivery day, and each one has a chance. A
-  chance is a call, between two stops of a journey that's made that day, when the parcel has come and
-  hasn't been sent back, the door is open, it's by the end of any "Need it by" date that counts, and the
-  carry is within your limit (ranking.stet, chance.stet).
-- No pickup that's advised is on a trip that's off, or after the date that you need it (plan.stet).
-- With no days off or "Need it by", an earliest date changes none of your journeys, and the delivery
-  days fall on the same weekdays, late ones included. At each point, each then has a chance just if it
-  had one, with the same detour, carry and time of the week (plan.stet, point.stet, chance.stet).
-- A detour is how much longer the journey is with the call than without, and is never negative
-  (visit.stet).
-- Once a trip is over, the box goes on with just the journeys that the rule for the carry gives for
-  that day, none of which is off, and working them out always ends. With no days off, that's worked out
-  for one week, which stands for them all (onward.stet, plan.stet).
-- A carry is the length of the way from the door, by the rest of the trip and those journeys, to the
-  first stop at home. Going straight home is assumed exactly when there's no such stop, and then from
-  the last one. A carry is never less than the distance from the door to home, and no pickup that's
-  advised takes it past your limit (visit.stet, plan.stet).
-- A box never goes on from a trip that ends at home. If they all do, and no days off count, each is
-  searched as it would be alone (onward.stet, plan.stet).
-- Each pickup that's advised is a chance. No other for that day has a smaller detour, or the same
-  detour and a shorter carry, or the same of both and an earlier time. A point's detour and carry are
-  the largest among its pickups, and the list is in that order.
-- A point has a reason exactly when it isn't listed, and the reason is true. "Sent back" names all the
-  delivery days that have no chance, and no others. For one at least, a longer carry wouldn't help.
-  "Too late" is given exactly when only your date rules the point out, and names just the days that have
-  no chance in time. The other reasons are true without that date (obstacle.stet).
-- "Closed whenever you'd get there" is true of your own trips: no call on any of them, out or back, on any
-  of its weekdays, would find the door open, even with no days off. "Sent back" and "too far" are only
-  given if one would. That's claimed of `Plan.obstacle`, which gives the page its reasons (plan.stet).
-- `Plan.skips_a_trip`, which marks the squares, is true just when a counted trip is off on one of its days.
-- The time at the door is the journey's start plus the time to cover the distance to the door
-  (visit.stet). The door counts as open just when that time is within its hours, even those that run
-  past midnight (hours.stet).
-- A box is said to fit just when one of its six orientations does (size.stet).
-- `Plan.move` moves Home or one stop, and changes nothing else. `Plan.add_trip` adds one trip, with
-  an id of its own and no days off, and changes nothing else. `Plan.add_days_off` adds them for the
-  trip that's named, or for all, and changes nothing else.
-- `read_plan` accepts any saved text that decodes as a plan. In its answer no two trips share an id,
-  and days are in order without repeats. Nothing else differs from what was saved (plan.stet).
+They're about the answers that the rules give for a plan. That your edits make the right plan, and that
+the page shows those answers, is only tested. That includes "When to collect" and the reasons: they use
+the proved rules, but it's only tested that the page hands them the trips that you really make.
 
-The proofs take the town's table of distances as given. The build checks, for all corners, that a
-distance is the same both ways, is zero only from a corner to itself, is at most 5 km, and is never
-shortened by going by a third corner. They also take the numbering of dates as given.
+**Your trips** (trip.stet, plan.stet)
+
+- The page searches just your counted trips, out and back, each with its own days, pace and stops.
+- The way out starts when you said. The way back starts as soon as its time has come and you've got there.
+- A trip is left out on your days off, and no date that could give you a chance is missed. Without an
+  earliest date, no days off count.
+- A day counts as one on which you skip a trip just when a counted trip would have set out, and is off.
+
+**Delivery days** (point.stet, plan.stet, chance.stet)
+
+- They're just the first of each pressed weekday on or after the earliest date and, if "It may be a day
+  late" is ticked, the days that those slip to. A day counts as late just when the parcel isn't due on it.
+- Ticking that box never adds a point to the list, or makes a point's detour or carry smaller.
+- An earliest date, with no days off or "Need it by", leaves the delivery days on the same weekdays. At
+  each point, each has a chance just if it had one, with the same detour, carry and time of the week.
+
+**The list and the advice** (ranking.stet, chance.stet, visit.stet, hours.stet, size.stet)
+
+- A point is listed exactly when the parcel fits, there's a delivery day, and each one has a chance.
+- A chance is a call between two stops of a trip that you make that day. The parcel has come and hasn't
+  been sent back, the door is open, the carry is within your limit, and you're at the door by the end of
+  any "Need it by" date that counts.
+- You're at the door after the time that it takes to get there, detour included. It counts as open just
+  when that's within its hours, even those that run past midnight.
+- A parcel fits a compartment just when one of its six orientations does.
+- A detour is how much longer the journey is with the call than without, and is never negative.
+- A listed point has one pickup for each delivery day, in order. It's that day's chance with the smallest
+  detour, then the shortest carry, then the earliest time. So it's never on a trip that's off.
+- A point's detour and carry are the largest among its pickups. The list is in order of detour, then carry.
+
+**The carry** (visit.stet, onward.stet, plan.stet)
+
+- It's the way from the door, by the rest of the trip and any later journeys, to your first stop at home.
+  It's never less than the distance from the door to home.
+- The later journeys are just those that the rule for the carry gives, and none of them is off. A box never
+  goes on from a trip that ends at home. If no days off count, that's proved for one week, and it's only
+  tested that other weeks are the same.
+- Going straight home is assumed exactly when none of those stops is at home, and then from the last one.
+  Your limit is checked against that assumed way, which may be shorter than the one you take.
+
+**Reasons** (obstacle.stet, plan.stet)
+
+- A point has a reason exactly when it isn't listed, and the reason is true. All but "too late" are judged
+  as if there were no "Need it by".
+- "Closed whenever you'd get there" is true of your own trips: no call on any of them, out or back, would
+  find the door open, even with no days off. "Sent back" and "too far" are only given if one would.
+- "Sent back" names just the delivery days with no chance. For one at least, a longer carry wouldn't help.
+- "Too late" is given exactly when only your "Need it by" date rules the point out, and names just the days
+  with no chance in time.
+
+**Some edits, and saved plans** (plan.stet)
+
+- A dragged marker moves Home or one stop. A new trip gets an id of its own and no days off. New days off
+  go to the trip that's named, or to all. None of these three changes anything else in the plan.
+- Any saved text that decodes as a plan is accepted. Its days are put in order without repeats, and no two
+  of its trips share an id. Nothing else differs from what was saved.
+
+The proofs don't rule out a crash. They take as given the numbering of dates, the earliest one included,
+and the town's table of distances. The build checks that a distance is the same both ways, is zero only
+from a corner to itself, is at most 5 km, and is never shortened by going by a third corner.
 
 ## What's only tested
 
-- That those distances follow the streets. For every pair of corners, the route keeps to the streets
+- That the town's distances follow the streets. For every pair of corners, the route keeps to the streets
   and there's no shorter one (town/routes.tests).
 - That every date from 2000 to 2099 is numbered in turn, and has its own weekday (rules/calendar.tests).
-- That the chart is given your usual week, that the other reasons are given the journeys that you really
-  make, and that an earliest date alone leaves the order of the whole list as it was (dates.tests,
-  rules/model.tests).
-- That ticking the box changes nothing else in the plan, and is saved, undone and shared between tabs
-  (late.tests, sessions.tests).
+- That the hours chart shows your usual week, and that an earliest date alone leaves the order of the whole
+  list as it was (dates.tests, rules/model.tests).
+- That ticking "It may be a day late" changes nothing else in the plan, and is saved, undone and shared
+  between tabs (late.tests, sessions.tests).
 - The two speeds, which reason is given when several are true, and the order of calls or points that
   tie in all that's named above. The ranking, each day's advice and the reasons are compared with a
   slow, separate model on generated weeks, including ones whose trips lead on from one another, and
