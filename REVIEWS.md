@@ -58,3 +58,64 @@ Each of these was seen. They follow README.md or may be deliberate, but could hu
    at 12:00, while she's at Work. For a Tuesday parcel, the Post Office is then first.
 7. **Should a typed day or month survive a reload?** Change the earliest date from the 5th to the 12th by
    typing `0112`, and reload without leaving the field. It's the 5th again.
+
+## 9 January 2027, at dd522e5
+
+A second look at the same code, where the first didn't go. Two more small bugs, on the map and in
+high-contrast mode. The first review's bugs and questions weren't tried again, and the code hasn't changed.
+
+### What was tried
+
+All of it was on the built site, in Chromium. Touch and high contrast were emulated. Day-first dates,
+other browsers and a screen reader are still untried.
+
+- 108 random sessions of 60 clicks, keys and drags, 40 of them by touch, in time zones 8 hours behind UTC
+  and 14 ahead. Each time, Undo led back to the start, Redo led to the end, and a reload showed the same
+  plan, shortlist and table. None logged an error.
+- The map: every corner by mouse and by finger at three widths, each pin by finger, pinching, scrolling,
+  the markers' names, and markers that share a corner.
+- The trip form: the street finder, reordering repeated stops by keyboard, a name typed with an input
+  method, and double clicks on its buttons.
+- Dates that pass through one that doesn't exist as they're typed, as from 31 January to 3 February.
+- Storage that's blocked or full, dark mode, and light and dark high contrast.
+
+### Bugs
+
+1. **A click on a trip's name can move its stop a whole block.** In the example, rename Work to "Work at
+   the hospital", and press Done. On the map, press on the name's first letter, let the pointer slip one
+   pixel, and let go. A tap that slips two pixels does the same on a phone.
+   - Right: nothing changes, as with a still click there, or the same slip on the middle of the name. She
+     hasn't dragged the stop anywhere.
+   - Seen: the stop jumps from Mill Lane & Loom Street to Station Road & Mill Lane, and that's saved. The
+     trip is now 1.36 km and not 1.61 km, and the advice changes from 17:47 to 17:46. At the name's other
+     end, it jumps to Mill Lane & Beacon Road. "Swimming lessons" is long enough too. Undo puts it back.
+2. **In high-contrast mode, the chosen point's name and its time to collect can't be read.** Open the
+   example with `forced-colors: active`, which is what Windows' contrast themes set.
+   - Right: the first card reads "Mill Flowers" and "Carry the box up to 1.22 km", and the first row of
+     "When to collect" reads "Collect Tue 17:47". They're the page's main answer.
+   - Seen: the card's two lines are white on white, and the row's is white on nearly white. In a dark
+     theme they're black on nearly black. Cards and rows that aren't chosen can be read, and so can the
+     map's caption. The hours chart also loses its bars, and its open and closed dots look the same.
+
+### For the owner to decide
+
+Each of these was seen, starting from the example. They may be deliberate, but could hurt a user.
+
+1. **Should a refused side's warning last until that side is put right?** Type `90.25`, Tab, `30`, Tab and
+   `18` for the size. The length goes back to 45, and the warning goes as she types the width. Station
+   Lockers and Green Lockers are then listed, though a 90 cm box fits neither.
+2. **Should "I come back the same way" remember its time?** Untick it for Work, and tick it again. "Start
+   back at" is now 10:00 and not 17:45, and Bridge Books is first, with no detour.
+3. **Should a pinch that starts on a marker zoom the map?** On a phone, put one finger on Home, and spread
+   two. The map doesn't zoom, and Home is moved and saved. A swipe to scroll the page that starts on a
+   stop moves it too. Undo puts either back.
+4. **Should markers that share a corner move together?** Only the top one does.
+   - Make Work one-way, and add a one-way trip from its corner to Home. Drag the ring, and only the second
+     trip moves, so the two no longer meet.
+   - Drag Choir's stop onto Home, and then drag from the middle of Home. The stop moves, and Home stays.
+5. **Should the street finder take a corner's streets in either order?** "Ferry Street & Chapel Road" finds
+   nothing, though "Chapel Road & Ferry Street" is a corner. Nor does "Post Office".
+6. **Should Undo open a trip that she wasn't editing?** Press "Clear all trips", "Add a trip" and Undo twice.
+   Work is back, but open for drawing, so the map shows no route to collect and asks for Work's next corner.
+7. **Should Ctrl+Z work in a time field?** Type a new hour in "Leave at", and press it. Nothing happens,
+   though it works in "Name".
