@@ -11,7 +11,9 @@ import ./ranking { Offer, is_possible, late_days_never_help, offer_from, rank }
 import ./size { centimeters }
 import ./trip { Journey, Trip, comes_home, is_counted }
 import ./visit { visit_to }
-import ./week { are_same_days, clock, in_week_order, is_in_week_order, weekday_of, workdays }
+import ./week {
+  are_same_days, clock, in_week_order, is_in_week_order, minutes_a_day, weekday_of, workdays,
+}
 
 // `days_off` are those for all trips.
 pub data Plan { home: Corner, trips: List<Trip>, parcel: Parcel, days_off: List<DaysOff> = [] }
@@ -236,6 +238,16 @@ pub proof fn a_date_alone_keeps_her_journeys(plan: Plan, date: Date) {
   claim every journey in plan.journeys() { journey.dates == :all_but([]) }
 }
 
+// By `moment`, the van has been on a day that the point opens, and no earlier than the delivery
+// day.
+spec fn van_has_been(point: Point, delivery: Int, moment: Int) -> Bool {
+  any day: Int {
+    delivery <= day
+      and day * minutes_a_day + point.ready_from <= moment
+      and any opening in point.hours { opening.days.has(weekday_of(day)) }
+  }
+}
+
 // The ranking that the page shows.
 pub fn Plan.offers(self, points: [Point]) -> List<Offer> {
   claim result == rank(points, @parcel, @journeys())
@@ -260,6 +272,13 @@ pub fn Plan.offers(self, points: [Point]) -> List<Offer> {
         trip.id == pickup.chance.visit.journey.trip_id
           and really_makes(self, trip, pickup.chance.day)
       }
+    }
+  }
+
+  // She's never sent for a parcel that can't be there yet.
+  claim every offer in result {
+    every pickup in offer.pickups {
+      van_has_been(offer.point, pickup.delivery, pickup.chance.moment())
     }
   }
 
