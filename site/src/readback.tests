@@ -5,7 +5,7 @@ import zone
 import ./rules/model {
   Call, Listing, draw_linked_week, modeled, modeled_chances, modeled_obstacle, modeled_starts,
   speed_of, draw_dated_plan, is_off_on, modeled_date, modeled_deliveries, days_due, with_late_days,
-  real_monday,
+  real_monday, modeled_arrival,
 }
 import ./rules/plan { Plan, example }
 import ./rules/point { Parcel, Point }
@@ -110,17 +110,23 @@ fn expect_details(tab: BrowserTab, plan: Plan, point: Point) {
     obstacle.map(reason => words.obstacle(reason, plan.parcel)) else "Works whichever day it comes"
   expect tab.texts(css(".details h2, .verdict")) == [point.name, verdict]
   var advice = List<Text>(), possible_days = List<Text>(), last_days = List<Text>()
-  var skipped_days = List<Text>()
+  var held_days = List<Text>(), skipped_days = List<Text>()
   if obstacle is not some(:no_trips | :no_delivery_day | :too_big) {
     for delivery in modeled_deliveries(plan.parcel) {
       calls = modeled_chances(point, plan, delivery)
       advice.push(day_name(delivery, plan.parcel, delivery))
       if not days_due(plan.parcel).has(delivery) { advice.push("if it's late") }
+      arrival = modeled_arrival(point, delivery)
+      if arrival != delivery {
+        advice.push("Shut that day, so it arrives on {day_name(arrival, plan.parcel, delivery)}")
+      }
+
       last_days.push(
-        "Sent back after {day_name(delivery + point.hold_days, plan.parcel, delivery)}"
+        "Sent back after {day_name(arrival + point.hold_days, plan.parcel, delivery)}"
       )
       advice.append(advice_lines(calls.first(), point, plan, delivery))
-      for day in delivery..=delivery + point.hold_days {
+      for day in arrival..=arrival + point.hold_days {
+        held_days.push(Weekday.all[day % 7].short.first_bytes(2))
         if skips_a_trip(plan, day) { skipped_days.push(Weekday.all[day % 7].short.first_bytes(2)) }
       }
 
@@ -131,6 +137,7 @@ fn expect_details(tab: BrowserTab, plan: Plan, point: Point) {
   }
 
   expect tab.texts(css(".comes > *, .advice > *")) == advice
+  expect tab.texts(css(".days span")) == held_days
   expect tab.texts(css(".days .possible")) == possible_days
   expect tab.texts(css(".held small")) == last_days
   expect tab.texts(css(".days .skipped")) == skipped_days

@@ -1,4 +1,4 @@
-// Compares the ranking with a slow, plain model, which lives through about five weeks a trip at a
+// Compares the ranking with a slow, plain model, which lives through about six weeks a trip at a
 // time. It shares only the town and its distances with the real code. Its day 0 is the Monday of
 // the week of the earliest date.
 import random { Rng }
@@ -8,9 +8,10 @@ import ../town/points { points }
 import ../town/routes { distance }
 import ./calendar { Date, DaysOff, day_for }
 import ./chance { Chance }
+import ./hours { Opening }
 import ./obstacle { Obstacle, weekly_calls }
 import ./plan { Plan, example }
-import ./point { Parcel, Point }
+import ./point { HoldDays, Parcel, Point }
 import ./samples { date, january }
 import ./size { centimeters }
 import ./trip { Stop, Trip }
@@ -116,7 +117,7 @@ pub fn modeled_starts(trip: Trip, home: Corner) -> List<Int> {
 fn timetable(plan: Plan) -> List<Outing> {
   var outings = List<Outing>()
   for trip in plan.trips {
-    for day in -14..31 { outings.append(made_on(plan, trip, day)) }
+    for day in -14..37 { outings.append(made_on(plan, trip, day)) }
   }
 
   outings
@@ -176,7 +177,7 @@ fn calls_at(point: Point, plan: Plan) -> List<Call> {
   var calls = List<Call>()
   for trip in plan.trips {
     var outings = List<Outing>()
-    for day in -7..30 {
+    for day in -7..36 {
       made = made_on(plan, trip, day)
       for outing in made {
         outings.push(Outing { ..outing, later: outing.later + moves_after(made, coming) })
@@ -192,7 +193,7 @@ fn calls_at(point: Point, plan: Plan) -> List<Call> {
 }
 
 fn door_is_open(point: Point, moment: Int) -> Bool {
-  for day in -8..31 {
+  for day in -8..37 {
     for opening in point.hours {
       time = moment - day * 1440
       if opening.opens <= time < opening.closes and falls_on(opening.days, day) { return true }
@@ -216,9 +217,15 @@ fn is_late(parcel: Parcel, call: Call) -> Bool {
   parcel.needed_by is some(needed) and at_the_door > needed
 }
 
+// The van tries each day until it finds one on which the point opens.
+pub fn modeled_arrival(point: Point, delivery: Int) -> Int {
+  opens = point.hours.any(opening => falls_on(opening.days, delivery))
+  if opens { delivery } else { modeled_arrival(point, delivery + 1) }
+}
+
 // Those of `calls` at which she could take away a parcel that came on `delivery`.
 fn collecting(calls: [Call], point: Point, parcel: Parcel, delivery: Int) -> List<Call> {
-  midnight = delivery * 1440
+  midnight = modeled_arrival(point, delivery) * 1440
   calls.filter(call => {
     point.ready_from <= call.moment - midnight < (point.hold_days + 1) * 1440
       and door_is_open(point, call.moment)
@@ -288,9 +295,9 @@ fn expect_agreement(plan: Plan) {
 }
 
 // The real code's answer, in the model's terms.
-fn ranked(plan: Plan) -> List<Listing> {
+fn ranked(plan: Plan, among: [Point] = points) -> List<Listing> {
   monday = real_monday(plan.parcel)
-  plan.offers(points).map(offer => Listing {
+  plan.offers(among).map(offer => Listing {
     name: offer.point.name,
     detour: offer.detour,
     carry: offer.carry,
@@ -463,6 +470,33 @@ test "with days off, the last day that the latest parcel could be held is search
   expect day_of(offer.pickups[1].chance.moment()) == day_for(date("2027-02-01"))
 }
 
+// The same parcel, at a point that only opens on Sundays, arrives on the 24th.
+test "so it is if the point is then shut for six days" {
+  hours: List<Opening> = [Opening { days: [:sunday], opens: 0, closes: 1440 }]
+  point = Point { ..points[2], hours, hold_days: 14 }
+  parcel = Parcel { ..example.parcel, earliest: january(10), delivery_days: [:saturday] }
+  days_off: List<DaysOff> = [DaysOff { first: january(18), last: date("2027-02-06") }]
+  trip = Trip { ..example.trips[0], days: every_day }
+  [offer] = with_late_days(Plan { ..example, trips: [trip], parcel, days_off }).offers([point])
+    else panic("it's listed")
+  expect day_of(offer.pickups[1].chance.moment()) == day_for(date("2027-02-07"))
+}
+
+// The town's points are seldom shut, and none that opens past midnight ever is.
+test "a point that's shut on any days agrees with the model" (seed: Int, hold_days: HoldDays) {
+  var rng = random.new(seed), plan = draw_dated_plan(seed)
+  plan.parcel.may_be_late = rng.below(2) == 0
+  if rng.below(3) == 0 { plan.parcel.earliest = none }
+  hours = List.filled_by(1 + rng.below(4), _ => {
+    opens = rng.below(1440)
+    Opening { days: [Weekday.all[rng.below(7)]], opens, closes: opens + 720 + rng.below(721) }
+  })
+
+  point = Point { ..points[rng.below(points.size)], hours, hold_days }
+  expect ranked(plan, among: [point]).first() == listing_for(point, plan)
+  expect plan.obstacle(point, plan.journeys()) == modeled_obstacle(point, plan)
+}
+
 // The ranking, with each day's advice timed from the start of the week in which the parcel comes.
 fn by_weekday(plan: Plan) -> List<Listing> {
   plan.offers(points).map(offer => {
@@ -514,17 +548,17 @@ test "every call on every date has the model's carry, and none is on a day off" 
   monday = day_for(modeled_date(plan.parcel, 0) else panic("it has dates"))
   var found = List<Call>()
   for visit in visits_to(corner, plan.journeys()) {
-    for day in monday - 7..monday + 30 {
+    for day in monday - 7..monday + 36 {
       if visit.journey.is_made_on(day) { found.push(as_call(Chance { visit, day }, monday)) }
     }
   }
 
-  // It may be held from the earliest date until eight days and a fortnight later.
+  // It may be held from the earliest date until eight days, six shut ones and a fortnight later.
   from = plan.parcel.first_day() - monday
   expected = calls_at(Point { ..points[0], corner }, plan)
   expect found.all(call => expected.has(call))
   expect expected.all(
-    call => found.has(call) or not (from <= call.moment.floor_div(1440) <= from + 22)
+    call => found.has(call) or not (from <= call.moment.floor_div(1440) <= from + 28)
   )
 }
 
