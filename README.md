@@ -24,10 +24,12 @@ It's written in Stet, whose pages are experimental, and it has only been tried i
 - A point is listed only if you have a chance to collect for **every** possible delivery day, on a
   trip that you really make, before the parcel is sent back and by the date that you need it. The
   table at the bottom shows the others too, unranked, with the reason.
+- You're never told to collect before the van has been on a day that the point opens. If it doesn't open
+  at all on a delivery day, late or not, the parcel arrives with the van on the next day that it does.
 - No advice or carry counts on a trip that's off.
 - Giving only an earliest date changes no point, rank, detour, carry or pickup time.
 - With "It may be a day late" ticked, the day after each one that it's due is a delivery day too, or
-  the Monday after a Saturday. It only slips once, and is held from the day that it really comes.
+  the Monday after a Saturday. It only slips once, and is held from the day that it really arrives.
 - Ticking that box never adds a point to the list, makes a detour or a carry smaller, or changes the
   days that you've pressed or your dates. Unticked, as it is at first and in older plans, it has no effect.
 - Opening hours are checked at the moment you'd arrive, detour included.
@@ -56,8 +58,11 @@ Where the brief is silent, the page decides as follows.
 - **Need it by.** A chance counts only if you're at the door by the end of that date.
 - **Without an earliest date,** days off and "Need it by" are kept but not counted, and the shortlist
   says so.
-- **Holding.** A parcel is ready once the van has been, which is at a set time for each point. It's
-  sent back at the end of its last day. Days on which the point is closed count too.
+- **Holding.** A parcel is ready once the van has been, which is at a set time for each point. It's held
+  from the day that it arrives, and sent back at the end of its last day. Shut days after it arrives count.
+- **Shut on a delivery day.** Rows, captions and reasons still name the delivery day. The row adds "Shut
+  that day, so it arrives on" and the day, where its squares begin. Hours that run on past midnight
+  don't make the next day one on which the point opens.
 - **Hours.** You get in at the minute it opens, but not at the minute it closes.
 - **Trips** take the shortest streets between their stops, at 80 m a minute on foot or 250 by bike,
   and spend no time at a stop. A way back that's timed before you left is on the next day, and it

@@ -121,9 +121,7 @@ fn expect_details(tab: BrowserTab, plan: Plan, point: Point) {
         advice.push("Shut that day, so it arrives on {day_name(arrival, plan.parcel, delivery)}")
       }
 
-      last_days.push(
-        "Sent back after {day_name(arrival + point.hold_days, plan.parcel, delivery)}"
-      )
+      last_days.push("Sent back after {day_name(arrival + point.hold_days, plan.parcel, delivery)}")
       advice.append(advice_lines(calls.first(), point, plan, delivery))
       for day in arrival..=arrival + point.hold_days {
         held_days.push(Weekday.all[day % 7].short.first_bytes(2))

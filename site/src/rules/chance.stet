@@ -10,7 +10,7 @@ pub data Chance { visit: Visit, day: Int }
 
 pub fn Chance.moment(self) -> Int { @day * minutes_a_day + @visit.arrives }
 
-// She makes the trip that day. When she's at the door the parcel has come and hasn't been sent
+// She makes the trip that day. When she's at the door the parcel has arrived and hasn't been sent
 // back, the door is open, and it's in time. The box isn't too far to carry.
 pub spec fn can_collect(
   point: Point,
@@ -20,8 +20,9 @@ pub spec fn can_collect(
   day: Int,
 ) -> Bool {
   moment = day * minutes_a_day + visit.arrives
-  delivered = delivery * minutes_a_day + point.ready_from
-  sent_back = (delivery + point.hold_days + 1) * minutes_a_day
+  arrival = delivery + point.days_shut(weekday_of(delivery))
+  delivered = arrival * minutes_a_day + point.ready_from
+  sent_back = (arrival + point.hold_days + 1) * minutes_a_day
   visit.journey.is_made_on(day)
     and delivered <= moment < sent_back
     and is_open_at(point.hours, moment)
@@ -50,7 +51,7 @@ pub fn chances(point: Point, parcel: Parcel, delivery: Int, visits: [Visit]) -> 
   for visit in visits {
     // A journey may get to the door a day or more after its trip began.
     lag = day_of(visit.arrives)
-    for day in delivery - lag..point.last_day(delivery) - lag + 1 {
+    for day in point.arrival(delivery) - lag..point.last_day(delivery) - lag + 1 {
       invariant every before: Int {
         if before < day and can_collect(point, parcel, delivery, visit, before) {
           found.has(Chance { visit, day: before })

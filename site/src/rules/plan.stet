@@ -6,11 +6,11 @@ import ./calendar { Date, DaysOff, day_for, is_off }
 import ./chance { can_collect, is_in_time }
 import ./obstacle { Obstacle, finds_open, obstacle_at }
 import ./onward { followed_by_date, followed_home, is_followed, is_followed_by_date, last_journeys }
-import ./point { Parcel, Point, latest_delivery, longest_hold }
+import ./point { Parcel, Point, latest_delivery, longest_hold, longest_shut }
 import ./ranking { Offer, is_possible, late_days_never_help, offer_from, rank }
 import ./size { centimeters }
 import ./trip { Journey, Trip, comes_home, is_counted }
-import ./visit { visit_to }
+import ./visit { Visit, visit_to }
 import ./week {
   are_same_days, clock, in_week_order, is_in_week_order, minutes_a_day, weekday_of, workdays,
 }
@@ -113,7 +113,7 @@ proof fn keeps_days_off(plan: Plan, journey: Journey, day: Int) {
 spec fn is_in_reach(journey: Journey, parcel: Parcel, day: Int) -> Bool {
   parcel.first_day() - journey.longest_lag()
     <= day
-    <= parcel.first_day() + latest_delivery + longest_hold
+    <= parcel.first_day() + latest_delivery + longest_shut + longest_hold
 }
 
 // With days off, only the days that are in reach are searched. That loses her no chance.
@@ -225,7 +225,8 @@ fn dated_journeys(trips: [Trip], home: Corner, parcel: Parcel) -> List<Journey> 
   }
 
   lasts = last_journeys(trips, home)
-  (from, to) = (parcel.first_day(), parcel.first_day() + latest_delivery + longest_hold)
+  from = parcel.first_day()
+  to = from + latest_delivery + longest_shut + longest_hold
   trips.flat_map(trip => followed_by_date(trip, home, lasts, from, to))
 }
 
@@ -246,6 +247,14 @@ spec fn van_has_been(point: Point, delivery: Int, moment: Int) -> Bool {
       and day * minutes_a_day + point.ready_from <= moment
       and any opening in point.hours { opening.days.has(weekday_of(day)) }
   }
+}
+
+proof fn waits_for_the_van(point: Point, parcel: Parcel, delivery: Int, visit: Visit, day: Int) {
+  require parcel.deliveries().has(delivery), can_collect(point, parcel, delivery, visit, day)
+  claim van_has_been(point, delivery, day * minutes_a_day + visit.arrives)
+
+  spec arrival = point.arrival(delivery)
+  prove any opening in point.hours { opening.days.has(weekday_of(arrival)) }
 }
 
 // The ranking that the page shows.
@@ -304,6 +313,14 @@ pub fn Plan.offers(self, points: [Point]) -> List<Offer> {
     }
   } by {
     keeps_days_off(self, journey, day)
+  }
+
+  prove every offer in offers {
+    every pickup in offer.pickups {
+      van_has_been(offer.point, pickup.delivery, pickup.chance.moment())
+    }
+  } by {
+    waits_for_the_van(offer.point, @parcel, pickup.delivery, pickup.chance.visit, pickup.chance.day)
   }
 
   offers

@@ -12,6 +12,9 @@ pub type Kind = shop | locker(List<Compartment>)
 
 pub const longest_hold = 14
 
+// The most days in a row that a point can be shut, if it ever opens.
+pub const longest_shut = 6
+
 pub type HoldDays = Int where 0 <= it <= longest_hold
 
 pub data Point {
@@ -19,9 +22,9 @@ pub data Point {
   corner: Corner,
   kind: Kind,
   hours: List<Opening>,
-  // When the van has been, on the day of delivery.
+  // When the van has been, on a day that the point opens.
   ready_from: TimeOfDay,
-  // The parcel is sent back at midnight, this many days after the day of delivery.
+  // The parcel is sent back at midnight, this many days after the day that it arrives.
   hold_days: HoldDays,
 }
 
@@ -118,10 +121,38 @@ pub fn Parcel.last_useful_day(self) -> Int? {
   if @earliest is none { none } else { @needed_by.map(date => day_for(date)) }
 }
 
-// These two take the day on which the parcel comes.
-pub fn Point.ready_at(self, comes: Int) -> Int { comes * minutes_a_day + @ready_from }
+// Hours that run on past midnight belong to the day before.
+fn Point.opens_on(self, weekday: Weekday) -> Bool {
+  @hours.any(opening => opening.days.has(weekday))
+}
 
-pub fn Point.last_day(self, comes: Int) -> Int { comes + @hold_days }
+// The days from `weekday` to the first on which it opens. If it never does, she has no chance to
+// collect whatever this is.
+pub fn Point.days_shut(self, weekday: Weekday) -> Int {
+  claim 0 <= result <= longest_shut
+  claim every days in 0..result { not @opens_on(weekday_of(Int(weekday) + days)) }
+  claim if any day: Weekday { @opens_on(day) } { @opens_on(weekday_of(Int(weekday) + result)) }
+
+  for days in 0..=longest_shut {
+    if @opens_on(weekday_of(Int(weekday) + days)) { return days }
+  }
+
+  0
+}
+
+// The day on which the van leaves the parcel, and from which it's held.
+pub fn Point.arrival(self, delivery: Int) -> Int {
+  // Nothing waits at a point that opens on the delivery day.
+  claim if @opens_on(weekday_of(delivery)) { result == delivery }
+
+  delivery + @days_shut(weekday_of(delivery))
+}
+
+pub fn Point.ready_at(self, delivery: Int) -> Int {
+  @arrival(delivery) * minutes_a_day + @ready_from
+}
+
+pub fn Point.last_day(self, delivery: Int) -> Int { @arrival(delivery) + @hold_days }
 
 pub spec fn has_room_for(point: Point, size: Cuboid) -> Bool {
   match point.kind {

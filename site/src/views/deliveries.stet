@@ -48,6 +48,12 @@ view Delivery(point: Point, visits: List<Visit>, delivery: Int) {
       if not @parcel.is_due_on(delivery) { " " <span class="late">"if it's late"</span> }
     </span>
     <span class="advice">
+      arrival = point.arrival(delivery)
+      if arrival != delivery {
+        <span class="shut">
+          "Shut that day, so it arrives on {words.day(arrival, delivery, @parcel)}"
+        </span>
+      }
       if @best is some(chance) {
         <strong>"Collect {words.day_and_time(chance.moment(), delivery, @parcel)}"</strong>
         <span>{words.journey(chance.visit.journey, planner.plan.trips)}</span>
@@ -77,13 +83,13 @@ view HeldDays(point: Point, visits: List<Visit>, delivery: Int, best: Chance?) {
   live parcel = planner.plan.parcel
   live possible = chances(point, @parcel, delivery, visits).map(chance => day_of(chance.moment()))
   live skipped = {
-    held = List.filled_by(point.hold_days + 1, i => delivery + i)
+    held = List.filled_by(point.hold_days + 1, i => point.arrival(delivery) + i)
     held.filter(day => planner.plan.skips_a_trip(day))
   }
 
   <span class="held">
     <span class="days" aria-hidden="true">
-      for day in delivery..=point.last_day(delivery) key day {
+      for day in point.arrival(delivery)..=point.last_day(delivery) key day {
         <span
           class.possible={@possible.has(day)}
           class.skipped={@skipped.has(day)}
