@@ -1,9 +1,11 @@
 // Page tests of entering the parcel's dates, a key at a time as the browser takes them.
 import test_tabs { BrowserTab, css, open_tab, role }
 import ./readback { open_with }
+import ./rules/calendar { Date, DaysOff }
 import ./rules/plan { Plan, example }
 import ./rules/point { Parcel }
 import ./rules/samples { january }
+import ./steps { shortlist }
 
 with test_tabs
 
@@ -92,4 +94,42 @@ test "a date that's being typed gives way to another tab's, and can't undo it" {
   other.type(field, "2027-03-09")
   tab.focus("Book")
   expect tab.value(field) == "2027-03-09" and first_delivery(other) == "Tue 9 Mar"
+}
+
+// It may be late, and she's away from the 15th to the 17th, so the shortlist depends on the date.
+fn open_away(earliest: Date?) -> BrowserTab {
+  open_with(Plan {
+    ..example,
+    parcel: Parcel { ..example.parcel, earliest, may_be_late: true },
+    days_off: [DaysOff { first: january(15), last: january(17) }],
+  })
+}
+
+fn expect_the_12th(tab: BrowserTab) {
+  expect tab.value(field) == "2027-01-12" and first_delivery(tab) == "Tue 12 Jan"
+  expect shortlist(tab) == ["Night Owl", "Marigold Grocer", "Station Lockers"]
+}
+
+fn pick_a_week_on(tab: BrowserTab) { press_keys(tab, "f4 down enter") }
+
+test "a year that's corrected straight away counts, and the typing is one step for Undo" {
+  tab = open_away(none)
+  press_keys(tab, "0 1 1 2 2 0 2 6 2 0 2 7")
+  expect_the_12th(tab)
+  tab.click("Undo")
+  expect tab.value(field) == "" and tab.is_disabled("Undo")
+}
+
+test "a typed day, or one from a calendar that F4 opened, counts and lasts through a reload" {
+  tab = open_away(january(5))
+  if each(true, false) { pick_a_week_on(tab) } else { press_keys(tab, "0 1 1 2") }
+  expect_the_12th(tab)
+  tab.reload()
+  expect_the_12th(tab)
+}
+
+test "a leap day counts, though there's none in some of the years on the way" {
+  tab = open_tab("/")
+  press_keys(tab, "0 2 2 9 2 0 2 8")
+  expect tab.texts(css(".comes strong")) == ["Tue 29 Feb", "Wed 1 Mar", "Thu 2 Mar"]
 }
