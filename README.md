@@ -46,8 +46,12 @@ Where the brief is silent, the page decides as follows.
   - With dates, a weekday can have two rows. If it's due on Tue 12 or Mon 18 Jan, Tue 19 Jan is a late day.
   - Without dates, the rows run from Monday to Sunday, so a parcel that slips from the weekend is first.
   - If the row that you chose goes, the map shows the first of that weekday, or else the worst day.
-- **Typing a date.** It counts once you finish its year, empty the field, press Enter or leave, and a
-  date from the calendar counts at once. One that's refused or half-typed changes nothing.
+- **Typing a date.** In "Earliest date" and "Need it by", a whole date from 2000 to 2099 counts, and is
+  saved, as soon as the field shows it. So those that you pass through count for a moment.
+  - While the field holds one that's refused or half-typed, the date from before that typing is in use.
+    A typing ends when you leave, empty the field, pick from the calendar or press Enter on a good date.
+  - What you type before you leave is one change for Undo. Emptying the field is a change of its own, and
+    so is each date from the calendar.
 - **Days off** run from a first to a last date, both included, for all trips or for one. They may
   overlap, and are refused if they end before they begin.
   - A trip isn't made, out or back, if its "Leave at" time falls on a date that's off for it. One that

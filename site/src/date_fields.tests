@@ -23,7 +23,7 @@ fn press_keys(tab: BrowserTab, keys: Str) {
   for key in keys.words() { tab.press(key) }
 }
 
-test "a date counts as soon as its year is typed, and is saved, shared and undone" {
+test "a date counts as soon as it's whole, and is saved, shared and undone" {
   (tab, other) = (open_tab("/"), open_tab("/"))
   tab.type(field, "2027-01-13")
   expect first_delivery(tab) == "Wed 13 Jan" and other.value(field) == "2027-01-13"
@@ -33,11 +33,12 @@ test "a date counts as soon as its year is typed, and is saved, shared and undon
   expect (tab.value(field), first_delivery(tab)) == ("", "Tue") and tab.is_disabled("Undo")
 }
 
-test "a new day waits for Enter or for her to leave, so the 2nd isn't used on the way to the 20th" {
+test "the 2nd counts on the way to the 20th, but Undo goes back past it" {
   tab = open_dated()
   press_keys(tab, "0 1 2")
-  expect tab.value(field) == "2027-01-02" and first_delivery(tab) == "Tue 12 Jan"
+  expect tab.value(field) == "2027-01-02" and first_delivery(tab) == "Tue 5 Jan"
   tab.press("0")
+  expect first_delivery(tab) == "Wed 20 Jan"
   if each(true, false) { tab.press("enter") } else { tab.focus("Book") }
   expect first_delivery(tab) == "Wed 20 Jan"
   tab.click("Undo")
@@ -132,4 +133,43 @@ test "a leap day counts, though there's none in some of the years on the way" {
   tab = open_tab("/")
   press_keys(tab, "0 2 2 9 2 0 2 8")
   expect tab.texts(css(".comes strong")) == ["Tue 29 Feb", "Wed 1 Mar", "Thu 2 Mar"]
+}
+
+test "a refused date takes back those that she passed through, and leaves nothing to undo" {
+  tab = open_dated()
+  press_keys(tab, "1 2 3 1")
+  expect first_delivery(tab) == "Tue 4 Jan"
+  press_keys(tab, "1 9 9 9")
+  expect first_delivery(tab) == "Tue 12 Jan"
+  expect tab.texts(role(:alert)) == ["Dates run from 2000 to 2099. Nothing has changed."]
+  tab.focus("Book")
+  expect tab.value(field) == "2027-01-12" and first_delivery(tab) == "Tue 12 Jan"
+  expect tab.count(role(:alert)) == 1 and tab.is_disabled("Undo")
+}
+
+test "a date that she picked, or left the field with, isn't lost to the next typing or its Undo" {
+  tab = open_away(january(5))
+  if each(true, false) {
+    pick_a_week_on(tab)
+  } else {
+    press_keys(tab, "0 1 1 2")
+    tab.focus("Book")
+  }
+
+  press_keys(tab, "backspace")
+  expect first_delivery(tab) == "Tue 12 Jan"
+  press_keys(tab, "0 2")
+  expect first_delivery(tab) == "Tue 16 Feb"
+  tab.click("Undo")
+  expect_the_12th(tab)
+  tab.click("Undo")
+  expect tab.value(field) == "2027-01-05" and tab.is_disabled("Undo")
+}
+
+test "a slip after another tab has changed the date goes back to that tab's, and no further" {
+  (tab, other) = (open_dated(), open_tab("/"))
+  press_keys(tab, "0 2")
+  other.type(field, "2027-03-09")
+  tab.press("backspace")
+  expect first_delivery(tab) == "Tue 9 Mar" and other.value(field) == "2027-03-09"
 }

@@ -50,18 +50,8 @@ pub view ParcelForm() {
       />
       "It may be a day late"
     </label>
-    <DateField
-      id="earliest"
-      label="Earliest date"
-      date={@parcel.earliest}
-      on.set={planner.change(plan => plan.parcel.earliest = value)}
-    />
-    <DateField
-      id="needed-by"
-      label="Need it by"
-      date={@parcel.needed_by}
-      on.set={planner.change(plan => plan.parcel.needed_by = value)}
-    />
+    <DateField which={:earliest}/>
+    <DateField which={:needed_by}/>
     <label class="inline">
       "I'll carry it"
       <select
