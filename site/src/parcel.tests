@@ -1,6 +1,6 @@
 // Page tests of describing the parcel.
 import test_tabs { css, open_tab }
-import ./steps { enter, shortlist }
+import ./steps { enter, shortlist, verdict_on }
 
 with test_tabs
 
@@ -31,6 +31,25 @@ test "a side that makes no sense is put back, with the reason" {
 
   enter(tab, "Height in cm", "17")
   expect tab.count(css(".parcel [role=alert]")) == 0
+}
+
+test "a refused length is still named after she has typed the other sides" {
+  tab = open_tab("/")
+  for (side, text) in [("Length", "90.25"), ("Width", "30"), ("Height", "18")] {
+    tab.type("{side} in cm", text)
+    tab.press("tab")
+  }
+
+  expect tab.texts(css(".parcel [role=alert]")) == [
+    "The length was refused. A side can be from 0.1 to 300 cm, to one decimal place. "
+      + "The results are for 45 × 30 × 18 cm.",
+  ]
+
+  tab.type("Length in cm", "90.2")
+  expect tab.count(css(".parcel [role=alert]")) == 0 and tab.count(css(".pin.listed")) == 7
+  for lockers in ["Station Lockers", "Green Lockers"] {
+    expect verdict_on(tab, lockers) == "Your parcel fits none of its compartments"
+  }
 }
 
 test "a side that's left blank is put back, without a fuss" {
