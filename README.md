@@ -90,7 +90,9 @@ Where the brief is silent, the page decides as follows.
   - If there's none, the shortest way home from where the box has got to is added. That day's advice
     then says "Assumes you go straight home from" and the corner's address.
 - **Fit.** A box may be turned onto any face, but isn't tilted. Shops take any size. A side can be
-  from 0.1 to 300 cm.
+  from 0.1 to 300 cm, to one decimal place.
+- **A refused side** goes back to what it was. The warning names each such side, and stays until you type
+  a good value for that side, choose a common size, undo, redo or reload. A blank is neither good nor refused.
 - **Reasons.** A point that's ruled out gets the first of these that's true: no trip, no delivery day,
   too big, always closed, sent back, too far to carry, too late. All but the last are judged as if
   there were no "Need it by". "No trip" and "always closed" go by your usual week, and the later ones

@@ -52,6 +52,12 @@ test "a refused length is still named after she has typed the other sides" {
   }
 }
 
+test "several refused sides are named in the order of their fields" {
+  tab = open_tab("/")
+  for side in ["Height", "Length", "Width"] { tab.type("{side} in cm", "0") }
+  expect tab.has_text(css(".parcel [role=alert]"), "The length, width and height were refused.")
+}
+
 test "a side that's left blank is put back, without a fuss" {
   tab = open_tab("/")
   tab.type("Height in cm", "")

@@ -12,6 +12,9 @@ live store =
 
 var history = undo.History<Plan>.new()
 
+// How many times she has undone or redone a change.
+pub var history_moves = 0
+
 // The field that's being typed in, and how things stood before its first key.
 data Typing { field: Text, plan: Plan, history: undo.History<Plan> }
 
@@ -64,14 +67,19 @@ pub fn undo_change() {
   if catch_up() { return }
   interrupt()
   var restored = copy @store.value
-  if @history.undo(edit restored) { @store.set(restored) }
+  if @history.undo(edit restored) { restore(restored) }
 }
 
 pub fn redo_change() {
   if catch_up() { return }
   interrupt()
   var restored = copy @store.value
-  if @history.redo(edit restored) { @store.set(restored) }
+  if @history.redo(edit restored) { restore(restored) }
+}
+
+fn restore(restored: Plan) {
+  @store.set(restored)
+  @history_moves += 1
 }
 
 // A tab that was frozen may have missed another's save. This takes that in, and returns true if

@@ -68,10 +68,22 @@ pub view ParcelForm() {
 }
 
 view SizeFields(size: Cuboid) {
-  var was_refused = false
+  var refused = List<Dimension>()
+
+  task forget_refusals {
+    restart on planner.history_moves
+
+    @refused = []
+  }
+
+  fn judge(dimension: Dimension, is_good: Bool) {
+    @refused = Dimension.all.filter(each => {
+      if each == dimension { not is_good } else { @refused.has(each) }
+    })
+  }
 
   fn choose(preset: Preset) {
-    @was_refused = false
+    @refused = []
     planner.change(plan => plan.parcel.size = preset.size)
   }
 
@@ -94,12 +106,14 @@ view SizeFields(size: Cuboid) {
         label={dimension.label}
         side={side_of(size, dimension)}
         on.set={resize(dimension, value)}
-        on.check={@was_refused = not value}
+        on.check={judge(dimension, value)}
       />
     }
   </div>
-  if @was_refused {
+  if not @refused.is_empty() {
+    names = words.series(@refused.map(each => Text(each.name)), "and")
     <p class="ruled-out" role="alert">
+      "The {names} {if @refused.size == 1 { "was" } else { "were" }} refused. "
       "A side can be from 0.1 to {longest_side / 10} cm, to one decimal place. "
       "The results are for {words.size(size)}."
     </p>
@@ -123,7 +137,7 @@ view SideField(label: Str, side: Side, on.set: Side, on.check: Bool) {
     given = read_side(text) else before
     @typed = Entry { text, before, side: given }
     on.set(given)
-    on.check(text.is_blank() or read_side(text) is not none)
+    if not text.is_blank() { on.check(read_side(text) is not none) }
   }
 
   <label>

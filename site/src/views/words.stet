@@ -106,7 +106,11 @@ pub fn obstacle(reason: Obstacle, parcel: Parcel) -> Text {
 }
 
 fn either(options: [Int], parcel: Parcel) -> Text {
-  names = options.map(each => delivery_day(each, parcel))
+  series(options.map(each => delivery_day(each, parcel)), "or")
+}
+
+// Such as "Mon, Tue or Fri".
+pub fn series(names: [Text], last_link: Str) -> Text {
   if names.size < 2 { return names.join("") }
-  "{names[..names.size - 1].join(", ")} or {names[names.size - 1]}"
+  "{names[..names.size - 1].join(", ")} {last_link} {names[names.size - 1]}"
 }
