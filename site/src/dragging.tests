@@ -1,5 +1,6 @@
 // Page tests of dragging markers, which need a real browser's layout. Points are in the plan's
 // meters, as in town/corners.stet.
+import json
 import test_tabs { BrowserTab, css, open_blank_tab, open_tab, wait }
 import ./readback { Choices, expect_page_shows }
 import ./rules/plan { example }
@@ -147,4 +148,59 @@ test "a finger that's lifted doesn't drop the marker that another is dragging" {
   moved.trips[0].stops[1] = :at(:f2)
   expect_page_shows(tab, moved, Choices {})
   expect tab.stored(:local, "plan") is not none
+}
+
+type Hand = mouse | finger
+
+// Work has a long name. A finger has a phone, on which a pixel is the most meters.
+fn open_for(hand: Hand) -> BrowserTab {
+  var plan = example
+  plan.trips[0].name = "Work at the hospital"
+  tab = open_blank_tab()
+  if hand == :finger { tab.add_touch_screen() }
+  tab.resize(if hand == :finger { 390 } else { 1440 }, 900)
+  tab.store(:local, "plan", json.encode(plan))
+  tab.visit("/")
+  tab
+}
+
+fn meters_a_pixel(tab: BrowserTab) -> F64 { 2000.0 / tab.bounding_box(css("#plan")).width }
+
+// A point of an element, by how far across it that is, and halfway down.
+fn point_of(tab: BrowserTab, target: Str, across: F64) -> (F64, F64) {
+  (box, plan) = (tab.bounding_box(target), tab.bounding_box(css("#plan")))
+  (x, y) = (box.x + box.width * across - plan.x, box.y + box.height / 2.0 - plan.y)
+  (x * meters_a_pixel(tab), y * meters_a_pixel(tab))
+}
+
+fn drag_by(tab: BrowserTab, hand: Hand, from: (F64, F64), east: F64, south: F64) {
+  (x, y) = from
+  if hand == :finger {
+    tab.finger_down(css("#plan"), x, y)
+    tab.finger_move(css("#plan"), x + east, y + south)
+    tab.finger_up()
+  } else {
+    tab.point_at(css("#plan"), x, y)
+    tab.pointer_down()
+    tab.point_at(css("#plan"), x + east, y + south)
+    tab.pointer_up()
+  }
+}
+
+const work_name = css(".stop[data-hue='1'] .label")
+
+test "a slip on the first or last letter of a long name moves nothing" {
+  hand = each(Hand.all)
+  tab = open_for(hand)
+  drag_by(tab, hand, point_of(tab, work_name, each(0.03, 0.98)), 2.0 * meters_a_pixel(tab), 0.0)
+  expect tab.texts(css(".trip .length")).first() == "1.61 km" and tab.is_disabled("Undo")
+}
+
+test "a stop that's held by its last letter moves as far as that's dragged" {
+  hand = each(Hand.all)
+  tab = open_for(hand)
+  drag_by(tab, hand, point_of(tab, work_name, 0.98), -240.0, 0.0)
+  expect tab.texts(css(".trip .length")).first() == "1.36 km"
+  tab.click("Edit Work at the hospital")
+  expect tab.texts(css(".stop-name")) == ["Home", "Station Road & Mill Lane"]
 }
