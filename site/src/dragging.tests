@@ -1,10 +1,12 @@
 // Page tests of dragging markers, which need a real browser's layout. Points are in the plan's
 // meters, as in town/corners.stet.
 import json
-import test_tabs { BrowserTab, css, open_blank_tab, open_tab, wait }
+import random
+import test_tabs { BrowserTab, css, open_blank_tab, open_tab, role, wait }
 import ./readback { Choices, expect_page_shows }
-import ./rules/plan { example }
+import ./rules/plan { Plan, example }
 import ./steps { shortlist }
+import ./town/corners { Corner }
 
 with test_tabs
 
@@ -203,4 +205,28 @@ test "a stop that's held by its last letter moves as far as that's dragged" {
   expect tab.texts(css(".trip .length")).first() == "1.36 km"
   tab.click("Edit Work at the hospital")
   expect tab.texts(css(".stop-name")) == ["Home", "Station Road & Mill Lane"]
+}
+
+// Corners are over 200 m apart, so one that's missed by up to 60 m each way is still the nearest.
+test "wherever she takes hold of a marker, it moves as far as she drags it, to the nearest corner" {
+  set_time_limit(2m)
+  hand = each(Hand.all)
+  tab = open_for(hand)
+  var rng = random.new(Int(hand))
+  before = json.decode<Plan>(tab.stored(:local, "plan") else "")
+  parts = [css(".home rect"), css(".home .label"), css(".stop[data-hue='1'] .ring"), work_name]
+  for turn in 0..24 {
+    (part, is_home) = (parts[turn % 4], turn % 4 < 2)
+    from = if is_home { before.home } else { Corner.g2 }
+    to = if turn % 3 == 0 { from } else { Corner.all[rng.below(Corner.all.size)] }
+    (east, south) = (to.x - from.x + rng.below(121) - 60, to.y - from.y + rng.below(121) - 60)
+    drag_by(tab, hand, point_of(tab, part, 0.05 + 0.9 * rng.float()), F64(east), F64(south))
+    var moved = copy before
+    if is_home { moved.home = to } else { moved.trips[0].stops[1] = :at(to) }
+    expect json.decode<Plan>(tab.stored(:local, "plan") else "") == moved
+    if to != from { tab.press_in(role(:button, "Undo"), "enter") }
+
+    // Without a pause, two clicks would be a double click, which zooms the map.
+    wait(1s)
+  }
 }
