@@ -113,7 +113,8 @@ Where the brief is silent, the page decides as follows.
   and only covers another if so many end together that there's no free line near their corner.
 - **Show the example** brings back the example's trips, and leaves your home and parcel alone.
 - **Dragging** shows the plan as it would be, and saves it at the drop. Escape, any change to the plan
-  or dragging another marker ends the drag, and puts the marker back.
+  or dragging another marker ends the drag, and puts the marker back. Wherever you take hold of a marker,
+  it moves only as far as you drag it, to the nearest corner. If it never leaves its own, that's a click.
 
 ## What's proved
 

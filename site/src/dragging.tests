@@ -230,3 +230,11 @@ test "wherever she takes hold of a marker, it moves as far as she drags it, to t
     wait(1s)
   }
 }
+
+test "a slip is a click, so it takes the open trip to the marker's own corner" {
+  tab = open_for(:mouse)
+  tab.click("Edit Choir")
+  drag_by(tab, :mouse, point_of(tab, work_name, 0.03), 2.0 * meters_a_pixel(tab), 0.0)
+  expect tab.texts(css(".stop-name")).last() == "Mill Lane & Loom Street"
+  expect tab.texts(css(".trip .length")).first() == "1.61 km"
+}

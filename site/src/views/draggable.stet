@@ -5,14 +5,15 @@ import ../state/editor
 import ../state/planner
 import ../town/corners { Corner, nearest_corner, plan_width }
 
-// The pointer that holds a marker, and whether it has taken it to another corner.
-data Grip { pointer: Int, has_moved: Bool = false }
+// The pointer that holds a marker, how many meters east and south of its corner it took hold, and
+// whether it has taken it to another corner.
+data Grip { pointer: Int, east: F64, south: F64, has_moved: Bool = false }
 
 // The plan's box is measured each time, since it may have been zoomed or scrolled.
-fn corner_under(event: PointerEvent) -> Corner? {
+fn place_on_plan(event: PointerEvent) -> (F64, F64)? {
   box = try page.rect("#plan")
   scale = F64(plan_width) / box.width
-  nearest_corner((event.client_x - box.x) * scale, (event.client_y - box.y) * scale)
+  ((event.client_x - box.x) * scale, (event.client_y - box.y) * scale)
 }
 
 pub view Draggable(marker: Marker, corner: Corner, children: view()) {
@@ -21,17 +22,21 @@ pub view Draggable(marker: Marker, corner: Corner, children: view()) {
   fn pick_up(event: PointerEvent) {
     // Otherwise the map would be panned too.
     event.stop_propagation()
-    if event.button == 0 and @grip is none { @grip = Grip { pointer: event.id } }
+    if event.button != 0 or @grip is not none { return }
+    (x, y) = place_on_plan(event) else return
+    @grip = Grip { pointer: event.id, east: x - F64(corner.x), south: y - F64(corner.y) }
   }
 
   // A change to the plan, or the drag of another marker, ends this drag for good.
   fn was_interrupted() -> Bool { @grip?.has_moved == true and not planner.is_moving(marker) }
 
   fn drag(event: PointerEvent) {
-    if @grip?.pointer != event.id or was_interrupted() { return }
-    target = corner_under(event) else return
+    held = @grip else return
+    if held.pointer != event.id or was_interrupted() { return }
+    (x, y) = place_on_plan(event) else return
+    target = nearest_corner(x - held.east, y - held.south)
     if target == corner { return }
-    @grip = Grip { pointer: event.id, has_moved: true }
+    @grip = Grip { ..held, has_moved: true }
     planner.try_move(marker, target)
   }
 
