@@ -1,17 +1,19 @@
-// Runs in the page, and measures pictures of it. A box is in the page's pixels, as a DOMRect is.
+// Runs in the page, to set it up and measure pictures of it. A box is in pixels, as a DOMRect is.
 
 const pictures = [];
 
-async function addPicture(base64) {
+// `x` and `y` are where its top left corner is on the page.
+async function addPicture(base64, x, y) {
   const image = await createImageBitmap(new Blob([Uint8Array.from(atob(base64), c => c.charCodeAt(0))]));
   const canvas = new OffscreenCanvas(image.width, image.height).getContext("2d", { willReadFrequently: true });
   canvas.drawImage(image, 0, 0);
-  return pictures.push(canvas) - 1;
+  return pictures.push({ canvas, x, y }) - 1;
 }
 
 function colorsIn(picture, box) {
-  const edges = [box.x, box.y, box.width, box.height].map(edge => Math.round(edge * devicePixelRatio));
-  const { data } = pictures[picture].getImageData(...edges);
+  const { canvas, x, y } = pictures[picture];
+  const edges = [box.x - x, box.y - y, box.width, box.height].map(edge => Math.round(edge * devicePixelRatio));
+  const { data } = canvas.getImageData(...edges);
   return Array.from({ length: data.length / 4 }, (_, i) => [...data.subarray(i * 4, i * 4 + 3)]);
 }
 
@@ -54,4 +56,40 @@ function difference(picture, box, otherPicture, otherBox) {
 
 function boxOf(selector) {
   return document.querySelector(selector).getBoundingClientRect().toJSON();
+}
+
+// For each key to a drawing, the first 12 px of each of its swatches, and of a blank.
+function swatches() {
+  const swatch = (x, { y, height }) => ({ x, y: y + height / 2 - 6, width: 12, height: 12 });
+  return [...document.querySelectorAll(".key")].map(key => {
+    const entries = [...key.children].map(entry => [entry.textContent, entry.getBoundingClientRect()]);
+    const [, last] = entries.at(-1);
+    return [...entries.map(([name, box]) => [name, swatch(box.x, box)]), ["nothing", swatch(last.right + 2, last)]];
+  });
+}
+
+let putBack;
+
+// Sets an attribute of each match, or takes one class away, until `putBack`. Returns their boxes.
+function redraw(selector, attribute, value) {
+  const matches = [...document.querySelectorAll(selector)];
+  const marks = matches.map(each => [each.ariaLabel ?? each.textContent, each.getBoundingClientRect().toJSON()]);
+  const before = matches.map(each => each.getAttribute(attribute));
+  for (const each of matches) {
+    if (attribute == "class") each.classList.remove(value);
+    else each.setAttribute(attribute, value);
+  }
+  putBack = () => matches.forEach((each, i) => {
+    if (before[i] == null) each.removeAttribute(attribute);
+    else each.setAttribute(attribute, before[i]);
+  });
+  return marks;
+}
+
+// Clicks an element or fills it in, and waits for the page to be drawn.
+async function fire(selector, event, text) {
+  const element = document.querySelector(selector);
+  if (event == "input") element.value = text;
+  element.dispatchEvent(new (event == "click" ? MouseEvent : InputEvent)(event, { bubbles: true }));
+  await new Promise(done => requestAnimationFrame(() => requestAnimationFrame(done)));
 }
