@@ -111,6 +111,9 @@ Where the brief is silent, the page decides as follows.
 - **Pins** are all named in windows from 1,024 px up, with no name covering another. In narrower ones,
   only the shortlisted and the chosen are. The name of Home or a trip moves up or down to make room,
   and only covers another if so many end together that there's no free line near their corner.
+- **Forced colors.** The chosen card and row have a thick edge. A held day's square is filled if it's the
+  best, has a solid edge if it's another chance, and otherwise a dotted one. The hours chart's dots lose
+  their trips' colors. The map keeps its own, and a route may still cover a street's name.
 - **Show the example** brings back the example's trips, and leaves your home and parcel alone.
 - **Dragging** shows the plan as it would be, and saves it at the drop. Escape, any change to the plan
   or dragging another marker ends the drag, and puts the marker back. Wherever you take hold of a marker,

@@ -77,6 +77,14 @@ def fill(tab, selector, text):
     call(tab, "fire", selector, "input", text)
 
 
+def hover(tab, selector):
+    tab.send("DOM.enable")
+    tab.send("CSS.enable")
+    root = tab.send("DOM.getDocument")["root"]["nodeId"]
+    for node in tab.send("DOM.querySelectorAll", nodeId=root, selector=selector)["nodeIds"]:
+        tab.send("CSS.forcePseudoState", nodeId=node, forcedPseudoClasses=["hover"])
+
+
 def scenes(tab):
     """Goes through states of the page that between them have every kind of text and mark."""
     open_example(tab)
@@ -97,6 +105,8 @@ def scenes(tab):
     click(tab, "[aria-label='Station Lockers on the map']")
     click(tab, "[aria-label='Edit Choir']")
     yield "a locker, and an open trip"
+    hover(tab, "button")
+    yield "every button under the pointer"
     tab.run("localStorage.clear()")
 
 

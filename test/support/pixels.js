@@ -58,13 +58,14 @@ function boxOf(selector) {
   return document.querySelector(selector).getBoundingClientRect().toJSON();
 }
 
-// For each key to a drawing, the first 12 px of each of its swatches, and of a blank.
+// For each key to a drawing, its swatches and a blank, in boxes that are as wide as the widest.
 function swatches() {
-  const swatch = (x, { y, height }) => ({ x, y: y + height / 2 - 6, width: 12, height: 12 });
   return [...document.querySelectorAll(".key")].map(key => {
-    const entries = [...key.children].map(entry => [entry.textContent, entry.getBoundingClientRect()]);
-    const [, last] = entries.at(-1);
-    return [...entries.map(([name, box]) => [name, swatch(box.x, box)]), ["nothing", swatch(last.right + 2, last)]];
+    const entries = [...key.children], last = entries.at(-1).getBoundingClientRect();
+    const width = Math.max(...entries.map(entry => parseFloat(getComputedStyle(entry, "::before").width)));
+    const swatch = ({ x, y, height }) => ({ x, y: y + height / 2 - 6, width, height: 12 });
+    const blank = swatch({ ...last.toJSON(), x: last.right + 2 });
+    return [...entries.map(entry => [entry.textContent, swatch(entry.getBoundingClientRect())]), ["nothing", blank]];
   });
 }
 

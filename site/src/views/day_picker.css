@@ -14,3 +14,7 @@ button {
 
 button:hover { color: var(--foreground) }
 button[aria-pressed="true"] { background: var(--hue, var(--primary-text)); color: var(--card); font-weight: 700 }
+
+@media (forced-colors: active) {
+  button[aria-pressed="true"] { background: Highlight; color: HighlightText }
+}

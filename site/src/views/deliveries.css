@@ -49,3 +49,27 @@ ul:has(.late) .comes:not(.dated) { width: 3.5rem }
 .days .skipped, .key .skipped::before {
   background: linear-gradient(225deg, var(--carry) 0.35rem, var(--square, var(--muted)) 0.35rem);
 }
+
+@media (forced-colors: active) {
+  /* The chosen row is marked as the chosen card is. */
+  .delivery[aria-pressed="true"] {
+    forced-color-adjust: auto;
+    padding: calc(0.5rem - 3px) calc(0.75rem - 3px);
+    border: 4px solid Highlight;
+    background: ButtonFace;
+    color: ButtonText;
+  }
+
+  /* There are no tints, so a square is filled, has a solid edge, or has a dotted one. */
+  .days span, .key span::before {
+    forced-color-adjust: none;
+    box-sizing: border-box;
+    border: 1px dotted CanvasText;
+    color: CanvasText;
+  }
+
+  .days span, .key span { --square: Canvas; --carry: currentColor }
+  .days .possible, .key .possible::before { border: 2px solid CanvasText }
+  .days .best, .key .best::before { --square: CanvasText; border: 2px solid CanvasText; color: Canvas }
+  .days .skipped, .key .skipped::before { background-clip: padding-box }
+}

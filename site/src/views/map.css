@@ -32,3 +32,9 @@
 @media (height < 500px) {
   .map.drawing { position: static }
 }
+
+/* The map keeps its own colors, so its key has to. Its names all get the strongest of them. */
+@media (forced-colors: active) {
+  .key span::before { forced-color-adjust: none }
+  #plan :global(text:not(.number)) { fill: var(--ink) }
+}

@@ -4,3 +4,7 @@
 
 .sides { display: grid; grid-template-columns: repeat(3, minmax(0, 1fr)); gap: 0.5rem }
 .sides input { width: 100%; min-width: 0 }
+
+@media (forced-colors: active) {
+  .presets [aria-pressed="true"] { border-color: Highlight; color: HighlightText }
+}

@@ -43,3 +43,14 @@ button[aria-pressed="true"] { border: 1px solid var(--primary); box-shadow: 0 0 
   ol { grid-template-columns: repeat(auto-fit, minmax(17rem, 1fr)) }
   .offer { height: 100%; align-content: start }
 }
+
+/* The look would fill a chosen card with Highlight, and leave its lines their own colors. */
+@media (forced-colors: active) {
+  button[aria-pressed="true"] {
+    forced-color-adjust: auto;
+    padding: calc(0.875rem - 3px) calc(1rem - 3px);
+    border: 4px solid Highlight;
+    background: ButtonFace;
+    color: ButtonText;
+  }
+}

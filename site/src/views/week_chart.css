@@ -25,3 +25,10 @@
 .axis span { position: absolute; translate: -50% -0.25rem }
 .key-open::before { width: 1.25rem; height: 0.75rem; border-radius: 3px }
 .usual { padding-top: 0.375rem }
+
+/* The browser would take away the backgrounds that these are drawn with. */
+@media (forced-colors: active) {
+  .track, .key span::before { forced-color-adjust: none; --muted: Canvas; --card: Canvas; --open: Highlight }
+  .track { outline: 1px solid CanvasText }
+  .chart .call, .key span::before { --hue: CanvasText }
+}
