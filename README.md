@@ -16,7 +16,7 @@ It's written in Stet, whose pages are experimental, and it has only been tried i
 
     stet run --watch                   # serves it at http://127.0.0.1:8080
     stet prove --thorough
-    stet test --thorough --scripts     # some of the tests need Chromium
+    stet test --thorough --scripts     # some of the tests need Chromium, and one needs Python 3.10
     stet release                       # writes the site to site/dist
 
 ## The rules
@@ -146,9 +146,12 @@ the proved rules, but it's only tested that the page hands them the trips that y
 **The list and the advice** (ranking.stet, chance.stet, visit.stet, hours.stet, size.stet)
 
 - A point is listed exactly when the parcel fits, there's a delivery day, and each one has a chance.
-- A chance is a call between two stops of a trip that you make that day. The parcel has come and hasn't
+- A chance is a call between two stops of a trip that you make that day. The parcel has arrived and hasn't
   been sent back, the door is open, the carry is within your limit, and you're at the door by the end of
   any "Need it by" date that counts.
+- The parcel arrives on the first day, from the delivery day on, that the point opens, and is held from then.
+  So it arrives on the delivery day itself wherever the point opens on it.
+- No pickup is before the van has been on a day that the point opens, on or after the delivery day.
 - You're at the door after the time that it takes to get there, detour included. It counts as open just
   when that's within its hours, even those that run past midnight.
 - A parcel fits a compartment just when one of its six orientations does.
@@ -200,7 +203,8 @@ from a corner to itself, is at most 5 km, and is never shortened by going by a t
 - The two speeds, which reason is given when several are true, and the order of calls or points that
   tie in all that's named above. The ranking, each day's advice and the reasons are compared with a
   slow, separate model on generated weeks, including ones whose trips lead on from one another, and
-  ones with dates, days off and late parcels (rules/model.tests). It shares the town with the real code.
+  ones with dates, days off, late parcels and points that are often shut (rules/model.tests).
+  It shares the town with the real code.
 - That the page shows the saved plan. Fifteen seeded sessions of about fifty steps edit, drag, undo,
   reload and use a second tab, and seven of them use dates, three with a late parcel (sessions.tests).
   After each step, the saved plan has to be the one that those steps should give. Home, the trips' names
@@ -211,8 +215,15 @@ from a corner to itself, is at most 5 km, and is never shortened by going by a t
   (saving.tests, rules/plan.tests).
 - That no edit makes two trips share an id, which the advice needs to name the right one. Page tests
   check it after every event.
-- That refused and half-typed dates change nothing, that days off are removed one at a time and go with
-  their trip, and that older saved plans open (date_fields.tests, days_off.tests).
+- That the results use the whole date that a field shows, or else the one from before that typing, and what
+  Undo brings back. That's checked after each of a run of drawn keys (date_keys.tests, date_fields.tests).
+- That the warning names just the refused sides, after drawn steps (sides.tests), and that a marker moves
+  as far as it's dragged, from drawn points of it, by mouse and by finger (dragging.tests).
+- That days off are removed one at a time and go with their trip, and that older saved plans open
+  (days_off.tests).
+- That with forced colors, each text has a contrast of 4.5, and the marks, the keys and what's chosen can
+  be told apart. That's in pictures of five states of the page, with Chromium's emulated light and dark
+  themes and the map's routes hidden. It leaves out what's inside fields (test/high_contrast.py).
 - That nothing in the table is cut off, at widths from 320 to 1,440 px, and that it's a table from
   1,024 px up (comparison.tests).
 - That no pin's name covers a street's or another's, and that the names of Home and two trips find room
@@ -222,7 +233,8 @@ from a corner to itself, is at most 5 km, and is never shortened by going by a t
 ## The code
 
 In site/src, town/ is the street plan and its points, rules/ has the rules as plain functions, state/
-holds the plan and what's selected, and views/ draws them. The page tests are beside app.stet.
+holds the plan and what's selected, and views/ draws them. The page tests are beside app.stet. They
+can't turn on forced colors, so the script in test/ drives Chromium itself.
 
 It uses Stet's look, icons, tooltips, shortcuts, combobox, zoomable, sortable, data_table and undo.
 It leaves out these parts:
