@@ -12,8 +12,8 @@ pub const date_range = "Dates run from {first_year} to {last_year}."
 pub fn read_date(text: Str) -> Date? { Date.of(try time.Date.parse(text)) }
 
 pub table ParcelDate | id: Literal | label: Str {
-  earliest  | "earliest"  | "Earliest date"
-  needed_by | "needed-by" | "Need it by"
+  earliest           | "earliest"  | "Earliest date"
+  needed_by          | "needed-by" | "Need it by"
 }
 
 // What's been typed, the date from before that typing, and the one that it left in use.
