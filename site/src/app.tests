@@ -1,4 +1,5 @@
-import test_tabs { css, open_tab }
+import test_tabs { BrowserTab, css, open_tab }
+import ./town/points { points }
 
 with test_tabs
 
@@ -28,6 +29,20 @@ test "the nearest shop is shown to be closed whenever she'd get there" {
     == ["Nearest to home, 250 m away", "Post Office", "Closed whenever you'd get there"]
 }
 
+test "the nearest point's card gives its reason, or else its place" {
+  tab = open_tab("/")
+  tab.type("Home", "Baker's Row & School Lane")
+  expect tab.texts(css(".nearest > *")) == [
+    "Nearest to home, 0 m away",
+    "Tanner's Lockers",
+    "Your parcel fits none of its compartments",
+  ]
+  tab.click("Book")
+  expect tab.texts(css(".nearest > *")).last() == "It works too, and is number 1 by detour"
+  tab.click(css(".nearest"))
+  expect tab.texts(css(".hours")) == List.filled(7, Text("All day"))
+}
+
 test "the map draws each trip, and the way to the best point and on to home" {
   tab = open_tab("/")
   expect tab.attribute(css(".trip-line[data-hue='2']"), "points")
@@ -45,6 +60,31 @@ test "the pins are numbered as the shortlist is, and only those that work are ma
     == ["Marigold Grocer", "Night Owl", "Mill Flowers"]
   expect tab.texts(css(".pin .number")) == ["3", "2", "1"]
   expect tab.count(css(".pin.listed")) == 9
+}
+
+fn tooltip(tab: BrowserTab, point: Str) -> Text {
+  tab.attribute("{point} on the map", "data-tip") else panic("a pin has a tooltip")
+}
+
+test "a pin's tooltip gives its detour, or why it's ruled out" {
+  tab = open_tab("/")
+  expect tooltip(tab, "Mill Flowers") == "Mill Flowers: +110 m"
+  expect tooltip(tab, "Salt Hardware") == "Salt Hardware: +910 m"
+  expect tooltip(tab, "Bridge Books") == "Bridge Books: Sent back uncollected if it comes on Tue"
+  tab.click("Book")
+  expect tooltip(tab, "Tanner's Lockers") == "Tanner's Lockers: No detour"
+}
+
+test "with no trips, every pin waits for one, and the nearest point has no card" {
+  tab = open_tab("/")
+  for step in ["Book", "Clear all trips"] { tab.click(step) }
+  for point in points {
+    expect tooltip(tab, point.name) == "{point.name}: Waiting for a trip"
+  }
+
+  expect tab.count(css(".nearest")) == 0
+  expect tab.texts(css(".caption"))
+    == ["Drag Home to where you live, and choose any pin to see its hours."]
 }
 
 test "choosing a point shows the route for its worst day, and one that's ruled out has none" {

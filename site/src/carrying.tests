@@ -3,9 +3,10 @@ import test_tabs { BrowserTab, css }
 import ./readback { open_with }
 import ./rules/plan { Plan, example }
 import ./rules/point { Parcel }
+import ./rules/samples { january }
 import ./rules/trip { Stop, Trip }
 import ./rules/week { TimeOfDay, clock, every_day, workdays }
-import ./steps { shortlist }
+import ./steps { ranking, shortlist }
 
 with test_tabs
 
@@ -143,4 +144,28 @@ test "what's assumed starts from where the box has got to, and is said only on i
     == next_mornings("1.13 km")[..6]
       + next_mornings("2.07 km")[6..]
       + ["Assumes you go straight home from Park Road & Guild Street"]
+}
+
+// With any days off, her trips are followed date by date, and not for one week that repeats.
+test "days off that are months away change no advice, and mark no square" {
+  trips = [to_work, Trip { ..by_the_gym, days: [:wednesday] }]
+  parcel = Parcel { ..example.parcel, earliest: january(12) }
+  tab = open_with(Plan { ..example, trips, parcel })
+  for has_days_off in [false, true] {
+    if has_days_off {
+      tab.type("First date", "2027-06-01")
+      tab.type("Last date", "2027-06-02")
+      tab.click("Add days off")
+    }
+
+    expect ranking(tab)
+      == ["Ferry Kiosk No detour", "Salt Hardware +520 m", "Marigold Grocer +750 m"]
+    expect tab.texts(css(".offer .carry")).first() == "Carry the box up to 1.13 km"
+    expect advice_at(tab, "Ferry Kiosk") == ["Thu 14", "Thu 14", "Fri 15"].flat_map(day => {
+      ["Collect {day} Jan at 08:32", "During Work", "No detour, carry 1.13 km", from_office]
+    })
+
+    expect tab.count(css(".days .skipped")) == 0
+    expect tab.is_visible("You skip a trip") == has_days_off
+  }
 }

@@ -166,6 +166,34 @@ test "a date that she picked, or left the field with, isn't lost to the next typ
   expect tab.value(field) == "2027-01-05" and tab.is_disabled("Undo")
 }
 
+test "each time that she leaves a date field, its step for Undo ends" {
+  tab = open_dated()
+  for keys in ["0 1 1 9", "0 1 2 6"] {
+    press_keys(tab, keys)
+    tab.click(css("h1"))
+  }
+
+  tab.click("Undo")
+  expect tab.value(field) == "2027-01-19"
+  tab.click("Undo")
+  expect tab.value(field) == "2027-01-12"
+  tab.press("ctrl+shift+z")
+  expect tab.value(field) == "2027-01-19"
+}
+
+test "a half-typed \"Need it by\" is put back with a warning, which goes when she clears the date" {
+  parcel = Parcel { ..example.parcel, earliest: january(12), needed_by: january(14) }
+  tab = open_with(Plan { ..example, parcel })
+  expect tab.count(css(".pin.listed")) == 7
+  tab.press_in("Need it by", "backspace")
+  tab.click(css("h1"))
+  expect tab.texts(role(:alert)) == ["That date wasn't finished, so nothing has changed."]
+  expect tab.value("Need it by") == "2027-01-14" and tab.count(css(".pin.listed")) == 7
+  tab.click("Clear Need it by")
+  expect tab.count(role(:alert)) == 0 and tab.count(css(".pin.listed")) == 9
+  expect tab.value("Need it by") == "" and tab.is_focused("Need it by")
+}
+
 test "a slip after another tab has changed the date goes back to that tab's, and no further" {
   (tab, other) = (open_dated(), open_tab("/"))
   press_keys(tab, "0 2")

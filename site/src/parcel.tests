@@ -75,6 +75,17 @@ test "a size counts as it's typed, and its keys are one step for Undo" {
   expect tab.value("Height in cm") == "18" and tab.is_disabled("Undo")
 }
 
+// Passing through a date field ends no step but that field's own.
+test "a side that she leaves and comes back to is still one step for Undo" {
+  tab = open_tab("/")
+  tab.type("Height in cm", "20")
+  if each(false, true) { tab.focus("Earliest date") }
+  tab.click(css("h1"))
+  tab.type("Height in cm", "25")
+  tab.click("Undo")
+  expect tab.value("Height in cm") == "18" and tab.is_disabled("Undo")
+}
+
 // 301 is typed by way of 3 and 30, which count for a moment.
 test "typing that ends where it began leaves Undo and Redo as they were" {
   tab = open_tab("/")
@@ -116,6 +127,16 @@ test "a limit on carrying leaves the points near home" {
   expect shortlist(tab).is_empty() and tab.has_text(css(".summary"), "No point is sure to work.")
   tab.type("I'll carry it", "any distance")
   expect shortlist(tab).size == 3
+}
+
+test "the shortlist says so when only one point works" {
+  tab = open_tab("/")
+  tab.click("Edit Work")
+  enter(tab, "Start back at", "18:30")
+  tab.type("I'll carry it", "up to 750 m")
+  expect tab.texts(css(".summary")) == ["Only 1 of 12 points works whichever day it comes."]
+  expect tab.texts(css(".offer :is(.name, .detour, .carry)"))
+    == ["Marigold Grocer", "+160 m", "Carry the box up to 610 m"]
 }
 
 test "changes can be undone and redone, and last through a reload" {

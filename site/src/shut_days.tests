@@ -52,6 +52,19 @@ test "Sunday's parcel comes with Monday's van, and the row and the reason still 
   expect ranking(tab).first() == "Marigold Grocer +880 m"
 }
 
+test "without dates, a pickup that's over a week after the delivery day is on \"next Mon\"" {
+  tab = open_with_walk(:b4, :monday, 9, Parcel { ..on_sunday, earliest: none })
+  choose(tab, "Post Office")
+  expect rows(tab) == [
+    "Sun",
+    "Shut that day, so it arrives on Mon",
+    "Collect next Mon 09:03",
+    "Sent back after next Mon",
+  ]
+
+  expect tab.texts(css(".days span")) == ["Mo", "Tu", "We", "Th", "Fr", "Sa", "Su", "Mo"]
+}
+
 test "it's held from the day that it arrives, which is where its squares begin" {
   tab = open_with(Plan { ..example, parcel: on_sunday })
   add_days_off(tab, 11, 12)
