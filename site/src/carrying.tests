@@ -1,8 +1,9 @@
 // Page tests of how the box gets home when the trip on which she collects ends somewhere else.
 import test_tabs { BrowserTab, css }
 import ./readback { open_with }
-import ./rules/plan { Plan, example }
-import ./rules/point { Parcel }
+import ./rules/example { example }
+import ./rules/parcel { Parcel }
+import ./rules/plan { Plan }
 import ./rules/samples { january }
 import ./rules/trip { Stop, Trip }
 import ./rules/week { TimeOfDay, clock, every_day, workdays }

@@ -2,8 +2,9 @@
 import test_tabs { BrowserTab, css, open_tab, role }
 import ./readback { open_with }
 import ./rules/calendar { Date, DaysOff }
-import ./rules/plan { Plan, example }
-import ./rules/point { Parcel }
+import ./rules/example { example }
+import ./rules/parcel { Parcel }
+import ./rules/plan { Plan }
 import ./rules/samples { january }
 import ./steps { shortlist }
 

@@ -6,7 +6,8 @@ import test_tabs { BrowserTab, css }
 import time
 import ./readback { Choices, expect_page_shows, open_with }
 import ./rules/calendar { Date }
-import ./rules/plan { Plan, example }
+import ./rules/example { example }
+import ./rules/plan { Plan }
 import ./rules/samples { january }
 
 with test_tabs

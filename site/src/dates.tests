@@ -2,8 +2,9 @@
 // earliest date is Tuesday 12 January 2027.
 import test_tabs { BrowserTab, css }
 import ./readback { open_with }
-import ./rules/plan { Plan, example }
-import ./rules/point { Parcel }
+import ./rules/example { example }
+import ./rules/parcel { Parcel }
+import ./rules/plan { Plan }
 import ./rules/samples { date, january }
 import ./rules/trip { Trip }
 import ./rules/week { clock }

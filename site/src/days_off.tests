@@ -1,7 +1,8 @@
 // Page tests of the list of days off. Dates are in January 2027.
 import json
 import test_tabs { BrowserTab, css, open_blank_tab, open_tab, role }
-import ./rules/plan { Plan, example }
+import ./rules/example { example }
+import ./rules/plan { Plan }
 import ./rules/trip { Trip }
 import ./steps { add_days_off, shortlist }
 

@@ -4,7 +4,8 @@ import json
 import random
 import test_tabs { BrowserTab, css, open_blank_tab, open_tab, role, wait }
 import ./readback { Choices, expect_page_shows }
-import ./rules/plan { Plan, example }
+import ./rules/example { example }
+import ./rules/plan { Plan }
 import ./steps { shortlist }
 import ./town/corners { Corner }
 

@@ -2,7 +2,8 @@
 import json
 import test_tabs { BoundingBox, BrowserTab, css, open_tab }
 import ./readback { open_with }
-import ./rules/plan { Plan, example }
+import ./rules/example { example }
+import ./rules/plan { Plan }
 import ./rules/trip { Trip }
 import ./town/corners { Corner }
 import ./town/points { points }

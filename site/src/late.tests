@@ -3,8 +3,9 @@
 import json
 import test_tabs { BrowserTab, css, open_tab }
 import ./readback { open_with }
-import ./rules/plan { Plan, example }
-import ./rules/point { Parcel }
+import ./rules/example { example }
+import ./rules/parcel { Parcel }
+import ./rules/plan { Plan }
 import ./rules/samples { january }
 import ./steps { add_days_off, choose, ranking, shortlist, verdict_on }
 

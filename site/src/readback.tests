@@ -2,18 +2,20 @@
 import json
 import test_tabs { BrowserTab, css, open_blank_tab }
 import zone
+import ./rules/example { example }
 import ./rules/model {
   Call, Listing, draw_linked_week, modeled, modeled_chances, modeled_obstacle, modeled_starts,
   speed_of, draw_dated_plan, is_off_on, modeled_date, modeled_deliveries, days_due, with_late_days,
   real_monday, modeled_arrival,
 }
-import ./rules/plan { Plan, example }
-import ./rules/point { Parcel, Point }
+import ./rules/parcel { Parcel }
+import ./rules/plan { Plan }
+import ./rules/point { Point }
 import ./rules/trip { Trip }
-import ./rules/week { Weekday, toggled }
+import ./rules/week { Weekday }
 import ./town/corners { Corner }
 import ./town/points { points }
-import ./town/routes { distance, route }
+import ./town/routes { route }
 import ./town/streets { address }
 import ./views/words
 

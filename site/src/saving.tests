@@ -2,8 +2,9 @@
 import json
 import test_tabs { BrowserTab, css, open_tab, role }
 import ./readback { Choices, expect_page_shows, open_with }
-import ./rules/plan { Plan, example, read_plan }
-import ./rules/point { Parcel }
+import ./rules/example { example }
+import ./rules/parcel { Parcel }
+import ./rules/plan { Plan, read_plan }
 import ./rules/size { centimeters }
 
 with test_tabs

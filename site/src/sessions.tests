@@ -6,8 +6,9 @@ import random { Rng }
 import test_tabs { BrowserTab, css, open_tab, role, wait }
 import ./readback { Choices, expect_page_shows }
 import ./rules/calendar { Date, DaysOff }
+import ./rules/example { example }
 import ./rules/model { modeled_deliveries, real_monday }
-import ./rules/plan { Plan, example }
+import ./rules/plan { Plan }
 import ./rules/samples { january }
 import ./rules/size { centimeters }
 import ./rules/trip { Pace, Stop, Trip }

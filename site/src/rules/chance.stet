@@ -1,7 +1,8 @@
 // Her chances to collect a parcel that was delivered to one point on one day.
 import ./calendar { Date, day_for }
 import ./hours { is_open, is_open_at, repeats_weekly }
-import ./point { Parcel, Point }
+import ./parcel { Parcel }
+import ./point { Point }
 import ./visit { Visit }
 import ./week { day_of, minutes_a_day, weekday_of }
 
@@ -9,6 +10,21 @@ import ./week { day_of, minutes_a_day, weekday_of }
 pub data Chance { visit: Visit, day: Int }
 
 pub fn Chance.moment(self) -> Int { @day * minutes_a_day + @visit.arrives }
+
+// Each visit on each day of one week that it could be made, whether or not the door is open.
+pub fn weekly_calls(visits: [Visit]) -> List<Chance> {
+  claim every call in result {
+    visits.has(call.visit)
+      and 0 <= call.day < 7
+      and call.visit.journey.days.has(weekday_of(call.day))
+  }
+
+  claim every visit in visits {
+    every day in visit.journey.days { result.has(Chance { visit, day: Int(day) }) }
+  }
+
+  visits.flat_map(visit => visit.journey.days.map(day => Chance { visit, day: Int(day) }))
+}
 
 // She makes the trip that day. When she's at the door the parcel has arrived and hasn't been sent
 // back, the door is open, and it's in time. The box isn't too far to carry.

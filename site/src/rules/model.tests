@@ -7,11 +7,13 @@ import ../town/corners { Corner }
 import ../town/points { points }
 import ../town/routes { distance }
 import ./calendar { Date, DaysOff, day_for }
-import ./chance { Chance }
+import ./chance { Chance, weekly_calls }
+import ./example { example }
 import ./hours { Opening }
-import ./obstacle { Obstacle, weekly_calls }
-import ./plan { Plan, example }
-import ./point { HoldDays, Parcel, Point }
+import ./obstacle { Obstacle }
+import ./parcel { Parcel }
+import ./plan { Plan }
+import ./point { HoldDays, Point }
 import ./samples { date, january }
 import ./size { centimeters }
 import ./trip { Stop, Trip }

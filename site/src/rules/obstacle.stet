@@ -1,7 +1,8 @@
 // Why a point isn't listed. This only explains what ranking.stet has decided.
-import ./chance { Chance, best_chance }
+import ./chance { best_chance }
 import ./hours { is_open, is_open_at }
-import ./point { Parcel, Point, has_room_for }
+import ./parcel { Parcel }
+import ./point { Point, has_room_for }
 import ./ranking { has_chance, offer_from, qualifies }
 import ./trip { Journey }
 import ./visit { Visit, minute_at_door, visits_to }
@@ -127,19 +128,4 @@ fn opens_for(point: Point, visit: Visit) -> Bool {
   claim result == is_ever_open(point, visit.journey.days, visit.arrives)
 
   visit.journey.days.any(day => is_open(point.hours, Int(day) * minutes_a_day + visit.arrives))
-}
-
-// Each visit on each day of one week that it could be made, whether or not the door is open.
-pub fn weekly_calls(visits: [Visit]) -> List<Chance> {
-  claim every call in result {
-    visits.has(call.visit)
-      and 0 <= call.day < 7
-      and call.visit.journey.days.has(weekday_of(call.day))
-  }
-
-  claim every visit in visits {
-    every day in visit.journey.days { result.has(Chance { visit, day: Int(day) }) }
-  }
-
-  visits.flat_map(visit => visit.journey.days.map(day => Chance { visit, day: Int(day) }))
 }

@@ -6,14 +6,12 @@ import ./calendar { Date, DaysOff, day_for, is_off }
 import ./chance { can_collect, is_in_time }
 import ./obstacle { Obstacle, finds_open, obstacle_at }
 import ./onward { followed_by_date, followed_home, is_followed, is_followed_by_date, last_journeys }
-import ./point { Parcel, Point, latest_delivery, longest_hold, longest_shut }
+import ./parcel { Parcel, latest_delivery }
+import ./point { Point, longest_hold, longest_shut }
 import ./ranking { Offer, is_possible, late_days_never_help, offer_from, rank }
-import ./size { centimeters }
 import ./trip { Journey, Trip, comes_home, is_counted }
 import ./visit { Visit, visit_to }
-import ./week {
-  are_same_days, clock, in_week_order, is_in_week_order, minutes_a_day, weekday_of, workdays,
-}
+import ./week { are_same_days, clock, in_week_order, is_in_week_order, minutes_a_day, weekday_of }
 
 // `days_off` are those for all trips.
 pub data Plan { home: Corner, trips: List<Trip>, parcel: Parcel, days_off: List<DaysOff> = [] }
@@ -507,42 +505,4 @@ pub fn Plan.move(edit self, marker: Marker, corner: Corner) {
       }
     }
   }
-}
-
-// The first visit shows somebody's week, in which the nearest shop is no use.
-pub const example = Plan {
-  home: :b5,
-  trips: [
-    Trip {
-      id: 1,
-      name: "Work",
-      stops: [:home, :at(:g2)],
-      days: workdays,
-      pace: :bike,
-      leaves: clock(8),
-      returns: clock(17, 45),
-    },
-    Trip {
-      id: 2,
-      name: "Choir",
-      stops: [:home, :at(:c2)],
-      days: [:wednesday],
-      pace: :walk,
-      leaves: clock(19),
-      returns: clock(21),
-    },
-    Trip {
-      id: 3,
-      name: "Park",
-      stops: [:home, :at(:g5)],
-      days: [:sunday],
-      pace: :walk,
-      leaves: clock(10, 30),
-      returns: clock(12, 30),
-    },
-  ],
-  parcel: Parcel {
-    size: centimeters(45, 18, 30),
-    delivery_days: [:tuesday, :wednesday, :thursday],
-  },
 }

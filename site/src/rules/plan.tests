@@ -1,3 +1,6 @@
+import ./example { example }
+import ./week { workdays }
+
 fn with_only(trip: Trip) -> Plan { Plan { ..example, trips: [trip] } }
 
 test "the example's journeys are its three trips, out and back" {

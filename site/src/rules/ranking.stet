@@ -2,9 +2,10 @@
 import ./chance {
   Chance, best_chance, can_collect, is_no_worse, costs_the_same, a_day_is_judged_alone,
 }
-import ./point { Parcel, Point, has_room_for }
+import ./parcel { Parcel }
+import ./point { Point, has_room_for }
 import ./trip { Journey }
-import ./visit { Visit, is_plausible, visit_to, visits_to }
+import ./visit { is_plausible, visit_to, visits_to }
 
 pub const shortlist_size = 3
 

@@ -4,7 +4,8 @@ import time
 import ../town/corners { Corner }
 import ./calendar { Date }
 import ./hours { Opening }
-import ./point { Parcel, Point }
+import ./parcel { Parcel }
+import ./point { Point }
 import ./size { centimeters }
 import ./trip { Journey, Trip }
 import ./week { TimeOfDay, Weekday, clock, every_day }

@@ -1,6 +1,6 @@
 // The trip that's open for editing. There's no draft: each change goes straight into the plan, so
 // the shortlist keeps up as she draws.
-import ../rules/plan { example }
+import ../rules/example { example }
 import ../rules/trip { Trip }
 import ../town/corners { Corner }
 import ./planner

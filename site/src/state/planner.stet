@@ -1,8 +1,9 @@
 // Her plan, which is saved in the browser, and the ranking that follows from it.
 import storage
 import extra/undo
+import ../rules/example { example }
 import ../rules/obstacle { Obstacle }
-import ../rules/plan { Marker, Plan, example, read_plan }
+import ../rules/plan { Marker, Plan, read_plan }
 import ../rules/point { Point }
 import ../town/corners { Corner }
 import ../town/points { points }

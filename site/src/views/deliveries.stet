@@ -1,6 +1,7 @@
 // What to do for each day that the parcel might come.
 import ../rules/chance { Chance, best_chance, chances }
-import ../rules/point { Parcel, Point }
+import ../rules/parcel { Parcel }
+import ../rules/point { Point }
 import ../rules/visit { Visit }
 import ../rules/week { Weekday, day_of, weekday_of }
 import ../state/planner

@@ -1,7 +1,6 @@
 // A point's opening hours, with a dot at each moment that a trip would bring her to its door.
-import ../rules/chance { Chance }
+import ../rules/chance { Chance, weekly_calls }
 import ../rules/hours { is_open, open_spans }
-import ../rules/obstacle { weekly_calls }
 import ../rules/point { Point }
 import ../rules/visit { Visit }
 import ../rules/week { Weekday, day_of, minutes_a_day, time_of, weekday_of }

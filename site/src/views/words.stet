@@ -3,7 +3,7 @@ import time { month_names }
 import ../rules/calendar { DaysOff, date_of, day_for }
 import ../rules/hours { Opening }
 import ../rules/obstacle { Obstacle }
-import ../rules/point { Parcel }
+import ../rules/parcel { Parcel }
 import ../rules/size { Cuboid }
 import ../rules/trip { Journey, Trip }
 import ../rules/week { Weekday, day_of, minutes_a_day, time_of, weekday_of }
