@@ -3,8 +3,9 @@ import json
 import test_tabs { BrowserTab, css, open_tab, role }
 import ./readback { Choices, expect_page_shows, open_with }
 import ./rules/example { example }
+import ./rules/mending { read_plan }
 import ./rules/parcel { Parcel }
-import ./rules/plan { Plan, read_plan }
+import ./rules/plan { Plan }
 import ./rules/size { centimeters }
 
 with test_tabs

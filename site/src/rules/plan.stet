@@ -11,7 +11,9 @@ import ./point { Point, longest_hold, longest_shut }
 import ./ranking { Offer, is_possible, late_days_never_help, offer_from, rank }
 import ./trip { Journey, Trip, comes_home, is_counted }
 import ./visit { Visit, visit_to }
-import ./week { are_same_days, clock, in_week_order, is_in_week_order, minutes_a_day, weekday_of }
+import ./week { minutes_a_day, weekday_of }
+
+part edits
 
 // `days_off` are those for all trips.
 pub data Plan { home: Corner, trips: List<Trip>, parcel: Parcel, days_off: List<DaysOff> = [] }
@@ -378,131 +380,5 @@ pub fn Plan.obstacle(self, point: Point, journeys: [Journey]) -> Obstacle? {
 pub fn Plan.has_distinct_ids(self) -> Bool {
   every later in 0..@trips.size {
     every earlier in 0..later { @trips[earlier].id != @trips[later].id }
-  }
-}
-
-// Saved text may have been edited by hand, so this mends what the page counts on.
-pub fn read_plan(text: Str) -> Plan? {
-  spec saved = json.try_decode<Plan>(text)
-  claim (result is none) == (saved is none)
-  claim if result is some(plan) { is_tidy(plan) }
-  claim if result is some(plan) and saved is some(written) { means_the_same(plan, written) }
-
-  (try json.try_decode<Plan>(text)).tidied()
-}
-
-fn Plan.tidied(self) -> Plan {
-  claim is_tidy(result) and means_the_same(result, self)
-
-  keeps_ids = @has_distinct_ids()
-  trips = List.filled_by(@trips.size, i => {
-    trip = @trips[i]
-    Trip { ..trip, id: if keeps_ids { trip.id } else { i + 1 }, days: in_week_order(trip.days) }
-  })
-
-  parcel = Parcel { ..@parcel, delivery_days: in_week_order(@parcel.delivery_days) }
-  Plan { ..self, trips, parcel }
-}
-
-spec fn is_tidy(plan: Plan) -> Bool {
-  plan.has_distinct_ids()
-    and is_in_week_order(plan.parcel.delivery_days)
-    and every trip in plan.trips { is_in_week_order(trip.days) }
-}
-
-// They differ only in the order and repeats of their days, and in ids that weren't distinct.
-spec fn means_the_same(plan: Plan, written: Plan) -> Bool {
-  plan.home == written.home
-    and plan.days_off == written.days_off
-    and plan.parcel == Parcel { ..written.parcel, delivery_days: plan.parcel.delivery_days }
-    and are_same_days(plan.parcel.delivery_days, written.parcel.delivery_days)
-    and plan.trips.size == written.trips.size
-    and every i, trip in plan.trips {
-      trip == Trip { ..written.trips[i], id: trip.id, days: trip.days }
-        and are_same_days(trip.days, written.trips[i].days)
-        and (trip.id == written.trips[i].id or not written.has_distinct_ids())
-    }
-}
-
-// Adds a trip that starts from home and goes nowhere yet. It gets the lowest id that's free.
-pub fn Plan.add_trip(edit self) {
-  claim every trip in old @trips { trip.id != @trips.last()?.id }
-  claim if old @has_distinct_ids() { @has_distinct_ids() }
-  claim @trips.size == old @trips.size + 1 and @trips[@trips.size - 1].days_off.is_empty()
-  claim identical(Plan { ..self, trips: @trips[..@trips.size - 1] }, old self)
-
-  var id = 1
-  while @trips.any(trip => trip.id == id) { id += 1 }
-  @trips.push(Trip {
-    id,
-    name: "",
-    stops: [:home],
-    days: [:saturday],
-    pace: :walk,
-    leaves: clock(10),
-    returns: clock(12),
-  })
-}
-
-// These two take a trip's id, or none for all trips. A trip that has gone is left alone.
-pub fn Plan.add_days_off(edit self, off: DaysOff, trip_id: Int?) {
-  claim @days_off == if trip_id is none { old @days_off + [off] } else { old @days_off }
-  claim @home == old @home and @parcel == old @parcel and @trips.size == old @trips.size
-  claim if old @has_distinct_ids() {
-    every i, before in old @trips {
-      @trips[i]
-        == if before.id == trip_id {
-          Trip { ..before, days_off: before.days_off + [off] }
-        } else {
-          before
-        }
-    }
-  }
-
-  if edit @days_off_for(trip_id) is some(days_off) { days_off.push(off) }
-}
-
-pub fn Plan.remove_days_off(edit self, off: DaysOff, trip_id: Int?) {
-  if edit @days_off_for(trip_id) is some(days_off) and days_off.find(off) is some(at) {
-    _ = days_off.remove(at)
-  }
-}
-
-fn Plan.days_off_for(self, trip_id: Int?) -> edit List<DaysOff>? {
-  id = trip_id else return @days_off
-  @trips[try @trips.find_where(trip => trip.id == id)].days_off
-}
-
-// Something on the map that can be dragged to another corner.
-pub type Marker = home | stop(trip_id: Int, index: Size)
-
-// A stop that has gone since it was picked up is left alone.
-pub fn Plan.move(edit self, marker: Marker, corner: Corner) {
-  claim @home == if marker == :home { corner } else { old @home }
-  claim @parcel == old @parcel and @days_off == old @days_off and @trips.size == old @trips.size
-
-  // No other stop moves, and no trip changes in any other way.
-  claim every i, before in old @trips {
-    after = @trips[i]
-    after == Trip { ..before, stops: after.stops }
-      and after.stops.size == before.stops.size
-      and every at, stop in after.stops {
-        stop == before.stops[at] or (marker == :stop(before.id, at) and stop == :at(corner))
-      }
-  }
-
-  claim if marker is :stop(id, index) and old @has_distinct_ids() {
-    every trip in @trips {
-      if trip.id == id and index < trip.stops.size { trip.stops[index] == :at(corner) }
-    }
-  }
-
-  match marker {
-    :home => @home = corner
-    :stop(id, index) => {
-      if edit @trips.first_where(trip => trip.id == id) is some(trip) and index < trip.stops.size {
-        trip.stops[index] = :at(corner)
-      }
-    }
   }
 }

@@ -31,10 +31,3 @@ test "a way back that's timed as she leaves starts on arrival, and a minute earl
 test "a trip isn't counted once home has moved to its only stop" {
   expect Plan { ..example, home: :c2 }.journeys().map(each => each.trip_id) == [1, 1, 3, 3]
 }
-
-// The claims on add_trip say what it adds, but not that it returns.
-test "a trip can be added whatever ids the others have" (ids: List<Int>) {
-  var plan = Plan { ..example, trips: ids.map(id => Trip { ..example.trips[0], id }) }
-  plan.add_trip()
-  expect plan.trips.size == ids.size + 1 and not ids.has(plan.trips[ids.size].id)
-}

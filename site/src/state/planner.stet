@@ -2,8 +2,9 @@
 import storage
 import extra/undo
 import ../rules/example { example }
+import ../rules/mending { read_plan }
 import ../rules/obstacle { Obstacle }
-import ../rules/plan { Marker, Plan, read_plan }
+import ../rules/plan { Marker, Plan }
 import ../rules/point { Point }
 import ../town/corners { Corner }
 import ../town/points { points }
