@@ -10,10 +10,12 @@ import ./calendar { Date, DaysOff, day_for }
 import ./chance { Chance, weekly_calls }
 import ./example { example }
 import ./hours { Opening }
+import ./journeys { journeys_of }
 import ./obstacle { Obstacle }
 import ./parcel { Parcel }
 import ./plan { Plan }
 import ./point { HoldDays, Point }
+import ./promises { obstacle_for, offers_for }
 import ./samples { date, january }
 import ./size { centimeters }
 import ./trip { Stop, Trip }
@@ -290,16 +292,16 @@ fn days_missed(calls: [Call], point: Point, parcel: Parcel) -> List<Int> {
 
 fn expect_agreement(plan: Plan) {
   expect ranked(plan) == modeled(plan)
-  journeys = plan.journeys()
+  journeys = journeys_of(plan)
   for point in points {
-    expect plan.obstacle(point, journeys) == modeled_obstacle(point, plan)
+    expect obstacle_for(plan, point, journeys) == modeled_obstacle(point, plan)
   }
 }
 
 // The real code's answer, in the model's terms.
 fn ranked(plan: Plan, among: [Point] = points) -> List<Listing> {
   monday = real_monday(plan.parcel)
-  plan.offers(among).map(offer => Listing {
+  offers_for(plan, among).map(offer => Listing {
     name: offer.point.name,
     detour: offer.detour,
     carry: offer.carry,
@@ -399,7 +401,7 @@ test "the ranking of trips that lead on from one another agrees with the model" 
 test "every call of the week has the model's carry" (seed: Int, corner: Corner) {
   plan = draw_linked_week(seed)
   expected = calls_at(Point { ..points[0], corner }, plan)
-  for call in weekly_calls(visits_to(corner, plan.journeys())) {
+  for call in weekly_calls(visits_to(corner, journeys_of(plan))) {
     expect expected.has(as_call(call, 0))
   }
 }
@@ -467,7 +469,7 @@ test "with days off, the last day that the latest parcel could be held is search
   parcel = Parcel { ..example.parcel, earliest: january(10), delivery_days: [:saturday] }
   days_off: List<DaysOff> = [DaysOff { first: january(18), last: january(31) }]
   trip = Trip { ..example.trips[0], days: every_day }
-  [offer] = with_late_days(Plan { ..example, trips: [trip], parcel, days_off }).offers([point])
+  [offer] = offers_for(with_late_days(Plan { ..example, trips: [trip], parcel, days_off }), [point])
     else panic("it's listed")
   expect day_of(offer.pickups[1].chance.moment()) == day_for(date("2027-02-01"))
 }
@@ -479,7 +481,7 @@ test "so it is if the point is then shut for six days" {
   parcel = Parcel { ..example.parcel, earliest: january(10), delivery_days: [:saturday] }
   days_off: List<DaysOff> = [DaysOff { first: january(18), last: date("2027-02-06") }]
   trip = Trip { ..example.trips[0], days: every_day }
-  [offer] = with_late_days(Plan { ..example, trips: [trip], parcel, days_off }).offers([point])
+  [offer] = offers_for(with_late_days(Plan { ..example, trips: [trip], parcel, days_off }), [point])
     else panic("it's listed")
   expect day_of(offer.pickups[1].chance.moment()) == day_for(date("2027-02-07"))
 }
@@ -496,12 +498,12 @@ test "a point that's shut on any days agrees with the model" (seed: Int, hold_da
 
   point = Point { ..points[rng.below(points.size)], hours, hold_days }
   expect ranked(plan, among: [point]).first() == listing_for(point, plan)
-  expect plan.obstacle(point, plan.journeys()) == modeled_obstacle(point, plan)
+  expect obstacle_for(plan, point, journeys_of(plan)) == modeled_obstacle(point, plan)
 }
 
 // The ranking, with each day's advice timed from the start of the week in which the parcel comes.
 fn by_weekday(plan: Plan) -> List<Listing> {
-  plan.offers(points).map(offer => {
+  offers_for(plan, points).map(offer => {
     advice = offer.pickups.sorted_by(pickup => Int(weekday_of(pickup.delivery))).map(pickup => {
       as_call(pickup.chance, pickup.delivery - Int(weekday_of(pickup.delivery)))
     })
@@ -522,7 +524,7 @@ test "nor does it for a parcel that may be late" (seed: Int) {
   var dated = with_late_days(without_days_off(draw_dated_plan(seed)))
   dated.parcel.needed_by = none
   undated = Plan { ..dated, parcel: Parcel { ..dated.parcel, earliest: none } }
-  (after, before) = (dated.offers(points), undated.offers(points))
+  (after, before) = (offers_for(dated, points), offers_for(undated, points))
   expect after.map(offer => (offer.point, offer.detour, offer.carry))
     == before.map(offer => (offer.point, offer.detour, offer.carry))
   for i, offer in after {
@@ -549,7 +551,7 @@ test "every call on every date has the model's carry, and none is on a day off" 
   plan = draw_dated_plan(seed)
   monday = day_for(modeled_date(plan.parcel, 0) else panic("it has dates"))
   var found = List<Call>()
-  for visit in visits_to(corner, plan.journeys()) {
+  for visit in visits_to(corner, journeys_of(plan)) {
     for day in monday - 7..monday + 36 {
       if visit.journey.is_made_on(day) { found.push(as_call(Chance { visit, day }, monday)) }
     }

@@ -2,10 +2,12 @@
 import storage
 import extra/undo
 import ../rules/example { example }
+import ../rules/journeys { journeys_of, usual_journeys_of }
 import ../rules/mending { read_plan }
 import ../rules/obstacle { Obstacle }
 import ../rules/plan { Marker, Plan }
 import ../rules/point { Point }
+import ../rules/promises { obstacle_for, offers_for }
 import ../town/corners { Corner }
 import ../town/points { points }
 
@@ -37,13 +39,13 @@ pub live plan = {
 tested claim @plan.has_distinct_ids()
 
 pub live is_unreadable = @store.is_unreadable
-pub live journeys = @plan.journeys()
-pub live usual_journeys = @plan.usual_journeys()
-pub live offers = @plan.offers(points)
+pub live journeys = journeys_of(@plan)
+pub live usual_journeys = usual_journeys_of(@plan)
+pub live offers = offers_for(@plan, points)
 pub live can_undo = @history.can_undo()
 pub live can_redo = @history.can_redo()
 
-pub fn obstacle(point: Point) -> Obstacle? { @plan.obstacle(point, @journeys) }
+pub fn obstacle(point: Point) -> Obstacle? { obstacle_for(@plan, point, @journeys) }
 
 // Every change is saved at once, and is one step for Undo. Keys that are typed one after another
 // in the same `field` share a step, and if they end where they began, they leave none.

@@ -1,5 +1,6 @@
 // What to do for each day that the parcel might come.
 import ../rules/chance { Chance, best_chance, chances }
+import ../rules/days_off { skips_a_trip }
 import ../rules/parcel { Parcel }
 import ../rules/point { Point }
 import ../rules/visit { Visit }
@@ -85,7 +86,7 @@ view HeldDays(point: Point, visits: List<Visit>, delivery: Int, best: Chance?) {
   live possible = chances(point, @parcel, delivery, visits).map(chance => day_of(chance.moment()))
   live skipped = {
     held = List.filled_by(point.hold_days + 1, i => point.arrival(delivery) + i)
-    held.filter(day => planner.plan.skips_a_trip(day))
+    held.filter(day => skips_a_trip(planner.plan, day))
   }
 
   <span class="held">
