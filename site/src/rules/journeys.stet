@@ -1,15 +1,80 @@
-// The journeys on which she might collect.
+// The journeys on which she might collect, which are the ways out and back of her counted trips.
 import ../town/corners { Corner }
 import ./calendar { Date, is_off }
 import ./chance { can_collect }
 import ./days_off { really_makes, trips_as_made }
-import ./onward { followed_by_date, followed_home, is_followed, is_followed_by_date, last_journeys }
+import ./following { Weeks, followed, is_followed }
+import ./onward { last_journeys }
 import ./parcel { Parcel, latest_delivery }
 import ./plan { Plan }
 import ./point { Point, longest_hold, longest_shut }
 import ./trip { Journey, Trip, comes_home, is_counted }
 import ./visit { visit_to }
 import ./week { weekday_of }
+
+// The journeys that she really makes.
+pub fn journeys_of(plan: Plan) -> List<Journey> {
+  claim every journey in result { is_her_journey(plan, journey) }
+
+  // None is left out on any day that it's made, unless days off count and that day is of no use.
+  claim every trip in trips_as_made(plan) {
+    every alone in trip.journeys(plan.home) {
+      every day: Int {
+        if must_be_searched(plan, alone, day) {
+          any journey in result {
+            stands_for(plan, journey, alone, trip) and journey.is_made_on(day)
+          }
+        }
+      }
+    }
+  }
+
+  // If no days off count and every trip brings her home, none has any bearing on another.
+  spec are_independent = not plan.counts_days_off()
+    and every trip in plan.trips { comes_home(trip, plan.home) }
+  claim if are_independent {
+    result == trips_as_made(plan).flat_map(trip => trip.journeys(plan.home))
+  }
+
+  all_followed(trips_as_made(plan), plan.home, weeks_of(plan))
+}
+
+// The claims of this and of `weeks_of` are only steps for the proof of `journeys_of`.
+fn all_followed(trips: [Trip], home: Corner, weeks: Weeks) -> List<Journey> {
+  spec are_independent = weeks == :alike and every trip in trips { comes_home(trip, home) }
+  claim if are_independent { result == trips.flat_map(trip => trip.journeys(home)) }
+
+  lasts = last_journeys(trips, home)
+  var journeys = List<Journey>()
+  for at, trip in trips {
+    invariant if are_independent {
+      journeys == trips[..at].flat_map(done => done.journeys(home))
+    }
+
+    spec before = journeys
+    for way, alone in trip.journeys(home) {
+      invariant if are_independent { journeys == before + trip.journeys(home)[..way] }
+
+      journeys.append(followed(alone, trip, lasts, weeks))
+    }
+  }
+
+  journeys
+}
+
+// A parcel can only be at a point from its first day until the latest that any could hold it.
+fn weeks_of(plan: Plan) -> Weeks {
+  claim (result == :alike) == not plan.counts_days_off()
+  claim every alone: Journey {
+    every day: Int {
+      result.covers(alone, day) == must_be_searched(plan, alone, day)
+    }
+  }
+
+  if not plan.counts_days_off() { return :alike }
+  first = plan.parcel.first_day()
+  :differing(first, first + latest_delivery + longest_shut + longest_hold)
+}
 
 // The journeys of her usual week, each by itself.
 pub fn usual_journeys_of(plan: Plan) -> List<Journey> {
@@ -40,21 +105,11 @@ pub spec fn is_her_journey(plan: Plan, journey: Journey) -> Bool {
 
 spec fn stands_for(plan: Plan, journey: Journey, alone: Journey, trip: Trip) -> Bool {
   lasts = last_journeys(trips_as_made(plan), plan.home)
-  if plan.counts_days_off() {
-    is_followed_by_date(journey, alone, trip, lasts)
-  } else {
-    is_followed(journey, alone, trip, lasts)
-  }
+  is_followed(journey, alone, trip, lasts, not plan.counts_days_off())
 }
 
-// None of her journeys is made on a day that's off for it.
-pub proof fn keeps_days_off(plan: Plan, journey: Journey, day: Int) {
-  require is_her_journey(plan, journey), journey.is_made_on(day)
-  claim any trip in plan.trips { trip.id == journey.trip_id and really_makes(plan, trip, day) }
-
-  prove any trip in trips_as_made(plan) {
-    trip.id == journey.trip_id and trip.days.has(weekday_of(day)) and not is_off(trip.days_off, day)
-  }
+spec fn must_be_searched(plan: Plan, alone: Journey, day: Int) -> Bool {
+  alone.is_made_on(day) and (not plan.counts_days_off() or is_in_reach(alone, plan.parcel, day))
 }
 
 spec fn is_in_reach(journey: Journey, parcel: Parcel, day: Int) -> Bool {
@@ -78,103 +133,14 @@ pub proof fn other_days_are_of_no_use(
   }
 }
 
-// The journeys that she really makes.
-pub fn journeys_of(plan: Plan) -> List<Journey> {
-  claim every journey in result { is_her_journey(plan, journey) }
+// None of her journeys is made on a day that's off for it.
+pub proof fn keeps_days_off(plan: Plan, journey: Journey, day: Int) {
+  require is_her_journey(plan, journey), journey.is_made_on(day)
+  claim any trip in plan.trips { trip.id == journey.trip_id and really_makes(plan, trip, day) }
 
-  // None is left out, on any of its days.
-  claim if not plan.counts_days_off() {
-    every trip in trips_as_made(plan) {
-      every alone in trip.journeys(plan.home) {
-        every day in trip.days {
-          any journey in result {
-            stands_for(plan, journey, alone, trip) and journey.days.has(day)
-          }
-        }
-      }
-    }
+  prove any trip in trips_as_made(plan) {
+    trip.id == journey.trip_id and trip.days.has(weekday_of(day)) and not is_off(trip.days_off, day)
   }
-
-  // With days off, none is left out on any date that it's made and could be of use.
-  claim if plan.counts_days_off() {
-    every trip in trips_as_made(plan) {
-      every alone in trip.journeys(plan.home) {
-        every day: Int {
-          if alone.is_made_on(day) and is_in_reach(alone, plan.parcel, day) {
-            any journey in result {
-              stands_for(plan, journey, alone, trip) and journey.is_made_on(day)
-            }
-          }
-        }
-      }
-    }
-  }
-
-  // If every trip brings her home, none has any bearing on another.
-  claim if not plan.counts_days_off() and every trip in plan.trips { comes_home(trip, plan.home) } {
-    result == trips_as_made(plan).flat_map(trip => trip.journeys(plan.home))
-  }
-
-  if plan.counts_days_off() {
-    dated_journeys(trips_as_made(plan), plan.home, plan.parcel)
-  } else {
-    weekly_journeys(trips_as_made(plan), plan.home)
-  }
-}
-
-fn weekly_journeys(trips: [Trip], home: Corner) -> List<Journey> {
-  claim every journey in result {
-    any trip in trips {
-      any alone in trip.journeys(home) {
-        is_followed(journey, alone, trip, last_journeys(trips, home))
-      }
-    }
-  }
-
-  claim every trip in trips {
-    every alone in trip.journeys(home) {
-      every day in trip.days {
-        any journey in result {
-          is_followed(journey, alone, trip, last_journeys(trips, home)) and journey.days.has(day)
-        }
-      }
-    }
-  }
-
-  claim if every trip in trips { comes_home(trip, home) } {
-    result == trips.flat_map(trip => trip.journeys(home))
-  }
-
-  lasts = last_journeys(trips, home)
-  trips.flat_map(trip => followed_home(trip, home, lasts))
-}
-
-fn dated_journeys(trips: [Trip], home: Corner, parcel: Parcel) -> List<Journey> {
-  claim every journey in result {
-    any trip in trips {
-      any alone in trip.journeys(home) {
-        is_followed_by_date(journey, alone, trip, last_journeys(trips, home))
-      }
-    }
-  }
-
-  claim every trip in trips {
-    every alone in trip.journeys(home) {
-      every day: Int {
-        if alone.is_made_on(day) and is_in_reach(alone, parcel, day) {
-          any journey in result {
-            is_followed_by_date(journey, alone, trip, last_journeys(trips, home))
-              and journey.is_made_on(day)
-          }
-        }
-      }
-    }
-  }
-
-  lasts = last_journeys(trips, home)
-  from = parcel.first_day()
-  to = from + latest_delivery + longest_shut + longest_hold
-  trips.flat_map(trip => followed_by_date(trip, home, lasts, from, to))
 }
 
 // With no days off, chance.stet's rule for a date alone applies, since her journeys are the same.

@@ -1,7 +1,7 @@
 // Where the box goes when the trip on which she collects it ends away from home.
 import ../town/corners { Corner }
 import ./trip { Journey, Trip, comes_home, is_counted, is_way_back, is_way_out }
-import ./week { Weekday, day_of, minutes_a_day }
+import ./week { day_of, minutes_a_day }
 
 // A journey, on the trip that begins on a certain day.
 data Departure { journey: Journey, day: Int }
@@ -136,150 +136,4 @@ pub fn stops_after(trip: Trip, day: Int, home: Corner, lasts: [Journey]) -> List
   deadline = day * minutes_a_day + trip.leaves + minutes_a_day
   departures_after(Departure { journey, day }, lasts, deadline)
     .flat_map(next => next.journey.stops[1..])
-}
-
-spec fn is_on_some_days(journey: Journey, alone: Journey) -> Bool {
-  journey == Journey { ..alone, days: journey.days, afterward: journey.afterward }
-    and not journey.days.is_empty()
-    and every day in journey.days { alone.days.has(day) }
-}
-
-// `journey` is `alone` on some of its days, with the stops that come after it on each of those.
-pub spec fn is_followed(journey: Journey, alone: Journey, trip: Trip, lasts: [Journey]) -> Bool {
-  is_on_some_days(journey, alone) and every day in journey.days {
-    journey.afterward == alone.afterward + stops_after(trip, Int(day), alone.home, lasts)
-  }
-}
-
-// The trip's journeys, each with the stops that the box goes on to. Where those differ from day to
-// day, there's a journey for each set of days that shares them. It's for when every week is alike.
-pub fn followed_home(trip: Trip, home: Corner, lasts: [Journey]) -> List<Journey> {
-  claim every journey in result {
-    any alone in trip.journeys(home) { is_followed(journey, alone, trip, lasts) }
-  }
-
-  claim every alone in trip.journeys(home) {
-    every day in trip.days {
-      any journey in result {
-        is_followed(journey, alone, trip, lasts) and journey.days.has(day)
-      }
-    }
-  }
-
-  claim if comes_home(trip, home) { result == trip.journeys(home) }
-
-  by_day = Weekday.all.map(day => stops_after(trip, Int(day), home, lasts))
-  trip.journeys(home).flat_map(alone => split_by_way(alone, by_day))
-}
-
-// `by_day` has the later stops for each day of the week.
-fn split_by_way(alone: Journey, by_day: [List<Corner>]) -> List<Journey> {
-  require by_day.size == 7, not alone.days.is_empty()
-  claim every journey in result {
-    is_on_some_days(journey, alone)
-      and every day in journey.days { journey.afterward == alone.afterward + by_day[Int(day)] }
-  }
-
-  claim every day in alone.days {
-    any journey in result { journey.days.has(day) }
-  }
-
-  claim if every later in by_day { later.is_empty() } { result == [alone] }
-
-  ways = Set.of(alone.days.map(day => by_day[Int(day)]))
-  ways.map(later => {
-    days = alone.days.filter(day => by_day[Int(day)] == later)
-    Journey { ..alone, days, afterward: alone.afterward + later }
-  })
-}
-
-// `journey` is `alone` on some dates that it's made, with the stops that come after it on each.
-pub spec fn is_followed_by_date(
-  journey: Journey,
-  alone: Journey,
-  trip: Trip,
-  lasts: [Journey],
-) -> Bool {
-  opaque
-  :only(days) = journey.dates else return false
-  journey == Journey { ..alone, dates: journey.dates, afterward: journey.afterward }
-    and every day in days {
-      alone.is_made_on(day)
-        and journey.afterward == alone.afterward + stops_after(trip, day, alone.home, lasts)
-    }
-}
-
-// With days off, no two weeks need be alike. So the trip's journeys are followed on each date that
-// could bring her to a door from day `from` to day `to`.
-pub fn followed_by_date(
-  trip: Trip,
-  home: Corner,
-  lasts: [Journey],
-  from: Int,
-  to: Int,
-) -> List<Journey> {
-  claim every journey in result {
-    any alone in trip.journeys(home) { is_followed_by_date(journey, alone, trip, lasts) }
-  }
-
-  claim every alone in trip.journeys(home) {
-    every day in from - alone.longest_lag()..=to {
-      if alone.is_made_on(day) {
-        any journey in result {
-          is_followed_by_date(journey, alone, trip, lasts) and journey.is_made_on(day)
-        }
-      }
-    }
-  }
-
-  trip.journeys(home).flat_map(alone => on_each_date(alone, trip, lasts, from, to))
-}
-
-fn on_each_date(alone: Journey, trip: Trip, lasts: [Journey], from: Int, to: Int) -> List<Journey> {
-  claim every journey in result { is_followed_by_date(journey, alone, trip, lasts) }
-  claim every day in from - alone.longest_lag()..=to {
-    if alone.is_made_on(day) {
-      any journey in result { journey.is_made_on(day) }
-    }
-  }
-
-  var made = List<(Int, List<Corner>)>()
-  first = from - alone.longest_lag()
-  for day in first..to + 1 {
-    invariant every each in made {
-      alone.is_made_on(each.0) and each.1 == stops_after(trip, each.0, alone.home, lasts)
-    }
-
-    invariant every done in first..day {
-      if alone.is_made_on(done) {
-        any each in made { each.0 == done }
-      }
-    }
-
-    if alone.is_made_on(day) { made.push((day, stops_after(trip, day, alone.home, lasts))) }
-  }
-
-  split_by_date(alone, made)
-}
-
-// `made` has the later stops for each date. Dates on which they're the same share a journey.
-fn split_by_date(alone: Journey, made: [(Int, List<Corner>)]) -> List<Journey> {
-  claim every journey in result {
-    journey == Journey { ..alone, dates: journey.dates, afterward: journey.afterward }
-      and journey.dates is :only(days)
-      and every day in days {
-        any each in made {
-          each.0 == day and journey.afterward == alone.afterward + each.1
-        }
-      }
-  }
-
-  claim every each in made {
-    any journey in result { journey.dates.has(each.0) }
-  }
-
-  Set.of(made.map(each => each.1)).map(later => {
-    days = made.filter(each => each.1 == later).map(each => each.0)
-    Journey { ..alone, dates: :only(days), afterward: alone.afterward + later }
-  })
 }

@@ -1,5 +1,5 @@
 import ./trip { Stop }
-import ./week { TimeOfDay, clock, every_day }
+import ./week { TimeOfDay, Weekday, clock, every_day }
 
 const home = Corner.b5
 const office = Stop.at(:e5)
@@ -50,11 +50,4 @@ test "after a there-and-back trip, it's later than the way back, and within a da
   expect after([lunch, ride([office, :home], clock(12, 30))]).is_empty()
   expect after([lunch, ride([office, :home], clock(13, 1))]) == [:b5]
   expect after([lunch, ride([office, :home], clock(11, 59))]) == [:b5]
-}
-
-test "days on which the box goes the same way share a journey" {
-  trips = [to_work, Trip { ..ride([office, gym], clock(17)), days: [:tuesday, :friday] }]
-  expect followed_home(to_work, home, last_journeys(trips, home))
-      .map(each => (each.days.size, each.afterward.size))
-    == [(5, 0), (2, 1)]
 }

@@ -147,7 +147,7 @@ pub fn Trip.starts_back(self, home: Corner) -> Int? {
   max(if returns < @leaves { returns + minutes_a_day } else { returns }, @arrives(home))
 }
 
-// The trip by itself. onward.stet adds what follows it.
+// The trip by itself. following.stet adds what follows it.
 pub fn Trip.journeys(self, home: Corner) -> List<Journey> {
   claim result.size == if not is_counted(self, home) { 0 } else if @returns is none { 1 } else { 2 }
   claim if result.size > 0 { is_way_out(result[0], self, home) }
