@@ -127,8 +127,28 @@ pub proof fn ticking_never_helps(plan: Plan, points: [Point]) {
   }
 }
 
-// The reason that the page shows. It's given her journeys, which are too slow to work out again for
-// each point.
+// A point either has a place in the list, counted from 1, or a reason why it hasn't.
+pub type Standing = listed(place: Int, offer: Offer) | ruled_out(Obstacle)
+
+// It's given the ranking and her journeys, which are too slow to work out again for each point.
+pub fn standing_of(plan: Plan, point: Point, offers: [Offer], journeys: [Journey]) -> Standing {
+  claim (result is :listed(_, _)) == any offer in offers { offer.point == point }
+  claim if result is :listed(place, offer) {
+    offer.point == point and offers.get(place - 1) == offer
+  }
+
+  claim if result is :ruled_out(reason) { obstacle_for(plan, point, journeys) == reason }
+
+  if offers.find_where(offer => offer.point == point) is some(at) {
+    return :listed(at + 1, offers[at])
+  }
+
+  :ruled_out(
+    obstacle_for(plan, point, journeys) else panic("a point that isn't listed has a reason")
+  )
+}
+
+// Why a point isn't listed.
 pub fn obstacle_for(plan: Plan, point: Point, journeys: [Journey]) -> Obstacle? {
   claim result == obstacle_at(point, plan.parcel, journeys, usual_journeys_of(plan))
 

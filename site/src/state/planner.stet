@@ -4,10 +4,9 @@ import extra/undo
 import ../rules/example { example }
 import ../rules/journeys { journeys_of, usual_journeys_of }
 import ../rules/mending { read_plan }
-import ../rules/obstacle { Obstacle }
 import ../rules/plan { Marker, Plan }
 import ../rules/point { Point }
-import ../rules/promises { obstacle_for, offers_for }
+import ../rules/promises { Standing, offers_for, standing_of }
 import ../town/corners { Corner }
 import ../town/points { points }
 
@@ -42,10 +41,14 @@ pub live is_unreadable = @store.is_unreadable
 pub live journeys = journeys_of(@plan)
 pub live usual_journeys = usual_journeys_of(@plan)
 pub live offers = offers_for(@plan, points)
+
+live standings =
+  Map.of(points, point => (point.name, standing_of(@plan, point, @offers, @journeys)))
+
 pub live can_undo = @history.can_undo()
 pub live can_redo = @history.can_redo()
 
-pub fn obstacle(point: Point) -> Obstacle? { obstacle_for(@plan, point, @journeys) }
+pub fn standing(point: Point) -> Standing { @standings[point.name] }
 
 // Every change is saved at once, and is one step for Undo. Keys that are typed one after another
 // in the same `field` share a step, and if they end where they began, they leave none.

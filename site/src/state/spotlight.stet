@@ -15,12 +15,14 @@ pub live point: Point? = if @chosen_point is none {
   @chosen_point
 }
 
-pub live offer = planner.offers.first_where(offer => offer.point == @point)
-
-pub live obstacle = if @point is some(shown) { planner.obstacle(shown) } else { none }
+pub live standing = @point.map(shown => planner.standing(shown))
 
 // Until she chooses a day, it's the one with the longest detour, which the point is ranked by.
-pub live pickup = if @offer is some(listed) { pickup_to_show(listed, @chosen_day) } else { none }
+pub live pickup = if @standing is some(:listed(_, offer)) {
+  pickup_to_show(offer, @chosen_day)
+} else {
+  none
+}
 
 // The map shows no route while a trip is being drawn, so asking for one finishes the drawing.
 pub fn choose_point(chosen: Point) {

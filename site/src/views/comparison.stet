@@ -10,10 +10,10 @@ import ./words
 
 data Row {
   name: Text,
-  place: Int?,
-  obstacle: Text?,
-  detour: Int?,
-  carry: Int?,
+  place: Int? = none,
+  obstacle: Text? = none,
+  detour: Int? = none,
+  carry: Int? = none,
   from_home: Int,
   hold_days: Int,
 }
@@ -21,16 +21,15 @@ data Row {
 Row is fields.Fields
 
 fn row_for(point: Point) -> Row {
-  index = planner.offers.find_where(offer => offer.point == point)
-  obstacle = planner.obstacle(point)
-  Row {
+  row = Row {
     name: point.name,
-    place: index.map(at => at + 1),
-    obstacle: obstacle.map(reason => words.obstacle(reason, planner.plan.parcel)),
-    detour: index.map(at => planner.offers[at].detour),
-    carry: index.map(at => planner.offers[at].carry),
     from_home: distance(planner.plan.home, point.corner),
     hold_days: point.hold_days,
+  }
+
+  match planner.standing(point) {
+    :listed(place, offer) => Row { ..row, place, detour: offer.detour, carry: offer.carry }
+    :ruled_out(reason) => Row { ..row, obstacle: words.obstacle(reason, planner.plan.parcel) }
   }
 }
 

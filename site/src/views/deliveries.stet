@@ -42,7 +42,7 @@ view Delivery(point: Point, visits: List<Visit>, delivery: Int) {
   <button
     class="plain delivery"
     aria-pressed={spotlight.pickup?.delivery == delivery}
-    disabled={spotlight.offer is none}
+    disabled={spotlight.standing is not some(:listed(_, _))}
     on.click={spotlight.choose_day(delivery)}
   >
     <span class="comes" class.dated={@parcel.earliest is not none}>

@@ -25,7 +25,7 @@ pub view Details(point: Point) {
           "for {point.hold_days.with_noun("more day", "more days")}."
         </p>
       </hgroup>
-      if spotlight.obstacle is some(reason) {
+      if spotlight.standing is some(:ruled_out(reason)) {
         <strong class="verdict ruled-out">{words.obstacle(reason, planner.plan.parcel)}</strong>
       } else {
         <strong class="verdict works">
@@ -35,7 +35,7 @@ pub view Details(point: Point) {
     </header>
     <div class="parts">
       <div class="part">
-        if spotlight.obstacle is not some(:no_trips | :no_delivery_day | :too_big) {
+        if spotlight.standing is not some(:ruled_out(:no_trips | :no_delivery_day | :too_big)) {
           <Deliveries point={point} visits={@visits}/>
         }
         if point.kind is :locker(compartments) {

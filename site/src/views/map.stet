@@ -36,7 +36,7 @@ pub view TownMap() {
         <button class="small" on.click={editor.close()}>"Finish drawing"</button>
       } else if spotlight.pickup is some(pickup) {
         <RouteCaption pickup={pickup}/>
-      } else if spotlight.point is some(point) and spotlight.obstacle is some(reason) {
+      } else if spotlight.point is some(point) and spotlight.standing is some(:ruled_out(reason)) {
         <p>
           "{point.name}: "
           <strong class="ruled-out">{words.obstacle(reason, planner.plan.parcel)}</strong>

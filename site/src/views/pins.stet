@@ -1,6 +1,7 @@
 // The pickup points on the map.
 import icons { Icon }
 import ../rules/point { Point }
+import ../rules/promises { Standing }
 import ../rules/ranking { shortlist_size }
 import ../state/planner
 import ../state/spotlight
@@ -17,20 +18,20 @@ pub view Pins() {
 }
 
 view Pin(point: Point) {
-  live index = planner.offers.find_where(offer => offer.point == point)
-  live is_shortlisted = @index is some(at) and at < shortlist_size
+  live standing = planner.standing(point)
+  live is_shortlisted = @standing is :listed(place, _) and place <= shortlist_size
   live is_chosen = spotlight.point == point
 
   <g
     class="pin"
-    class.listed={@index is not none}
+    class.listed={@standing is :listed(_, _)}
     class.shortlisted={@is_shortlisted}
     transform="translate({point.corner.x} {point.corner.y})"
     role="button"
     tabindex="0"
     aria-label="{point.name} on the map"
     aria-pressed={@is_chosen}
-    data-tip="{point.name}: {verdict(point)}"
+    data-tip="{point.name}: {verdict(@standing)}"
     on.click={spotlight.choose_point(point)}
     on.keydown.enter={spotlight.choose_point(point)}
     on.keydown.space.prevent={spotlight.choose_point(point)}
@@ -38,8 +39,8 @@ view Pin(point: Point) {
     <circle class="reach" cy="-30" r="55"/>
     <g class="drop">
       <path d="M0 0L-25-31A36 36 0 1 1 25-31Z"/>
-      if @is_shortlisted and @index is some(at) {
-        <text class="number" y="-56">{at + 1}</text>
+      if @is_shortlisted and @standing is :listed(place, _) {
+        <text class="number" y="-56">{place}</text>
       } else {
         <Icon name={icon_for(point)} x="-19" y="-76" width="38" height="38"/>
       }
@@ -51,11 +52,9 @@ view Pin(point: Point) {
   </g>
 }
 
-fn verdict(point: Point) -> Text {
-  if planner.offers.first_where(offer => offer.point == point) is some(offer) {
-    return words.detour(offer.detour)
+fn verdict(standing: Standing) -> Text {
+  match standing {
+    :listed(_, offer) => words.detour(offer.detour)
+    :ruled_out(reason) => words.obstacle(reason, planner.plan.parcel)
   }
-
-  reason = planner.obstacle(point) else never
-  words.obstacle(reason, planner.plan.parcel)
 }

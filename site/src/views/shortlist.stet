@@ -81,8 +81,6 @@ view Card(place: Int, offer: Offer) {
 
 view Nearest() {
   live point = nearest_point(planner.plan.home)
-  live obstacle = planner.obstacle(@point)
-  live place = planner.offers.find_where(offer => offer.point == @point)
 
   <button
     class="plain nearest"
@@ -93,11 +91,11 @@ view Nearest() {
       "Nearest to home, {words.meters(distance(planner.plan.home, @point.corner))} away"
     </small>
     <strong>{@point.name}</strong>
-    if @obstacle is some(reason) {
-      <span class="ruled-out">{words.obstacle(reason, planner.plan.parcel)}</span>
-    }
-    if @place is some(at) {
-      <span>"It works too, and is number {at + 1} by detour"</span>
+    match planner.standing(@point) {
+      :listed(place, _) => <span>"It works too, and is number {place} by detour"</span>
+      :ruled_out(reason) => <span class="ruled-out">
+        {words.obstacle(reason, planner.plan.parcel)}
+      </span>
     }
   </button>
 }
