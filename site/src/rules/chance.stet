@@ -118,6 +118,27 @@ pub fn best_chance(point: Point, parcel: Parcel, delivery: Int, visits: [Visit])
     .min_by(chance => (chance.visit.detour, chance.visit.carry, chance.moment()))
 }
 
+// What she's told about one delivery day. It's too late if only her "Need it by" date is to blame.
+pub type Advice = collect(Chance) | too_late | no_chance
+
+pub fn advice_for(point: Point, parcel: Parcel, delivery: Int, visits: [Visit]) -> Advice {
+  claim if best_chance(point, parcel, delivery, visits) is some(best) {
+    result == :collect(best)
+  } else {
+    result is :too_late | :no_chance
+  }
+
+  // She's told that there's no chance at all just when there'd be none without that date either.
+  spec whenever = Parcel { ..parcel, needed_by: none }
+  claim (result != :no_chance) == any visit in visits {
+    any day: Int { can_collect(point, whenever, delivery, visit, day) }
+  }
+
+  if best_chance(point, parcel, delivery, visits) is some(best) { return :collect(best) }
+  unhurried = Parcel { ..parcel, needed_by: none }
+  if best_chance(point, unhurried, delivery, visits) is none { :no_chance } else { :too_late }
+}
+
 pub spec fn costs_the_same(chance: Chance?, other: Chance?) -> Bool {
   chance?.visit.detour == other?.visit.detour and chance?.visit.carry == other?.visit.carry
 }

@@ -77,3 +77,17 @@ test "she's in time until the last minute of the date that she needs it by" {
     == day_for(january(13)) * 1440 - 1
   expect best_moment(always, :monday, walk_home([:tuesday], clock(23, 57)), parcel: parcel) is none
 }
+
+test "a day with no chance is too late only if a later date would give it one" {
+  parcel = Parcel { ..shoebox, earliest: january(11), needed_by: january(12) }
+  advice = [Weekday.tuesday, :wednesday, :thursday].map(day => {
+    advice_for(
+      shop,
+      parcel,
+      parcel.due_on(:monday),
+      visits_to(shop.corner, walk_home([day], clock(10))),
+    )
+  })
+
+  expect advice[0] is :collect(_) and advice[1..] == [:too_late, :no_chance]
+}

@@ -60,6 +60,14 @@ pub fn Point.ready_at(self, delivery: Int) -> Int {
 
 pub fn Point.last_day(self, delivery: Int) -> Int { @arrival(delivery) + @hold_days }
 
+pub fn Point.held_days(self, delivery: Int) -> List<Int> {
+  claim result.size == @last_day(delivery) - @arrival(delivery) + 1
+  claim every i, day in result { day == @arrival(delivery) + i }
+
+  arrival = @arrival(delivery)
+  List.filled_by(@hold_days + 1, i => arrival + i)
+}
+
 pub spec fn has_room_for(point: Point, size: Cuboid) -> Bool {
   match point.kind {
     :shop => true

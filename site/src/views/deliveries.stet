@@ -1,5 +1,5 @@
 // What to do for each day that the parcel might come.
-import ../rules/chance { Chance, best_chance, chances }
+import ../rules/chance { Advice, Chance, advice_for, chances }
 import ../rules/days_off { skips_a_trip }
 import ../rules/parcel { Parcel }
 import ../rules/point { Point }
@@ -36,7 +36,7 @@ fn row_key(delivery: Int, parcel: Parcel) -> (Weekday, Int) {
 
 view Delivery(point: Point, visits: List<Visit>, delivery: Int) {
   live parcel = planner.plan.parcel
-  live best = best_chance(point, @parcel, delivery, visits)
+  live advice = advice_for(point, @parcel, delivery, visits)
 
   // The map shows no route to a point that isn't listed.
   <button
@@ -56,23 +56,23 @@ view Delivery(point: Point, visits: List<Visit>, delivery: Int) {
           "Shut that day, so it arrives on {words.day(arrival, delivery, @parcel)}"
         </span>
       }
-      if @best is some(chance) {
-        <strong>"Collect {words.day_and_time(chance.moment(), delivery, @parcel)}"</strong>
-        <span>{words.journey(chance.visit.journey, planner.plan.trips)}</span>
-        <span class="cost">{cost(chance.visit)}</span>
-        if chance.visit.assumed_from is some(corner) {
-          <span>"Assumes you go straight home from {address(corner)}"</span>
-        }
-      } else {
-        whenever = Parcel { ..@parcel, needed_by: none }
-        is_late = best_chance(point, whenever, delivery, visits) is not none
-        <strong class="ruled-out">
-          "No chance to collect{if is_late { " in time" } else { "" }}"
-        </strong>
+      match @advice {
+        :collect(chance) => <Collect chance={chance} delivery={delivery}/>
+        :too_late => <strong class="ruled-out">"No chance to collect in time"</strong>
+        :no_chance => <strong class="ruled-out">"No chance to collect"</strong>
       }
     </span>
-    <HeldDays point={point} visits={visits} delivery={delivery} best={@best}/>
+    <HeldDays point={point} visits={visits} delivery={delivery} advice={@advice}/>
   </button>
+}
+
+view Collect(chance: Chance, delivery: Int) {
+  <strong>"Collect {words.day_and_time(chance.moment(), delivery, planner.plan.parcel)}"</strong>
+  <span>{words.journey(chance.visit.journey, planner.plan.trips)}</span>
+  <span class="cost">{cost(chance.visit)}</span>
+  if chance.visit.assumed_from is some(corner) {
+    <span>"Assumes you go straight home from {address(corner)}"</span>
+  }
 }
 
 fn cost(visit: Visit) -> Text {
@@ -81,21 +81,19 @@ fn cost(visit: Visit) -> Text {
 }
 
 // A square for each day that the parcel is held.
-view HeldDays(point: Point, visits: List<Visit>, delivery: Int, best: Chance?) {
+view HeldDays(point: Point, visits: List<Visit>, delivery: Int, advice: Advice) {
   live parcel = planner.plan.parcel
   live possible = chances(point, @parcel, delivery, visits).map(chance => day_of(chance.moment()))
-  live skipped = {
-    held = List.filled_by(point.hold_days + 1, i => point.arrival(delivery) + i)
-    held.filter(day => skips_a_trip(planner.plan, day))
-  }
+  live held = point.held_days(delivery)
+  live skipped = @held.filter(day => skips_a_trip(planner.plan, day))
 
   <span class="held">
     <span class="days" aria-hidden="true">
-      for day in point.arrival(delivery)..=point.last_day(delivery) key day {
+      for day in @held key day {
         <span
           class.possible={@possible.has(day)}
           class.skipped={@skipped.has(day)}
-          class.best={best is some(chance) and day_of(chance.moment()) == day}
+          class.best={advice is :collect(chance) and day_of(chance.moment()) == day}
         >
           {weekday_of(day).short.first_bytes(2)}
         </span>
