@@ -6,6 +6,12 @@ pub const last_year = 2099
 
 pub type Date = time.Date where first_year <= it.year <= last_year
 
+// Dates are written as a browser's date field gives them.
+pub const first_date = "{first_year}-01-01"
+pub const last_date = "{last_year}-12-31"
+
+pub fn read_date(text: Str) -> Date? { Date.of(try time.Date.parse(text)) }
+
 // 1 January 1970 was a Thursday, and the rules' day 0 has to be a Monday.
 const first_thursday = 3
 

@@ -70,6 +70,11 @@ pub fn change(make_change: pure fn(edit Plan), field: Text? = none) {
   @history.record(before)
 }
 
+// The next key in `field` begins a new step.
+pub fn end_step(field: Str) {
+  if @typing?.field == field { @typing = none }
+}
+
 pub fn undo_change() {
   if catch_up() { return }
   interrupt()

@@ -1,53 +1,33 @@
 // One of the parcel's dates, which may be left blank.
 import icons { Icon }
 import page
-import time
-import ../rules/calendar { Date, first_year, last_year }
+import ../rules/calendar { Date, first_date, last_date, read_date }
 import ../state/planner
-
-pub const first_date = "{first_year}-01-01"
-pub const last_date = "{last_year}-12-31"
-pub const date_range = "Dates run from {first_year} to {last_year}."
-
-pub fn read_date(text: Str) -> Date? { Date.of(try time.Date.parse(text)) }
+import ./entry { Entry }
+import ./words
 
 pub table ParcelDate | id: Literal | label: Str {
   earliest           | "earliest"  | "Earliest date"
   needed_by          | "needed-by" | "Need it by"
 }
 
-// What's been typed, the date from before that typing, and the one that it left in use.
-data Entry { text: Text, before: Date?, in_use: Date? }
-
-// A warning, and the date that was in use when it was given.
-data Problem { text: Text, over: Date? }
+// It only shows while the date that it was given over is still in use.
+data Warning { text: Text, over: Date? }
 
 // A whole date counts as soon as the field shows it. While it shows one that's refused or
 // half-typed, the date from before that typing is in use.
 pub view DateField(which: ParcelDate) {
-  var typed: Entry? = none
-  var problem: Problem? = none
-
-  // A date that comes with no key down is from the calendar.
-  var is_key_down = false
-
-  // All that she types before she leaves the field is one step for Undo.
-  var visits = 0
-
-  // Only a new field forgets a part of a date, since that reads as blank.
-  var resets = 0
+  var entry = Entry<Date?>()
+  var warning: Warning? = none
 
   live date = match which {
     :earliest => planner.plan.parcel.earliest
     :needed_by => planner.plan.parcel.needed_by
   }
 
-  // What she typed no longer stands once something else has changed the date.
-  live entry = if @typed is some(last) and last.in_use == @date { @typed } else { none }
-  live text = @entry?.text else @date.map(given => "{given}") else ""
+  live text = @entry.text(@date) else @date.map(given => "{given}") else ""
 
-  fn is_half_typed() -> Bool { @text.is_empty() and page.exists("#{which.id}:invalid") }
-
+  // Without a `field`, the change is a step of its own for Undo.
   fn save(given: Date?, field: Text? = none) {
     if given == @date { return }
     match which {
@@ -56,70 +36,54 @@ pub view DateField(which: ParcelDate) {
     }
   }
 
-  fn warning() -> Problem? {
-    if is_half_typed() {
-      return Problem { text: "That date wasn't finished, so nothing has changed.", over: @date }
-    }
-
-    if @text.is_empty() or read_date(@text) is not none { return none }
-    Problem { text: "{date_range} Nothing has changed.", over: @date }
+  fn type_in(typed: Str) {
+    given = read_date(typed) else @entry.before(@date)
+    @warning = none
+    @entry.record(@date, typed, given)
+    save(given, field: which.label)
   }
 
-  fn read(text: Str) {
-    // The year 2027 is typed by way of 0002, 0020 and 0202, which get no warning.
-    ends_year = @text.starts_with("0") and not text.starts_with("0") and not text.is_empty()
-    is_picked = read_date(text) is not none and not @is_key_down
-    before = if @entry is some(last) { last.before } else { @date }
-    in_use = read_date(text) else before
-    (@typed, @problem) = (Entry { text, before, in_use }, none)
-    save(in_use, field: if is_picked { none } else { "{which.label}, visit {@visits}" })
-    if is_half_typed() { return }
-    if text.is_empty() or not @is_key_down { finish() } else if ends_year { @problem = warning() }
+  fn pick(picked: Date) {
+    @warning = none
+    save(picked)
+    @entry.end()
   }
 
-  // Unless she's warned, this ends the typing, so the next starts from what the field shows now.
-  fn finish() {
-    if warning() is some(given) {
-      @problem = given
-    } else {
-      if @text.is_empty() { save(none) }
-      @typed = none
+  // This ends the typing, unless she has to be warned.
+  fn confirm() {
+    match contents_of(which, @text) {
+      :good(_) => @entry.end()
+      :blank => {
+        save(none)
+        @entry.end()
+      }
+      :refused => warn("{words.date_range} Nothing has changed.")
+      :half_typed => warn("That date wasn't finished, so nothing has changed.")
     }
   }
 
-  fn press(event: KeyEvent) {
-    if event.key == "Enter" { return finish() }
-
-    // These open the calendar, which then keeps the key's release to itself.
-    @is_key_down = not (event.key == " " or event.key == "F4" or event.alt)
-  }
+  fn warn(text: Str) { @warning = Warning { text, over: @date } }
 
   fn leave() {
-    finish()
-    if is_half_typed() { @resets += 1 }
-    (@typed, @is_key_down) = (none, false)
-    @visits += 1
+    confirm()
+    @entry.end()
+    planner.end_step(which.label)
   }
 
   fn clear() {
-    @problem = none
+    @warning = none
     save(none)
     Window.focus(which.id)
   }
 
   <div class="date-field">
-    <label for={which.id}>{which.label}</label>
-    <input
-      id={which.id}
-      key={@resets}
-      type="date"
-      min={first_date}
-      max={last_date}
-      value={@text}
-      on.keydown={press(event)}
-      on.keyup={@is_key_down = false}
-      on.input={read(value)}
-      on.blur={leave()}
+    <DateInput
+      which={which}
+      text={@text}
+      on.type={type_in(value)}
+      on.pick={pick(value)}
+      on.confirm={confirm()}
+      on.leave={leave()}
     />
     <button
       class="ghost icon small"
@@ -130,13 +94,67 @@ pub view DateField(which: ParcelDate) {
       <Icon name={icons.x}/>
     </button>
   </div>
-  if @problem is some(shown) and shown.over == @date {
+  if @warning is some(shown) and shown.over == @date {
     <p class="ruled-out" role="alert">{shown.text}</p>
   }
 }
 
-expect ["2000-01-01", "2099-12-31"].all(text => read_date(text) is not none)
+// The browser's own field only reports that its text has changed. This works out whether she typed,
+// picked a date from the calendar, or got to the end of what she was typing, which confirms it.
+view DateInput(which: ParcelDate, text: Str, on.type: Text, on.pick: Date, on.confirm, on.leave) {
+  // A date that comes with no key down is from the calendar.
+  var is_key_down = false
 
-expect ["", "1999-12-31", "2100-01-01", "0202-01-12", "2027-02-29"].all(
-  text => read_date(text) is none
-)
+  // Only a new field forgets a part of a date, since that reads as blank.
+  var resets = 0
+
+  fn press(event: KeyEvent) {
+    if event.key == "Enter" { return on.confirm() }
+
+    // These open the calendar, which then keeps the key's release to itself.
+    @is_key_down = not (event.key == " " or event.key == "F4" or event.alt)
+  }
+
+  fn report(shown: Str) {
+    // The year 2027 is typed by way of 0002, 0020 and 0202, so only its last digit confirms it.
+    ends_year = text.starts_with("0") and not shown.starts_with("0")
+    match contents_of(which, shown) {
+      :good(date) if not @is_key_down => on.pick(date)
+      :good(_) | :half_typed => on.type(shown)
+      :refused if @is_key_down and not ends_year => on.type(shown)
+      :refused | :blank => {
+        on.type(shown)
+        on.confirm()
+      }
+    }
+  }
+
+  fn leave() {
+    if contents_of(which, text) == :half_typed { @resets += 1 }
+    @is_key_down = false
+    on.leave()
+  }
+
+  <label for={which.id}>{which.label}</label>
+  <input
+    id={which.id}
+    key={@resets}
+    type="date"
+    min={first_date}
+    max={last_date}
+    value={text}
+    on.keydown={press(event)}
+    on.keyup={@is_key_down = false}
+    on.input={report(value)}
+    on.blur={leave()}
+  />
+}
+
+type Contents = good(Date) | refused | half_typed | blank
+
+// A field that holds a part of a date has no text, and can only be told from a blank by its state.
+fn contents_of(which: ParcelDate, text: Str) -> Contents {
+  if read_date(text) is some(date) { return :good(date) }
+  if not text.is_empty() { return :refused }
+  if page.exists("#{which.id}:invalid") { :half_typed } else { :blank }
+}

@@ -1,9 +1,8 @@
 // The dates on which she doesn't make her trips, to add to and remove from.
 import icons { Icon }
-import ../rules/calendar { DaysOff }
+import ../rules/calendar { DaysOff, first_date, last_date, read_date }
 import ../rules/trip { Trip }
 import ../state/planner
-import ./date_field { date_range, first_date, last_date, read_date }
 import ./lines { hue }
 import ./words
 
@@ -111,8 +110,8 @@ fn read_days_off(first_text: Str, last_text: Str) -> DaysOff {
     fail Refusal { message: "Give a first and a last date. For one day, they're the same." }
   }
 
-  first = read_date(first_text) else fail Refusal { message: date_range }
-  last = read_date(last_text) else fail Refusal { message: date_range }
+  first = read_date(first_text) else fail Refusal { message: words.date_range }
+  last = read_date(last_text) else fail Refusal { message: words.date_range }
   if last < first {
     fail Refusal { message: "Days off can't end before they begin." }
   }

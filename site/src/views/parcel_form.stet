@@ -4,6 +4,7 @@ import ../rules/week { toggled }
 import ../state/planner
 import ./date_field { DateField }
 import ./day_picker { DayPicker }
+import ./entry { Entry }
 import ./words
 
 // With one decimal place, its units are millimeters.
@@ -120,22 +121,15 @@ view SizeFields(size: Cuboid) {
   }
 }
 
-// What's been typed in a side's field, the side that was there before, and the one that it gave.
-data Entry { text: Text, before: Side, side: Side }
-
 // A side counts as soon as it's typed. If it waited for her to leave the field, the results would
 // move under the click that she leaves it by. Once she has left, it shows the side that's in use.
 view SideField(label: Str, side: Side, on.set: Side, on.check: Bool) {
-  var typed: Entry? = none
-
-  // What she typed no longer stands once something else has changed the side.
-  live entry = if @typed?.side == side { @typed } else { none }
+  var entry = Entry<Side>()
 
   // 301 is typed by way of 30, which mustn't be left standing as the size.
   fn read(text: Str) {
-    before = @entry?.before else side
-    given = read_side(text) else before
-    @typed = Entry { text, before, side: given }
+    given = read_side(text) else @entry.before(side)
+    @entry.record(side, text, given)
     on.set(given)
     if not text.is_blank() { on.check(read_side(text) is not none) }
   }
@@ -146,16 +140,19 @@ view SideField(label: Str, side: Side, on.set: Side, on.check: Bool) {
       <input
         inputmode="decimal"
         aria-label="{label} in cm"
-        value={@entry?.text else words.centimeters(side)}
+        value={@entry.text(side) else words.centimeters(side)}
         on.input={read(value)}
-        on.blur={@typed = none}
-        on.keydown.enter={@typed = none}
+        on.blur={@entry.end()}
+        on.keydown.enter={@entry.end()}
       />
       <span>"cm"</span>
     </span>
   </label>
 }
 
+// A Cuboid's sides are named as a compartment's are, seen from its door, and plans are saved with
+// those names. A parcel is taken to lie with its length across the door, so its own width runs into
+// the depth. `words.size` writes the sides in the same order.
 fn side_of(size: Cuboid, dimension: Dimension) -> edit Side {
   match dimension {
     :length => size.width

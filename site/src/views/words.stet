@@ -1,12 +1,14 @@
 // How distances, times and verdicts are put into words.
 import time { month_names }
-import ../rules/calendar { DaysOff, date_of, day_for }
+import ../rules/calendar { DaysOff, date_of, day_for, first_year, last_year }
 import ../rules/hours { Opening }
 import ../rules/obstacle { Obstacle }
 import ../rules/parcel { Parcel }
 import ../rules/size { Cuboid }
 import ../rules/trip { Journey, Trip }
 import ../rules/week { Weekday, day_of, minutes_a_day, time_of, weekday_of }
+
+pub const date_range = "Dates run from {first_year} to {last_year}."
 
 // Every distance is a whole number of tens of meters, so this rounds nothing away.
 pub fn meters(length: Int) -> Text {
