@@ -105,7 +105,7 @@ test "a click on Home brings the open trip back there, and otherwise does nothin
   expect tab.texts(css(".stop-name")) == ["Home", "Rook Lane & School Lane", "Home"]
 }
 
-test "on a zoomed map, panning adds no stop, and a marker lands under the pointer" {
+test "on a zoomed map, panning adds no stop, and a marker moves as far as it's dragged" {
   tab = open_wide()
   tab.click("Edit Choir")
   tab.click("Zoom in")

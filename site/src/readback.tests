@@ -161,8 +161,8 @@ fn time_of_call(call: Call, parcel: Parcel, delivery: Int) -> Text {
 fn advice_lines(best: Call?, point: Point, plan: Plan, delivery: Int) -> List<Text> {
   call = best else {
     any_time = Plan { ..plan, parcel: Parcel { ..plan.parcel, needed_by: none } }
-    is_late = not modeled_chances(point, any_time, delivery).is_empty()
-    return [if is_late { "No chance to collect in time" } else { "No chance to collect" }]
+    is_too_late = not modeled_chances(point, any_time, delivery).is_empty()
+    return [if is_too_late { "No chance to collect in time" } else { "No chance to collect" }]
   }
 
   minutes = call.detour.ceil_div(speed_of(trip_of(call, plan)))

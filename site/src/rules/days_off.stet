@@ -1,7 +1,7 @@
 // Which of her trips she really makes, given her days off.
 import ./calendar { DaysOff, day_for, is_off }
 import ./plan { Plan }
-import ./trip { Trip, is_counted }
+import ./trip { Trip, should_be_counted }
 import ./week { weekday_of }
 
 // Her trips, each with all the days off that count for it.
@@ -26,7 +26,7 @@ pub fn trips_as_made(plan: Plan) -> List<Trip> {
 // A counted trip would have set out on that day, but for her days off.
 pub fn skips_a_trip(plan: Plan, day: Int) -> Bool {
   claim result == any trip in plan.trips {
-    is_counted(trip, plan.home)
+    should_be_counted(trip, plan.home)
       and trip.days.has(weekday_of(day))
       and not really_makes(plan, trip, day)
   }
@@ -34,7 +34,7 @@ pub fn skips_a_trip(plan: Plan, day: Int) -> Bool {
   plan.parcel.earliest is not none and plan.trips.any(trip => {
     trip.days.has(weekday_of(day))
       and (is_off(trip.days_off, day) or is_off(plan.days_off, day))
-      and trip.is_complete(plan.home)
+      and trip.is_counted(plan.home)
   })
 }
 

@@ -12,7 +12,7 @@ test "a shop is open from the minute it opens until the minute before it closes"
   expect not is_open(post_office, clock(17))
 }
 
-test "a shop is closed for lunch and on its days off, in any week" {
+test "a shop is closed for lunch and on the days that it's shut, in any week" {
   expect not is_open(post_office, clock(13))
   open_days = [-3, -1, 4, 5, 6, 7].filter(day => is_open(post_office, day * 1440 + clock(10)))
   expect open_days == [-3, 4, 7]

@@ -8,7 +8,7 @@ import ./onward { last_journeys }
 import ./parcel { Parcel, latest_delivery }
 import ./plan { Plan }
 import ./point { Point, longest_hold, longest_shut }
-import ./trip { Journey, Trip, comes_home, is_counted }
+import ./trip { Journey, Trip, comes_home, should_be_counted }
 import ./visit { visit_to }
 import ./week { weekday_of }
 
@@ -78,7 +78,7 @@ fn weeks_of(plan: Plan) -> Weeks {
 
 // The journeys of her usual week, each by itself.
 pub fn usual_journeys_of(plan: Plan) -> List<Journey> {
-  claim result.is_empty() == every trip in plan.trips { not is_counted(trip, plan.home) }
+  claim result.is_empty() == every trip in plan.trips { not should_be_counted(trip, plan.home) }
   claim every journey in result {
     any trip in plan.trips {
       any own in trip.journeys(plan.home) { journey == in_every_week(own) }

@@ -216,7 +216,7 @@ fn has_room(point: Point, parcel: Parcel) -> Bool {
   })
 }
 
-fn is_late(parcel: Parcel, call: Call) -> Bool {
+fn is_past_her_date(parcel: Parcel, call: Call) -> Bool {
   at_the_door = modeled_date(parcel, call.moment / 1440) else return false
   parcel.needed_by is some(needed) and at_the_door > needed
 }
@@ -233,7 +233,7 @@ fn collecting(calls: [Call], point: Point, parcel: Parcel, delivery: Int) -> Lis
   calls.filter(call => {
     point.ready_from <= call.moment - midnight < (point.hold_days + 1) * 1440
       and door_is_open(point, call.moment)
-      and not is_late(parcel, call)
+      and not is_past_her_date(parcel, call)
       and (parcel.carry_limit is not some(most) or call.carry <= most)
   })
 }
@@ -270,9 +270,9 @@ pub fn modeled_obstacle(point: Point, plan: Plan) -> Obstacle? {
   if not usual.any(call => door_is_open(point, call.moment)) { return :always_closed }
   calls = if plan == without_days_off(plan) { usual } else { calls_at(point, plan) }
   any_time = Parcel { ..plan.parcel, needed_by: none }
-  (missed, late) = (days_missed(calls, point, any_time), days_missed(calls, point, plan.parcel))
+  (missed, too_late) = (days_missed(calls, point, any_time), days_missed(calls, point, plan.parcel))
   if missed.is_empty() {
-    return if late.is_empty() { none } else { :too_late(late) }
+    return if too_late.is_empty() { none } else { :too_late(too_late) }
   }
 
   any_distance = Parcel { ..any_time, carry_limit: none }

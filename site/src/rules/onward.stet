@@ -1,6 +1,6 @@
 // Where the box goes when the trip on which she collects it ends away from home.
 import ../town/corners { Corner }
-import ./trip { Journey, Trip, comes_home, is_counted, is_way_back, is_way_out }
+import ./trip { Journey, Trip, comes_home, is_way_back, is_way_out, should_be_counted }
 import ./week { day_of, minutes_a_day }
 
 // A journey, on the trip that begins on a certain day.
@@ -101,7 +101,7 @@ fn departures_after(start: Departure, journeys: [Journey], deadline: Int) -> Lis
 
 // It's a counted one-way trip, or the way back of a counted there-and-back trip.
 spec fn is_last_of(journey: Journey, trip: Trip, home: Corner) -> Bool {
-  is_counted(trip, home)
+  should_be_counted(trip, home)
     and if trip.returns is none {
       is_way_out(journey, trip, home)
     } else {
@@ -111,7 +111,7 @@ spec fn is_last_of(journey: Journey, trip: Trip, home: Corner) -> Bool {
 
 // The journeys that can take a waiting box, in the order of her list.
 pub fn last_journeys(trips: [Trip], home: Corner) -> List<Journey> {
-  spec counted = trips.filter(trip => is_counted(trip, home))
+  spec counted = trips.filter(trip => should_be_counted(trip, home))
   claim result.size == counted.size
   claim every i, journey in result { is_last_of(journey, counted[i], home) }
 

@@ -64,11 +64,12 @@ pub spec fn is_right(offer: Offer, parcel: Parcel, journeys: [Journey]) -> Bool 
 }
 
 pub fn offer_from(point: Point, parcel: Parcel, journeys: [Journey]) -> Offer? {
+  // A point has an offer just when it qualifies. She's never sent to a closed door or an empty
+  // shelf, or made to go further than she was told.
   claim (result is not none) == qualifies(point, parcel, journeys)
-  claim if result is some(offer) {
-    offer.point == point and offer.pickups.map(pickup => pickup.delivery) == parcel.deliveries()
-  }
+  claim if result is some(offer) { offer.point == point and is_right(offer, parcel, journeys) }
 
+  // This is only a step for the proof of `late_days_never_help`.
   claim if result is some(offer) {
     every pickup in offer.pickups {
       best_chance(point, parcel, pickup.delivery, visits_to(point.corner, journeys))
@@ -76,28 +77,14 @@ pub fn offer_from(point: Point, parcel: Parcel, journeys: [Journey]) -> Offer? {
     }
   }
 
-  // She's never sent to a closed door or an empty shelf, or made to go further than she was told.
-  claim if result is some(offer) {
-    every pickup in offer.pickups {
-      can_collect(point, parcel, pickup.delivery, pickup.chance.visit, pickup.chance.day)
-        and journeys.has(pickup.chance.visit.journey)
-        and pickup.chance.visit.detour <= offer.detour
-        and pickup.chance.visit.carry <= offer.carry
-    }
-  }
-
-  claim if result is some(offer) {
-    offer.pickups.any(pickup => pickup.chance.visit.detour == offer.detour)
-      and offer.pickups.any(pickup => pickup.chance.visit.carry == offer.carry)
-  }
-
-  claim if result is some(offer) { is_right(offer, parcel, journeys) }
-
   if not point.takes(parcel.size) { return none }
   visits = visits_to(point.corner, journeys)
   var pickups = List<Pickup>()
   for delivery in parcel.deliveries() {
-    invariant every pickup in pickups { journeys.has(pickup.chance.visit.journey) }
+    // The proof is found without the invariant, but only by a long search.
+    invariant every pickup in pickups {
+      is_possible(pickup, point, parcel, journeys) and is_best(pickup, point, parcel, journeys)
+    }
 
     pickups.push(Pickup { delivery, chance: try best_chance(point, parcel, delivery, visits) })
   }

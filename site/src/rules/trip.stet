@@ -64,7 +64,7 @@ pub spec fn corners_on(trip: Trip, home: Corner) -> [Corner] {
 }
 
 // It's made on some day, and takes her to at least two different corners.
-pub spec fn is_counted(trip: Trip, home: Corner) -> Bool {
+pub spec fn should_be_counted(trip: Trip, home: Corner) -> Bool {
   corners = corners_on(trip, home)
   not trip.days.is_empty() and any corner in corners { corner != corners[0] }
 }
@@ -122,9 +122,9 @@ pub fn Trip.add_stop(edit self, corner: Corner, home: Corner) {
   @stops.push(if corner == home { :home } else { :at(corner) })
 }
 
-// A trip that's still being drawn, and goes nowhere or on no day, can't be used to collect.
-pub fn Trip.is_complete(self, home: Corner) -> Bool {
-  claim result == is_counted(self, home)
+// A trip that goes nowhere or on no day, as one that's still being drawn may, isn't counted.
+pub fn Trip.is_counted(self, home: Corner) -> Bool {
+  claim result == should_be_counted(self, home)
 
   proof is_zero_only_in_place(@corners(home))
   length(@corners(home)) > 0 and not @days.is_empty()
@@ -149,11 +149,12 @@ pub fn Trip.starts_back(self, home: Corner) -> Int? {
 
 // The trip by itself. following.stet adds what follows it.
 pub fn Trip.journeys(self, home: Corner) -> List<Journey> {
-  claim result.size == if not is_counted(self, home) { 0 } else if @returns is none { 1 } else { 2 }
+  claim result.size
+    == if not should_be_counted(self, home) { 0 } else if @returns is none { 1 } else { 2 }
   claim if result.size > 0 { is_way_out(result[0], self, home) }
   claim if result.size > 1 { is_way_back(result[1], self, home) }
 
-  if not @is_complete(home) { return [] }
+  if not @is_counted(home) { return [] }
   stops = @corners(home)
   out = Journey {
     trip_id: @id,

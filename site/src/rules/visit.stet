@@ -56,11 +56,14 @@ spec fn has_times(visits: [Visit], point: Corner, journey: Journey, legs: Int) -
 
 // Every way to call at `point` on one of the journeys.
 pub fn visits_to(point: Corner, journeys: [Journey]) -> List<Visit> {
+  // No call is left out, and none is made up.
   claim every journey in journeys {
     every leg in 0..journey.stops.size - 1 { result.has(visit_to(point, journey, leg)) }
   }
 
   claim every visit in result { is_call_on(visit, point, journeys) }
+
+  // The rest follow from those and from `visit_to`'s. They're only steps for the callers' proofs.
   claim every visit in result { is_plausible(visit, point) }
   claim every visit in result {
     visit.arrives == minute_at_door(point, visit.journey, visit.leg)

@@ -71,7 +71,7 @@ view Row(trip: Trip) {
       </span>
       <strong>{words.trip_name(trip)}</strong>
       <span class="length">{words.meters(length(trip.corners(planner.plan.home)))}</span>
-      <small class.ruled-out={not trip.is_complete(planner.plan.home)}>
+      <small class.ruled-out={not trip.is_counted(planner.plan.home)}>
         {schedule(trip, planner.plan.home)}
       </small>
     </button>
@@ -81,7 +81,7 @@ view Row(trip: Trip) {
 
 fn schedule(trip: Trip, home: Corner) -> Text {
   if trip.days.is_empty() { return "Not counted until it has a day" }
-  if not trip.is_complete(home) { return "Not counted until it goes somewhere" }
+  if not trip.is_counted(home) { return "Not counted until it goes somewhere" }
   out = "{words.days(trip.days)} at {words.time(trip.leaves)}"
   if trip.starts_back(home) is some(back) {
     "{out}, starts back at {words.time(back)}"
