@@ -1,13 +1,13 @@
 // Page tests of how the box gets home when the trip on which she collects ends somewhere else.
 import test_tabs { BrowserTab, css }
-import ./readback { open_with }
 import ./rules/example { example }
 import ./rules/parcel { Parcel }
 import ./rules/plan { Plan }
 import ./rules/samples { january }
 import ./rules/trip { Stop, Trip }
 import ./rules/week { TimeOfDay, clock, every_day, workdays }
-import ./steps { ranking, shortlist }
+import ./saved_plan { open_with }
+import ./steps { choose, ranking, shortlist }
 
 with test_tabs
 
@@ -30,7 +30,7 @@ fn open_week(trips: List<Trip>, carry_limit: Int? = none) -> BrowserTab {
 }
 
 fn advice_at(tab: BrowserTab, name: Str) -> List<Text> {
-  tab.press_in("{name} on the map", "enter")
+  choose(tab, name)
   tab.texts(css(".advice > *"))
 }
 
@@ -59,7 +59,7 @@ test "the way home by the gym counts against her limit" {
   expect tab.texts(css(".offer .carry"))
     == ["1.22 km", "610 m", "1.22 km"].map(far => "Carry the box up to {far}")
   for name in ["Ferry Kiosk", "Salt Hardware"] {
-    tab.press_in("{name} on the map", "enter")
+    choose(tab, name)
     expect tab.texts(css(".verdict")) == ["You'd have to carry the box too far"]
   }
 }

@@ -1,12 +1,12 @@
 // Page tests of the table of every point.
 import test_tabs { BrowserTab, css, open_tab }
-import ./readback { open_with }
 import ./rules/example { example }
 import ./rules/parcel { Parcel }
 import ./rules/plan { Plan }
 import ./rules/samples { january }
 import ./rules/trip { Stop, Trip }
 import ./rules/week { every_day }
+import ./saved_plan { open_with }
 
 with test_tabs
 

@@ -1,11 +1,11 @@
 // Page tests of entering the parcel's dates, a key at a time as the browser takes them.
 import test_tabs { BrowserTab, css, open_tab, role }
-import ./readback { open_with }
 import ./rules/calendar { Date, DaysOff }
 import ./rules/example { example }
 import ./rules/parcel { Parcel }
 import ./rules/plan { Plan }
 import ./rules/samples { january }
+import ./saved_plan { open_with, saved_text }
 import ./steps { shortlist }
 
 with test_tabs
@@ -55,9 +55,9 @@ test "a date that comes with no key, as one from the calendar does, counts at on
 
 test "a date outside 2000 to 2099 is refused, and no part of it is ever saved" {
   tab = open_dated()
-  saved = tab.stored(:local, "plan")
+  saved = saved_text(tab)
   always(
-    () => tab.stored(:local, "plan") == saved,
+    () => saved_text(tab) == saved,
     () => {
       tab.type(field, each("1999-12-31", "2100-02-03"))
       expect tab.texts(role(:alert)) == ["Dates run from 2000 to 2099. Nothing has changed."]

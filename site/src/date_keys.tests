@@ -1,14 +1,14 @@
 // Presses drawn keys in the parcel's date fields. After each key, what the field shows decides
 // which date has to be saved and in use, however it came to show that.
-import json
 import random { Rng }
-import test_tabs { BrowserTab, css }
+import test_tabs { css }
 import time
-import ./readback { Choices, expect_page_shows, open_with }
+import ./readback { Choices, expect_page_shows }
 import ./rules/calendar { Date }
 import ./rules/example { example }
 import ./rules/plan { Plan }
 import ./rules/samples { january }
+import ./saved_plan { open_with, saved_plan }
 
 with test_tabs
 
@@ -47,10 +47,6 @@ fn with_date(field: Field, date: Date?) -> Plan {
   plan
 }
 
-fn expect_saved(tab: BrowserTab, plan: Plan) {
-  expect json.try_decode<Plan>(tab.stored(:local, "plan") else "") == plan
-}
-
 test "after any keys, a whole date is in use, or else the one from before that typing" {
   set_time_limit(2m)
   (field, seed) = (each(Field.all), each(0..6))
@@ -76,7 +72,7 @@ test "after any keys, a whole date is in use, or else the one from before that t
       in_use = before
     }
 
-    expect_saved(tab, with_date(field, in_use))
+    expect saved_plan(tab) == with_date(field, in_use)
   }
 
   tab.focus("Book")
@@ -84,7 +80,7 @@ test "after any keys, a whole date is in use, or else the one from before that t
   if in_use != step_from { steps.push(step_from) }
   for earlier in reverse steps {
     tab.click("Undo")
-    expect_saved(tab, with_date(field, earlier))
+    expect saved_plan(tab) == with_date(field, earlier)
   }
 
   expect tab.is_disabled("Undo")

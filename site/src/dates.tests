@@ -1,13 +1,13 @@
 // Page tests of planning by dates. Unless a test says otherwise, it's the example week, and the
 // earliest date is Tuesday 12 January 2027.
 import test_tabs { BrowserTab, css }
-import ./readback { open_with }
 import ./rules/example { example }
 import ./rules/parcel { Parcel }
 import ./rules/plan { Plan }
 import ./rules/samples { date, january }
 import ./rules/trip { Trip }
 import ./rules/week { clock }
+import ./saved_plan { open_with }
 import ./steps { add_days_off, choose, enter, ranking, verdict_on }
 
 with test_tabs

@@ -1,9 +1,9 @@
 // Page tests of the list of days off. Dates are in January 2027.
-import json
-import test_tabs { BrowserTab, css, open_blank_tab, open_tab, role }
+import test_tabs { BrowserTab, css, open_tab, role }
 import ./rules/example { example }
 import ./rules/plan { Plan }
 import ./rules/trip { Trip }
+import ./saved_plan { expect_saved, open_with_text, save_unheard, saved_text }
 import ./steps { add_days_off, shortlist }
 
 with test_tabs
@@ -62,7 +62,7 @@ test "days off that make no sense are refused, and leave nothing to undo" {
   tab.type("Last date", last)
   tab.click("Add days off")
   expect tab.texts(role(:alert)) == [message]
-  expect listed(tab).is_empty() and tab.is_disabled("Undo") and tab.stored(:local, "plan") is none
+  expect listed(tab).is_empty() and tab.is_disabled("Undo") and saved_text(tab) is none
   add_days_off(tab, 20, 20)
   expect listed(tab) == all_off and tab.count(role(:alert)) == 0
 }
@@ -85,9 +85,10 @@ test "two tabs keep each other's days off" {
 test "days off aren't given to a trip that a missed save has put in the chosen one's place" {
   tab = open_tab("/")
   theirs = Plan { ..example, trips: [Trip { ..example.trips[1], id: 1 }] }
-  tab.store(:local, "plan", json.encode(theirs), is_heard: false)
+  save_unheard(tab, theirs)
   add_days_off(tab, 14, 15, trip: "Work")
-  expect tab.stored(:local, "plan") == json.encode(theirs) and tab.count(css(".trip")) == 1
+  expect_saved(tab, theirs)
+  expect tab.count(css(".trip")) == 1
 }
 
 test "a plan that was saved before there were dates opens as it did" {
@@ -96,9 +97,7 @@ test "a plan that was saved before there were dates opens as it did" {
     + `"returns":1065}],"parcel":{"size":{"width":450,"height":180,"depth":300},`
     + `"delivery_days":["tuesday"]}}`
 
-  tab = open_blank_tab()
-  tab.store(:local, "plan", saved)
-  tab.visit("/")
+  tab = open_with_text(saved)
   expect shortlist(tab) == ["Mill Flowers", "Night Owl", "Marigold Grocer"]
   expect tab.texts(css(".trip strong")) == ["Office"] and tab.count(role(:alert)) == 0
   expect listed(tab).is_empty() and tab.texts(css(".comes strong")) == ["Tue"]

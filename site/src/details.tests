@@ -1,12 +1,12 @@
 // Page tests of what's shown about one point.
 import test_tabs { BrowserTab, css, open_tab, role, wait }
-import ./steps { enter }
+import ./steps { choose, enter }
 
 with test_tabs
 
 fn open_on(name: Str) -> BrowserTab {
   tab = open_tab("/")
-  tab.press_in("{name} on the map", "enter")
+  choose(tab, name)
   tab
 }
 

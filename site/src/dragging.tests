@@ -1,11 +1,10 @@
 // Page tests of dragging markers, which need a real browser's layout. Points are in the plan's
 // meters, as in town/corners.stet.
-import json
 import random
 import test_tabs { BrowserTab, css, open_blank_tab, open_tab, role, wait }
 import ./readback { Choices, expect_page_shows }
 import ./rules/example { example }
-import ./rules/plan { Plan }
+import ./saved_plan { save, saved_plan, saved_text }
 import ./steps { shortlist }
 import ./town/corners { Corner }
 
@@ -29,7 +28,7 @@ test "the shortlist follows Home as it's dragged, and the drag is one step for U
   tab = open_wide()
   carry_home_east(tab)
   expect shortlist(tab).first() == "Night Owl"
-  expect tab.stored(:local, "plan") is none
+  expect saved_text(tab) is none
   tab.pointer_up()
   expect tab.value("Home") == "f3"
   tab.click("Undo")
@@ -145,12 +144,12 @@ test "a finger that's lifted doesn't drop the marker that another is dragging" {
   tab.finger_down(css("#plan"), 1660.0, 380.0, finger: 2)
   tab.finger_move(css("#plan"), 1420.0, 340.0, finger: 2)
   tab.finger_up(finger: 1)
-  expect tab.stored(:local, "plan") is none
+  expect saved_text(tab) is none
   tab.finger_up(finger: 2)
   var moved = example
   moved.trips[0].stops[1] = :at(:f2)
   expect_page_shows(tab, moved, Choices {})
-  expect tab.stored(:local, "plan") is not none
+  expect saved_text(tab) is not none
 }
 
 type Hand = mouse | finger
@@ -162,7 +161,7 @@ fn open_for(hand: Hand) -> BrowserTab {
   tab = open_blank_tab()
   if hand == :finger { tab.add_touch_screen() }
   tab.resize(if hand == :finger { 390 } else { 1440 }, 900)
-  tab.store(:local, "plan", json.encode(plan))
+  save(tab, plan)
   tab.visit("/")
   tab
 }
@@ -214,7 +213,7 @@ test "wherever she takes hold of a marker, it moves as far as she drags it, to t
   hand = each(Hand.all)
   tab = open_for(hand)
   var rng = random.new(Int(hand))
-  before = json.decode<Plan>(tab.stored(:local, "plan") else "")
+  before = saved_plan(tab) else panic("it was saved before the page opened")
   parts = [css(".home rect"), css(".home .label"), css(".stop[data-hue='1'] .ring"), work_name]
   for turn in 0..24 {
     (part, is_home) = (parts[turn % 4], turn % 4 < 2)
@@ -224,7 +223,7 @@ test "wherever she takes hold of a marker, it moves as far as she drags it, to t
     drag_by(tab, hand, point_of(tab, part, 0.05 + 0.9 * rng.float()), F64(east), F64(south))
     var moved = copy before
     if is_home { moved.home = to } else { moved.trips[0].stops[1] = :at(to) }
-    expect json.decode<Plan>(tab.stored(:local, "plan") else "") == moved
+    expect saved_plan(tab) == moved
     if to != from { tab.press_in(role(:button, "Undo"), "enter") }
 
     // Without a pause, two clicks would be a double click, which zooms the map.

@@ -1,10 +1,10 @@
 // Page tests of the names on the map.
-import json
 import test_tabs { BoundingBox, BrowserTab, css, open_tab }
-import ./readback { open_with }
 import ./rules/example { example }
 import ./rules/plan { Plan }
 import ./rules/trip { Trip }
+import ./saved_plan { open_with, save }
+import ./steps { choose }
 import ./town/corners { Corner }
 import ./town/points { points }
 
@@ -40,7 +40,7 @@ test "from 1,024 px up, all twelve pins are named, within the plan and clear of 
 test "in a narrower window, just the shortlisted pins and the chosen one are named" {
   tab = open_tab("/")
   tab.resize(1023, 900)
-  tab.press_in("Post Office on the map", "enter")
+  choose(tab, "Post Office")
   expect tab.texts(css(".pin .label"))
     == ["Post Office", "Marigold Grocer", "Night Owl", "Mill Flowers"]
 }
@@ -54,7 +54,7 @@ test "wherever Home is, and two trips end, no name covers another" {
       Trip { ..example.trips[0], id, name, stops: [:at(:h6), :at(corner)] }
     })
 
-    tab.store(:local, "plan", json.encode(Plan { ..example, home: corner, trips }))
+    save(tab, Plan { ..example, home: corner, trips })
     expect_names_apart(tab, 12 + 3)
   }
 }

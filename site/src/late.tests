@@ -1,12 +1,11 @@
 // Page tests of "It may be a day late". They start from the example week, and dates are in
 // January 2027.
-import json
 import test_tabs { BrowserTab, css, open_tab }
-import ./readback { open_with }
 import ./rules/example { example }
 import ./rules/parcel { Parcel }
 import ./rules/plan { Plan }
 import ./rules/samples { january }
+import ./saved_plan { expect_saved, open_with }
 import ./steps { add_days_off, choose, ranking, shortlist, verdict_on }
 
 with test_tabs
@@ -118,11 +117,10 @@ test "ticking it changes nothing else, and another tab follows" {
   other = open_tab("/")
   expect not tab.is_checked(box)
   tab.click(box)
-  expect tab.stored(:local, "plan")
-    == json.encode(Plan { ..example, parcel: Parcel { ..parcel, may_be_late: true } })
+  expect_saved(tab, Plan { ..example, parcel: Parcel { ..parcel, may_be_late: true } })
   expect other.is_checked(box) and rows(other).last() == "if it's late"
   tab.press("ctrl+z")
-  expect tab.stored(:local, "plan") == json.encode(Plan { ..example, parcel })
+  expect_saved(tab, Plan { ..example, parcel })
   expect not tab.is_checked(box) and not other.is_checked(box)
 }
 

@@ -171,10 +171,3 @@ test "a side that was typed gives way to another tab's, and can't undo it" {
   first.press("x")
   expect second.value("Height in cm") == "36"
 }
-
-test "a saved plan that can't be read gives way to the example" {
-  tab = open_tab("/")
-  tab.store(:local, "plan", `{"home":"z9"}`)
-  tab.reload()
-  expect shortlist(tab).first() == "Mill Flowers"
-}

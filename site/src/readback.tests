@@ -1,6 +1,5 @@
 // Reads the page's figures back, and compares them with what rules/model.tests says of a plan.
-import json
-import test_tabs { BrowserTab, css, open_blank_tab }
+import test_tabs { BrowserTab, css }
 import zone
 import ./rules/example { example }
 import ./rules/model {
@@ -13,6 +12,8 @@ import ./rules/plan { Plan }
 import ./rules/point { Point }
 import ./rules/trip { Trip }
 import ./rules/week { Weekday }
+import ./saved_plan { open_with }
+import ./steps { choose }
 import ./town/corners { Corner }
 import ./town/points { points }
 import ./town/routes { route }
@@ -222,18 +223,11 @@ fn occasion(call: Call, plan: Plan) -> Text {
   if call.is_way_back { "On the way back from {name}" } else { "On the way to {name}" }
 }
 
-pub fn open_with(plan: Plan) -> BrowserTab {
-  tab = open_blank_tab()
-  tab.store(:local, "plan", json.encode(plan))
-  tab.visit("/")
-  tab
-}
-
 test "each point's figures and advice for the example week are the model's" with test_tabs {
   tab = open_with(example)
   expect_page_shows(tab, example, Choices {})
   for point in points {
-    tab.press_in("{point.name} on the map", "enter")
+    choose(tab, point.name)
     expect_page_shows(tab, example, Choices { point })
   }
 }
@@ -244,7 +238,7 @@ test "the figures and advice for trips that lead on from one another are the mod
   plan = draw_linked_week(each(0..6))
   tab = open_with(plan)
   for point in points {
-    tab.press_in("{point.name} on the map", "enter")
+    choose(tab, point.name)
     expect_page_shows(tab, plan, Choices { point })
   }
 }
@@ -254,7 +248,7 @@ test "the figures and advice for plans with dates are the model's" with test_tab
   plan = draw_dated_plan(each(0..6))
   tab = open_with(plan)
   for point in points {
-    tab.press_in("{point.name} on the map", "enter")
+    choose(tab, point.name)
     expect_page_shows(tab, plan, Choices { point })
   }
 }
@@ -265,7 +259,7 @@ test "so they are for a parcel that may be late, with dates and without" with te
   if each(false, true) { plan.parcel.earliest = none }
   tab = open_with(plan)
   for point in points {
-    tab.press_in("{point.name} on the map", "enter")
+    choose(tab, point.name)
     expect_page_shows(tab, plan, Choices { point })
   }
 }

@@ -1,19 +1,16 @@
 // Page tests of the saved plan, when something other than this tab has written it.
 import json
 import test_tabs { BrowserTab, css, open_tab, role }
-import ./readback { Choices, expect_page_shows, open_with }
+import ./readback { Choices, expect_page_shows }
 import ./rules/example { example }
 import ./rules/mending { read_plan }
 import ./rules/parcel { Parcel }
 import ./rules/plan { Plan }
 import ./rules/size { centimeters }
+import ./saved_plan { expect_saved, open_with, save, save_text, save_unheard, unread_text }
+import ./steps { shortlist }
 
 with test_tabs
-
-// A tab that's frozen, or in the back/forward cache, isn't told of another's save.
-fn save_unheard(tab: BrowserTab, plan: Plan) {
-  tab.store(:local, "plan", json.encode(plan), is_heard: false)
-}
 
 test "Undo doesn't erase a save that this tab missed" {
   tab = open_tab("/")
@@ -21,7 +18,7 @@ test "Undo doesn't erase a save that this tab missed" {
   theirs = Plan { ..example, home: :a1 }
   save_unheard(tab, theirs)
   tab.click("Undo")
-  expect tab.stored(:local, "plan") == json.encode(theirs)
+  expect_saved(tab, theirs)
   expect_page_shows(tab, theirs, Choices {})
 }
 
@@ -82,7 +79,7 @@ test "whichever control is used after a missed save, all that was saved is kept 
   theirs.trips[0].stops = if each(false, true) { [] } else { [:at(:h1), :at(:c6), :at(:g2)] }
   save_unheard(tab, theirs)
   expected = use_control(tab, each(Control.all), theirs)
-  expect tab.stored(:local, "plan") == json.encode(expected)
+  expect_saved(tab, expected)
   expect_page_shows(tab, expected, Choices { open_trip: 1 })
 }
 
@@ -125,15 +122,22 @@ test "a trip can be added beside one that has the largest id" {
   expect tab.count(css(".trip")) == 4
 }
 
+test "a saved plan that can't be read gives way to the example" {
+  tab = open_tab("/")
+  save_text(tab, `{"home":"z9"}`)
+  tab.reload()
+  expect shortlist(tab).first() == "Mill Flowers"
+}
+
 test "she's told when the example is standing in for a plan that can't be read" {
   tab = open_tab("/")
   expect tab.count(role(:alert)) == 0
-  tab.store(:local, "plan", `{"home":"z9"}`)
+  save_text(tab, `{"home":"z9"}`)
   tab.reload()
   expect tab.texts(role(:alert))
     == ["Your saved plan couldn't be read, so this is the example. A change will replace it."]
   tab.click("Book")
-  expect tab.count(role(:alert)) == 0 and tab.stored(:local, "plan.unread") == `{"home":"z9"}`
+  expect tab.count(role(:alert)) == 0 and unread_text(tab) == `{"home":"z9"}`
 }
 
 test "a saved limit on carrying is shown, even if it isn't one of the usual choices" {
@@ -164,7 +168,7 @@ test "whichever field she's in the middle of, it shows a plan that's saved elsew
   )
 
   tab.type(field, typed)
-  tab.store(:local, "plan", json.encode(Plan { ..example, home: :a1 }))
+  save(tab, Plan { ..example, home: :a1 })
 
   // Stet doesn't write to a time field that's being typed in, and catches up when she leaves it.
   if tab.attribute(field, "type") == "time" { tab.focus("Name") }

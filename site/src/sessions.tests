@@ -1,7 +1,6 @@
 // Takes generated runs of edits, drags and undos, in the page and in a plain record of what they
 // should do. After each step, that record's plan has to be the one that's saved and the one that's
 // shown.
-import json
 import random { Rng }
 import test_tabs { BrowserTab, css, open_tab, role, wait }
 import ./readback { Choices, expect_page_shows }
@@ -13,7 +12,8 @@ import ./rules/samples { january }
 import ./rules/size { centimeters }
 import ./rules/trip { Pace, Stop, Trip }
 import ./rules/week { TimeOfDay, Weekday, clock }
-import ./steps { add_days_off, enter }
+import ./saved_plan { saved_plan }
+import ./steps { add_days_off, choose, enter }
 import ./town/corners { Corner }
 import ./town/points { points }
 import ./town/streets { address }
@@ -122,7 +122,7 @@ fn Session.take_step(edit self, step: Step) {
       (@plan, @typing) = (later, none)
     }
     :choose_point(pick) => {
-      @tab.press_in("{points[pick].name} on the map", "enter")
+      choose(@tab, points[pick].name)
       @choices = Choices { point: points[pick] }
     }
     :choose_day(pick) => if @tab.count(css(".delivery:enabled")) > 0 {
@@ -312,7 +312,7 @@ fn Session.drag(edit self, pick: Pick, to: Corner, ending: Ending) {
   @point_at(from)
   @tab.pointer_down()
   @point_at(to)
-  expect saved_plan(@tab) == @plan
+  expect (saved_plan(@tab) else example) == @plan
   expect_page_shows(@tab, trial, @choices)
   match ending {
     :drop => @record(trial)
@@ -358,10 +358,6 @@ fn flipped(days: [Weekday], day: Weekday) -> List<Weekday> {
   (days + [day]).sorted_by(each => Int(each))
 }
 
-fn saved_plan(tab: BrowserTab) -> Plan? {
-  json.try_decode<Plan>(tab.stored(:local, "plan") else return example)
-}
-
 fn run_session(steps: [Step]) {
   var session = Session { tab: open_tab("/") }
   tab = session.tab
@@ -370,7 +366,7 @@ fn run_session(steps: [Step]) {
     // Without a pause, two clicks on one corner would be a double click, which zooms the map.
     wait(1s)
     session.take_step(step)
-    expect saved_plan(tab) == session.plan
+    expect (saved_plan(tab) else example) == session.plan
     expect_page_shows(tab, session.plan, session.choices)
     expect tab.is_disabled(role(:button, "Undo")) == session.history.done.is_empty()
     expect tab.is_disabled(role(:button, "Redo")) == session.history.undone.is_empty()

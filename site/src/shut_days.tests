@@ -1,12 +1,12 @@
 // Page tests of a parcel that's due on a day when the point is shut. Dates are in January 2027.
 import test_tabs { BrowserTab, css }
-import ./readback { open_with }
 import ./rules/example { example }
 import ./rules/parcel { Parcel }
 import ./rules/plan { Plan }
 import ./rules/samples { january }
 import ./rules/trip { Trip }
 import ./rules/week { Weekday, clock }
+import ./saved_plan { open_with }
 import ./steps { add_days_off, choose, enter, ranking, verdict_on }
 import ./town/corners { Corner }
 
