@@ -1,19 +1,15 @@
 // Reads the page's figures back, and compares them with what rules/model.tests says of a plan.
 import test_tabs { BrowserTab, css }
 import zone
-import ./rules/example { example }
 import ./rules/model {
-  Call, Listing, draw_linked_week, modeled, modeled_chances, modeled_obstacle, modeled_starts,
-  speed_of, draw_dated_plan, is_off_on, modeled_date, modeled_deliveries, days_due, with_late_days,
-  real_monday, modeled_arrival,
+  Call, Listing, modeled, modeled_chances, modeled_obstacle, modeled_starts, speed_of, is_off_on,
+  modeled_date, modeled_deliveries, days_due, real_monday, modeled_arrival,
 }
 import ./rules/parcel { Parcel }
 import ./rules/plan { Plan }
 import ./rules/point { Point }
 import ./rules/trip { Trip }
 import ./rules/week { Weekday }
-import ./saved_plan { open_with }
-import ./steps { choose }
 import ./town/corners { Corner }
 import ./town/points { points }
 import ./town/routes { route }
@@ -221,45 +217,4 @@ fn occasion(call: Call, plan: Plan) -> Text {
   name = words.trip_name(trip)
   if trip.returns is none { return "During {name}" }
   if call.is_way_back { "On the way back from {name}" } else { "On the way to {name}" }
-}
-
-test "each point's figures and advice for the example week are the model's" with test_tabs {
-  tab = open_with(example)
-  expect_page_shows(tab, example, Choices {})
-  for point in points {
-    choose(tab, point.name)
-    expect_page_shows(tab, example, Choices { point })
-  }
-}
-
-test "the figures and advice for trips that lead on from one another are the model's"
-    with test_tabs {
-  set_time_limit(2m)
-  plan = draw_linked_week(each(0..6))
-  tab = open_with(plan)
-  for point in points {
-    choose(tab, point.name)
-    expect_page_shows(tab, plan, Choices { point })
-  }
-}
-
-test "the figures and advice for plans with dates are the model's" with test_tabs {
-  set_time_limit(2m)
-  plan = draw_dated_plan(each(0..6))
-  tab = open_with(plan)
-  for point in points {
-    choose(tab, point.name)
-    expect_page_shows(tab, plan, Choices { point })
-  }
-}
-
-test "so they are for a parcel that may be late, with dates and without" with test_tabs {
-  set_time_limit(2m)
-  var plan = with_late_days(draw_dated_plan(each(6..9)))
-  if each(false, true) { plan.parcel.earliest = none }
-  tab = open_with(plan)
-  for point in points {
-    choose(tab, point.name)
-    expect_page_shows(tab, plan, Choices { point })
-  }
 }

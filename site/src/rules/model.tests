@@ -1,26 +1,17 @@
-// Compares the ranking with a slow, plain model, which lives through about six weeks a trip at a
-// time. It shares only the town and its distances with the real code. Its day 0 is the Monday of
-// the week of the earliest date.
-import random { Rng }
+// A slow, plain model of the rules, which lives through about six weeks a trip at a time. Its day 0
+// is the Monday of the week of the earliest date. It shares only types, the town and the numbering
+// of dates with the real code. agreement.tests and readback.tests compare the two.
 import time
 import ../town/corners { Corner }
 import ../town/points { points }
 import ../town/routes { distance }
-import ./calendar { Date, DaysOff, day_for }
-import ./chance { Chance, weekly_calls }
-import ./example { example }
-import ./hours { Opening }
-import ./journeys { journeys_of }
+import ./calendar { day_for }
 import ./obstacle { Obstacle }
 import ./parcel { Parcel }
 import ./plan { Plan }
-import ./point { HoldDays, Point }
-import ./promises { obstacle_for, offers_for }
-import ./samples { date, january }
-import ./size { centimeters }
-import ./trip { Stop, Trip }
-import ./visit { visits_to }
-import ./week { TimeOfDay, Weekday, clock, day_of, every_day, weekday_of }
+import ./point { Point }
+import ./trip { Trip }
+import ./week { Weekday }
 
 // One direction of a trip, on one day. `later` is where the box goes once it's over.
 data Outing { trip: Trip, is_way_back: Bool, start: Int, stops: List<Corner>, later: List<Corner> }
@@ -176,7 +167,7 @@ fn calls_along(point: Corner, outing: Outing, home: Corner) -> List<Call> {
 }
 
 // Calls are in the order of her trips, with each one's ways out before its ways back.
-fn calls_at(point: Point, plan: Plan) -> List<Call> {
+pub fn calls_at(point: Point, plan: Plan) -> List<Call> {
   coming = timetable(plan)
   var calls = List<Call>()
   for trip in plan.trips {
@@ -244,7 +235,7 @@ pub fn modeled_chances(point: Point, plan: Plan, delivery: Int) -> List<Call> {
     .sorted_by(call => (call.detour, call.carry, call.moment))
 }
 
-fn listing_for(point: Point, plan: Plan) -> Listing? {
+pub fn listing_for(point: Point, plan: Plan) -> Listing? {
   if not has_room(point, plan.parcel) or plan.parcel.delivery_days.is_empty() { return none }
   var listing = Listing { name: point.name, detour: 0, carry: 0, advice: [] }
   for delivery in modeled_deliveries(plan.parcel) {
@@ -288,291 +279,4 @@ fn days_missed(calls: [Call], point: Point, parcel: Parcel) -> List<Int> {
   modeled_deliveries(parcel)
     .filter(day => collecting(calls, point, parcel, day).is_empty())
     .map(day => real_monday(parcel) + day)
-}
-
-fn expect_agreement(plan: Plan) {
-  expect ranked(plan) == modeled(plan)
-  journeys = journeys_of(plan)
-  for point in points {
-    expect obstacle_for(plan, point, journeys) == modeled_obstacle(point, plan)
-  }
-}
-
-// The real code's answer, in the model's terms.
-fn ranked(plan: Plan, among: [Point] = points) -> List<Listing> {
-  monday = real_monday(plan.parcel)
-  offers_for(plan, among).map(offer => Listing {
-    name: offer.point.name,
-    detour: offer.detour,
-    carry: offer.carry,
-    advice: offer.pickups.map(pickup => as_call(pickup.chance, monday)),
-  })
-}
-
-fn as_call(chance: Chance, monday: Int) -> Call {
-  visit = chance.visit
-  Call {
-    trip_id: visit.journey.trip_id,
-    is_way_back: visit.journey.is_way_back,
-    moment: chance.moment() - monday * 1440,
-    to_door: visit.stops()[..visit.leg + 2],
-    carried: visit.carried_along,
-    detour: visit.detour,
-    carry: visit.carry,
-    assumed_from: visit.assumed_from,
-  }
-}
-
-type Length = Int where 1 <= it <= 70
-type Hundreds = Int where 0 <= it <= 30
-type ShortTrip = Trip where it.stops.size <= 5
-
-test "the ranking, the advice and the reasons agree with the model" (
-  home: Corner,
-  first: ShortTrip,
-  second: ShortTrip,
-  sides: (Length, Length, Length),
-  delivery_days: List<Weekday>,
-  limit: Hundreds?,
-  may_be_late: Bool,
-) {
-  size = centimeters(sides.0, sides.1, sides.2)
-  carry_limit = limit.map(hundreds => hundreds * 100)
-  parcel = Parcel { size, delivery_days, carry_limit, may_be_late }
-  plan = Plan { home, trips: [Trip { ..first, id: 1 }, Trip { ..second, id: 2 }], parcel }
-  expect_agreement(plan)
-}
-
-test "the example week agrees with the model, wherever home is" {
-  for home in Corner.all {
-    for day in Weekday.all {
-      plan = Plan { ..example, home, parcel: Parcel { ..example.parcel, delivery_days: [day] } }
-      expect_agreement(plan)
-    }
-  }
-}
-
-// Generated trips seldom tie. These share their streets, so that only the carry, the time or the
-// order of the trips tells their calls apart.
-test "trips that tie agree with the model" {
-  routes: List<List<Stop>> = [[:home, :at(:g2)], [:at(:g2), :home], [:home, :at(:g2), :home]]
-  first = Trip { ..example.trips[0], days: every_day, leaves: clock(16), returns: clock(17) }
-  for first_stops in routes {
-    for stops in routes {
-      for leaves in [clock(15), clock(16), clock(17), clock(23, 59)] {
-        second = Trip { ..first, id: 2, stops, leaves }
-        plan = Plan { ..example, trips: [Trip { ..first, stops: first_stops }, second] }
-        expect_agreement(plan)
-      }
-    }
-  }
-}
-
-// Generated trips seldom meet. These share four corners, and times that are equal or a minute
-// apart.
-const places: List<Stop> = [:home, :at(:e5), :at(:f4), :at(:c3)]
-const times: List<TimeOfDay> = [0, clock(8, 29), clock(8, 30), clock(8, 31), clock(17), 1439]
-
-fn draw_trip(edit rng: Rng, id: Int) -> Trip {
-  var trip = Trip { ..example.trips[rng.below(2)], id, stops: [], days: [], returns: none }
-  for _ in 0..2 + rng.below(2) { trip.stops.push(places[rng.below(places.size)]) }
-  for day in Weekday.all {
-    if rng.below(3) > 0 { trip.days.push(day) }
-  }
-
-  trip.leaves = times[rng.below(times.size)]
-  if rng.below(3) == 0 { trip.returns = times[rng.below(times.size)] }
-  trip
-}
-
-pub fn draw_linked_week(seed: Int) -> Plan {
-  var rng = random.new(seed), plan = Plan { ..example, trips: [] }
-  for id in 1..=2 + rng.below(6) { plan.trips.push(draw_trip(edit rng, id)) }
-  if rng.below(2) == 0 { plan.parcel.carry_limit = 1000 + 500 * rng.below(5) }
-  plan
-}
-
-test "the ranking of trips that lead on from one another agrees with the model" (seed: Int) {
-  set_time_limit(2m)
-  expect_agreement(draw_linked_week(seed))
-}
-
-// The ranking only shows the best calls, and a long carry is seldom among them.
-test "every call of the week has the model's carry" (seed: Int, corner: Corner) {
-  plan = draw_linked_week(seed)
-  expected = calls_at(Point { ..points[0], corner }, plan)
-  for call in weekly_calls(visits_to(corner, journeys_of(plan))) {
-    expect expected.has(as_call(call, 0))
-  }
-}
-
-// The first and last that are allowed, the ends of a leap February and of a year, and a plain one.
-const starts: List<Text> = ["2000-01-01", "2099-12-10", "2028-02-20", "2027-12-20", "2027-01-11"]
-
-fn draw_date(edit rng: Rng, start: Date, days: Int) -> Date {
-  start.plus_days(rng.below(days)) else panic("it's far from the year 9999")
-}
-
-// A week that links up, or the example's, with dates, days off and any delivery days.
-pub fn draw_dated_plan(seed: Int) -> Plan {
-  var rng = random.new(seed)
-  var plan = if rng.below(3) == 0 { example } else { draw_linked_week(seed) }
-  start = date(starts[rng.below(starts.size)])
-  plan.parcel.earliest = draw_date(edit rng, start, 7)
-  if rng.below(2) == 0 { plan.parcel.needed_by = draw_date(edit rng, start, 20) }
-  plan.parcel.delivery_days = []
-  for day in Weekday.all {
-    if rng.below(5) < 2 { plan.parcel.delivery_days.push(day) }
-  }
-
-  for _ in 0..rng.below(6) {
-    first = draw_date(edit rng, start, 14)
-    off = DaysOff { first, last: draw_date(edit rng, first, 1 + rng.below(7)) }
-    at = rng.below(plan.trips.size + 1)
-    if at == plan.trips.size { plan.days_off.push(off) } else { plan.trips[at].days_off.push(off) }
-  }
-
-  plan
-}
-
-test "a plan with dates agrees with the model" (seed: Int) {
-  set_time_limit(2m)
-  expect_agreement(draw_dated_plan(seed))
-}
-
-pub fn with_late_days(plan: Plan) -> Plan {
-  Plan { ..plan, parcel: Parcel { ..plan.parcel, may_be_late: true } }
-}
-
-test "a plan with dates, whose parcel may be late, agrees with the model" (seed: Int) {
-  set_time_limit(2m)
-  expect_agreement(with_late_days(draw_dated_plan(seed)))
-}
-
-test "the delivery days are the model's, whichever are pressed and whenever the first is" {
-  for pressed in 0..128 {
-    delivery_days = Weekday.all.filter(day => (pressed >> Int(day)) & 1 == 1)
-    for first in 10..18 {
-      earliest: Date? = if first == 10 { none } else { january(first) }
-      for may_be_late in [false, true] {
-        parcel = Parcel { ..example.parcel, delivery_days, earliest, may_be_late }
-        expect parcel.deliveries().map(day => day - real_monday(parcel))
-          == modeled_deliveries(parcel)
-      }
-    }
-  }
-}
-
-// It's due on Saturday the 16th, comes on the 18th, and her only trip is on the last day it's held.
-test "with days off, the last day that the latest parcel could be held is searched" {
-  point = Point { ..points[2], hold_days: 14 }
-  parcel = Parcel { ..example.parcel, earliest: january(10), delivery_days: [:saturday] }
-  days_off: List<DaysOff> = [DaysOff { first: january(18), last: january(31) }]
-  trip = Trip { ..example.trips[0], days: every_day }
-  [offer] = offers_for(with_late_days(Plan { ..example, trips: [trip], parcel, days_off }), [point])
-    else panic("it's listed")
-  expect day_of(offer.pickups[1].chance.moment()) == day_for(date("2027-02-01"))
-}
-
-// The same parcel, at a point that only opens on Sundays, arrives on the 24th.
-test "so it is if the point is then shut for six days" {
-  hours: List<Opening> = [Opening { days: [:sunday], opens: 0, closes: 1440 }]
-  point = Point { ..points[2], hours, hold_days: 14 }
-  parcel = Parcel { ..example.parcel, earliest: january(10), delivery_days: [:saturday] }
-  days_off: List<DaysOff> = [DaysOff { first: january(18), last: date("2027-02-06") }]
-  trip = Trip { ..example.trips[0], days: every_day }
-  [offer] = offers_for(with_late_days(Plan { ..example, trips: [trip], parcel, days_off }), [point])
-    else panic("it's listed")
-  expect day_of(offer.pickups[1].chance.moment()) == day_for(date("2027-02-07"))
-}
-
-// The town's points are seldom shut, and none that opens past midnight ever is.
-test "a point that's shut on any days agrees with the model" (seed: Int, hold_days: HoldDays) {
-  var rng = random.new(seed), plan = draw_dated_plan(seed)
-  plan.parcel.may_be_late = rng.below(2) == 0
-  if rng.below(3) == 0 { plan.parcel.earliest = none }
-  hours = List.filled_by(1 + rng.below(4), _ => {
-    opens = rng.below(1440)
-    Opening { days: [Weekday.all[rng.below(7)]], opens, closes: opens + 720 + rng.below(721) }
-  })
-
-  point = Point { ..points[rng.below(points.size)], hours, hold_days }
-  expect ranked(plan, among: [point]).first() == listing_for(point, plan)
-  expect obstacle_for(plan, point, journeys_of(plan)) == modeled_obstacle(point, plan)
-}
-
-// The ranking, with each day's advice timed from the start of the week in which the parcel comes.
-fn by_weekday(plan: Plan) -> List<Listing> {
-  offers_for(plan, points).map(offer => {
-    advice = offer.pickups.sorted_by(pickup => Int(weekday_of(pickup.delivery))).map(pickup => {
-      as_call(pickup.chance, pickup.delivery - Int(weekday_of(pickup.delivery)))
-    })
-
-    Listing { name: offer.point.name, detour: offer.detour, carry: offer.carry, advice }
-  })
-}
-
-test "giving only an earliest date changes no point, rank, detour, carry or time" (seed: Int) {
-  var dated = without_days_off(draw_dated_plan(seed))
-  dated.parcel.needed_by = none
-  expect by_weekday(dated)
-    == by_weekday(Plan { ..dated, parcel: Parcel { ..dated.parcel, earliest: none } })
-}
-
-// With dates, a weekday may have a second row. Its advice has to be that of the first, a week on.
-test "nor does it for a parcel that may be late" (seed: Int) {
-  var dated = with_late_days(without_days_off(draw_dated_plan(seed)))
-  dated.parcel.needed_by = none
-  undated = Plan { ..dated, parcel: Parcel { ..dated.parcel, earliest: none } }
-  (after, before) = (offers_for(dated, points), offers_for(undated, points))
-  expect after.map(offer => (offer.point, offer.detour, offer.carry))
-    == before.map(offer => (offer.point, offer.detour, offer.carry))
-  for i, offer in after {
-    for pickup in offer.pickups {
-      weekday = Int(weekday_of(pickup.delivery))
-      same = before[i].pickups.first_where(each => each.delivery == weekday)
-      expect same.map(each => as_call(each.chance, 0))
-        == as_call(pickup.chance, pickup.delivery - weekday)
-    }
-  }
-}
-
-test "without an earliest date, the other dates have no effect" (seed: Int) {
-  var plan = draw_dated_plan(seed)
-  plan.parcel.earliest = none
-  bare = Plan { ..without_days_off(plan), parcel: Parcel { ..plan.parcel, needed_by: none } }
-  expect ranked(plan) == ranked(bare)
-}
-
-test "every call on every date has the model's carry, and none is on a day off" (
-  seed: Int,
-  corner: Corner,
-) {
-  plan = draw_dated_plan(seed)
-  monday = day_for(modeled_date(plan.parcel, 0) else panic("it has dates"))
-  var found = List<Call>()
-  for visit in visits_to(corner, journeys_of(plan)) {
-    for day in monday - 7..monday + 36 {
-      if visit.journey.is_made_on(day) { found.push(as_call(Chance { visit, day }, monday)) }
-    }
-  }
-
-  // It may be held from the earliest date until eight days, six shut ones and a fortnight later.
-  from = plan.parcel.first_day() - monday
-  expected = calls_at(Point { ..points[0], corner }, plan)
-  expect found.all(call => expected.has(call))
-  expect expected.all(
-    call => found.has(call) or not (from <= call.moment.floor_div(1440) <= from + 28)
-  )
-}
-
-// Sunday's walk is still going on Tuesday, and the lockers don't hold a parcel until the next one.
-test "a trip that lasts for days agrees with the model" {
-  stops = [Stop.home] + List.filled_by(110, i => Stop.at(if i % 2 == 0 { :h1 } else { :a6 }))
-  tour = Trip { ..example.trips[2], stops, returns: none }
-  parcel = Parcel { ..example.parcel, earliest: date("2027-01-12"), delivery_days: [:tuesday] }
-  off = date(each("2027-01-10", "2027-01-11"))
-  plan = Plan { ..example, trips: [tour], parcel, days_off: [DaysOff { first: off, last: off }] }
-  expect ranked(plan).any(row => row.name == "Station Lockers") == (off.day == 11)
-  expect_agreement(plan)
 }
