@@ -113,7 +113,7 @@ test "a trip that sets out a minute short of 24 hours later takes the box" {
     == ["Collect Thu 08:33", "During Gym", "+520 m (3 min), carry 1.12 km"]
 }
 
-test "a trip that sets out 24 hours later doesn't, and going straight home is said to be assumed" {
+test "a trip that sets out 24 hours later takes no box, and going straight home is assumed" {
   expect advice_at(open_with_gym_on_thursday(clock(8, 30)), "Salt Hardware")
     == ["Collect Wed 08:34", "During Work", "+520 m (3 min), carry 1.12 km", from_office]
 }

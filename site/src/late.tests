@@ -72,7 +72,7 @@ test "without dates, the Monday that Saturday's parcel slips to is the first row
   expect shortlist(tab).first() == "Ferry Kiosk"
 }
 
-test "with dates, that Monday comes after the Saturday" {
+test "with dates, the Monday that Saturday's parcel slips to comes after the Saturday" {
   tab = open_and_tick(Parcel { ..dated, earliest: january(14), delivery_days: [:saturday] })
   expect rows(tab) == ["Sat 16 Jan", "Mon 18 Jan", "if it's late"]
   expect shortlist(tab).first() == "Marigold Grocer"
@@ -111,7 +111,7 @@ test "both of a weekday's rows can be late ones" {
     == ["Sun 10 Jan", "Mon 11 Jan", "if it's late", "Sat 16 Jan", "Mon 18 Jan", "if it's late"]
 }
 
-test "ticking it changes nothing else, and another tab follows" {
+test "ticking \"It may be a day late\" changes nothing else, and another tab follows" {
   parcel = Parcel { ..dated, needed_by: january(20) }
   tab = open_with(Plan { ..example, parcel })
   other = open_tab("/")

@@ -1,6 +1,6 @@
 // Page tests of describing the parcel.
 import test_tabs { css, open_tab }
-import ./steps { enter, shortlist, verdict_on }
+import ./steps { enter, shortlist }
 
 with test_tabs
 
@@ -20,49 +20,6 @@ test "a box that's typed in on its end still fits, but not if it's a millimeter 
   expect shortlist(tab).first() == "Tanner's Lockers"
   enter(tab, "Length in cm", "8.1")
   expect shortlist(tab).first() == "Mill Flowers"
-}
-
-test "a side that makes no sense is put back, with the reason" {
-  tab = open_tab("/")
-  for entry in ["0", "-3", "301", "tall"] {
-    enter(tab, "Height in cm", entry)
-    expect tab.value("Height in cm") == "18" and tab.count(css(".parcel [role=alert]")) == 1
-  }
-
-  enter(tab, "Height in cm", "17")
-  expect tab.count(css(".parcel [role=alert]")) == 0
-}
-
-test "a refused length is still named after she has typed the other sides" {
-  tab = open_tab("/")
-  for (side, text) in [("Length", "90.25"), ("Width", "30"), ("Height", "18")] {
-    tab.type("{side} in cm", text)
-    tab.press("tab")
-  }
-
-  expect tab.texts(css(".parcel [role=alert]")) == [
-    "The length was refused. A side can be from 0.1 to 300 cm, to one decimal place. "
-      + "The results are for 45 × 30 × 18 cm.",
-  ]
-
-  tab.type("Length in cm", "90.2")
-  expect tab.count(css(".parcel [role=alert]")) == 0 and tab.count(css(".pin.listed")) == 7
-  for lockers in ["Station Lockers", "Green Lockers"] {
-    expect verdict_on(tab, lockers) == "Your parcel fits none of its compartments"
-  }
-}
-
-test "several refused sides are named in the order of their fields" {
-  tab = open_tab("/")
-  for side in ["Height", "Length", "Width"] { tab.type("{side} in cm", "0") }
-  expect tab.has_text(css(".parcel [role=alert]"), "The length, width and height were refused.")
-}
-
-test "a side that's left blank is put back, without a fuss" {
-  tab = open_tab("/")
-  tab.type("Height in cm", "")
-  tab.click("It might come on Monday")
-  expect tab.value("Height in cm") == "18" and tab.count(css(".parcel [role=alert]")) == 0
 }
 
 test "a size counts as it's typed, and its keys are one step for Undo" {

@@ -497,12 +497,12 @@ test "after any edits, drags and undos, the page shows the plan that's saved" {
   run_drawn_session(each(0..8))
 }
 
-test "so it does when she also edits dates and days off" {
+test "after steps that also edit dates and days off, the page shows the plan that's saved" {
   set_time_limit(3m)
   run_drawn_session(each(8..12), has_dates: true)
 }
 
-test "so it does when the parcel may be late" {
+test "after steps with a parcel that may be late, the page shows the plan that's saved" {
   set_time_limit(3m)
   run_drawn_session(each(12..15), has_dates: true, has_late_days: true)
 }

@@ -66,7 +66,7 @@ test "without dates, a pickup that's over a week after the delivery day is on \"
   expect tab.texts(css(".days span")) == ["Mo", "Tu", "We", "Th", "Fr", "Sa", "Su", "Mo"]
 }
 
-test "it's held from the day that it arrives, which is where its squares begin" {
+test "a parcel is held from the day that it arrives, which is where its squares begin" {
   tab = open_with(Plan { ..example, parcel: on_sunday })
   add_days_off(tab, 11, 12)
   expect ranking(tab)[2] == "Mill Flowers +110 m"

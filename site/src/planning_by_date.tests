@@ -78,7 +78,7 @@ test "only the chances by the date that she needs it count" {
   expect tab.has_text(css(".summary"), "No point is sure to work. Try a later “Need it by”, ")
 }
 
-test "the other reasons come first, as if she'd given no such date" {
+test "the other reasons come before \"too late\", as if there were no \"Need it by\"" {
   tab = open_for(Parcel { ..dated, needed_by: january(12), carry_limit: 750 })
   expect verdict_on(tab, "Bridge Books") == "Sent back uncollected if it comes on Tue 12 Jan"
   expect verdict_on(tab, "Mill Flowers") == "You'd have to carry the box too far"
