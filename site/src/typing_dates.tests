@@ -82,6 +82,15 @@ test "a half-typed date changes nothing, and goes when she leaves" {
   expect tab.count(css(".parcel [role=alert]")) == 1
 }
 
+// The browser makes that the year 1, and only says so as she leaves.
+test "a date that's left with a year of 0 is refused" {
+  tab = open_tab("/")
+  press_keys(tab, "0 5 2 1 0")
+  tab.focus("Book")
+  expect tab.texts(role(:alert)) == ["Dates run from 2000 to 2099. Nothing has changed."]
+  expect tab.value(field) == "" and tab.is_disabled("Undo")
+}
+
 test "a date is cleared by emptying the field, or by its button" {
   tab = open_dated()
   if each(true, false) { tab.type(field, "") } else { tab.click("Clear Earliest date") }

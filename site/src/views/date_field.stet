@@ -79,7 +79,7 @@ pub view DateField(which: ParcelDate) {
   <div class="date-field">
     <DateInput
       which={which}
-      text={@text}
+      text={() => @text}
       on.type={type_in(value)}
       on.pick={pick(value)}
       on.confirm={confirm()}
@@ -101,7 +101,15 @@ pub view DateField(which: ParcelDate) {
 
 // The browser's own field only reports that its text has changed. This works out whether she typed,
 // picked a date from the calendar, or got to the end of what she was typing, which confirms it.
-view DateInput(which: ParcelDate, text: Str, on.type: Text, on.pick: Date, on.confirm, on.leave) {
+// `text` is a function, since a last change may come as she leaves, with no drawing in between.
+view DateInput(
+  which: ParcelDate,
+  text: fn() -> Text,
+  on.type: Text,
+  on.pick: Date,
+  on.confirm,
+  on.leave,
+) {
   // A date that comes with no key down is from the calendar.
   var is_key_down = false
 
@@ -117,7 +125,7 @@ view DateInput(which: ParcelDate, text: Str, on.type: Text, on.pick: Date, on.co
 
   fn report(shown: Str) {
     // The year 2027 is typed by way of 0002, 0020 and 0202, so only its last digit confirms it.
-    ends_year = text.starts_with("0") and not shown.starts_with("0")
+    ends_year = text().starts_with("0") and not shown.starts_with("0")
     match contents_of(which, shown) {
       :good(date) if not @is_key_down => on.pick(date)
       :good(_) | :half_typed => on.type(shown)
@@ -130,7 +138,7 @@ view DateInput(which: ParcelDate, text: Str, on.type: Text, on.pick: Date, on.co
   }
 
   fn leave() {
-    if contents_of(which, text) == :half_typed { @resets += 1 }
+    if contents_of(which, text()) == :half_typed { @resets += 1 }
     @is_key_down = false
     on.leave()
   }
@@ -142,7 +150,7 @@ view DateInput(which: ParcelDate, text: Str, on.type: Text, on.pick: Date, on.co
     type="date"
     min={first_date}
     max={last_date}
-    value={text}
+    value={text()}
     on.keydown={press(event)}
     on.keyup={@is_key_down = false}
     on.input={report(value)}
