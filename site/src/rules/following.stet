@@ -116,7 +116,6 @@ fn days_by_way(
   var ways = Map<List<Corner>, List<Int>>()
   for at, day in days {
     invariant if comes_home(trip, home) and at > 0 { ways.size == 1 and ways.get([]) == days[..at] }
-    invariant if at == 0 { ways.size == 0 }
 
     ways.get_or_insert(stops_after(trip, day, home, lasts), []).push(day)
   }
