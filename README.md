@@ -1,8 +1,9 @@
 # Pickup Point on My Way
 
-The nearest parcel shop is no use if it's closed whenever you go past. This page helps you choose where
-to have a parcel sent. You mark your weekly trips on a map of Otterwick, a made-up town, and describe the
-parcel. The page ranks the town's shops and lockers, its *points*, by the detour that they add to those trips.
+The nearest parcel shop is no use if it's closed whenever you go past. This page helps you choose where to
+have a parcel sent. You mark your weekly trips on a map of Otterwick, a made-up town, and describe the
+parcel. The page ranks the town's shops and lockers, its *points*, by the detour that they add to those
+trips.
 
 It runs in the browser, with no server. It's written in Stet, whose pages are experimental, and it has
 only been tried in Chromium.
@@ -31,10 +32,11 @@ how far you'll carry it. Undo is at the top right.
 
 ## Words that the rules use
 
-- A trip is **counted** if it has a day and goes somewhere. It's **made** on each of its days that isn't off.
+- A trip is **counted** if it has a day and goes somewhere. It's **made** on each of its days that isn't
+  off.
 - A **journey** is one way of a counted trip: its way out, or its way back if it has one.
-- A **call** is a visit to a point between two stops of a journey. Its **detour** is the distance that it adds,
-  and its **carry** is how far you then take the box before it's home.
+- A **call** is a visit to a point between two stops of a journey. Its **detour** is the distance that it
+  adds, and its **carry** is how far you then take the box before it's home.
 - The parcel is **due** on the weekdays that you've pressed, and a **late day** is one that it may slip to.
   Both kinds are **delivery days**.
 - A **chance** is a call at which you could collect. You make the trip that day, the parcel is at the point,
@@ -68,12 +70,14 @@ how far you'll carry it. Undo is at the top right.
 
 ### When the parcel is there
 
-- With an earliest date, the parcel is due on the first of each pressed weekday on or after it. Today's date
-  plays no part. Without one, days off and "Need it by" are kept but have no effect, and the shortlist says so.
+- With an earliest date, the parcel is due on the first of each pressed weekday on or after it. Today's
+  date plays no part. Without one, days off and "Need it by" are kept but have no effect, and the
+  shortlist says so.
 - With "It may be a day late" ticked, the parcel may slip once, to the next day or from a Saturday to the
-  Monday. The box is unticked at first, and in plans that were saved without it.
+  Monday. It's unticked at first, and in plans that were saved without it.
 - The parcel arrives on the first day, from the delivery day on, that the point opens. Hours that run past
-  midnight don't make the next day an open one. It's ready once the van has been, at a set time for each point.
+  midnight don't make the next day an open one. It's ready once the van has been, at a set time for each
+  point.
 - It's held from the day that it arrives, shut days included, and sent back at the end of its last day.
 - You get in at the minute that a point opens, but not at the minute that it closes.
 
@@ -106,9 +110,10 @@ how far you'll carry it. Undo is at the top right.
 
 ### What the page shows
 
-- "When to collect" has a row for each delivery day. With dates, the rows are in date order, a day is written
-  as "Thu 14 Jan", and a weekday can have two rows: a parcel that's due on Tue 12 or Mon 18 Jan may slip to
-  Tue 19. Without dates, they run from Monday to Sunday, so a parcel that slips from the weekend is first.
+- "When to collect" has a row for each delivery day. With dates, those are listed in date order, a day is
+  written as "Thu 14 Jan", and a weekday can have two rows: a parcel that's due on Tue 12 or Mon 18 Jan
+  may slip to Tue 19. Without dates, they run from Monday to Sunday, so a parcel that slips from the
+  weekend is first.
 - A late day's row is marked "if it's late", unless the parcel is due on that day too. If the point is shut,
   the row adds "Shut that day, so it arrives on" and the day. Reasons and the map's caption name just the
   delivery day, with no mark.
@@ -155,32 +160,37 @@ how far you'll carry it. Undo is at the top right.
 These hold for the answers that the rules give, for any plan and any points. The files are in
 site/src/rules, and promises.stet has the main claims.
 
-- **Your journeys** (journeys.stet, days_off.stet, trip.stet). The page searches just your counted trips, out
-  and back, at their own times and pace. It leaves one out on its days off, which needs an earliest date, and
-  misses no day that could give you a chance. The days on which you're said to skip a trip follow the rule.
+- **Your journeys** (journeys.stet, days_off.stet, trip.stet). The page searches just your counted trips,
+  out and back, at their own times and pace. It leaves one out on its days off, which needs an earliest
+  date, and misses no day that could give you a chance. The days on which you're said to skip a trip
+  follow the rule.
 - **Delivery days** (parcel.stet, point.stet). The days that are due, those that are late, and the day on
   which the parcel arrives are just those that the rules above give.
-- **The list** (ranking.stet, chance.stet). A point is listed exactly when rule 1 allows it. It has one pickup
-  for each delivery day, which is that day's chance with the smallest detour, then carry, then time. Its
-  detour and carry are the largest among its pickups, and the list is in order of detour, then carry.
-- **Each pickup** (promises.stet, visit.stet, hours.stet, size.stet). It keeps rules 2 to 5. A door counts as
-  open just when it's within its hours, and a parcel fits just when one of its six orientations does.
+- **The list** (ranking.stet, chance.stet). A point is listed exactly when rule 1 allows it. It has one
+  pickup for each delivery day, which is that day's chance with the smallest detour, then carry, then
+  time. Its detour and carry are the largest among its pickups, and the list is in order of detour, then
+  carry.
+- **Each pickup** (promises.stet, visit.stet, hours.stet, size.stet). It keeps rules 2 to 5. A door counts
+  as open just when it's within its hours, and a parcel fits just when one of its six orientations does.
   The pickup's detour is the distance that the call adds, and is never negative.
-- **The carry** (visit.stet, onward.stet, following.stet). It follows just the journeys that the rules above
-  give, to your first stop at home, and is never less than the distance from the door to home. If no days off
-  count, that's proved for one week, and only tested for the others. Going straight home is assumed exactly
-  when no stop gets the box there. Your limit is checked against that way, which may be shorter than yours.
-- **Reasons** (obstacle.stet, promises.stet). A point has a reason exactly when it isn't listed, the reason is
-  true, and it names just the days that fail. "Closed whenever you'd get there" means that no call on any of
-  your trips would find the door open, even with no days off. "Sent back" and "too far" are only given if one
-  would. "Too late" is given exactly when only your "Need it by" date is to blame.
-- **An earliest date alone** (parcel.stet, chance.stet, journeys.stet). It leaves the delivery days on the same
-  weekdays. At each point, each has a chance just if it had one, with the same detour, carry and time of the week.
-- **A late parcel** (promises.stet). Ticking the box never adds a point, or makes a detour or a carry smaller.
-- **Three edits** (edits.stet). A dragged marker moves Home or one stop, a new trip gets an id of its own and
-  no days off, and new days off go to the trip that's named or to all. None changes anything else.
-- **Saved plans** (mending.stet). Any text that decodes as a plan is accepted. Its days are put in order without
-  repeats, no two of its trips share an id, and nothing else differs from what was saved.
+- **The carry** (visit.stet, onward.stet, following.stet). It follows just the journeys that the rules
+  above give, to your first stop at home, and is never less than the distance from the door to home. If no
+  days off count, that's proved for one week, and only tested for the others. Going straight home is
+  assumed exactly when no stop gets the box there. Your limit is checked against that way, which may be
+  shorter than yours.
+- **Reasons** (obstacle.stet, promises.stet). A point has a reason exactly when it isn't listed, the
+  reason is true, and it names just the days that fail. "Closed whenever you'd get there" means that no
+  call on any of your trips would find the door open, even with no days off. "Sent back" and "too far" are
+  only given if one would. "Too late" is given exactly when only your "Need it by" date is to blame.
+- **An earliest date alone** (parcel.stet, chance.stet, journeys.stet). It leaves the delivery days on the
+  same weekdays. At each point, each has a chance just if it had one, with the same detour, carry and time
+  of the week.
+- **A late parcel** (promises.stet). Ticking "It may be a day late" never adds a point, or makes a detour
+  or a carry smaller.
+- **Three edits** (edits.stet). A dragged marker moves Home or one stop, a new trip gets an id of its own
+  and no days off, and new days off go to the trip that's named or to all. None changes anything else.
+- **Saved plans** (mending.stet). Any text that decodes as a plan is accepted. Its days are put in order
+  without repeats, no two of its trips share an id, and nothing else differs from what was saved.
 
 The proofs don't rule out a crash. They take as given the numbering of dates and the town's table of
 distances. The build checks that a distance is the same both ways, is zero only from a corner to itself,
@@ -188,26 +198,26 @@ is at most 5 km, and is never shortened by going by a third corner.
 
 ## What's only tested
 
-- **No proof says what the page shows,** or that your edits make the right plan. Nor does one say that "When to
-  collect" and the reasons are handed your real journeys. Fifteen seeded sessions of about fifty steps edit,
-  drag, undo, reload and use a second tab. After each step, the saved plan has to be the right one, and the
-  page has to show it and a slow model's answers for it (sessions.tests, figures.tests).
+- **No proof says what the page shows,** or that your edits make the right plan. Nor does one say that
+  "When to collect" and the reasons are handed your real journeys. Fifteen seeded sessions of about fifty
+  steps edit, drag, undo, reload and use a second tab. After each step, the saved plan has to be the right
+  one, and the page has to show it and a slow model's answers for it (sessions.tests, figures.tests).
 - **The model** is separate code that shares the town with the real rules. On generated plans, it checks the
   two speeds, which of several true reasons is given, and how the last ties are broken. It's also only
   tested that an earliest date alone leaves the whole list in the same order (rules/agreement.tests).
-- **The town and the calendar** are tested in full. Every route keeps to the streets and is the shortest, and
-  every date is numbered in turn with its own weekday (town/routes.tests, rules/calendar.tests).
-- **Typed dates, refused sides and dragging** are tested by examples, and by keys and steps that are drawn at
-  random (typing_dates.tests, typing_dates_drawn.tests, refused_sides.tests, dragging.tests).
-- **Missed saves, older plans and days off** are tested by examples, as is the late box changing nothing else.
-  After every event, the page tests check that no two trips share an id.
+- **The town and the calendar** are tested in full. Every route keeps to the streets and is the shortest,
+  and every date is numbered in turn with its own weekday (town/routes.tests, rules/calendar.tests).
+- **Typed dates, refused sides and dragging** are tested by examples, and by keys and steps that are drawn
+  at random (typing_dates.tests, typing_dates_drawn.tests, refused_sides.tests, dragging.tests).
+- **Missed saves, older plans and days off** are tested by examples, as are adding a trip and ticking "It
+  may be a day late". After every event, the page tests check that no two trips share an id.
 - **The layout** is tested with the test machine's fonts. Nothing in the table is cut off from 320 to
   1,440 px, and no pin's name covers a street's or another's (comparison.tests, labels.tests).
-- **Forced colors** are tested in pictures of five states, with Chromium's emulated themes. Each text has a
-  contrast of 4.5, and the marks can be told apart. That leaves out the map's routes and what's inside fields
-  (test/high_contrast.py).
-- **The wording, the hours chart and the locker drawings** are tested by examples, and so is the walk through
-  the page above (walkthrough.tests).
+- **Forced colors** are tested in pictures of five states, with Chromium's emulated themes. Each text has
+  a contrast of 4.5, and the marks can be told apart. That leaves out the map's routes and what's inside
+  fields (test/high_contrast.py).
+- **The wording, the hours chart and the locker drawings** are tested by examples, and so is the walk
+  through the page above (walkthrough.tests).
 
 ## The code
 
@@ -227,8 +237,10 @@ would change both.
 The page uses Stet's look, icons, tooltips, shortcuts, combobox, zoomable, sortable, data_table and undo.
 It leaves out these parts:
 
-- It has no dialog or toasts, because nothing needs confirming: every change shows at once, and can be undone.
+- It has no dialog or toasts, because nothing needs confirming: every change shows at once, and can be
+  undone.
 - It has no tabs or panes, because the trips, the map and the results are meant to be seen together.
 - The days off aren't a data_table, because they're a short list in a narrow column, with nothing to sort.
 - The weekdays aren't a MultiSelect, because seven days fit in one row of buttons.
-- Markers don't use sortable's dragging helper, because it has a finger rest first, and they should move at once.
+- Markers don't use sortable's dragging helper, because it has a finger rest first, and they should move
+  at once.
